@@ -1,0 +1,6 @@
+// Places on a page, in character cells counted from 0.
+
+// The columns from `left` up to, but not including, `right`.
+pub data Span { left: Int, right: Int }
+
+pub fn Span.width(self) -> Int { @right - @left }

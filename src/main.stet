@@ -1,0 +1,43 @@
+// The command: reads the files that it's given, and prints the report.
+import cli
+import io
+import ./source
+
+// Unpicks text that's laid out in columns into continuous prose.
+data Options {
+  file: cli.FileOrDash?,
+  page_lines: source.PageLength?,  // start a new page every N lines, as well as at form feeds
+}
+
+Options is cli.Cli { file as "FILE" }
+
+type NotUtf8 { name: Text, line_number: Int }
+
+NotUtf8 is Shown {
+  fn text(self) -> LogLine { "{@name}: line {@line_number} isn't UTF-8" }
+}
+
+// Reads standard input if there's no path.
+fn read_text(path: Path?, name: Str) -> Text {
+  bytes = io.reader_or_stdin(path).read_all()
+  bytes.utf8() else {
+    lines_before = bytes.split('\n').list().find_where(line => line.utf8() is none)
+    fail NotUtf8 { name, line_number: 1 + (lines_before else panic("some line is invalid")) }
+  }
+}
+
+fn run(options: Options) -> Text {
+  text = read_text(options.file?.path(), options.file?.text() else "-")
+  pages = source.read_pages(text, options.page_lines)
+  pages.flat_map(page => page.lines.map(line => "{line.text()}\n")).join("")
+}
+
+fn main() -> u8 {
+  options = cli.read<Options>("unpick") catch e { return cli.report(e) }
+  output = run(options) catch e { return io.report(2, "unpick: {e}") }
+  io.with_stdout(add => add(output)) catch e {
+    return io.report(3, "unpick: the output is incomplete: {e}")
+  }
+
+  0
+}

@@ -1,0 +1,33 @@
+// These tests run the real main on a simulated machine.
+import server/scenarios { CommandResult, run_command, start_command, write_file }
+
+fn with_tool(scene: fn()) {
+  scenarios.run(main, autostart: false, files: [("in", "Hello   there.\n")], scene)
+}
+
+test "reads a file or standard input" with scenarios {
+  with_tool(() => {
+    expect run_command("in") == CommandResult { stdout: "Hello there.\n" }
+    expect run_command(each("", "-"), input: "Hi.") == CommandResult { stdout: "Hi.\n" }
+  })
+}
+
+test "input that can't be read exits with 2" with scenarios {
+  with_tool(() => {
+    expect run_command("x")
+      == CommandResult { exit_code: 2, stderr: "unpick: \"x\": no such file or folder\n" }
+
+    write_file("latin", concat(["fine\ncaf", [0xe9]]))
+    expect run_command("latin")
+      == CommandResult { exit_code: 2, stderr: "unpick: \"latin\": line 2 isn't UTF-8\n" }
+    expect run_command("in --page-lines 0").exit_code == 2
+  })
+}
+
+test "a reader that goes away ends the tool with 141" with scenarios {
+  with_tool(() => {
+    process = start_command("in")
+    process.close_output()
+    expect process.wait_for_exit(1m) == 141
+  })
+}

@@ -1,0 +1,72 @@
+// Turns text into pages of words, each of which knows where it stands.
+import unicode
+import ./geometry { Span }
+
+const tab_stop = 8
+
+// A run of characters between blanks. `id` counts the words from the start of the document.
+pub data Word { id: Int, text: Str, span: Span }
+
+// Words that share a row, from left to right. A blank row has no Line.
+pub data Line { row: Int, words: List<Word> } where words.size > 0
+
+pub data Page { number: Int, lines: List<Line> }
+
+pub type PageLength = Int where it >= 1, "has to be at least 1"
+
+pub fn Line.text(self) -> Text { @words.map(word => word.text).join(" ") }
+
+// A form feed ends a page, and so does reaching `page_length` rows.
+pub fn read_pages(text: Str, page_length: PageLength? = none) -> List<Page> {
+  var pages = List<Page>(), next_id = 0
+  for sheet in text.trim_suffix("\u{c}").split('\u{c}') {
+    rows = sheet.lines()
+    if page_length is some(length) and rows.size > length {
+      for part in rows.chunks(length) { pages.push(read_page(pages.size + 1, part, edit next_id)) }
+    } else {
+      pages.push(read_page(pages.size + 1, rows, edit next_id))
+    }
+  }
+
+  pages
+}
+
+fn read_page(number: Int, rows: [Str], edit next_id: Int) -> Page {
+  var lines = List<Line>()
+  for row, text in rows {
+    words = read_words(text, next_id)
+    next_id += words.size
+    if words.size > 0 { lines.push(Line { row, words }) }
+  }
+
+  Page { number, lines }
+}
+
+fn read_words(text: Str, first_id: Int) -> List<Word> {
+  var words = List<Word>(), column = 0
+  var start = 0, left = 0  // The byte and the column at which the current word began.
+  for (at, c) in unicode.char_indices(text) {
+    next_column = column_after(c, column)
+    if c.is_space() {
+      add_word(edit words, first_id, text[start..at], Span { left, right: column })
+      start = at + c.utf8_size()
+      left = next_column
+    }
+
+    column = next_column
+  }
+
+  add_word(edit words, first_id, text[start..], Span { left, right: column })
+  words
+}
+
+fn add_word(edit words: List<Word>, first_id: Int, text: Str, span: Span) {
+  from text
+
+  if not text.is_empty() { words.push(Word { id: first_id + words.size, text, span }) }
+}
+
+fn column_after(c: Char, column: Int) -> Int {
+  if c == '\t' { return (column + 1).round_up(tab_stop) }
+  column + if c.is_space() { max(unicode.char_width(c), 1) } else { unicode.char_width(c) }
+}

@@ -1,0 +1,27 @@
+fn places(text: Str) -> List<Text> {
+  read_pages(text).flat_map(page => page.lines.flat_map(line => line.words.map(word => {
+    "{word.text} {page.number}:{line.row}:{word.span.left}-{word.span.right}"
+  })))
+}
+
+test "a word knows its page, row and columns" {
+  expect places("ab  c\r\n\n d\u{c}e\n") == ["ab 1:0:0-2", "c 1:0:4-5", "d 1:2:1-2", "e 2:0:0-1"]
+}
+
+test "tabs, wide characters and accents take the room that they do on screen" {
+  expect places("a\tb") == ["a 1:0:0-1", "b 1:0:8-9"]
+  expect places("日本 e\u{301}\u{a0}x") == ["日本 1:0:0-4", "e\u{301} 1:0:5-6", "x 1:0:7-8"]
+}
+
+test "a byte order mark isn't part of the first word" {
+  expect places("\u{feff}a") == ["a 1:0:0-1"]
+}
+
+test "a last form feed starts no page, and a blank page keeps its number" {
+  expect read_pages("a\n\u{c}").size == 1
+  expect places("a\u{c}\u{c}b") == ["a 1:0:0-1", "b 3:0:0-1"]
+}
+
+test "pages can have a fixed length" {
+  expect read_pages("a\nb\nc\n\u{c}d", 2).map(page => page.lines.size) == [2, 1, 1]
+}
