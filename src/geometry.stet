@@ -4,3 +4,7 @@
 pub data Span { left: Int, right: Int }
 
 pub fn Span.width(self) -> Int { @right - @left }
+
+pub fn Span.union(self, other: Span) -> Span {
+  Span { left: min(@left, other.left), right: max(@right, other.right) }
+}

@@ -1,6 +1,8 @@
 // The command: reads the files that it's given, and prints the report.
 import cli
 import io
+import ./reading
+import ./report
 import ./source
 
 // Unpicks text that's laid out in columns into continuous prose.
@@ -29,7 +31,7 @@ fn read_text(path: Path?, name: Str) -> Text {
 fn run(options: Options) -> Text {
   text = read_text(options.file?.path(), options.file?.text() else "-")
   pages = source.read_pages(text, options.page_lines)
-  pages.flat_map(page => page.lines.map(line => "{line.text()}\n")).join("")
+  report.text(reading.restore(pages))
 }
 
 fn main() -> u8 {

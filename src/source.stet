@@ -16,6 +16,26 @@ pub type PageLength = Int where it >= 1, "has to be at least 1"
 
 pub fn Line.text(self) -> Text { @words.map(word => word.text).join(" ") }
 
+pub fn Line.first_word(self) -> Str { @words[0].text }
+
+pub fn Line.last_word(self) -> Str { @words[@words.size - 1].text }
+
+pub fn Line.span(self) -> Span { @words[0].span.union(@words[@words.size - 1].span) }
+
+// The number of blank columns between word `index` and the one before it.
+pub fn Line.gap_before(self, index: Int) -> Int {
+  @words[index].span.left - @words[index - 1].span.right
+}
+
+// The columns that some lines cover.
+pub fn extent(lines: [Line]) -> Span {
+  require lines.size > 0
+
+  var span = lines[0].span()
+  for line in lines { span = span.union(line.span()) }
+  span
+}
+
 // A form feed ends a page, and so does reaching `page_length` rows.
 pub fn read_pages(text: Str, page_length: PageLength? = none) -> List<Page> {
   var pages = List<Page>(), next_id = 0

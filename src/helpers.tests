@@ -1,0 +1,9 @@
+import ./reading
+import ./report
+import ./source
+
+// The paragraphs of the text that's printed for a document.
+pub fn paragraphs_of(document: Str) -> List<Text> {
+  printed = report.text(reading.restore(source.read_pages(document)))
+  printed.lines().filter(line => not line.is_empty()).map(line => "{line}")
+}

@@ -1,0 +1,76 @@
+// Divides the lines of blocks that are read one after another into paragraphs.
+import ./block { Block }
+import ./source { Line }
+import ./wording
+
+pub data Paragraph { lines: List<Line> }
+
+// How a line sits in its block.
+data Fit {
+  indent: Int,
+  room: Int,     // the blank columns after it
+  measure: Int,  // the width of its column
+  follows_blank: Bool,
+}
+
+pub fn split(blocks: [Block]) -> List<Paragraph> {
+  // The paragraphs have all the blocks' lines, in their order.
+  claim identical(
+    result.flat_map(paragraph => paragraph.lines),
+    blocks.flat_map(block => block.lines),
+  )
+
+  lines = blocks.flat_map(block => block.lines)
+  fits = blocks.flat_map(block => List.filled_by(block.lines.size, index => fit_of(block, index)))
+  var paragraphs = List<Paragraph>(), start = 0
+  for at in 1..=lines.size {
+    if at == lines.size or starts_paragraph(lines[start..=at], fits[start..=at]) {
+      paragraphs.push(Paragraph { lines: lines[start..at] })
+      start = at
+    }
+  }
+
+  paragraphs
+}
+
+fn fit_of(block: Block, index: Int) -> Fit {
+  line = block.lines[index]
+  Fit {
+    indent: line.span().left - block.column.left,
+    room: block.column.right - line.span().right,
+    measure: block.column.width(),
+    follows_blank: index > 0 and line.row > block.lines[index - 1].row + 1,
+  }
+}
+
+// Whether the last of `lines` starts a new paragraph. The others are the paragraph so far.
+fn starts_paragraph(lines: [Line], fits: [Fit]) -> Bool {
+  require lines.size >= 2, fits.size == lines.size
+
+  last = lines.size - 1
+  previous = lines[last - 1]
+  line = lines[last]
+  was_open = wording.is_open(previous)
+  spare = fits[last - 1].room - line.words[0].span.width() - 1
+  measure = fits[last - 1].measure
+
+  // A justified line can have gaps as wide as a table's, but its sentence goes on.
+  if was_open and wording.starts_lower(line) and not wording.starts_list_item(line) { return false }
+  if fits[last].follows_blank or wording.is_tabular(line) { return true }
+
+  in_list = wording.starts_list_item(lines[0])
+  if wording.starts_list_item(line) {
+    return in_list or not was_open or previous.last_word().ends_with(":") or spare > measure / 8
+  }
+
+  if was_open { return spare > measure / 3 }
+
+  step = fits[last].indent - fits[last - 1].indent
+  is_indented = if in_list {
+    step < 0
+  } else {
+    step > 0 or (last == 1 and fits[0].indent > 0 and step == 0)
+  }
+
+  is_indented or spare > measure / 8
+}

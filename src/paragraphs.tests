@@ -1,0 +1,49 @@
+import ./helpers { paragraphs_of }
+
+test "a blank row, an indent or a short last line ends a paragraph" {
+  page = """
+    The hall opens again on Friday.
+    Tickets are sold at the door.
+
+    The roof was mended in January.
+      The floor comes next, once we
+    have money.
+    Thanks go to all of the people
+    who helped.
+    """
+
+  expect paragraphs_of(page) == [
+    "The hall opens again on Friday. Tickets are sold at the door.",
+    "The roof was mended in January.",
+    "The floor comes next, once we have money.",
+    "Thanks go to all of the people who helped.",
+  ]
+}
+
+test "a sentence goes on over blank rows and a new page" {
+  expect paragraphs_of("The hall opens\n\n\nagain on the next\n\u{c}  Friday in June.")
+    == ["The hall opens again on the next Friday in June."]
+}
+
+test "each list item and table row stands alone" {
+  page = """
+    Please bring all of the following:
+    1. A torch that you have tested.
+       Spare batteries help as well.
+    2. Boots
+    Entry for one adult          £4.00
+    Entry for one child          £2.00
+    """
+
+  expect paragraphs_of(page) == [
+    "Please bring all of the following:",
+    "1. A torch that you have tested. Spare batteries help as well.",
+    "2. Boots",
+    "Entry for one adult £4.00",
+    "Entry for one child £2.00",
+  ]
+}
+
+test "a dash that happens to start a line doesn't start a list" {
+  expect paragraphs_of("The hall was built in a year\n- or so they say - by hand.").size == 1
+}
