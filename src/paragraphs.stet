@@ -39,7 +39,7 @@ fn fit_of(block: Block, index: Int) -> Fit {
     indent: line.span().left - block.column.left,
     room: block.column.right - line.span().right,
     measure: block.column.width(),
-    follows_blank: index > 0 and line.row > block.lines[index - 1].row + 1,
+    follows_blank: index > 0 and not source.touches_previous(block.lines, index),
   }
 }
 

@@ -27,6 +27,33 @@ pub fn Line.gap_before(self, index: Int) -> Int {
   @words[index].span.left - @words[index - 1].span.right
 }
 
+// How many of the line's words start to the left of `column`.
+pub fn Line.count_before(self, column: Int) -> Int {
+  @words.partition_point(word => word.span.left < column)
+}
+
+// Whether there's no blank row between line `index` and the one before it.
+pub fn touches_previous(lines: [Line], index: Int) -> Bool {
+  0 < index < lines.size and lines[index].row == lines[index - 1].row + 1
+}
+
+// The words that start to the left of `column`, and the rest.
+pub fn cut_at(lines: [Line], column: Int) -> (List<Line>, List<Line>) {
+  var left = List<Line>(), right = List<Line>()
+  for line in lines {
+    count = line.count_before(column)
+    if count > 0 {
+      left.push(Line { row: line.row, words: line.words[..count] })
+    }
+
+    if count < line.words.size {
+      right.push(Line { row: line.row, words: line.words[count..] })
+    }
+  }
+
+  (left, right)
+}
+
 // The columns that some lines cover.
 pub fn extent(lines: [Line]) -> Span {
   require lines.size > 0

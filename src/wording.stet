@@ -77,3 +77,8 @@ pub fn is_tabular(line: Line) -> Bool {
 
   line.words.any(word => word.text.contains("....."))
 }
+
+// Whether a line could be the middle of a sentence. In a script without capitals, any line could.
+pub fn could_continue(line: Line) -> Bool {
+  initial(line.first_word()) is some(c) and unicode.is_letter(c) and not unicode.is_upper(c)
+}

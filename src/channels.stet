@@ -1,0 +1,110 @@
+// Finds the blank channels that run down between columns.
+import unicode
+import ./gutters
+import ./source { Line, touches_previous }
+import ./wording
+
+// A channel runs through lines `first..end`. `column` is where the text on its right begins.
+pub data Channel { column: Int, first: Int, end: Int }
+
+pub fn Channel.height(self) -> Int { @end - @first }
+
+// The tallest channels between columns that have no line in common, from the top down. Taking the
+// tallest first keeps a column whole, where a headline beside it interrupts the others.
+pub fn tallest(lines: [Line]) -> List<Channel> {
+  if lines.size < 2 { return [] }
+
+  // Among equals the middle one wins, so that cutting a page again and again halves it.
+  span = source.extent(lines)
+  candidates = clear_runs(lines).map(run => trimmed(lines, run)).sorted_by(channel => {
+    (-channel.height(), (2 * channel.column - span.left - span.right).abs())
+  })
+
+  var is_taken = List.filled(lines.size, false), chosen = List<Channel>()
+  for channel in candidates {
+    if is_taken[channel.first..channel.end].has(true) { continue }
+    if gutters.is_gutter(lines, channel) {
+      is_taken[channel.first..channel.end].fill(true)
+      chosen.push(channel)
+    }
+  }
+
+  chosen.sorted_by(channel => channel.first)
+}
+
+// What a sweep down the page knows about one column, since the last line that blocked it.
+data Track {
+  first: Int = 0,
+  has_word_start: Bool = false,
+  last_wide_gap: Int? = none,  // the last line in which a word began here after a wide gap
+}
+
+// Every longest run of lines with two blanks before some column, at which a word begins.
+fn clear_runs(lines: [Line]) -> List<Channel> {
+  span = source.extent(lines)
+  var tracks = List.filled(span.width() + 2, Track {}), runs = List<Channel>()
+  for at, line in lines {
+    usual = wording.usual_gap(line)
+    for index, word in line.words {
+      for column in word.span.left + 1..=last_blocked(line, index) {
+        edit track = tracks[column - span.left]
+        if is_squeezed(lines, at, index, column, track) { continue }
+        if track.has_word_start { runs.push(Channel { column, first: track.first, end: at }) }
+        track = Track { first: at + 1 }
+      }
+
+      edit track = tracks[word.span.left - span.left]
+      if track.first <= at {
+        track.has_word_start = true
+        if index > 0 and wording.is_wide_gap(line, index, usual) { track.last_wide_gap = at }
+      }
+    }
+  }
+
+  for offset, track in tracks {
+    if track.has_word_start {
+      runs.push(Channel { column: span.left + offset, first: track.first, end: lines.size })
+    }
+  }
+
+  runs.filter(run => run.column > span.left and run.height() >= 2)
+}
+
+// The last column that word `index` leaves without two blanks before it. A list marker holds on to
+// its item, however far off that is set.
+fn last_blocked(line: Line, index: Int) -> Int {
+  word = line.words[index]
+  is_marker = index + 1 < line.words.size
+    and wording.is_list_marker(word.text)
+    and (index == 0 or line.gap_before(index) > line.gap_before(index + 1))
+    and line.gap_before(index + 1) <= 4
+
+  if is_marker { line.words[index + 1].span.left } else { word.span.right + 1 }
+}
+
+// Whether word `index` ends a long line that comes within one blank of the next column, just below
+// lines that showed the channel plainly. A headline can have a blank there by chance, so the line
+// has to begin in the middle of a sentence.
+fn is_squeezed(lines: [Line], at: Int, index: Int, column: Int, track: Track) -> Bool {
+  shown = track.last_wide_gap else return false
+  line = lines[at]
+  next = line.words.get(index + 1) else return false
+  if next.span.left != column or at - shown > 3 or line.row - lines[shown].row != at - shown {
+    return false
+  }
+
+  var start = index
+  while start > 0 and line.gap_before(start) < 2 { start -= 1 }
+  wording.initial(line.words[start].text) is some(c) and unicode.is_lower(c)
+}
+
+// A run can reach into the wide text above or below it, through a line that happens to be short.
+// This gives such lines back.
+fn trimmed(lines: [Line], run: Channel) -> Channel {
+  var first = run.first, end = run.end
+  while first < run.end and touches_previous(lines, first) { first += 1 }
+  while end > run.first and touches_previous(lines, end) { end -= 1 }
+  if lines[run.first..first].any(line => gutters.is_parted(line, run.column)) { first = run.first }
+  if lines[end..run.end].any(line => gutters.is_parted(line, run.column)) { end = run.end }
+  Channel { column: run.column, first, end: max(first, end) }
+}

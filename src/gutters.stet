@@ -1,0 +1,88 @@
+// Tells a gutter between columns from the other things that leave a blank channel: a river through
+// justified text, and the space between the cells of a table.
+import ./channels { Channel }
+import ./source { Line, touches_previous }
+import ./wording
+
+const min_column_width = 12
+
+// Rivers line up two or three words by chance, but hardly ever this many.
+const min_aligned_lines = 6
+
+// Whether a line has text on both sides of `column`.
+pub fn is_parted(line: Line, column: Int) -> Bool {
+  line.words[0].span.left < column <= line.words[line.words.size - 1].span.left
+}
+
+pub fn is_gutter(lines: [Line], channel: Channel) -> Bool {
+  band = lines[channel.first..channel.end]
+  wide = band.count(line => has_wide_gap(line, channel.column))
+  aligned = count_aligned(band, channel.column)
+  stands_apart =
+    not touches_previous(lines, channel.first) and not touches_previous(lines, channel.end)
+
+  is_plain = band.size >= 2 and wide >= if stands_apart { 1 } else { 2 }
+  if not is_plain and aligned < min_aligned_lines { return false }
+
+  (left, right) = source.cut_at(band, channel.column)
+  if left.is_empty() or right.is_empty() { return false }
+  if not is_plain {
+    return not is_narrow(left) and not is_narrow(right) and wraps(left)
+  }
+
+  if is_table(band, left, right) { return false }
+  not is_labels(left) and (not is_labels(right) or is_remainder(left, right))
+}
+
+fn has_wide_gap(line: Line, column: Int) -> Bool {
+  is_parted(line, column)
+    and line.words.size > 2
+    and wording.is_wide_gap(line, line.count_before(column), wording.usual_gap(line))
+}
+
+// Counts the lines in which a word begins just at `column`, with other text to its left. That text
+// may be on the line before, since extraction can put two columns on alternate rows.
+fn count_aligned(band: [Line], column: Int) -> Int {
+  var aligned = 0
+  for at, line in band {
+    count = line.count_before(column)
+    if line.words.get(count) is some(word) and word.span.left == column {
+      is_beside_text = if count > 0 {
+        line.gap_before(count) >= 2
+      } else {
+        at > 0 and band[at - 1].count_before(column) > 0
+      }
+
+      if is_beside_text { aligned += 1 }
+    }
+  }
+
+  aligned
+}
+
+fn is_narrow(side: [Line]) -> Bool { source.extent(side).width() < min_column_width }
+
+// Whether sentences run from line to line, or the lines are long enough that they might.
+fn wraps(side: [Line]) -> Bool { side.any(wording.could_continue) or not is_cells(side) }
+
+fn is_cells(side: [Line]) -> Bool {
+  side.sum(line => line.words.size) <= 3 * side.size or side.all(wording.is_tabular)
+}
+
+// Short entries, such as prices, that belong with the text across from them.
+fn is_labels(side: [Line]) -> Bool {
+  is_narrow(side) and not side.any(line => line.words.size > 1 and wording.could_continue(line))
+}
+
+fn is_table(band: [Line], left: [Line], right: [Line]) -> Bool {
+  paired = left.size + right.size - band.size
+  not left.any(wording.could_continue)
+    and not right.any(wording.could_continue)
+    and (is_cells(left) or is_cells(right))
+    and (paired == left.size or paired == right.size)
+}
+
+// The last word or two of a story, alone at the top of its last column.
+fn is_remainder(left: [Line], right: [Line]) -> Bool {
+  right.size == 1 and right[0].row == left[0].row and left.size > 2 and wraps(left)
+}

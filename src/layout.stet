@@ -1,0 +1,22 @@
+// Divides a page into blocks, along its blank channels.
+import ./block { Block }
+import ./channels
+import ./source { Line }
+
+// The blocks come from the top down, and from left to right where they're side by side.
+pub fn divide(lines: [Line]) -> List<Block> {
+  if lines.is_empty() { return [] }
+  bands = channels.tallest(lines)
+  if bands.is_empty() { return [Block { lines, column: source.extent(lines) }] }
+
+  var blocks = List<Block>(), done = 0
+  for band in bands {
+    blocks.append(divide(lines[done..band.first]))
+    (left, right) = source.cut_at(lines[band.first..band.end], band.column)
+    blocks.append(divide(left))
+    blocks.append(divide(right))
+    done = band.end
+  }
+
+  blocks + divide(lines[done..])
+}
