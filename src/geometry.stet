@@ -8,3 +8,6 @@ pub fn Span.width(self) -> Int { @right - @left }
 pub fn Span.union(self, other: Span) -> Span {
   Span { left: min(@left, other.left), right: max(@right, other.right) }
 }
+
+// The rows from `top` to `bottom`, both included, in some columns.
+pub data Rect { top: Int, bottom: Int, span: Span }

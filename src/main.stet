@@ -8,10 +8,11 @@ import ./source
 // Unpicks text that's laid out in columns into continuous prose.
 data Options {
   file: cli.FileOrDash?,
+  only: report.Part?,              // print just this part of the report
   page_lines: source.PageLength?,  // start a new page every N lines, as well as at form feeds
 }
 
-Options is cli.Cli { file as "FILE" }
+Options is cli.Cli { file as "FILE", only as "--only" }
 
 type NotUtf8 { name: Text, line_number: Int }
 
@@ -31,7 +32,8 @@ fn read_text(path: Path?, name: Str) -> Text {
 fn run(options: Options) -> Text {
   text = read_text(options.file?.path(), options.file?.text() else "-")
   pages = source.read_pages(text, options.page_lines)
-  report.text(reading.restore(pages))
+  restored = reading.restore(pages)
+  if options.only is some(part) { report.part(restored, part) } else { report.whole(restored) }
 }
 
 fn main() -> u8 {

@@ -7,8 +7,18 @@ fn with_tool(scene: fn()) {
 
 test "reads a file or standard input" with scenarios {
   with_tool(() => {
-    expect run_command("in") == CommandResult { stdout: "Hello there.\n" }
-    expect run_command(each("", "-"), input: "Hi.") == CommandResult { stdout: "Hi.\n" }
+    expect run_command("in --only text") == CommandResult { stdout: "Hello there.\n" }
+    expect run_command(each("--only text", "- --only text"), input: "Hi.")
+      == CommandResult { stdout: "Hi.\n" }
+  })
+}
+
+test "the report has the text and then the map" with scenarios {
+  with_tool(() => {
+    map = "Page 1\n  [1....]\n\n  1.1  body  lines 1-1  columns 1-14\n"
+    expect run_command("in --only map").stdout == map
+    expect run_command("in").stdout == "Hello there.\n\n==== Map ====\n\n{map}"
+    expect run_command("", input: "").stdout == "==== Map ====\n\nPage 1 is blank\n"
   })
 }
 

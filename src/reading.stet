@@ -1,11 +1,37 @@
 // Puts a document's words in the order in which they're read.
+import ./block { Label, Labeled, Role }
 import ./layout
 import ./paragraphs { Paragraph }
 import ./source { Page }
 
-pub data Reading { prose: List<Paragraph> }
+// The text of some blocks, each of which continues the one before it.
+pub data Passage { role: Role, labels: List<Label>, paragraphs: List<Paragraph> }
+
+pub data Reading { page_count: Int, blocks: List<Labeled>, passages: List<Passage> }
 
 pub fn restore(pages: [Page]) -> Reading {
-  blocks = pages.flat_map(page => layout.divide(page.lines))
-  Reading { prose: paragraphs.split(blocks) }
+  var blocks = List<Labeled>()
+  for page in pages {
+    for index, block in layout.divide(page.lines) {
+      blocks.push(Labeled { label: Label { page: page.number, number: index + 1 }, block })
+    }
+  }
+
+  threads: List<List<Int>> = if blocks.is_empty() {
+    []
+  } else {
+    [List.filled_by(blocks.size, index => index)]
+  }
+
+  passages = threads.map(thread => passage_of(blocks, thread))
+  Reading { page_count: pages.size, blocks, passages }
+}
+
+// `thread` has indexes in `blocks`.
+fn passage_of(blocks: [Labeled], thread: [Int]) -> Passage {
+  Passage {
+    role: blocks[thread[0]].block.role,
+    labels: thread.map(index => blocks[index].label),
+    paragraphs: paragraphs.split(thread.map(index => blocks[index].block)),
+  }
 }

@@ -20,7 +20,7 @@ expect_text() {
 
 printf 'One\nline.\n' > in
 printf 'One line.\n' > expected
-expect_exit 0 "$PROGRAM" in
+expect_exit 0 "$PROGRAM" in --only text
 diff expected out
 
 expect_exit 2 "$PROGRAM" missing

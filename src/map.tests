@@ -1,0 +1,28 @@
+import ./source
+
+test "the map draws and lists each page's blocks" {
+  page = """
+    This opening runs over both of the columns.
+
+    The hall is mended      will open again on
+    at long last and        Friday next.
+    """
+
+  expect text(reading.restore(source.read_pages("{page}\u{c}\u{c}A"))) == """
+    Page 1
+      [1..................]
+      [2......]   [3......]
+
+      1.1  body  lines 1-1  columns 1-43
+      1.2  body  lines 3-4  columns 1-18   continues 1.1
+      1.3  body  lines 3-4  columns 25-42  continues 1.2
+
+    Page 2 is blank
+
+    Page 3
+      [1]
+
+      3.1  body  lines 1-1  columns 1-1  continues 1.3
+
+    """
+}
