@@ -2,17 +2,27 @@
 import ./geometry { Rect, Span }
 import ./source { Line }
 
-pub type Role = body
+pub table Role | is_one_paragraph: Bool {
+  headline     | true
+  subheading   | true
+  body         | false
+}
 
 pub data Block {
   lines: List<Line>,
   column: Span,  // The columns that its text was set in, which its own lines may not fill.
   role: Role = :body,
+  is_in_column: Bool = false,  // whether a channel runs beside it
 } where lines.size > 0
 
 pub fn Block.first_line(self) -> read Line { @lines[0] }
 
 pub fn Block.last_line(self) -> read Line { @lines[@lines.size - 1] }
+
+// Lines `first..end` as a block of their own.
+pub fn Block.part(self, first: Int, end: Int, role: Role) -> Block {
+  Block { lines: @lines[first..end], column: @column, role, is_in_column: @is_in_column }
+}
 
 pub fn Block.rect(self) -> Rect {
   Rect { top: @first_line().row, bottom: @last_line().row, span: source.extent(@lines) }

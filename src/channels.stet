@@ -1,8 +1,12 @@
 // Finds the blank channels that run down between columns.
 import unicode
 import ./gutters
+import ./headings
 import ./source { Line, touches_previous }
 import ./wording
+
+// A byline or a second headline may come between a headline and its columns.
+const max_lines_to_columns = 4
 
 // A channel runs through lines `first..end`. `column` is where the text on its right begins.
 pub data Channel { column: Int, first: Int, end: Int }
@@ -16,9 +20,11 @@ pub fn tallest(lines: [Line]) -> List<Channel> {
 
   // Among equals the middle one wins, so that cutting a page again and again halves it.
   span = source.extent(lines)
-  candidates = clear_runs(lines).map(run => trimmed(lines, run)).sorted_by(channel => {
-    (-channel.height(), (2 * channel.column - span.left - span.right).abs())
-  })
+  candidates = clear_runs(lines)
+    .flat_map(run => between_headlines(lines, trimmed(lines, run), span.right))
+    .sorted_by(channel => {
+      (-channel.height(), (2 * channel.column - span.left - span.right).abs())
+    })
 
   var is_taken = List.filled(lines.size, false), chosen = List<Channel>()
   for channel in candidates {
@@ -107,4 +113,45 @@ fn trimmed(lines: [Line], run: Channel) -> Channel {
   if lines[run.first..first].any(line => gutters.is_parted(line, run.column)) { first = run.first }
   if lines[end..run.end].any(line => gutters.is_parted(line, run.column)) { end = run.end }
   Channel { column: run.column, first, end: max(first, end) }
+}
+
+// A short headline needn't cross the channel between the columns that it heads. It shows itself by
+// the blank space beside it, below which both columns start afresh.
+fn between_headlines(lines: [Line], run: Channel, right: Int) -> List<Channel> {
+  var parts = List<Channel>(), first = run.first, at = run.first
+  while at < run.end {
+    end = at + headline_size(lines, at, run, right, follows_headline: at == first)
+    if end > at {
+      parts.push(Channel { column: run.column, first, end: at })
+      first = end
+    }
+
+    at = max(end, at + 1)
+  }
+
+  parts.push(Channel { column: run.column, first, end: run.end })
+  parts.filter(part => part.height() >= 2)
+}
+
+// How many lines from `at` on are a headline over both sides of `run`, or 0.
+fn headline_size(lines: [Line], at: Int, run: Channel, right: Int, follows_headline: Bool) -> Int {
+  if touches_previous(lines, at) and not follows_headline { return 0 }
+  if gutters.is_parted(lines[at], run.column) { return 0 }
+
+  end = at + headings.heading_size(lines[at..run.end], right)
+  if end == at or lines[at..end].any(line => gutters.is_parted(line, run.column)) { return 0 }
+  if end == run.end {
+    return if end < lines.size { end - at } else { 0 }
+  }
+
+  is_on_left = lines[at].span().left < run.column
+  other_side_resumes = lines[end..run.end].first_items(max_lines_to_columns).any(line => {
+    if is_on_left {
+      line.count_before(run.column) < line.words.size
+    } else {
+      line.span().left < run.column
+    }
+  })
+
+  if other_side_resumes { end - at } else { 0 }
 }

@@ -13,10 +13,15 @@ pub fn divide(lines: [Line]) -> List<Block> {
   for band in bands {
     blocks.append(divide(lines[done..band.first]))
     (left, right) = source.cut_at(lines[band.first..band.end], band.column)
-    blocks.append(divide(left))
-    blocks.append(divide(right))
+    blocks.append(side_by_side(divide(left), divide(right)))
     done = band.end
   }
 
   blocks + divide(lines[done..])
+}
+
+fn side_by_side(take left: List<Block>, take right: List<Block>) -> List<Block> {
+  var blocks = left + right
+  for edit block in blocks { block.is_in_column = true }
+  blocks
 }

@@ -1,5 +1,6 @@
 // Puts a document's words in the order in which they're read.
 import ./block { Label, Labeled, Role }
+import ./headings
 import ./layout
 import ./paragraphs { Paragraph }
 import ./source { Page }
@@ -12,15 +13,15 @@ pub data Reading { page_count: Int, blocks: List<Labeled>, passages: List<Passag
 pub fn restore(pages: [Page]) -> Reading {
   var blocks = List<Labeled>()
   for page in pages {
-    for index, block in layout.divide(page.lines) {
+    for index, block in headings.separate(layout.divide(page.lines)) {
       blocks.push(Labeled { label: Label { page: page.number, number: index + 1 }, block })
     }
   }
 
-  threads: List<List<Int>> = if blocks.is_empty() {
-    []
-  } else {
-    [List.filled_by(blocks.size, index => index)]
+  var threads = List<List<Int>>()
+  for index, entry in blocks {
+    continues = index > 0 and entry.block.role is :body and blocks[index - 1].block.role is :body
+    if continues { threads[threads.size - 1].push(index) } else { threads.push([index]) }
   }
 
   passages = threads.map(thread => passage_of(blocks, thread))
@@ -29,9 +30,15 @@ pub fn restore(pages: [Page]) -> Reading {
 
 // `thread` has indexes in `blocks`.
 fn passage_of(blocks: [Labeled], thread: [Int]) -> Passage {
+  members = thread.map(index => blocks[index].block)
+  role = members[0].role
   Passage {
-    role: blocks[thread[0]].block.role,
+    role,
     labels: thread.map(index => blocks[index].label),
-    paragraphs: paragraphs.split(thread.map(index => blocks[index].block)),
+    paragraphs: if role.is_one_paragraph {
+      members.map(member => Paragraph { lines: member.lines })
+    } else {
+      paragraphs.split(members)
+    },
   }
 }

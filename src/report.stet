@@ -1,4 +1,5 @@
 // Writes a reading out.
+import ./block { Role }
 import ./map
 import ./paragraphs { Paragraph }
 import ./reading { Reading }
@@ -18,7 +19,17 @@ pub fn part(reading: Reading, wanted: Part) -> Text {
 
 // Each paragraph is one line, with a blank line before the next.
 pub fn text(reading: Reading) -> Text {
-  sections(reading.passages.flat_map(passage => passage.paragraphs.map(line_of)))
+  sections(
+    reading.passages.flat_map(
+      passage => passage.paragraphs.map(paragraph => prefix(passage.role) + line_of(paragraph))
+    )
+  )
+}
+
+table prefix(role: Role) -> Str {
+  :headline   => "# "
+  :subheading => "## "
+  :body       => ""
 }
 
 fn line_of(paragraph: Paragraph) -> Text {

@@ -1,0 +1,132 @@
+// Recognizes headlines and subheadings. Plain text has no type sizes, so this goes by capitals,
+// punctuation and blank rows.
+import unicode
+import ./block { Block }
+import ./source { Line, touches_previous }
+import ./wording
+
+const max_heading_lines = 3
+const max_rows_to_text = 5  // from a headline down to the text that it heads
+
+// How many of the first lines make up a heading, or 0. `right` is the edge of their column.
+pub fn heading_size(lines: [Line], right: Int) -> Int {
+  claim 0 <= result <= lines.size
+
+  first = lines.first() else return 0
+  if not could_start_heading(first) { return 0 }
+
+  // A heading is a whole group of lines between blank rows, or else stands out from what follows.
+  var group = 1, styled = 0
+  while group <= max_heading_lines and touches_previous(lines, group) { group += 1 }
+  while styled < min(group, lines.size) and has_style_of(first, lines[styled]) { styled += 1 }
+  if styled > max_heading_lines { return 0 }
+  if styled == group and can_end_heading(lines[styled - 1], "?!") { return styled }
+  if 0 < styled < min(group, lines.size) and stands_out(lines[styled - 1], lines[styled], right) {
+    return styled
+  }
+
+  is_plain_heading = group <= min(2, lines.size)
+    and lines[..group].all(line => can_end_heading(line, "") and not wording.is_tabular(line))
+    and not (lines.get(group) is some(next) and wording.starts_lower(next))
+
+  if is_plain_heading { group } else { 0 }
+}
+
+fn could_start_heading(line: Line) -> Bool {
+  first = wording.initial(line.first_word()) else return false
+  (first.is_digit() or (unicode.is_letter(first) and not unicode.is_lower(first)))
+    and not line.first_word().equals_no_case_ascii("by")
+    and line.words.any(word => word.text.char_list().any(unicode.is_letter))
+    and (is_capitals(line) or not (wording.starts_list_item(line) or wording.is_tabular(line)))
+}
+
+// `allowed` has the punctuation that this kind of heading may end with.
+fn can_end_heading(line: Line, allowed: Str) -> Bool {
+  var word = line.last_word()
+  last = word.next_back() else return false
+  wording.is_one_of(last, allowed)
+    or (wording.is_open(line) and not wording.is_one_of(last, ",;:-"))
+}
+
+fn has_style_of(first: Line, line: Line) -> Bool {
+  if is_capitals(first) { is_capitals(line) } else { is_title_case(line) }
+}
+
+// Whether a heading ends with `last`, though `next` follows without a blank row.
+fn stands_out(last: Line, next: Line, right: Int) -> Bool {
+  stops_short = last.span().right + 1 + next.words[0].span.width() <= right
+  can_end_heading(last, "?!")
+    and not wording.starts_lower(next)
+    and (is_capitals(last) or stops_short)
+}
+
+fn is_capitals(line: Line) -> Bool {
+  var capitals = 0
+  for word in line.words {
+    for c in word.text.chars {
+      if unicode.is_lower(c) { return false }
+      if unicode.is_upper(c) { capitals += 1 }
+    }
+  }
+
+  capitals >= 3
+}
+
+// Only short words, such as "of" and "the", may be in lower case.
+fn is_title_case(line: Line) -> Bool {
+  if not could_start_heading(line) { return false }
+  for index, word in line.words {
+    is_lower =
+      wording.initial(word.text) is some(c) and not c.is_digit() and not unicode.is_upper(c)
+    if is_lower and (word.text.size > 4 or index == line.words.size - 1) { return false }
+  }
+
+  true
+}
+
+// Makes a block of each heading in a page's blocks.
+pub fn separate(blocks: [Block]) -> List<Block> {
+  var separated = List<Block>()
+  for index, block in blocks {
+    if block.role is :body {
+      heads_next = blocks.get(index + 1) is some(next) and is_just_above(block, next)
+      separated.append(split_at_headings(block, heads_next))
+    } else {
+      separated.push(block)
+    }
+  }
+
+  separated
+}
+
+fn is_just_above(block: Block, next: Block) -> Bool {
+  0 < next.first_line().row - block.last_line().row <= max_rows_to_text
+}
+
+// A heading needs text below it, so the last lines can only be one if `heads_next`.
+fn split_at_headings(block: Block, heads_next: Bool) -> List<Block> {
+  lines = block.lines
+  var parts = List<Block>(), done = 0, at = 0
+  while at < lines.size {
+    may_start = at == done
+      or not touches_previous(lines, at)
+      or (not wording.is_open(lines[at - 1])
+        and is_capitals(lines[at])
+        and not is_capitals(lines[at - 1]))
+
+    end = at + if may_start { heading_size(lines[at..], block.column.right) } else { 0 }
+    if end == at or (end == lines.size and not heads_next) {
+      at += 1
+      continue
+    }
+
+    if at > done { parts.push(block.part(done, at, :body)) }
+    is_wide = not block.is_in_column or (at == 0 and end == lines.size)
+    parts.push(block.part(at, end, if is_wide { :headline } else { :subheading }))
+    done = end
+    at = end
+  }
+
+  if done < lines.size { parts.push(block.part(done, lines.size, :body)) }
+  parts
+}

@@ -1,0 +1,82 @@
+import ./helpers { paragraphs_of }
+
+test "a headline that spans the columns needs no blank row" {
+  page = """
+    Village hall opens again at long last
+    The hall is mended      will open again
+    at long last and        on Friday.
+    """
+
+  expect paragraphs_of(page) == [
+    "# Village hall opens again at long last",
+    "The hall is mended at long last and will open again on Friday.",
+  ]
+}
+
+test "a short headline parts two stories that share a gutter" {
+  page = """
+    HALL
+
+    The hall is mended      will open again
+    at long last and        on Friday.
+
+                            Summer Fair
+
+    The fair is to be       green, on the first
+    held on the village     Saturday in June.
+    """
+
+  expect paragraphs_of(page) == [
+    "# HALL",
+    "The hall is mended at long last and will open again on Friday.",
+    "# Summer Fair",
+    "The fair is to be held on the village green, on the first Saturday in June.",
+  ]
+}
+
+test "a subheading stays in its column, even after the next column has ended" {
+  page = """
+    The hall is mended      will be sold at
+    at long last.           the door.
+
+    Getting in
+
+    There are two hundred
+    tickets, and they
+    """
+
+  expect paragraphs_of(page) == [
+    "The hall is mended at long last.",
+    "## Getting in",
+    "There are two hundred tickets, and they will be sold at the door.",
+  ]
+}
+
+test "a heading can have two lines, and a byline isn't part of it" {
+  page = """
+    A GREAT DAY FOR
+    THE VILLAGE!
+    By Jane Smith
+    The hall is mended at long last, and opens soon.
+    """
+
+  expect paragraphs_of(page) == [
+    "# A GREAT DAY FOR THE VILLAGE!",
+    "By Jane Smith",
+    "The hall is mended at long last, and opens soon.",
+  ]
+}
+
+test "names, a signature and the first line of a paragraph aren't headings" {
+  page = """
+    Mrs Jones and Mr Smith of the Parish
+    Council were both there on the day.
+
+    The next meeting is to be held in the
+    \u{c}hall.
+
+    Jane Smith
+    """
+
+  expect not paragraphs_of(page).any(paragraph => paragraph.starts_with("#"))
+}
