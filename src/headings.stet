@@ -8,6 +8,11 @@ import ./wording
 const max_heading_lines = 3
 const max_rows_to_text = 5  // from a headline down to the text that it heads
 
+// A line that ends with one of these is an unfinished sentence.
+const connectives: List<Text> = [
+  "a", "an", "and", "at", "by", "for", "of", "or", "the", "to", "with",
+]
+
 // How many of the first lines make up a heading, or 0. `right` is the edge of their column.
 pub fn heading_size(lines: [Line], right: Int) -> Int {
   claim 0 <= result <= lines.size
@@ -27,7 +32,8 @@ pub fn heading_size(lines: [Line], right: Int) -> Int {
 
   is_plain_heading = group <= min(2, lines.size)
     and lines[..group].all(line => can_end_heading(line, "") and not wording.is_tabular(line))
-    and not (lines.get(group) is some(next) and wording.starts_lower(next))
+    and not connectives.any(word => word == lines[group - 1].last_word())
+    and not (lines.get(group) is some(next) and (wording.starts_lower(next) or is_capitals(next)))
 
   if is_plain_heading { group } else { 0 }
 }

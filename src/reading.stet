@@ -1,5 +1,6 @@
 // Puts a document's words in the order in which they're read.
 import ./block { Label, Labeled, Role }
+import ./flow
 import ./headings
 import ./layout
 import ./paragraphs { Paragraph }
@@ -18,13 +19,7 @@ pub fn restore(pages: [Page]) -> Reading {
     }
   }
 
-  var threads = List<List<Int>>()
-  for index, entry in blocks {
-    continues = index > 0 and entry.block.role is :body and blocks[index - 1].block.role is :body
-    if continues { threads[threads.size - 1].push(index) } else { threads.push([index]) }
-  }
-
-  passages = threads.map(thread => passage_of(blocks, thread))
+  passages = flow.threads(blocks).map(thread => passage_of(blocks, thread))
   Reading { page_count: pages.size, blocks, passages }
 }
 

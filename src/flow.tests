@@ -1,0 +1,64 @@
+import ./helpers { paragraphs_of }
+
+test "a paragraph is rejoined across columns and pages" {
+  document = """
+    The hall is mended      will open again on
+    at long last and        Friday, when all of
+    \u{c}the village is to be    Tickets are sold at
+    there.                  the door.
+    """
+
+  expect paragraphs_of(document) == [
+    "The hall is mended at long last and will open again on Friday, when all of the village is to be there.",
+    "Tickets are sold at the door.",
+  ]
+}
+
+test "a sentence is finished past another story" {
+  rest = each("will", "Fred")
+  page = """
+    The hall is mended      {rest} can open it up
+    at long last and        on Friday. Tickets
+                            are sold at the door
+    SUMMER FAIR             or in the shop, and
+    The fair is in June.    they cost a pound.
+    """
+
+  expect paragraphs_of(page) == [
+    "The hall is mended at long last and {rest} can open it up on Friday. Tickets are sold at the door or in the shop, and they cost a pound.",
+    "## SUMMER FAIR",
+    "The fair is in June.",
+  ]
+}
+
+test "a story goes on overleaf, past the story below it" {
+  document = """
+    The hall is mended      will open again on
+    at long last and        Friday, when all of
+
+    A SUMMER FAIR ON THE VILLAGE GREEN
+
+    The fair is in June.
+    \u{c}the village is to be there.
+    """
+
+  expect paragraphs_of(document) == [
+    "The hall is mended at long last and will open again on Friday, when all of the village is to be there.",
+    "# A SUMMER FAIR ON THE VILLAGE GREEN",
+    "The fair is in June.",
+  ]
+}
+
+test "a signature doesn't take the next story's text" {
+  page = """
+    The hall is mended      Stalls are free to
+    and opens soon.         all who ask for one
+    Jane Smith              by the end of May,
+                            and there will be a
+    SUMMER FAIR             band to play to us
+    The fair is in June.    after dark.
+    """
+
+  expect paragraphs_of(page)[..2]
+    == ["The hall is mended and opens soon. Jane Smith", "## SUMMER FAIR"]
+}
