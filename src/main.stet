@@ -8,11 +8,12 @@ import ./source
 // Unpicks text that's laid out in columns into continuous prose.
 data Options {
   file: cli.FileOrDash?,
+  words: List<cli.File>,           // a list of words that may be mended, one on each line
   only: report.Part?,              // print just this part of the report
   page_lines: source.PageLength?,  // start a new page every N lines, as well as at form feeds
 }
 
-Options is cli.Cli { file as "FILE", only as "--only" }
+Options is cli.Cli { file as "FILE", words as "-w --words FILE", only as "--only" }
 
 type NotUtf8 { name: Text, line_number: Int }
 
@@ -32,7 +33,8 @@ fn read_text(path: Path?, name: Str) -> Text {
 fn run(options: Options) -> Text {
   text = read_text(options.file?.path(), options.file?.text() else "-")
   pages = source.read_pages(text, options.page_lines)
-  restored = reading.restore(pages)
+  word_list = options.words.map(file => read_text(file.path(), file.text())).join("\n")
+  restored = reading.restore(pages, word_list)
   if options.only is some(part) { report.part(restored, part) } else { report.whole(restored) }
 }
 

@@ -22,6 +22,18 @@ test "the report has the text and then the map" with scenarios {
   })
 }
 
+test "word lists add evidence" with scenarios {
+  with_tool(() => {
+    write_file("first", "committee")
+    write_file("second", "\u{feff}village\n")
+    input = "a commit-\ntee in a vil-\nlage"
+    expect run_command("--only text", input: input).stdout == "a commit-tee in a vil-lage\n"
+    expect run_command("--only text -w first --words second", input: input).stdout
+      == "a committee in a village\n"
+    expect run_command("in -w third").exit_code == 2
+  })
+}
+
 test "input that can't be read exits with 2" with scenarios {
   with_tool(() => {
     expect run_command("x")

@@ -1,17 +1,26 @@
 // Puts a document's words in the order in which they're read.
+import unicode
 import ./block { Label, Labeled, Role }
 import ./flow
 import ./headings
+import ./hyphens
 import ./layout
 import ./paragraphs { Paragraph }
 import ./source { Page }
+import ./vocabulary { Vocabulary }
 
 // The text of some blocks, each of which continues the one before it.
 pub data Passage { role: Role, labels: List<Label>, paragraphs: List<Paragraph> }
 
-pub data Reading { page_count: Int, blocks: List<Labeled>, passages: List<Passage> }
+pub data Reading {
+  page_count: Int,
+  blocks: List<Labeled>,
+  passages: List<Passage>,
+  vocabulary: Vocabulary,
+}
 
-pub fn restore(pages: [Page]) -> Reading {
+// `word_list` has the words that the user vouches for, with blanks between them.
+pub fn restore(pages: [Page], word_list: Str = "") -> Reading {
   var blocks = List<Labeled>()
   for page in pages {
     for index, block in headings.separate(layout.divide(page.lines)) {
@@ -20,7 +29,22 @@ pub fn restore(pages: [Page]) -> Reading {
   }
 
   passages = flow.threads(blocks).map(thread => passage_of(blocks, thread))
-  Reading { page_count: pages.size, blocks, passages }
+  vocabulary = gather_vocabulary(passages, word_list)
+  Reading { page_count: pages.size, blocks, passages, vocabulary }
+}
+
+// The pieces of broken words are left out, or they could vouch for each other.
+fn gather_vocabulary(passages: [Passage], word_list: Str) -> Vocabulary {
+  var whole_words = Set.of(unicode.words(word_list))
+  for passage in passages {
+    for paragraph in passage.paragraphs {
+      for word in hyphens.spellings(paragraph) {
+        if word.heads.is_empty() { whole_words.add(word.tail) }
+      }
+    }
+  }
+
+  Vocabulary.new(whole_words.keys())
 }
 
 // `thread` has indexes in `blocks`.

@@ -1,8 +1,9 @@
 // Writes a reading out.
 import ./block { Role }
+import ./hyphens
 import ./map
-import ./paragraphs { Paragraph }
-import ./reading { Reading }
+import ./reading { Passage, Reading }
+import ./vocabulary { Vocabulary }
 
 pub type Part = text | map
 
@@ -19,21 +20,20 @@ pub fn part(reading: Reading, wanted: Part) -> Text {
 
 // Each paragraph is one line, with a blank line before the next.
 pub fn text(reading: Reading) -> Text {
-  sections(
-    reading.passages.flat_map(
-      passage => passage.paragraphs.map(paragraph => prefix(passage.role) + line_of(paragraph))
-    )
-  )
+  sections(reading.passages.map(passage => passage_text(passage, reading.vocabulary)))
+}
+
+fn passage_text(passage: Passage, known: Vocabulary) -> Text {
+  sections(passage.paragraphs.map(paragraph => {
+    words = hyphens.spellings(paragraph).map(word => word.text(known))
+    "{prefix(passage.role)}{words.join(" ")}\n"
+  }))
 }
 
 table prefix(role: Role) -> Str {
   :headline   => "# "
   :subheading => "## "
   :body       => ""
-}
-
-fn line_of(paragraph: Paragraph) -> Text {
-  paragraph.lines.map(line => line.text()).join(" ") + "\n"
 }
 
 fn sections(texts: [Text]) -> Text { texts.filter(section => not section.is_empty()).join("\n") }

@@ -1,0 +1,49 @@
+import ./helpers { paragraphs_of }
+
+// The last word of a line that ends with `head`, and goes on with `tail`.
+fn mended(head: Str, tail: Str, elsewhere: Str = "", listed: Str = "") -> Text {
+  first = paragraphs_of("we see {head}\n{tail}\n\nNote. {elsewhere}.", listed)[0]
+  first.trim_prefix("we see ")
+}
+
+test "a hyphen goes if the joined word is in the document or the list" {
+  expect mended("commit-", "tee.", elsewhere: "the (Committee)") == "committee."
+  expect mended("commit-", "tee.", listed: "other\r\nCOMMITTEE\r\n") == "committee."
+  expect mended("“commit\u{2010}", "tee's”.", elsewhere: "committee") == "“committee's”."
+  expect mended("well-estab-", "lished.", elsewhere: "established") == "well-established."
+  expect mended("ré-", "ﬂexe.", elsewhere: "RE\u{301}FLEXE") == "réﬂexe."
+  expect mended("com-", "mit-\ntee.", elsewhere: "committee") == "committee."
+}
+
+test "a hyphen stays without that evidence" {
+  hyphen = each("-", "\u{2010}", "\u{ad}")
+  expect mended("commit{hyphen}", "tee.", elsewhere: "committees commit tee")
+    == "commit{hyphen}tee."
+  expect mended("com-", "mit-\ntee.", elsewhere: "commit") == "com-mit-tee."
+}
+
+test "the pieces of broken words are no evidence" {
+  expect mended("commit-", "tee.", elsewhere: "commit-\ntee") == "commit-tee."
+  expect mended("co-", "ver.", elsewhere: "dis-\ncover") == "co-ver."
+  expect mended("co-", "ver.", elsewhere: "cover-\ning") == "co-ver."
+}
+
+test "a hyphen that means something stays" {
+  expect mended("re-", "cover.", elsewhere: "recover or re-cover") == "re-cover."
+  expect mended("10-", "20.", elsewhere: "1020") == "10-20."
+  expect mended("pre-", "and post-war.") == "pre- and post-war."
+  expect mended("some--", "thing.", elsewhere: "something") == "some-- thing."
+  expect mended("some -", "thing.", elsewhere: "something") == "some - thing."
+  expect mended("some-thing", "else.", elsewhere: "something") == "some-thing else."
+}
+
+test "a word is mended across columns and pages" {
+  document = """
+    The committee has      tee will meet in the
+    said that a commit-    village, at the vil-
+    \u{c}lage hall.
+    """
+
+  expect paragraphs_of(document)
+    == ["The committee has said that a committee will meet in the village, at the village hall."]
+}

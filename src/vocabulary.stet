@@ -1,0 +1,48 @@
+// The evidence for mending a broken word: the words that are known to be whole.
+import unicode
+
+pub type Vocabulary {
+  pub readonly words: Set<Text>,
+  pub readonly compounds: Set<Text>,  // pairs of words that are known with a hyphen between them
+}
+
+pub fn Vocabulary.new(whole_words: [Str]) -> Vocabulary {
+  // Nothing is known but what was given.
+  claim every known in result.words {
+    any word in whole_words { keys(word).has(known) }
+  }
+
+  Vocabulary {
+    words: Set.of(whole_words.flat_map(keys)),
+    compounds: Set.of(whole_words.flat_map(compound_keys)),
+  }
+}
+
+pub fn is_word_char(c: Char) -> Bool {
+  unicode.is_letter(c)
+    or unicode.is_digit(c)
+    or unicode.category(c) is :nonspacing_mark | :spacing_mark
+}
+
+// Case, ligatures and the way that an accent was typed don't make a different word.
+pub fn key(word: Str) -> Text {
+  if word.bytes.is_ascii() { word.lower_ascii() } else { unicode.name_key(unicode.nfkc(word)) }
+}
+
+// The keys of a word's runs of letters and digits.
+fn keys(word: Str) -> List<Text> {
+  unicode.split_where(word, c => not is_word_char(c)).filter(run => not run.is_empty()).map(key)
+}
+
+// The keys of each two runs that have just a hyphen between them.
+fn compound_keys(word: Str) -> List<Text> {
+  parts = unicode.split_where(word, c => c is '-' | '\u{2010}')
+  var found = List<Text>()
+  for at in 1..parts.size {
+    before = unicode.split_suffix_where(parts[at - 1], is_word_char).1
+    after = unicode.split_prefix_where(parts[at], is_word_char).0
+    found.push(key("{before}-{after}"))
+  }
+
+  found
+}
