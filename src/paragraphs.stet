@@ -23,11 +23,17 @@ pub fn split(blocks: [Block]) -> List<Paragraph> {
   lines = blocks.flat_map(block => block.lines)
   fits = blocks.flat_map(block => List.filled_by(block.lines.size, index => fit_of(block, index)))
   var paragraphs = List<Paragraph>(), start = 0
-  for at in 1..=lines.size {
-    if at == lines.size or starts_paragraph(lines[start..=at], fits[start..=at]) {
-      paragraphs.push(Paragraph { lines: lines[start..at] })
-      start = at
+  while start < lines.size {
+    invariant 0 <= start <= lines.size
+    invariant identical(paragraphs.flat_map(paragraph => paragraph.lines), lines[..start])
+
+    var end = start + 1
+    while end < lines.size and not starts_paragraph(lines[start..=end], fits[start..=end]) {
+      end += 1
     }
+
+    paragraphs.push(Paragraph { lines: lines[start..end] })
+    start = end
   }
 
   paragraphs
