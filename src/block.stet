@@ -2,10 +2,15 @@
 import ./geometry { Rect, Span }
 import ./source { Line }
 
-pub table Role | is_one_paragraph: Bool {
-  headline     | true
-  subheading   | true
-  body         | false
+// Where in the report a block's text goes.
+pub type Section = prose | removed
+
+pub table Role | section: Section | is_one_paragraph: Bool {
+  headline     | :prose           | true
+  subheading   | :prose           | true
+  body         | :prose           | false
+  header       | :removed         | true
+  footer       | :removed         | true
 }
 
 pub data Block {
@@ -14,6 +19,11 @@ pub data Block {
   role: Role = :body,
   is_in_column: Bool = false,  // whether a channel runs beside it
 } where lines.size > 0
+
+// One block of all these lines, or no block if there are none.
+pub fn whole(lines: [Line], role: Role) -> List<Block> {
+  if lines.is_empty() { [] } else { [Block { lines, column: source.extent(lines), role }] }
+}
 
 pub fn Block.first_line(self) -> read Line { @lines[0] }
 

@@ -8,6 +8,7 @@ data Thread { story: Int, blocks: List<Int> }
 
 type Flow {
   threads: List<Thread> = [],
+  apart: List<List<Int>> = [],  // the threads that belong to no story
   story_count: Int = 1,
   story: Int = 0,  // the story that's being read
   current: Int? = none,  // the thread that the next text continues, unless it shows otherwise
@@ -28,15 +29,18 @@ pub fn threads(blocks: [Labeled]) -> List<List<Int>> {
         flow.add_alone(index)
       }
       :body => flow.add_body(blocks, index)
+      :header | :footer => flow.add_apart(index)
     }
   }
 
-  flow.threads.sorted_by(thread => thread.story).map(thread => thread.blocks)
+  flow.threads.sorted_by(thread => thread.story).map(thread => thread.blocks) + flow.apart
 }
 
 fn Flow.add_alone(edit self, index: Int) {
   @threads.push(Thread { story: @story, blocks: [index] })
 }
+
+fn Flow.add_apart(edit self, index: Int) { @apart.push([index]) }
 
 fn Flow.start_story(edit self, blocks: [Labeled]) {
   @leave_thread(blocks)

@@ -4,6 +4,12 @@ import ./source
 
 // The paragraphs of the text that's printed for a document.
 pub fn paragraphs_of(document: Str, word_list: Str = "") -> List<Text> {
-  printed = report.text(reading.restore(source.read_pages(document), word_list))
+  printed_lines(document, word_list, :text)
+}
+
+pub fn removed_from(document: Str) -> List<Text> { printed_lines(document, "", :removed) }
+
+fn printed_lines(document: Str, word_list: Str, part: report.Part) -> List<Text> {
+  printed = report.part(reading.restore(source.read_pages(document), word_list), part)
   printed.lines().filter(line => not line.is_empty()).map(line => "{line}")
 }

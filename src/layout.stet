@@ -5,9 +5,8 @@ import ./source { Line }
 
 // The blocks come from the top down, and from left to right where they're side by side.
 pub fn divide(lines: [Line]) -> List<Block> {
-  if lines.is_empty() { return [] }
   bands = channels.tallest(lines)
-  if bands.is_empty() { return [Block { lines, column: source.extent(lines) }] }
+  if bands.is_empty() { return block.whole(lines, :body) }
 
   var blocks = List<Block>(), done = 0
   for band in bands {
@@ -22,6 +21,6 @@ pub fn divide(lines: [Line]) -> List<Block> {
 
 fn side_by_side(take left: List<Block>, take right: List<Block>) -> List<Block> {
   var blocks = left + right
-  for edit block in blocks { block.is_in_column = true }
+  for edit member in blocks { member.is_in_column = true }
   blocks
 }

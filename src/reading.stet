@@ -1,11 +1,12 @@
 // Puts a document's words in the order in which they're read.
 import unicode
-import ./block { Label, Labeled, Role }
+import ./block { Block, Label, Labeled, Role }
 import ./flow
 import ./headings
 import ./hyphens
 import ./layout
 import ./paragraphs { Paragraph }
+import ./running { Margins }
 import ./source { Page }
 import ./vocabulary { Vocabulary }
 
@@ -22,15 +23,22 @@ pub data Reading {
 // `word_list` has the words that the user vouches for, with blanks between them.
 pub fn restore(pages: [Page], word_list: Str = "") -> Reading {
   var blocks = List<Labeled>()
-  for page in pages {
-    for index, block in headings.separate(layout.divide(page.lines)) {
-      blocks.push(Labeled { label: Label { page: page.number, number: index + 1 }, block })
+  for index, page in pages {
+    for at, found in page_blocks(page, running.margins(pages, index)) {
+      blocks.push(Labeled { label: Label { page: page.number, number: at + 1 }, block: found })
     }
   }
 
   passages = flow.threads(blocks).map(thread => passage_of(blocks, thread))
   vocabulary = gather_vocabulary(passages, word_list)
   Reading { page_count: pages.size, blocks, passages, vocabulary }
+}
+
+fn page_blocks(page: Page, margins: Margins) -> List<Block> {
+  end = page.lines.size - margins.footer
+  block.whole(page.lines[..margins.header], :header)
+    + headings.separate(layout.divide(page.lines[margins.header..end]))
+    + block.whole(page.lines[end..], :footer)
 }
 
 // The pieces of broken words are left out, or they could vouch for each other.

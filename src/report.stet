@@ -1,42 +1,54 @@
 // Writes a reading out.
-import ./block { Role }
+import ./block { Role, Section }
 import ./hyphens
 import ./map
 import ./reading { Passage, Reading }
 import ./vocabulary { Vocabulary }
 
-pub type Part = text | map
+pub type Part = text | removed | map
 
 pub fn whole(reading: Reading) -> Text {
-  sections([text(reading), titled("Map", map.text(reading))])
+  spaced([
+    part(reading, :text),
+    titled("Removed headers and footers", part(reading, :removed)),
+    titled("Map", part(reading, :map)),
+  ])
 }
 
 pub fn part(reading: Reading, wanted: Part) -> Text {
   match wanted {
-    :text => text(reading)
+    :text => spaced(passages_in(reading, :prose))
+    :removed => passages_in(reading, :removed).join("")
     :map => map.text(reading)
   }
 }
 
+fn passages_in(reading: Reading, section: Section) -> List<Text> {
+  reading.passages.filter_map(passage => {
+    if passage.role.section == section { passage_text(passage, reading.vocabulary) } else { none }
+  })
+}
+
 // Each paragraph is one line, with a blank line before the next.
-pub fn text(reading: Reading) -> Text {
-  sections(reading.passages.map(passage => passage_text(passage, reading.vocabulary)))
-}
-
 fn passage_text(passage: Passage, known: Vocabulary) -> Text {
-  sections(passage.paragraphs.map(paragraph => {
-    words = hyphens.spellings(paragraph).map(word => word.text(known))
-    "{prefix(passage.role)}{words.join(" ")}\n"
-  }))
+  lines = passage.paragraphs.map(paragraph => {
+    hyphens.spellings(paragraph).map(word => word.text(known)).join(" ") + "\n"
+  })
+
+  prefix(passage) + spaced(lines)
 }
 
-table prefix(role: Role) -> Str {
-  :headline   => "# "
-  :subheading => "## "
-  :body       => ""
+// What's been taken out of the prose has its number on the map.
+fn prefix(passage: Passage) -> Text {
+  match passage.role {
+    :headline => "# "
+    :subheading => "## "
+    :body => ""
+    :header | :footer => "[{passage.labels[0].text()}] "
+  }
 }
 
-fn sections(texts: [Text]) -> Text { texts.filter(section => not section.is_empty()).join("\n") }
+fn spaced(texts: [Text]) -> Text { texts.filter(text => not text.is_empty()).join("\n") }
 
 fn titled(title: Str, body: Str) -> Text {
   if body.is_empty() { "" } else { "==== {title} ====\n\n{body}" }

@@ -1,0 +1,141 @@
+// Finds running headers and footers: lines at the edge of a page that nearby pages repeat, or that
+// give the page's number.
+import unicode
+import ./source { Line, Page, touches_previous }
+import ./wording
+
+const max_margin_lines = 3
+
+// Left and right pages may have different headers, so a header's twin can be two pages away.
+const max_page_distance = 2
+
+type Edge = top | bottom
+
+// How many of a page's lines are its header, and how many are its footer.
+pub data Margins { header: Int, footer: Int }
+
+// A line from the same edge of the page that's `distance` pages later.
+data Neighbor { line: read Line, distance: Int }
+
+pub fn margins(pages: [Page], index: Int) -> Margins {
+  // No line is in both.
+  claim result.header >= 0 and result.footer >= 0
+  claim result.header + result.footer <= pages[index].lines.size
+
+  header = margin_size(pages, index, :top)
+  footer = margin_size(pages, index, :bottom)
+  Margins { header, footer: min(footer, pages[index].lines.size - header) }
+}
+
+fn margin_size(pages: [Page], index: Int, edge: Edge) -> Int {
+  claim 0 <= result <= pages[index].lines.size
+
+  page = pages[index]
+  lines = page.lines
+  nearby = neighbors(pages, index, edge)
+  var running = 0
+  while running < min(max_margin_lines, lines.size)
+      and is_running(lines[inward(lines, edge, running)], page.number, nearby) {
+    running += 1
+  }
+
+  // A blank row shows where the margin ends.
+  for size in reverse 1..=running {
+    below = if edge is :top { size } else { lines.size - size }
+    if size < lines.size and not touches_previous(lines, below) { return size }
+  }
+
+  if running > 0 and is_unmistakable(lines[inward(lines, edge, 0)], nearby) { 1 } else { 0 }
+}
+
+// The index of the line that's `depth` lines in from an edge.
+fn inward(lines: [Line], edge: Edge, depth: Int) -> Int {
+  if edge is :top { depth } else { lines.size - 1 - depth }
+}
+
+fn neighbors(pages: [Page], index: Int, edge: Edge) -> List<Neighbor> {
+  var found = List<Neighbor>()
+  for distance in -max_page_distance..=max_page_distance {
+    if distance != 0 and pages.get(index + distance) is some(page) {
+      for depth in 0..min(max_margin_lines, page.lines.size) {
+        found.push(Neighbor { line: page.lines[inward(page.lines, edge, depth)], distance })
+      }
+    }
+  }
+
+  found
+}
+
+fn is_running(line: Line, page_number: Int, nearby: [Neighbor]) -> Bool {
+  if nearby.any(other => repeats(line, other)) or phrases(line).any(is_page_label) { return true }
+  if line.words.size == 1 and is_page_sized(line.first_word()) { return true }
+  number = outer_number(line) else return false
+  (page_number > 1 and number == page_number)
+    or nearby.any(other => outer_number(other.line) == number + other.distance)
+}
+
+// With no blank row to set it apart, a line needs more than one chance repeat.
+fn is_unmistakable(line: Line, nearby: [Neighbor]) -> Bool {
+  twins = nearby.filter(other => repeats(line, other))
+  phrases(line).any(is_page_label)
+    or twins.any(other => numbers(other.line) != numbers(line))
+    or (twins.size >= 2 and line.words.size >= 2 and not wording.starts_lower(line))
+}
+
+// Whether two lines have the same words in any order, apart from a page number that has moved on.
+fn repeats(line: Line, other: Neighbor) -> Bool {
+  if line.words.size != other.line.words.size or names(line) != names(other.line) { return false }
+  theirs = Set.of(numbers(other.line))
+  numbers(line).all(number => theirs.has(number) or theirs.has(number + other.distance))
+}
+
+fn names(line: Line) -> List<Text> {
+  line.words
+    .filter(word => number_in(word.text) is none)
+    .map(word => unicode.lower(word.text))
+    .sorted()
+}
+
+fn numbers(line: Line) -> List<Int> { line.words.filter_map(word => number_in(word.text)) }
+
+// Reads "3", "-3-" or "[3]". A longer number than any page's counts as a name.
+fn number_in(word: Str) -> Int? {
+  digits = unicode.trim_where(word, c => wording.is_one_of(c, "-–—[]()"))
+  if digits.size <= 9 { digits.parse_digits(10) } else { none }
+}
+
+// A number alone on a line is taken for the page's, unless it could be a year.
+fn is_page_sized(word: Str) -> Bool { number_in(word) is some(number) and number < 1000 }
+
+// A number that stands by itself at either end of a line.
+fn outer_number(line: Line) -> Int? {
+  parts = phrases(line)
+  lone_number(parts[parts.size - 1]) else lone_number(parts[0])
+}
+
+fn lone_number(phrase: [Str]) -> Int? {
+  [word] = phrase else return none
+  number_in(word)
+}
+
+// "Page 3", "Page 3 of 8" or "- 3 -".
+fn is_page_label(phrase: [Str]) -> Bool {
+  match phrase {
+    [word, number] | [word, number, "of", _] => {
+      word.equals_no_case_ascii("page") and number_in(number) is not none
+    }
+    [before, number, after] => before == after and "-–—".contains(before) and is_page_sized(number)
+    else => false
+  }
+}
+
+// A line's words, divided at each gap of three blanks or more.
+fn phrases(line: Line) -> List<List<Str>> {
+  var parts = List<List<Str>>()
+  for index, word in line.words {
+    if index == 0 or line.gap_before(index) >= 3 { parts.push([]) }
+    parts[parts.size - 1].push(word.text)
+  }
+
+  parts
+}

@@ -1,0 +1,50 @@
+import ./helpers { paragraphs_of, removed_from }
+
+test "headers and footers are listed, and don't interrupt a paragraph" {
+  document = """
+    The Gazette        March 2024
+
+    The hall is mended at last and
+
+    Printed by Smith      11
+    \u{c}March 2024        The Gazette
+
+    will open again on Friday.
+
+    12      Printed by Smith
+    """
+
+  expect paragraphs_of(document) == ["The hall is mended at last and will open again on Friday."]
+  expect removed_from(document) == [
+    "[1.1] The Gazette March 2024",
+    "[1.3] Printed by Smith 11",
+    "[2.1] March 2024 The Gazette",
+    "[2.3] 12 Printed by Smith",
+  ]
+}
+
+test "a page number needs no twin" {
+  footer = each("7", "- 7 -", "-7-", "Page 7", "Page 7 of 9")
+  expect removed_from("The hall is mended.\n\n   {footer}") == ["[1.2] {footer}"]
+}
+
+test "headers with different titles are known by their numbers" {
+  expect removed_from("Sport     14\n\nWe won.\u{c}15     Letters\n\nDear Sir.")
+    == ["[1.1] Sport 14", "[2.1] 15 Letters"]
+}
+
+test "a header that touches the text is removed if its number moves on" {
+  expect removed_from("Gazette 1\nWe won.\u{c}Gazette 2\nDear Sir.")
+    == ["[1.1] Gazette 1", "[2.1] Gazette 2"]
+}
+
+test "text that happens to repeat, or to end in a number, stays" {
+  document = each(
+    "We met twice last\nyear.\u{c}We will meet next\nyear.",
+    "One.\nTwo.\nThree.\nFour.\u{c}One.\nTwo.\nThree.\nFour.",
+    "We won.\n\nFinal score 4\u{c}We lost.\n\nFinal score 9",
+    "2024\n\nIt was a good year.",
+  )
+
+  expect removed_from(document).is_empty()
+}
