@@ -1,5 +1,6 @@
 // Finds the blank channels that run down between columns.
 import unicode
+import ./drawing { Rule }
 import ./gutters
 import ./headings
 import ./source { Line, touches_previous }
@@ -15,12 +16,12 @@ pub fn Channel.height(self) -> Int { @end - @first }
 
 // The tallest channels between columns that have no line in common, from the top down. Taking the
 // tallest first keeps a column whole, where a headline beside it interrupts the others.
-pub fn tallest(lines: [Line]) -> List<Channel> {
+pub fn tallest(lines: [Line], rules: [Rule]) -> List<Channel> {
   if lines.size < 2 { return [] }
 
   // Among equals the middle one wins, so that cutting a page again and again halves it.
   span = source.extent(lines)
-  candidates = clear_runs(lines)
+  candidates = clear_runs(lines, rules)
     .flat_map(run => between_headlines(lines, trimmed(lines, run), span.right))
     .sorted_by(channel => {
       (-channel.height(), (2 * channel.column - span.left - span.right).abs())
@@ -45,18 +46,30 @@ data Track {
   last_wide_gap: Int? = none,  // the last line in which a word began here after a wide gap
 }
 
+// Ends the run at line `at`, so that the next one can begin at line `next`.
+fn Track.close(edit self, edit runs: List<Channel>, column: Int, at: Int, next: Int) {
+  if @has_word_start { runs.push(Channel { column, first: @first, end: at }) }
+  self = Track { first: next }
+}
+
 // Every longest run of lines with two blanks before some column, at which a word begins.
-fn clear_runs(lines: [Line]) -> List<Channel> {
+fn clear_runs(lines: [Line], rules: [Rule]) -> List<Channel> {
   span = source.extent(lines)
   var tracks = List.filled(span.width() + 2, Track {}), runs = List<Channel>()
   for at, line in lines {
+    for rule in drawing.rules_between(rules, lines[max(at - 1, 0)].row, line.row) {
+      for column in max(rule.span.left + 2, span.left)..min(rule.span.right, span.right) {
+        tracks[column - span.left].close(edit runs, column, at, next: at)
+      }
+    }
+
     usual = wording.usual_gap(line)
     for index, word in line.words {
       for column in word.span.left + 1..=last_blocked(line, index) {
         edit track = tracks[column - span.left]
-        if is_squeezed(lines, at, index, column, track) { continue }
-        if track.has_word_start { runs.push(Channel { column, first: track.first, end: at }) }
-        track = Track { first: at + 1 }
+        if not is_squeezed(lines, at, index, column, track) {
+          track.close(edit runs, column, at, next: at + 1)
+        }
       }
 
       edit track = tracks[word.span.left - span.left]
@@ -67,10 +80,8 @@ fn clear_runs(lines: [Line]) -> List<Channel> {
     }
   }
 
-  for offset, track in tracks {
-    if track.has_word_start {
-      runs.push(Channel { column: span.left + offset, first: track.first, end: lines.size })
-    }
+  for offset in 0..tracks.size {
+    tracks[offset].close(edit runs, span.left + offset, lines.size, next: lines.size)
   }
 
   runs.filter(run => run.column > span.left and run.height() >= 2)

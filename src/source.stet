@@ -1,16 +1,18 @@
 // Turns text into pages of words, each of which knows where it stands.
 import unicode
-import ./geometry { Span }
+import ./drawing { Drawing, Grid, Rule }
+import ./geometry { Rect, Span }
 
 const tab_stop = 8
 
-// A run of characters between blanks. `id` counts the words from the start of the document.
+// A run of characters between blanks or drawn lines. `id` counts the words from the start of the
+// document.
 pub data Word { id: Int, text: Str, span: Span }
 
 // Words that share a row, from left to right. A blank row has no Line.
 pub data Line { row: Int, words: List<Word> } where words.size > 0
 
-pub data Page { number: Int, lines: List<Line> }
+pub data Page { number: Int, lines: List<Line>, boxes: List<Rect>, rules: List<Rule> }
 
 pub type PageLength = Int where it >= 1, "has to be at least 1"
 
@@ -79,22 +81,36 @@ pub fn read_pages(text: Str, page_length: PageLength? = none) -> List<Page> {
 }
 
 fn read_page(number: Int, rows: [Str], edit next_id: Int) -> Page {
+  drawn = drawing.find(grid_of(rows))
   var lines = List<Line>()
   for row, text in rows {
-    words = read_words(text, next_id)
+    words = read_words(text, row, drawn, next_id)
     next_id += words.size
     if words.size > 0 { lines.push(Line { row, words }) }
   }
 
-  Page { number, lines }
+  Page { number, lines, boxes: drawn.boxes, rules: drawn.rules }
 }
 
-fn read_words(text: Str, first_id: Int) -> List<Word> {
+fn grid_of(rows: [Str]) -> Grid {
+  rows.map(text => {
+    var cells = List<Char>()
+    for c in text.chars {
+      cells.grow_to(column_after(c, cells.size), if c.is_space() { ' ' } else { c })
+    }
+
+    cells
+  })
+}
+
+fn read_words(text: Str, row: Int, drawn: Drawing, first_id: Int) -> List<Word> {
+  from text
+
   var words = List<Word>(), column = 0
   var start = 0, left = 0  // The byte and the column at which the current word began.
   for (at, c) in unicode.char_indices(text) {
     next_column = column_after(c, column)
-    if c.is_space() {
+    if c.is_space() or (drawing.is_stroke(c) and drawn.is_drawn(row, column)) {
       add_word(edit words, first_id, text[start..at], Span { left, right: column })
       start = at + c.utf8_size()
       left = next_column

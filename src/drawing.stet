@@ -1,0 +1,143 @@
+// Finds what's drawn on a page, rather than written: boxes, and rules across and down.
+import ./geometry { Rect, Span }
+
+const min_rule_width = 3
+
+// A page's rows, with a character for each column.
+pub type Grid = List<List<Char>>
+
+pub data Rule { row: Int, span: Span }
+
+// `boxes` and `rules` are in order from the top. A box's edges aren't among the rules.
+pub data Drawing { boxes: List<Rect>, rules: List<Rule>, ink: List<List<Bool>> }
+
+pub fn Drawing.is_drawn(self, row: Int, column: Int) -> Bool { @ink[row].get(column) == true }
+
+// The only characters that can ever be part of a drawing.
+pub fn is_stroke(c: Char) -> Bool { is_horizontal(c) or c == '|' }
+
+fn is_box_drawing(c: Char) -> Bool { c is '\u{2500}'..='\u{257f}' }
+
+fn is_horizontal(c: Char) -> Bool {
+  c is '-' | '=' | '_' | '~' | '*' | '#' | '+' or is_box_drawing(c)
+}
+
+fn is_vertical(c: Char) -> Bool { c is '|' | '+' or is_box_drawing(c) }
+
+// All around the page is blank.
+fn cell(grid: Grid, row: Int, column: Int) -> Char {
+  cells = grid.get(row) else return ' '
+  cells.get(column) else ' '
+}
+
+pub fn find(grid: Grid) -> Drawing {
+  var drawing = Drawing {
+    boxes: [],
+    rules: [],
+    ink: grid.map(cells => List.filled(cells.size, false)),
+  }
+
+  for row, cells in grid {
+    for column, c in cells {
+      if is_stroke(c)
+          and not drawing.is_drawn(row, column)
+          and box_at(grid, row, column) is some(box) {
+        drawing.add_box(grid, box)
+      }
+    }
+
+    drawing.add_rules(grid, row)
+    for column, c in cells {
+      if is_box_drawing(c) or (c == '|' and joins_vertical(grid, row, column)) {
+        drawing.ink[row][column] = true
+      }
+    }
+  }
+
+  drawing
+}
+
+fn joins_vertical(grid: Grid, row: Int, column: Int) -> Bool {
+  is_vertical(cell(grid, row - 1, column)) or is_vertical(cell(grid, row + 1, column))
+}
+
+// A box of stars or hashes has them all around.
+fn is_side(c: Char, corner: Char) -> Bool {
+  if corner is '*' | '#' { c == corner } else { is_vertical(c) }
+}
+
+// The box whose top left corner is here. Its top edge may have a title in it.
+fn box_at(grid: Grid, top: Int, left: Int) -> Rect? {
+  corner = cell(grid, top, left)
+  is_corner = is_side(corner, corner)
+    and is_horizontal(corner)
+    and is_horizontal(cell(grid, top, left + 1))
+    and not is_horizontal(cell(grid, top, left - 1))
+    and not is_side(cell(grid, top - 1, left), corner)
+
+  if not is_corner { return none }
+
+  var bottom = top, right = left
+  while is_side(cell(grid, bottom + 1, left), corner) { bottom += 1 }
+  while is_horizontal(cell(grid, bottom, right + 1)) { right += 1 }
+  if bottom - top < 2 or right - left < min_rule_width { return none }
+  for row in top..=bottom {
+    if not is_side(cell(grid, row, right), corner) { return none }
+  }
+
+  Rect { top, bottom, span: Span { left, right: right + 1 } }
+}
+
+fn Drawing.add_box(edit self, grid: Grid, box: Rect) {
+  left = box.span.left
+  right = box.span.right - 1
+  for row in box.top..=box.bottom {
+    @ink[row][left] = true
+    @ink[row][right] = true
+  }
+
+  @ink[box.bottom][left..right].fill(true)
+
+  var title_left = left, title_right = right
+  while title_left < right and is_horizontal(grid[box.top][title_left]) { title_left += 1 }
+  while title_right > title_left and is_horizontal(grid[box.top][title_right - 1]) {
+    title_right -= 1
+  }
+
+  @ink[box.top][left..title_left].fill(true)
+  @ink[box.top][title_right..right].fill(true)
+  @boxes.push(box)
+}
+
+fn Drawing.add_rules(edit self, grid: Grid, row: Int) {
+  var left = 0
+  while left < grid[row].size {
+    var right = left
+    while is_horizontal(cell(grid, row, right)) and not @is_drawn(row, right) { right += 1 }
+    if right - left >= min_rule_width
+        and @is_clear(grid, row, left - 1, -1)
+        and @is_clear(grid, row, right, 1) {
+      @ink[row][left..right].fill(true)
+      @rules.push(Rule { row, span: Span { left, right } })
+    }
+
+    left = right + 1
+  }
+}
+
+// Whether no text comes within two cells, which tells a rule from a dash or a blank to fill in.
+fn Drawing.is_clear(self, grid: Grid, row: Int, column: Int, direction: Int) -> Bool {
+  for at in [column, column + direction] {
+    c = cell(grid, row, at)
+    if c == '|' or @is_drawn(row, at) { return true }
+    if c != ' ' { return false }
+  }
+
+  true
+}
+
+// The rules in rows `top..end`.
+pub fn rules_between(rules: [Rule], top: Int, end: Int) -> [Rule] {
+  below = rules[rules.partition_point(rule => rule.row < top)..]
+  below[..below.partition_point(rule => rule.row < end)]
+}
