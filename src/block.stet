@@ -3,12 +3,13 @@ import ./geometry { Rect, Span }
 import ./source { Line }
 
 // Where in the report a block's text goes.
-pub type Section = prose | removed
+pub type Section = prose | sidebars | removed
 
 pub table Role | section: Section | is_one_paragraph: Bool {
   headline     | :prose           | true
   subheading   | :prose           | true
   body         | :prose           | false
+  sidebar      | :sidebars        | false
   header       | :removed         | true
   footer       | :removed         | true
 }
@@ -18,6 +19,7 @@ pub data Block {
   column: Span,  // The columns that its text was set in, which its own lines may not fill.
   role: Role = :body,
   is_in_column: Bool = false,  // whether a channel runs beside it
+  holes: List<Rect> = [],      // the boxes and insets that its text flows around
 } where lines.size > 0
 
 // One block of all these lines, or no block if there are none.
@@ -31,7 +33,24 @@ pub fn Block.last_line(self) -> read Line { @lines[@lines.size - 1] }
 
 // Lines `first..end` as a block of their own.
 pub fn Block.part(self, first: Int, end: Int, role: Role) -> Block {
-  Block { lines: @lines[first..end], column: @column, role, is_in_column: @is_in_column }
+  Block {
+    lines: @lines[first..end],
+    column: @column,
+    role,
+    is_in_column: @is_in_column,
+    holes: @holes,
+  }
+}
+
+// Whether a hole lies between line `index` and the one before, which explains the blank rows there.
+pub fn Block.has_hole_before(self, index: Int) -> Bool {
+  0 < index < @lines.size
+    and @holes.any(hole => @lines[index - 1].row < hole.top and hole.bottom < @lines[index].row)
+}
+
+// Whether the author left a blank row before line `index`.
+pub fn Block.has_blank_before(self, index: Int) -> Bool {
+  index > 0 and not source.touches_previous(@lines, index) and not @has_hole_before(index)
 }
 
 pub fn Block.rect(self) -> Rect {

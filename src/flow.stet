@@ -1,6 +1,6 @@
 // Decides which block continues which.
 import unicode
-import ./block { Block, Labeled }
+import ./block { Block, Labeled, Role }
 import ./wording
 
 // Blocks that are read one after another, as indexes. A story is a headline and all that it heads.
@@ -8,7 +8,8 @@ data Thread { story: Int, blocks: List<Int> }
 
 type Flow {
   threads: List<Thread> = [],
-  apart: List<List<Int>> = [],  // the threads that belong to no story
+  apart: List<List<Int>> = [],         // the threads that belong to no story
+  last_aside: Map<Role, Int> = Map(),  // for each kind of aside, its latest thread in `apart`
   story_count: Int = 1,
   story: Int = 0,  // the story that's being read
   current: Int? = none,  // the thread that the next text continues, unless it shows otherwise
@@ -29,6 +30,7 @@ pub fn threads(blocks: [Labeled]) -> List<List<Int>> {
         flow.add_alone(index)
       }
       :body => flow.add_body(blocks, index)
+      :sidebar => flow.add_aside(blocks, index)
       :header | :footer => flow.add_apart(index)
     }
   }
@@ -41,6 +43,26 @@ fn Flow.add_alone(edit self, index: Int) {
 }
 
 fn Flow.add_apart(edit self, index: Int) { @apart.push([index]) }
+
+// An aside only continues the last one of its kind, and only if it finishes that one's sentence.
+fn Flow.add_aside(edit self, blocks: [Labeled], index: Int) {
+  entry = blocks[index]
+  if @last_aside.get(entry.block.role) is some(thread)
+      and @apart[thread].last() is some(end)
+      and finishes(entry, blocks[end]) {
+    @apart[thread].push(index)
+  } else {
+    @last_aside[entry.block.role] = @apart.size
+    @add_apart(index)
+  }
+}
+
+// Whether a block starts in the middle of a sentence that `earlier` could have left unfinished.
+fn finishes(entry: Labeled, earlier: Labeled) -> Bool {
+  is_open(earlier.block)
+    and wording.starts_lower(entry.block.first_line())
+    and entry.label.page - earlier.label.page <= 1
+}
 
 fn Flow.start_story(edit self, blocks: [Labeled]) {
   @leave_thread(blocks)
@@ -74,9 +96,7 @@ fn Flow.resumes_interrupted(self, blocks: [Labeled], entry: Labeled) -> Bool {
   if @current is some(thread) and is_open(blocks[@end_of(thread)].block) { return false }
   waiting = @interrupted.last() else return false
   end = blocks[@end_of(waiting)]
-  if wording.starts_lower(entry.block.first_line()) {
-    return entry.label.page - end.label.page <= 1
-  }
+  if finishes(entry, end) { return true }
 
   // A sentence may also go on with a name, but not right under a heading.
   @current is not none and entry.label.page == end.label.page and is_cut_off(end.block)

@@ -109,19 +109,20 @@ fn is_just_above(block: Block, next: Block) -> Bool {
   0 < next.first_line().row - block.last_line().row <= max_rows_to_text
 }
 
+fn changes_to_capitals(previous: Line, line: Line) -> Bool {
+  is_capitals(line) and not is_capitals(previous) and not wording.is_open(previous)
+}
+
 // A heading needs text below it, so the last lines can only be one if `heads_next`.
 fn split_at_headings(block: Block, heads_next: Bool) -> List<Block> {
   lines = block.lines
   var parts = List<Block>(), done = 0, at = 0
   while at < lines.size {
-    may_start = at == done
-      or not touches_previous(lines, at)
-      or (not wording.is_open(lines[at - 1])
-        and is_capitals(lines[at])
-        and not is_capitals(lines[at - 1]))
-
+    may_start =
+      at == done or block.has_blank_before(at) or changes_to_capitals(lines[at - 1], lines[at])
     end = at + if may_start { heading_size(lines[at..], block.column.right) } else { 0 }
-    if end == at or (end == lines.size and not heads_next) {
+    is_cut_short = block.has_hole_before(end) and not is_title_case(lines[at])
+    if end == at or is_cut_short or (end == lines.size and not heads_next) {
       at += 1
       continue
     }

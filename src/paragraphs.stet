@@ -39,14 +39,25 @@ pub fn split(blocks: [Block]) -> List<Paragraph> {
   paragraphs
 }
 
+// Where a hole pushes a line aside or down, the space that it leaves says nothing.
 fn fit_of(block: Block, index: Int) -> Fit {
-  line = block.lines[index]
-  Fit {
-    indent: line.span().left - block.column.left,
-    room: block.column.right - line.span().right,
+  row = block.lines[index].row
+  span = block.lines[index].span()
+  var fit = Fit {
+    indent: span.left - block.column.left,
+    room: block.column.right - span.right,
     measure: block.column.width(),
-    follows_blank: index > 0 and not source.touches_previous(block.lines, index),
+    follows_blank: block.has_blank_before(index),
   }
+
+  for hole in block.holes {
+    if hole.top - 1 <= row <= hole.bottom + 1 {
+      if hole.span.right <= span.left { fit.indent = 0 }
+      if hole.span.left >= span.right { fit.room = max(hole.span.left - span.right - 2, 0) }
+    }
+  }
+
+  fit
 }
 
 // Whether the last of `lines` starts a new paragraph. The others are the paragraph so far.

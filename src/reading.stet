@@ -37,7 +37,7 @@ pub fn restore(pages: [Page], word_list: Str = "") -> Reading {
 fn page_blocks(page: Page, margins: Margins) -> List<Block> {
   end = page.lines.size - margins.footer
   block.whole(page.lines[..margins.header], :header)
-    + headings.separate(layout.divide(page.lines[margins.header..end], page.rules))
+    + headings.separate(layout.divide_page(page.lines[margins.header..end], page.boxes, page.rules))
     + block.whole(page.lines[end..], :footer)
 }
 

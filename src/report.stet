@@ -17,7 +17,10 @@ pub fn whole(reading: Reading) -> Text {
 
 pub fn part(reading: Reading, wanted: Part) -> Text {
   match wanted {
-    :text => spaced(passages_in(reading, :prose))
+    :text => spaced([
+      spaced(passages_in(reading, :prose)),
+      titled("Sidebars", spaced(passages_in(reading, :sidebars))),
+    ])
     :removed => passages_in(reading, :removed).join("")
     :map => map.text(reading)
   }
@@ -44,7 +47,7 @@ fn prefix(passage: Passage) -> Text {
     :headline => "# "
     :subheading => "## "
     :body => ""
-    :header | :footer => "[{passage.labels[0].text()}] "
+    :sidebar | :header | :footer => "[{passage.labels[0].text()}] "
   }
 }
 

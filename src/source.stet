@@ -56,6 +56,34 @@ pub fn cut_at(lines: [Line], column: Int) -> (List<Line>, List<Line>) {
   (left, right)
 }
 
+pub fn word_count(lines: [Line]) -> Int { lines.sum(line => line.words.size) }
+
+// How many of the lines are above `row`.
+fn count_above(lines: [Line], row: Int) -> Int { lines.partition_point(line => line.row < row) }
+
+// The whole lines that run through a rectangle.
+pub fn in_rows(lines: [Line], rect: Rect) -> [Line] {
+  lines[count_above(lines, rect.top)..count_above(lines, rect.bottom + 1)]
+}
+
+// The words that start inside a rectangle.
+pub fn inside(lines: [Line], rect: Rect) -> List<Line> {
+  keeping(in_rows(lines, rect), word => rect.span.has(word.span.left))
+}
+
+// Removes the words that start inside a rectangle.
+pub fn erase(edit lines: List<Line>, rect: Rect) {
+  rest = keeping(in_rows(lines, rect), word => not rect.span.has(word.span.left))
+  lines.replace_range(count_above(lines, rect.top), count_above(lines, rect.bottom + 1), rest)
+}
+
+fn keeping(lines: [Line], is_kept: fn(Word) -> Bool) -> List<Line> {
+  lines.filter_map(line => {
+    words = line.words.filter(is_kept)
+    if words.is_empty() { none } else { Line { row: line.row, words } }
+  })
+}
+
 // The columns that some lines cover.
 pub fn extent(lines: [Line]) -> Span {
   require lines.size > 0
