@@ -1,4 +1,5 @@
 // A block is a piece of a page that's read from top to bottom.
+import ./drawing { Rule }
 import ./geometry { Rect, Span }
 import ./source { Line }
 
@@ -51,6 +52,12 @@ pub fn Block.has_hole_before(self, index: Int) -> Bool {
 // Whether the author left a blank row before line `index`.
 pub fn Block.has_blank_before(self, index: Int) -> Bool {
   index > 0 and not source.touches_previous(@lines, index) and not @has_hole_before(index)
+}
+
+// A rule in the block's column, between line `index` and the one before it.
+pub fn Block.rule_before(self, index: Int, rules: [Rule]) -> Rule? {
+  between = drawing.rules_between(rules, @lines[index - 1].row + 1, @lines[index].row)
+  between.first_where(rule => rule.span.overlaps(@column))
 }
 
 pub fn Block.rect(self) -> Rect {

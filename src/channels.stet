@@ -14,19 +14,24 @@ pub data Channel { column: Int, first: Int, end: Int }
 
 pub fn Channel.height(self) -> Int { @end - @first }
 
-// The tallest channels between columns that have no line in common, from the top down. Taking the
-// tallest first keeps a column whole, where a headline beside it interrupts the others.
-pub fn tallest(lines: [Line], rules: [Rule]) -> List<Channel> {
+pub fn Channel.has(self, line: Int) -> Bool { @first <= line < @end }
+
+pub fn Channel.middle(self) -> Int { (@first + @end) / 2 }
+
+// Every channel that might be a gutter, tallest first. Among equals the most central comes first,
+// so that cutting a page again and again halves it.
+pub fn find(lines: [Line], rules: [Rule]) -> List<Channel> {
   if lines.size < 2 { return [] }
 
-  // Among equals the middle one wins, so that cutting a page again and again halves it.
   span = source.extent(lines)
-  candidates = clear_runs(lines, rules)
+  clear_runs(lines, rules)
     .flat_map(run => between_headlines(lines, trimmed(lines, run), span.right))
-    .sorted_by(channel => {
-      (-channel.height(), (2 * channel.column - span.left - span.right).abs())
-    })
+    .sorted_by(channel => (-channel.height(), (2 * channel.column - span.left - span.right).abs()))
+}
 
+// The first gutters among `candidates` that have no line in common, from the top down. Taking the
+// tallest keeps a column whole, where a headline beside it interrupts the others.
+pub fn choose(lines: [Line], candidates: [Channel]) -> List<Channel> {
   var is_taken = List.filled(lines.size, false), chosen = List<Channel>()
   for channel in candidates {
     if is_taken[channel.first..channel.end].has(true) { continue }

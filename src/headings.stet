@@ -95,7 +95,8 @@ pub fn separate(blocks: [Block]) -> List<Block> {
   var separated = List<Block>()
   for index, block in blocks {
     if block.role is :body {
-      heads_next = blocks.get(index + 1) is some(next) and is_just_above(block, next)
+      next = blocks[index + 1..].first_where(later => later.role is :body)
+      heads_next = next is some(text) and could_head(block, text)
       separated.append(split_at_headings(block, heads_next))
     } else {
       separated.push(block)
@@ -105,8 +106,9 @@ pub fn separate(blocks: [Block]) -> List<Block> {
   separated
 }
 
-fn is_just_above(block: Block, next: Block) -> Bool {
+fn could_head(block: Block, next: Block) -> Bool {
   0 < next.first_line().row - block.last_line().row <= max_rows_to_text
+    and (not wording.starts_lower(next.first_line()) or is_title_case(block.last_line()))
 }
 
 fn changes_to_capitals(previous: Line, line: Line) -> Bool {

@@ -3,34 +3,43 @@ import ./block { Block }
 import ./channels
 import ./drawing { Rule }
 import ./geometry { Rect }
+import ./insets
 import ./sidebars { Inset }
 import ./source { Line }
 
 // Divides the part of a page that's between its header and its footer. Boxes come last.
 pub fn divide_page(take lines: List<Line>, boxes: [Rect], rules: [Rule]) -> List<Block> {
-  insets = sidebars.take_boxed(edit lines, boxes)
-  divide_around(lines, insets, rules)
+  boxed = sidebars.take_boxed(edit lines, boxes)
+  divide_around(lines, boxed, rules).flat_map(found => sidebars.separate_ruled(found, rules))
 }
 
-// `lines` no longer has the insets' words.
-fn divide_around(lines: [Line], insets: [Inset], rules: [Rule]) -> List<Block> {
+// `lines` no longer has the words that were lifted.
+fn divide_around(lines: [Line], lifted: [Inset], rules: [Rule]) -> List<Block> {
   var blocks = divide(lines, rules)
   for edit member in blocks {
     rect = member.rect()
-    for inset in insets {
+    for inset in lifted {
       if inset.rect.shares_rows(rect) and inset.rect.span.overlaps(rect.span) {
         member.holes.push(inset.rect)
       }
     }
   }
 
-  blocks + insets.flat_map(inset => sidebars.marked(divide(inset.lines, rules)))
+  blocks + lifted.flat_map(inset => sidebars.marked(divide(inset.lines, rules)))
 }
 
 // The blocks come from the top down, and from left to right where they're side by side.
 fn divide(lines: [Line], rules: [Rule]) -> List<Block> {
-  bands = channels.tallest(lines, rules)
+  candidates = channels.find(lines, rules)
+  bands = channels.choose(lines, candidates)
   if bands.is_empty() { return block.whole(lines, :body) }
+
+  obstacles = insets.find(lines, candidates, bands)
+  if obstacles.size > 0 {
+    var rest = copy lines
+    lifted = sidebars.take_all(edit rest, obstacles)
+    return divide_around(rest, lifted, rules)
+  }
 
   var blocks = List<Block>(), done = 0
   for band in bands {
@@ -44,6 +53,12 @@ fn divide(lines: [Line], rules: [Rule]) -> List<Block> {
 }
 
 fn side_by_side(take left: List<Block>, take right: List<Block>) -> List<Block> {
+  if sidebars.is_margin_column(left, right) {
+    left = sidebars.marked(left)
+  } else if sidebars.is_margin_column(right, left) {
+    right = sidebars.marked(right)
+  }
+
   var blocks = left + right
   for edit member in blocks { member.is_in_column = true }
   blocks

@@ -11,6 +11,7 @@ data Fit {
   room: Int,     // the blank columns after it
   measure: Int,  // the width of its column
   follows_blank: Bool,
+  is_entry: Bool = false,  // whether its block is a list without markers
 }
 
 pub fn split(blocks: [Block]) -> List<Paragraph> {
@@ -21,7 +22,7 @@ pub fn split(blocks: [Block]) -> List<Paragraph> {
   )
 
   lines = blocks.flat_map(block => block.lines)
-  fits = blocks.flat_map(block => List.filled_by(block.lines.size, index => fit_of(block, index)))
+  fits = blocks.flat_map(fits_of)
   var paragraphs = List<Paragraph>(), start = 0
   while start < lines.size {
     invariant 0 <= start <= lines.size
@@ -37,6 +38,12 @@ pub fn split(blocks: [Block]) -> List<Paragraph> {
   }
 
   paragraphs
+}
+
+// A sidebar in which no sentence runs on, such as a list of contents, has an entry on each line.
+fn fits_of(block: Block) -> List<Fit> {
+  is_entry = block.role is :sidebar and not block.lines.any(wording.could_continue)
+  List.filled_by(block.lines.size, index => Fit { ..fit_of(block, index), is_entry })
 }
 
 // Where a hole pushes a line aside or down, the space that it leaves says nothing.
@@ -73,7 +80,7 @@ fn starts_paragraph(lines: [Line], fits: [Fit]) -> Bool {
 
   // A justified line can have gaps as wide as a table's, but its sentence goes on.
   if was_open and wording.starts_lower(line) and not wording.starts_list_item(line) { return false }
-  if fits[last].follows_blank or wording.is_tabular(line) { return true }
+  if fits[last].follows_blank or fits[last].is_entry or wording.is_tabular(line) { return true }
 
   in_list = wording.starts_list_item(lines[0])
   if wording.starts_list_item(line) {

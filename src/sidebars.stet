@@ -1,8 +1,12 @@
 // Tells the text that stands beside a story from the story itself.
 import ./block { Block }
-import ./geometry { Rect }
+import ./drawing { Rule }
+import ./geometry { Rect, Span }
 import ./headings
 import ./source { Line }
+import ./wording
+
+const min_sidebar_lines = 3
 
 // Some text that's been lifted off the page, and the hole that it left.
 pub data Inset { rect: Rect, lines: List<Line> }
@@ -30,4 +34,48 @@ pub fn take_boxed(edit lines: List<Line>, boxes: [Rect]) -> List<Inset> {
 pub fn marked(take blocks: List<Block>) -> List<Block> {
   for edit member in blocks { member.role = :sidebar }
   blocks
+}
+
+// Removes the text of each rectangle from `lines`.
+pub fn take_all(edit lines: List<Line>, rects: [Rect]) -> List<Inset> {
+  var insets = List<Inset>()
+  for rect in rects {
+    insets.push(Inset { rect, lines: source.inside(lines, rect) })
+    source.erase(edit lines, rect)
+  }
+
+  insets
+}
+
+// Whether one side of a channel is a sidebar to the other. It has to be much narrower than the
+// other's main column, and have no sentence that runs into it or out of it.
+pub fn is_margin_column(side: [Block], other: [Block]) -> Bool {
+  [only] = side else return false
+  main = other.max_by(member => source.word_count(member.lines)) else return false
+  only.lines.size >= min_sidebar_lines
+    and main.lines.size >= min_sidebar_lines
+    and 3 * only.column.width() <= 2 * main.column.width()
+    and not wording.starts_lower(only.first_line())
+    and not (wording.is_open(only.last_line()) and wording.could_continue(only.last_line()))
+}
+
+// Splits off the text between two matching rules, where a sentence stops at one and goes on after
+// the other.
+pub fn separate_ruled(block: Block, rules: [Rule]) -> List<Block> {
+  lines = block.lines
+  var parts = List<Block>(), done = 0
+  var opening: (Int, Span)? = none  // the line below the latest rule to interrupt a sentence
+  for at in 1..lines.size {
+    rule = block.rule_before(at, rules) else continue
+    if opening is some((first, span)) and span == rule.span and wording.starts_lower(lines[at]) {
+      parts.push(block.part(done, first, block.role))
+      parts.push(block.part(first, at, :sidebar))
+      done = at
+      opening = none
+    } else if wording.is_open(lines[at - 1]) and wording.could_continue(lines[at - 1]) {
+      opening = (at, rule.span)
+    }
+  }
+
+  parts + [block.part(done, lines.size, block.role)]
 }

@@ -51,3 +51,66 @@ test "a border around the page or the masthead makes no sidebar" {
   expect paragraphs_of(page)
     == ["# THE GAZETTE", "The hall is mended at last and will open on Friday."]
 }
+
+test "a narrow column that stands by itself is a sidebar" {
+  document = """
+    INSIDE          The hall is mended at long last, and it
+    The hall        will open again on Friday, when Mrs Jones
+    Summer fair     is to cut the ribbon. Tea is free, and so
+    Your letters    is the cake that the Scouts have baked
+    \u{c}for the day.
+    """
+
+  expect paragraphs_of(document)[..3] == [
+    "The hall is mended at long last, and it will open again on Friday, when Mrs Jones is to cut the ribbon. Tea is free, and so is the cake that the Scouts have baked for the day.",
+    "==== Sidebars ====",
+    "[1.1] INSIDE",
+  ]
+}
+
+test "a narrow column that runs into the next is part of the story" {
+  page = """
+    The hall is     will open again on Friday, when Mrs Jones
+    mended at       is to cut the ribbon. Tea is free, and so
+    last, and it    is the cake that the Scouts have baked.
+    """
+
+  expect paragraphs_of(page).size == 1
+}
+
+test "a quotation set across the gutter is a sidebar" {
+  page = """
+    The hall is mended at long    cake that the Scouts have
+    last, and it will open on     baked for the day. There
+    Friday, when                             will be a band
+    the vicar is     "The best hall in       to play to us
+    to cut the red   all of the county"      in the evening
+    ribbon with a    Jo                      and perhaps a
+    pair of shears                           dance as well,
+    from the shed. The tea is     if enough of you are still
+    free to all, and so is the    on your feet by that time.
+    """
+
+  expect paragraphs_of(page)[..2] == [
+    "The hall is mended at long last, and it will open on Friday, when the vicar is to cut the red ribbon with a pair of shears from the shed. The tea is free to all, and so is the cake that the Scouts have baked for the day. There will be a band to play to us in the evening and perhaps a dance as well, if enough of you are still on your feet by that time.",
+    "==== Sidebars ====",
+  ]
+  expect paragraphs_of(page)[2..].join(" ") == "[1.3] \"The best hall in all of the county\" Jo"
+}
+
+test "text between two rules is a sidebar if it interrupts a sentence" {
+  page = """
+    The hall is mended at
+    last, and it will open
+    ----------------------
+    Tea is at four.
+    ----------------------
+    on Friday.
+    """
+
+  expect paragraphs_of(page) == [
+    "The hall is mended at last, and it will open on Friday.",
+    "==== Sidebars ====",
+    "[1.2] Tea is at four.",
+  ]
+}
