@@ -4,13 +4,14 @@ import ./geometry { Rect, Span }
 import ./source { Line }
 
 // Where in the report a block's text goes.
-pub type Section = prose | sidebars | removed
+pub type Section = prose | sidebars | footnotes | removed
 
 pub table Role | section: Section | is_one_paragraph: Bool {
   headline     | :prose           | true
   subheading   | :prose           | true
   body         | :prose           | false
   sidebar      | :sidebars        | false
+  footnote     | :footnotes       | true
   header       | :removed         | true
   footer       | :removed         | true
 }
@@ -54,9 +55,11 @@ pub fn Block.has_blank_before(self, index: Int) -> Bool {
   index > 0 and not source.touches_previous(@lines, index) and not @has_hole_before(index)
 }
 
-// A rule in the block's column, between line `index` and the one before it.
+// A rule in the block's column, between line `index` and the one before it, or just over the first.
 pub fn Block.rule_before(self, index: Int, rules: [Rule]) -> Rule? {
-  between = drawing.rules_between(rules, @lines[index - 1].row + 1, @lines[index].row)
+  row = @lines[index].row
+  between =
+    drawing.rules_between(rules, if index > 0 { @lines[index - 1].row + 1 } else { row - 2 }, row)
   between.first_where(rule => rule.span.overlaps(@column))
 }
 

@@ -30,7 +30,7 @@ pub fn threads(blocks: [Labeled]) -> List<List<Int>> {
         flow.add_alone(index)
       }
       :body => flow.add_body(blocks, index)
-      :sidebar => flow.add_aside(blocks, index)
+      :sidebar | :footnote => flow.add_aside(blocks, index)
       :header | :footer => flow.add_apart(index)
     }
   }

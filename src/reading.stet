@@ -2,9 +2,11 @@
 import unicode
 import ./block { Block, Label, Labeled, Role }
 import ./flow
+import ./footnotes
 import ./headings
 import ./hyphens
 import ./layout
+import ./marks
 import ./paragraphs { Paragraph }
 import ./running { Margins }
 import ./source { Page }
@@ -36,8 +38,10 @@ pub fn restore(pages: [Page], word_list: Str = "") -> Reading {
 
 fn page_blocks(page: Page, margins: Margins) -> List<Block> {
   end = page.lines.size - margins.footer
+  lines = page.lines[margins.header..end]
+  divided = layout.divide_page(lines, page.boxes, page.rules)
   block.whole(page.lines[..margins.header], :header)
-    + headings.separate(layout.divide_page(page.lines[margins.header..end], page.boxes, page.rules))
+    + headings.separate(footnotes.separate(divided, page.rules, marks.cited(lines)))
     + block.whole(page.lines[end..], :footer)
 }
 
@@ -63,7 +67,7 @@ fn passage_of(blocks: [Labeled], thread: [Int]) -> Passage {
     role,
     labels: thread.map(index => blocks[index].label),
     paragraphs: if role.is_one_paragraph {
-      members.map(member => Paragraph { lines: member.lines })
+      [Paragraph { lines: members.flat_map(member => member.lines) }]
     } else {
       paragraphs.split(members)
     },

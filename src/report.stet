@@ -20,6 +20,7 @@ pub fn part(reading: Reading, wanted: Part) -> Text {
     :text => spaced([
       spaced(passages_in(reading, :prose)),
       titled("Sidebars", spaced(passages_in(reading, :sidebars))),
+      titled("Footnotes", spaced(passages_in(reading, :footnotes))),
     ])
     :removed => passages_in(reading, :removed).join("")
     :map => map.text(reading)
@@ -47,7 +48,7 @@ fn prefix(passage: Passage) -> Text {
     :headline => "# "
     :subheading => "## "
     :body => ""
-    :sidebar | :header | :footer => "[{passage.labels[0].text()}] "
+    :sidebar | :footnote | :header | :footer => "[{passage.labels[0].text()}] "
   }
 }
 

@@ -1,6 +1,7 @@
 // Finds running headers and footers: lines at the edge of a page that nearby pages repeat, or that
 // give the page's number.
 import unicode
+import ./marks
 import ./source { Line, Page, touches_previous }
 import ./wording
 
@@ -35,7 +36,8 @@ fn margin_size(pages: [Page], index: Int, edge: Edge) -> Int {
   nearby = neighbors(pages, index, edge)
   var running = 0
   while running < min(max_margin_lines, lines.size)
-      and is_running(lines[inward(lines, edge, running)], page.number, nearby) {
+      and is_running(lines[inward(lines, edge, running)], page.number, nearby)
+      and not is_footnote(lines[inward(lines, edge, running)], page) {
     running += 1
   }
 
@@ -72,6 +74,13 @@ fn is_running(line: Line, page_number: Int, nearby: [Neighbor]) -> Bool {
   number = outer_number(line) else return false
   (page_number > 1 and number == page_number)
     or nearby.any(other => outer_number(other.line) == number + other.distance)
+}
+
+// "1 Ibid." and "2 Ibid." would pass for a footer with a page number.
+fn is_footnote(line: Line, page: Page) -> Bool {
+  marks.opening(line) is some(mark)
+    and phrases(line).size == 1
+    and marks.cited(page.lines).has(mark.name)
 }
 
 // With no blank row to set it apart, a line needs more than one chance repeat.
