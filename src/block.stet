@@ -12,6 +12,7 @@ pub table Role | section: Section | is_one_paragraph: Bool {
   body         | :prose           | false
   sidebar      | :sidebars        | false
   footnote     | :footnotes       | true
+  jump         | :removed         | true
   header       | :removed         | true
   footer       | :removed         | true
 }

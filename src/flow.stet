@@ -1,10 +1,14 @@
 // Decides which block continues which.
 import unicode
 import ./block { Block, Labeled, Role }
+import ./jumps { Link }
 import ./wording
 
 // Blocks that are read one after another, as indexes. A story is a headline and all that it heads.
 data Thread { story: Int, blocks: List<Int> }
+
+// A thread that stopped at the jump line `block`, and is to go on at `page`.
+data Departure { block: Int, thread: Int, page: Int }
 
 type Flow {
   threads: List<Thread> = [],
@@ -14,10 +18,11 @@ type Flow {
   story: Int = 0,  // the story that's being read
   current: Int? = none,  // the thread that the next text continues, unless it shows otherwise
   interrupted: List<Int> = [],  // threads that were left in the middle of a sentence, latest last
+  departures: List<Departure> = [],
 }
 
 // Every block's index, in threads, in the order in which they're read.
-pub fn threads(blocks: [Labeled]) -> List<List<Int>> {
+pub fn threads(blocks: [Labeled], links: Map<Int, Link>) -> List<List<Int>> {
   var flow = Flow {}
   for index, entry in blocks {
     match entry.block.role {
@@ -31,6 +36,10 @@ pub fn threads(blocks: [Labeled]) -> List<List<Int>> {
       }
       :body => flow.add_body(blocks, index)
       :sidebar | :footnote => flow.add_aside(blocks, index)
+      :jump => {
+        flow.add_apart(index)
+        if links.get(index) is some(link) { flow.follow(blocks, index, link) }
+      }
       :header | :footer => flow.add_apart(index)
     }
   }
@@ -76,12 +85,36 @@ fn Flow.leave_thread(edit self, blocks: [Labeled]) {
   }
 }
 
+fn Flow.follow(edit self, blocks: [Labeled], index: Int, link: Link) {
+  match link {
+    :leaves(page) => {
+      if @current.take() is some(thread) {
+        @departures.push(Departure { block: index, thread, page })
+      }
+
+      @start_story(blocks)
+    }
+    :resumes(start) => {
+      @leave_thread(blocks)
+      @current = @take_departure(departure => departure.block == start)
+    }
+    :unmatched => {}
+  }
+}
+
+fn Flow.take_departure(edit self, is_wanted: fn(Departure) -> Bool) -> Int? {
+  at = try @departures.find_where(is_wanted)
+  @departures.remove(at).thread
+}
+
 fn Flow.end_of(self, thread: Int) -> Int {
   @threads[thread].blocks.last() else panic("a thread has a block")
 }
 
 fn Flow.add_body(edit self, blocks: [Labeled], index: Int) {
-  if @resumes_interrupted(blocks, blocks[index]) { @current = @interrupted.pop() }
+  entry = blocks[index]
+  is_mid_sentence = @current is some(thread) and is_open(blocks[@end_of(thread)].block)
+  if not is_mid_sentence { @current = @take_waiting(blocks, entry) else @current }
   if @current is some(thread) {
     @threads[thread].blocks.push(index)
     @story = @threads[thread].story
@@ -91,15 +124,19 @@ fn Flow.add_body(edit self, blocks: [Labeled], index: Int) {
   }
 }
 
-// Whether a block finishes the sentence of the latest thread to be interrupted.
-fn Flow.resumes_interrupted(self, blocks: [Labeled], entry: Labeled) -> Bool {
-  if @current is some(thread) and is_open(blocks[@end_of(thread)].block) { return false }
-  waiting = @interrupted.last() else return false
-  end = blocks[@end_of(waiting)]
-  if finishes(entry, end) { return true }
+// The thread, if any, whose sentence a block finishes: one that jumped to this page, or else the
+// latest to be interrupted.
+fn Flow.take_waiting(edit self, blocks: [Labeled], entry: Labeled) -> Int? {
+  if wording.starts_lower(entry.block.first_line())
+      and @take_departure(departure => departure.page == entry.label.page) is some(thread) {
+    return thread
+  }
+
+  end = blocks[@end_of(try @interrupted.last())]
 
   // A sentence may also go on with a name, but not right under a heading.
-  @current is not none and entry.label.page == end.label.page and is_cut_off(end.block)
+  goes_on = @current is not none and entry.label.page == end.label.page and is_cut_off(end.block)
+  if finishes(entry, end) or goes_on { @interrupted.pop() } else { none }
 }
 
 fn is_open(block: Block) -> Bool { wording.is_open(block.last_line()) }

@@ -2,6 +2,7 @@
 // punctuation and blank rows.
 import unicode
 import ./block { Block }
+import ./jumps
 import ./source { Line, touches_previous }
 import ./wording
 
@@ -95,7 +96,7 @@ pub fn separate(blocks: [Block]) -> List<Block> {
   var separated = List<Block>()
   for index, block in blocks {
     if block.role is :body {
-      next = blocks[index + 1..].first_where(later => later.role is :body)
+      next = blocks[index + 1..].first_where(later => later.role is :body | :jump)
       heads_next = next is some(text) and could_head(block, text)
       separated.append(split_at_headings(block, heads_next))
     } else {
@@ -107,6 +108,7 @@ pub fn separate(blocks: [Block]) -> List<Block> {
 }
 
 fn could_head(block: Block, next: Block) -> Bool {
+  if next.role is :jump and jumps.parse(next.first_line()) is some(:onward(_)) { return false }
   0 < next.first_line().row - block.last_line().row <= max_rows_to_text
     and (not wording.starts_lower(next.first_line()) or is_title_case(block.last_line()))
 }

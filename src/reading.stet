@@ -5,6 +5,7 @@ import ./flow
 import ./footnotes
 import ./headings
 import ./hyphens
+import ./jumps
 import ./layout
 import ./marks
 import ./paragraphs { Paragraph }
@@ -31,7 +32,9 @@ pub fn restore(pages: [Page], word_list: Str = "") -> Reading {
     }
   }
 
-  passages = flow.threads(blocks).map(thread => passage_of(blocks, thread))
+  links = jumps.links(blocks)
+  jumps.mark_titles(edit blocks, links)
+  passages = flow.threads(blocks, links).map(thread => passage_of(blocks, thread))
   vocabulary = gather_vocabulary(passages, word_list)
   Reading { page_count: pages.size, blocks, passages, vocabulary }
 }
@@ -39,7 +42,7 @@ pub fn restore(pages: [Page], word_list: Str = "") -> Reading {
 fn page_blocks(page: Page, margins: Margins) -> List<Block> {
   end = page.lines.size - margins.footer
   lines = page.lines[margins.header..end]
-  divided = layout.divide_page(lines, page.boxes, page.rules)
+  divided = layout.divide_page(lines, page.boxes, page.rules).flat_map(jumps.separate)
   block.whole(page.lines[..margins.header], :header)
     + headings.separate(footnotes.separate(divided, page.rules, marks.cited(lines)))
     + block.whole(page.lines[end..], :footer)

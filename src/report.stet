@@ -48,7 +48,7 @@ fn prefix(passage: Passage) -> Text {
     :headline => "# "
     :subheading => "## "
     :body => ""
-    :sidebar | :footnote | :header | :footer => "[{passage.labels[0].text()}] "
+    :sidebar | :footnote | :jump | :header | :footer => "[{passage.labels[0].text()}] "
   }
 }
 

@@ -1,6 +1,7 @@
 // Finds running headers and footers: lines at the edge of a page that nearby pages repeat, or that
 // give the page's number.
 import unicode
+import ./jumps
 import ./marks
 import ./source { Line, Page, touches_previous }
 import ./wording
@@ -69,6 +70,7 @@ fn neighbors(pages: [Page], index: Int, edge: Edge) -> List<Neighbor> {
 }
 
 fn is_running(line: Line, page_number: Int, nearby: [Neighbor]) -> Bool {
+  if jumps.parse(line) is not none { return false }
   if nearby.any(other => repeats(line, other)) or phrases(line).any(is_page_label) { return true }
   if line.words.size == 1 and is_page_sized(line.first_word()) { return true }
   number = outer_number(line) else return false

@@ -1,0 +1,61 @@
+import ./helpers { paragraphs_of, removed_from }
+
+test "stories are followed to the pages that they jump to" {
+  document = """
+    HALL                     FAIR
+    The hall is mended at    The fair is to be held
+    last, and opens soon.    on the green, on the
+    (Continued on page 13)     continued on page 12
+    \u{c}Fair, continued from page 11
+    first Saturday in June.
+
+    LETTERS
+    We have had none at all.
+    \u{c}THE HALL
+    Continued from page 11
+    Tickets cost a pound each.
+    """
+
+  expect paragraphs_of(document) == [
+    "## HALL",
+    "The hall is mended at last, and opens soon. Tickets cost a pound each.",
+    "## FAIR",
+    "The fair is to be held on the green, on the first Saturday in June.",
+    "# LETTERS",
+    "We have had none at all.",
+  ]
+
+  expect removed_from(document) == [
+    "[1.3] (Continued on page 13)",
+    "[1.6] continued on page 12",
+    "[2.1] Fair, continued from page 11",
+    "[3.1] THE HALL",
+    "[3.2] Continued from page 11",
+  ]
+}
+
+test "one jump inside another isn't mistaken for it" {
+  document = [
+    "The hall is\nContinued on page 4",
+    "The fair is\nContinued on page 3",
+    "Continued from page 2\nin June.",
+    "Continued from page 1\nmended.",
+  ].join("\u{c}")
+
+  expect paragraphs_of(document) == ["The hall is mended.", "The fair is in June."]
+}
+
+test "a story is picked up without a line that refers back" {
+  document = "The hall is\nContinued on page 3\u{c}We had no letters.\u{c}mended at last."
+  expect paragraphs_of(document) == ["The hall is mended at last.", "We had no letters."]
+}
+
+test "text from a page that's missing keeps its title" {
+  document = "We had no\nletters.\n\nTHE HALL\nContinued from page 7\nIt is mended."
+  expect paragraphs_of(document) == ["We had no letters.", "# THE HALL", "It is mended."]
+}
+
+test "a sentence about a page isn't a jump" {
+  page = each("The debate continued on page 4.", "The tale was\ncontinued on page 4.")
+  expect removed_from(page).is_empty()
+}
