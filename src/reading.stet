@@ -1,5 +1,6 @@
 // Puts a document's words in the order in which they're read.
 import unicode
+import ./audit
 import ./block { Block, Label, Labeled, Role }
 import ./flow
 import ./footnotes
@@ -25,6 +26,10 @@ pub data Reading {
 
 // `word_list` has the words that the user vouches for, with blanks between them.
 pub fn restore(pages: [Page], word_list: Str = "") -> Reading {
+  // The passages have each of the source's words exactly once, and keep each block in order.
+  claim is_permutation(audit.passage_words(result.passages), audit.source_words(pages))
+  claim audit.keeps_blocks_in_order(result.blocks, result.passages)
+
   var blocks = List<Labeled>()
   for index, page in pages {
     for at, found in page_blocks(page, running.margins(pages, index)) {
@@ -35,6 +40,9 @@ pub fn restore(pages: [Page], word_list: Str = "") -> Reading {
   links = jumps.links(blocks)
   jumps.mark_titles(edit blocks, links)
   passages = flow.threads(blocks, links).map(thread => passage_of(blocks, thread))
+  if not audit.has_every_word_once(pages, passages) { panic("a word was lost or doubled") }
+  if not audit.keeps_blocks_in_order(blocks, passages) { panic("a block was scrambled") }
+
   vocabulary = gather_vocabulary(passages, word_list)
   Reading { page_count: pages.size, blocks, passages, vocabulary }
 }

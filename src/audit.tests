@@ -1,0 +1,39 @@
+const document = "HALL\n\nIt is mended\nat last.\n\nIt opens soon.\n\n- 1 -"
+
+type Damage = lose_word | double_word | respell_word | lose_passage
+
+test "the check refuses a word that's lost, doubled or changed" {
+  pages = source.read_pages(document)
+  var passages = reading.restore(pages).passages
+  expect has_every_word_once(pages, passages)
+
+  line = passages[1].paragraphs[0].lines[0]
+  match each(Damage.all) {
+    :lose_word => passages[1].paragraphs[0].lines[0] = Line { ..line, words: line.words[1..] }
+    :double_word => passages[1].paragraphs[0].lines.push(line)
+    :respell_word => passages[1].paragraphs[0].lines[0].words[0].text = "He"
+    :lose_passage => passages.pop()
+  }
+
+  expect not has_every_word_once(pages, passages)
+}
+
+test "the check refuses lines out of order, and a block that's unread or read twice" {
+  pages = source.read_pages(document)
+  restored = reading.restore(pages)
+  var blocks = copy restored.blocks, passages = copy restored.passages
+  expect keeps_blocks_in_order(blocks, passages)
+
+  match each(0..5) {
+    0 => passages[1].paragraphs[0].lines.swap(0, 1)
+    1 => passages[1].paragraphs.swap(0, 1)
+    2 => passages.pop()
+    3 => passages.push(restored.passages[0])
+    else => {
+      blocks[1].block.lines.swap(0, 1)
+      passages[1].paragraphs[0].lines.swap(0, 1)
+    }
+  }
+
+  expect not keeps_blocks_in_order(blocks, passages)
+}
