@@ -9,6 +9,8 @@ import ./wording
 // A byline or a second headline may come between a headline and its columns.
 const max_lines_to_columns = 4
 
+const max_ragged_gap = 16  // from the end of a full line to the next column
+
 // A channel runs through lines `first..end`. `column` is where the text on its right begins.
 pub data Channel { column: Int, first: Int, end: Int }
 
@@ -70,7 +72,7 @@ fn clear_runs(lines: [Line], rules: [Rule]) -> List<Channel> {
 
     usual = wording.usual_gap(line)
     for index, word in line.words {
-      for column in word.span.left + 1..=last_blocked(line, index) {
+      for column in word.span.left + 1..=word.span.right + 1 {
         edit track = tracks[column - span.left]
         if not is_squeezed(lines, at, index, column, track) {
           track.close(edit runs, column, at, next: at + 1)
@@ -90,18 +92,6 @@ fn clear_runs(lines: [Line], rules: [Rule]) -> List<Channel> {
   }
 
   runs.filter(run => run.column > span.left and run.height() >= 2)
-}
-
-// The last column that word `index` leaves without two blanks before it. A list marker holds on to
-// its item, however far off that is set.
-fn last_blocked(line: Line, index: Int) -> Int {
-  word = line.words[index]
-  is_marker = index + 1 < line.words.size
-    and wording.is_list_marker(word.text)
-    and (index == 0 or line.gap_before(index) > line.gap_before(index + 1))
-    and line.gap_before(index + 1) <= 4
-
-  if is_marker { line.words[index + 1].span.left } else { word.span.right + 1 }
 }
 
 // Whether word `index` ends a long line that comes within one blank of the next column, just below
@@ -156,6 +146,16 @@ fn headline_size(lines: [Line], at: Int, run: Channel, right: Int, follows_headl
 
   end = at + headings.heading_size(lines[at..run.end], right)
   if end == at or lines[at..end].any(line => gutters.is_parted(line, run.column)) { return 0 }
+
+  // A full line with a heading below it is the foot of its column, where a paragraph has just
+  // begun.
+  is_full = 0 < run.column - lines[end - 1].span().right <= max_ragged_gap
+  if is_full
+      and not touches_previous(lines, end)
+      and headings.heading_size(lines[end..], right) > 0 {
+    return 0
+  }
+
   if end == run.end {
     return if end < lines.size { end - at } else { 0 }
   }

@@ -22,10 +22,15 @@ pub fn is_gutter(lines: [Line], channel: Channel) -> Bool {
     not touches_previous(lines, channel.first) and not touches_previous(lines, channel.end)
 
   is_plain = band.size >= 2 and wide >= if stands_apart { 1 } else { 2 }
-  if not is_plain and aligned < min_aligned_lines { return false }
+  is_regular = aligned >= min_aligned_lines
+    or (stands_apart
+      and aligned >= 3
+      and band.count(line => is_set_in_two(line, channel.column)) >= 2)
+
+  if not is_plain and not is_regular { return false }
 
   (left, right) = source.cut_at(band, channel.column)
-  if left.is_empty() or right.is_empty() { return false }
+  if left.is_empty() or right.is_empty() or ends_in_markers(left) { return false }
   if not is_plain {
     return not is_narrow(left) and not is_narrow(right) and wraps(left)
   }
@@ -38,6 +43,18 @@ fn has_wide_gap(line: Line, column: Int) -> Bool {
   is_parted(line, column)
     and line.words.size > 2
     and wording.is_wide_gap(line, line.count_before(column), wording.usual_gap(line))
+}
+
+// Whether a line can't be one justified line: its gaps are uneven, or it has a broken word just
+// before `column`.
+fn is_set_in_two(line: Line, column: Int) -> Bool {
+  if not is_parted(line, column) { return false }
+  usual = wording.usual_gap(line)
+  for index in 1..line.words.size {
+    if wording.is_wide_gap(line, index, usual) { return true }
+  }
+
+  line.words[line.count_before(column) - 1].text.ends_with("-")
 }
 
 // Counts the lines in which a word begins just at `column`, with other text to its left. That text
@@ -58,6 +75,16 @@ fn count_aligned(band: [Line], column: Int) -> Int {
   }
 
   aligned
+}
+
+// Whether it's list markers that stand next to the channel, which is then only a hanging indent.
+fn ends_in_markers(left: [Line]) -> Bool {
+  edge = source.extent(left).right
+  left.all(line => {
+    last = line.words.size - 1
+    line.span().right < edge - 1
+      or (wording.is_list_marker(line.last_word()) and (last == 0 or line.gap_before(last) >= 2))
+  })
 }
 
 fn is_narrow(side: [Line]) -> Bool { source.extent(side).width() < min_column_width }
@@ -84,5 +111,5 @@ fn is_table(band: [Line], left: [Line], right: [Line]) -> Bool {
 
 // The last word or two of a story, alone at the top of its last column.
 fn is_remainder(left: [Line], right: [Line]) -> Bool {
-  right.size == 1 and right[0].row == left[0].row and left.size > 2 and wraps(left)
+  right.size == 1 and right[0].row == left[0].row and left.count(wording.could_continue) >= 2
 }

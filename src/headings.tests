@@ -80,3 +80,18 @@ test "names, a signature and the first line of a paragraph aren't headings" {
 
   expect not paragraphs_of(page).any(paragraph => paragraph.starts_with("#"))
 }
+
+test "a paragraph's first line at the foot of a column isn't a headline" {
+  page = """
+    The hall is mended      will be sold at
+    at long last.           the door.
+
+    Tickets for the day
+
+    Summer fair is back
+
+    The fair is to be held on the green in June.
+    """
+
+  expect paragraphs_of(page)[1] == "Tickets for the day will be sold at the door."
+}

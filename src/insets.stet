@@ -19,6 +19,10 @@ pub fn find(lines: [Line], candidates: [Channel], bands: [Channel]) -> List<Rect
     below = ordered[at]
     if above.column != below.column or below.first - above.end > max_inset_lines { continue }
 
+    // The columns flow on past an inset, while blank rows would mean that another story lies
+    // between.
+    if not is_unbroken(lines[above.end - 1..=below.first]) { continue }
+
     // What's beyond an unbroken gutter is another column, and not text that flows around this.
     if band_at(bands, above.middle()) is some(band) and band.has(below.middle()) { continue }
 
@@ -32,6 +36,8 @@ pub fn find(lines: [Line], candidates: [Channel], bands: [Channel]) -> List<Rect
 
   found
 }
+
+fn is_unbroken(lines: [Line]) -> Bool { lines[lines.size - 1].row - lines[0].row == lines.size - 1 }
 
 fn band_at(bands: [Channel], line: Int) -> Channel? {
   band = try bands.get(bands.partition_point(earlier => earlier.end <= line))

@@ -112,3 +112,24 @@ test "a river, a list and a table aren't columns" {
 
   expect blocks_of(each(river, list, prices, diary)).size == 1
 }
+
+test "a list in the second column, or a marker at the end of a line, doesn't move the gutter" {
+  page = """
+    The hall is to have    1.  a new floor of oak
+    all of these,   (b)    2.  a stage that we can
+    by the end of June:        take down again
+    """
+
+  expect blocks_of(page)[0] == "The hall is to have/all of these, (b)/by the end of June:"
+  expect blocks_of(page).size == 2
+}
+
+test "a few justified lines are columns if their gaps are too uneven for one line" {
+  page = """
+    The   hall   on   the  will be in use for the
+    green   has   a   new  rest of the year, as we
+    roof at last, and  it  had hoped.
+    """
+
+  expect blocks_of(page).size == 2
+}

@@ -114,3 +114,19 @@ test "text between two rules is a sidebar if it interrupts a sentence" {
     "[1.2] Tea is at four.",
   ]
 }
+
+test "the middle column of a story between two others isn't a sidebar" {
+  page = """
+    The hall is mended at long    on Friday, when the vicar is
+    last, and it will open up     to cut the big red ribbon.
+
+    The fair is to     the first of June,    for all who ask
+    be held on the     and there will be     for one by the
+    green again on     a stall set aside     end of May.
+
+    The school has won a prize    which the children planted
+    for its vegetable garden,     out by themselves last year.
+    """
+
+  expect not paragraphs_of(page).has("==== Sidebars ====")
+}
