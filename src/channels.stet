@@ -20,24 +20,34 @@ pub fn Channel.has(self, line: Int) -> Bool { @first <= line < @end }
 
 pub fn Channel.middle(self) -> Int { (@first + @end) / 2 }
 
+// What's known about a page apart from its words. `carried` has the row and the column at which
+// each column would start, if the last story of the page before went on in the same columns.
+pub data Guides { rules: [Rule], carried: List<(Int, Int)> = [] }
+
+pub fn Guides.expects(self, lines: [Line], channel: Channel) -> Bool {
+  channel.height() > 0 and @carried.has((lines[channel.first].row, channel.column))
+}
+
 // Every channel that might be a gutter, tallest first. Among equals the most central comes first,
 // so that cutting a page again and again halves it.
-pub fn find(lines: [Line], rules: [Rule]) -> List<Channel> {
-  if lines.size < 2 { return [] }
+pub fn find(lines: [Line], guides: Guides) -> List<Channel> {
+  if lines.is_empty() { return [] }
 
   span = source.extent(lines)
-  clear_runs(lines, rules)
+  clear_runs(lines, guides.rules)
+    .filter(run => run.height() >= 2 or guides.expects(lines, run))
     .flat_map(run => between_headlines(lines, trimmed(lines, run), span.right))
+    .filter(part => part.height() >= 2 or guides.expects(lines, part))
     .sorted_by(channel => (-channel.height(), (2 * channel.column - span.left - span.right).abs()))
 }
 
 // The first gutters among `candidates` that have no line in common, from the top down. Taking the
 // tallest keeps a column whole, where a headline beside it interrupts the others.
-pub fn choose(lines: [Line], candidates: [Channel]) -> List<Channel> {
+pub fn choose(lines: [Line], candidates: [Channel], guides: Guides) -> List<Channel> {
   var is_taken = List.filled(lines.size, false), chosen = List<Channel>()
   for channel in candidates {
     if is_taken[channel.first..channel.end].has(true) { continue }
-    if gutters.is_gutter(lines, channel) {
+    if gutters.is_gutter(lines, channel, is_expected: guides.expects(lines, channel)) {
       is_taken[channel.first..channel.end].fill(true)
       chosen.push(channel)
     }
@@ -91,7 +101,7 @@ fn clear_runs(lines: [Line], rules: [Rule]) -> List<Channel> {
     tracks[offset].close(edit runs, span.left + offset, lines.size, next: lines.size)
   }
 
-  runs.filter(run => run.column > span.left and run.height() >= 2)
+  runs.filter(run => run.column > span.left)
 }
 
 // Whether word `index` ends a long line that comes within one blank of the next column, just below
@@ -136,7 +146,7 @@ fn between_headlines(lines: [Line], run: Channel, right: Int) -> List<Channel> {
   }
 
   parts.push(Channel { column: run.column, first, end: run.end })
-  parts.filter(part => part.height() >= 2)
+  parts
 }
 
 // How many lines from `at` on are a headline over both sides of `run`, or 0.

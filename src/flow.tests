@@ -62,3 +62,12 @@ test "a signature doesn't take the next story's text" {
   expect paragraphs_of(page)[..2]
     == ["The hall is mended and opens soon. Jane Smith", "## SUMMER FAIR"]
 }
+
+test "a story's last lines keep the columns of the page before" {
+  page = "The hall is mended     will open again on\nat long last and       Friday, when all of\n"
+  start = "The hall is mended at long last and will open again on Friday, when all of"
+  expect paragraphs_of("{page}\u{c}us go to the vil-      lage hall.", "village")
+    == ["{start} us go to the village hall."]
+  expect paragraphs_of("{page}\u{c}us  will  be  there,   door.\nqueuing  up  at  the")
+    == ["{start} us will be there, queuing up at the door."]
+}

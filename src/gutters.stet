@@ -14,12 +14,15 @@ pub fn is_parted(line: Line, column: Int) -> Bool {
   line.words[0].span.left < column <= line.words[line.words.size - 1].span.left
 }
 
-pub fn is_gutter(lines: [Line], channel: Channel) -> Bool {
+// A line or two show a gutter well enough, if the page before makes it `is_expected`.
+pub fn is_gutter(lines: [Line], channel: Channel, is_expected: Bool = false) -> Bool {
   band = lines[channel.first..channel.end]
   wide = band.count(line => has_wide_gap(line, channel.column))
   aligned = count_aligned(band, channel.column)
   stands_apart =
     not touches_previous(lines, channel.first) and not touches_previous(lines, channel.end)
+
+  if is_expected and stands_apart and aligned > 0 { return true }
 
   is_plain = band.size >= 2 and wide >= if stands_apart { 1 } else { 2 }
   is_regular = aligned >= min_aligned_lines

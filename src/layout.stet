@@ -1,21 +1,22 @@
 // Divides a page into blocks, along its blank channels.
 import ./block { Block }
-import ./channels
-import ./drawing { Rule }
+import ./channels { Guides }
 import ./geometry { Rect }
 import ./insets
 import ./sidebars { Inset }
 import ./source { Line }
+import ./wording
 
 // Divides the part of a page that's between its header and its footer. Boxes come last.
-pub fn divide_page(take lines: List<Line>, boxes: [Rect], rules: [Rule]) -> List<Block> {
+pub fn divide_page(take lines: List<Line>, boxes: [Rect], guides: Guides) -> List<Block> {
   boxed = sidebars.take_boxed(edit lines, boxes)
-  divide_around(lines, boxed, rules).flat_map(found => sidebars.separate_ruled(found, rules))
+  divide_around(lines, boxed, guides)
+    .flat_map(found => sidebars.separate_ruled(found, guides.rules))
 }
 
 // `lines` no longer has the words that were lifted.
-fn divide_around(lines: [Line], lifted: [Inset], rules: [Rule]) -> List<Block> {
-  var blocks = divide(lines, rules)
+fn divide_around(lines: [Line], lifted: [Inset], guides: Guides) -> List<Block> {
+  var blocks = divide(lines, guides)
   for edit member in blocks {
     rect = member.rect()
     for inset in lifted {
@@ -25,31 +26,31 @@ fn divide_around(lines: [Line], lifted: [Inset], rules: [Rule]) -> List<Block> {
     }
   }
 
-  blocks + lifted.flat_map(inset => sidebars.marked(divide(inset.lines, rules)))
+  blocks + lifted.flat_map(inset => sidebars.marked(divide(inset.lines, guides)))
 }
 
 // The blocks come from the top down, and from left to right where they're side by side.
-fn divide(lines: [Line], rules: [Rule]) -> List<Block> {
-  candidates = channels.find(lines, rules)
-  bands = channels.choose(lines, candidates)
+fn divide(lines: [Line], guides: Guides) -> List<Block> {
+  candidates = channels.find(lines, guides)
+  bands = channels.choose(lines, candidates, guides)
   if bands.is_empty() { return block.whole(lines, :body) }
 
   obstacles = insets.find(lines, candidates, bands)
   if obstacles.size > 0 {
     var rest = copy lines
     lifted = sidebars.take_all(edit rest, obstacles)
-    return divide_around(rest, lifted, rules)
+    return divide_around(rest, lifted, guides)
   }
 
   var blocks = List<Block>(), done = 0
   for band in bands {
-    blocks.append(divide(lines[done..band.first], rules))
+    blocks.append(divide(lines[done..band.first], guides))
     (left, right) = source.cut_at(lines[band.first..band.end], band.column)
-    blocks.append(side_by_side(divide(left, rules), divide(right, rules)))
+    blocks.append(side_by_side(divide(left, guides), divide(right, guides)))
     done = band.end
   }
 
-  blocks + divide(lines[done..], rules)
+  blocks + divide(lines[done..], guides)
 }
 
 fn side_by_side(take left: List<Block>, take right: List<Block>) -> List<Block> {
@@ -62,4 +63,17 @@ fn side_by_side(take left: List<Block>, take right: List<Block>) -> List<Block> 
   var blocks = left + right
   for edit member in blocks { member.is_in_column = true }
   blocks
+}
+
+// Where the columns of a page's last story would start again in `next`, the first line of the
+// next page, if that line goes on with one of its sentences.
+pub fn carried_columns(blocks: [Block], next: Line) -> List<(Int, Int)> {
+  last = blocks.last_where(found => found.role is :body) else return []
+  if not wording.starts_lower(next) and not wording.is_open(last.last_line()) { return [] }
+
+  rect = last.rect()
+  blocks.filter_map(found => {
+    is_beside = found.is_in_column and found.role is :body and found.rect().shares_rows(rect)
+    if is_beside { (next.row, found.column.left) } else { none }
+  })
 }

@@ -1,6 +1,6 @@
 // Each block's lines, with a slash between them.
 fn blocks_of(page: Str) -> List<Text> {
-  divide(source.read_pages(page)[0].lines, [])
+  divide(source.read_pages(page)[0].lines, Guides { rules: [] })
     .map(block => { block.lines.map(line => line.text()).join("/") })
 }
 

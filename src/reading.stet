@@ -2,6 +2,7 @@
 import unicode
 import ./audit
 import ./block { Block, Label, Labeled, Role }
+import ./channels { Guides }
 import ./flow
 import ./footnotes
 import ./headings
@@ -30,13 +31,7 @@ pub fn restore(pages: [Page], word_list: Str = "") -> Reading {
   claim is_permutation(audit.passage_words(result.passages), audit.source_words(pages))
   claim audit.keeps_blocks_in_order(result.blocks, result.passages)
 
-  var blocks = List<Labeled>()
-  for index, page in pages {
-    for at, found in page_blocks(page, running.margins(pages, index)) {
-      blocks.push(Labeled { label: Label { page: page.number, number: at + 1 }, block: found })
-    }
-  }
-
+  var blocks = labeled_blocks(pages)
   links = jumps.links(blocks)
   jumps.mark_titles(edit blocks, links)
   passages = flow.threads(blocks, links).map(thread => passage_of(blocks, thread))
@@ -47,10 +42,27 @@ pub fn restore(pages: [Page], word_list: Str = "") -> Reading {
   Reading { page_count: pages.size, blocks, passages, vocabulary }
 }
 
-fn page_blocks(page: Page, margins: Margins) -> List<Block> {
+fn labeled_blocks(pages: [Page]) -> List<Labeled> {
+  var labeled = List<Labeled>(), previous = List<Block>()
+  for index, page in pages {
+    previous = page_blocks(page, running.margins(pages, index), previous)
+    for at, found in previous {
+      labeled.push(Labeled { label: Label { page: page.number, number: at + 1 }, block: found })
+    }
+  }
+
+  labeled
+}
+
+// `previous` has the blocks of the page before.
+fn page_blocks(page: Page, margins: Margins, previous: [Block]) -> List<Block> {
+  from page
+
   end = page.lines.size - margins.footer
   lines = page.lines[margins.header..end]
-  divided = layout.divide_page(lines, page.boxes, page.rules).flat_map(jumps.separate)
+  carried = if lines.first() is some(first) { layout.carried_columns(previous, first) } else { [] }
+  guides = Guides { rules: page.rules, carried }
+  divided = layout.divide_page(lines, page.boxes, guides).flat_map(jumps.separate)
   block.whole(page.lines[..margins.header], :header)
     + headings.separate(footnotes.separate(divided, page.rules, marks.cited(lines)))
     + block.whole(page.lines[end..], :footer)
