@@ -1,6 +1,7 @@
 // Finds the blank channels that run down between columns.
 import unicode
 import ./drawing { Rule }
+import ./geometry { Span }
 import ./gutters
 import ./headings
 import ./source { Line, touches_previous }
@@ -28,8 +29,8 @@ pub fn Guides.expects(self, lines: [Line], channel: Channel) -> Bool {
   channel.height() > 0 and @carried.has((lines[channel.first].row, channel.column))
 }
 
-// Every channel that might be a gutter, tallest first. Among equals the most central comes first,
-// so that cutting a page again and again halves it.
+// Every channel that might be a gutter, tallest first. Then comes the one that the most words line
+// up on, and then the most central, so that cutting a page again and again halves it.
 pub fn find(lines: [Line], guides: Guides) -> List<Channel> {
   if lines.is_empty() { return [] }
 
@@ -38,7 +39,14 @@ pub fn find(lines: [Line], guides: Guides) -> List<Channel> {
     .filter(run => run.height() >= 2 or guides.expects(lines, run))
     .flat_map(run => between_headlines(lines, trimmed(lines, run), span.right))
     .filter(part => part.height() >= 2 or guides.expects(lines, part))
-    .sorted_by(channel => (-channel.height(), (2 * channel.column - span.left - span.right).abs()))
+    .map(part => (rank(lines, part, span), part))
+    .sorted_by(((order, _)) => order)
+    .map(((_, part)) => part)
+}
+
+fn rank(lines: [Line], channel: Channel, span: Span) -> (Int, Int, Int) {
+  aligned = gutters.count_aligned(lines[channel.first..channel.end], channel.column)
+  (-channel.height(), -aligned, (2 * channel.column - span.left - span.right).abs())
 }
 
 // The first gutters among `candidates` that have no line in common, from the top down. Taking the

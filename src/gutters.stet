@@ -62,7 +62,7 @@ fn is_set_in_two(line: Line, column: Int) -> Bool {
 
 // Counts the lines in which a word begins just at `column`, with other text to its left. That text
 // may be on the line before, since extraction can put two columns on alternate rows.
-fn count_aligned(band: [Line], column: Int) -> Int {
+pub fn count_aligned(band: [Line], column: Int) -> Int {
   var aligned = 0
   for at, line in band {
     count = line.count_before(column)

@@ -133,3 +133,14 @@ test "a few justified lines are columns if their gaps are too uneven for one lin
 
   expect blocks_of(page).size == 2
 }
+
+test "a river in the middle column doesn't win over the gutters beside it" {
+  page = """
+    versions  of  the  new  be similar  in  spirit  address  new  problems
+    village hall rule book  to     the     present  or concerns as they do
+    from  time  to   time.  version,    but    may  come  up  from time to
+    Such new versions will  differ  in  detail  to  time.
+    """
+
+  expect blocks_of(page).size == 3
+}
