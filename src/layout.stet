@@ -5,7 +5,6 @@ import ./geometry { Rect }
 import ./insets
 import ./sidebars { Inset }
 import ./source { Line }
-import ./wording
 
 // Divides the part of a page that's between its header and its footer. Boxes come last.
 pub fn divide_page(take lines: List<Line>, boxes: [Rect], guides: Guides) -> List<Block> {
@@ -65,15 +64,12 @@ fn side_by_side(take left: List<Block>, take right: List<Block>) -> List<Block> 
   blocks
 }
 
-// Where the columns of a page's last story would start again in `next`, the first line of the
-// next page, if that line goes on with one of its sentences.
-pub fn carried_columns(blocks: [Block], next: Line) -> List<(Int, Int)> {
-  last = blocks.last_where(found => found.role is :body) else return []
-  if not wording.starts_lower(next) and not wording.is_open(last.last_line()) { return [] }
-
-  rect = last.rect()
+// Where the columns of a page's last story would start again on the next page, whose text begins at
+// `row`.
+pub fn carried_columns(blocks: [Block], row: Int) -> List<(Int, Int)> {
+  last = blocks.last_where(found => found.role is :body)?.rect() else return []
   blocks.filter_map(found => {
-    is_beside = found.is_in_column and found.role is :body and found.rect().shares_rows(rect)
-    if is_beside { (next.row, found.column.left) } else { none }
+    is_beside = found.is_in_column and found.role is :body and found.rect().shares_rows(last)
+    if is_beside { (row, found.column.left) } else { none }
   })
 }

@@ -60,7 +60,12 @@ fn page_blocks(page: Page, margins: Margins, previous: [Block]) -> List<Block> {
 
   end = page.lines.size - margins.footer
   lines = page.lines[margins.header..end]
-  carried = if lines.first() is some(first) { layout.carried_columns(previous, first) } else { [] }
+  carried = if lines.first() is some(first) {
+    layout.carried_columns(previous, first.row)
+  } else {
+    []
+  }
+
   guides = Guides { rules: page.rules, carried }
   divided = layout.divide_page(lines, page.boxes, guides).flat_map(jumps.separate)
   block.whole(page.lines[..margins.header], :header)
