@@ -78,9 +78,12 @@ fn starts_paragraph(lines: [Line], fits: [Fit]) -> Bool {
   spare = fits[last - 1].room - line.words[0].span.width() - 1
   measure = fits[last - 1].measure
 
-  // A justified line can have gaps as wide as a table's, but its sentence goes on.
+  if is_table_row(previous) and (is_table_row(line) or not wording.starts_lower(line)) {
+    return true
+  }
+
   if was_open and wording.starts_lower(line) and not wording.starts_list_item(line) { return false }
-  if fits[last].follows_blank or fits[last].is_entry or wording.is_tabular(line) { return true }
+  if fits[last].follows_blank or fits[last].is_entry or is_table_row(line) { return true }
 
   in_list = wording.starts_list_item(lines[0])
   if wording.starts_list_item(line) {
@@ -97,4 +100,10 @@ fn starts_paragraph(lines: [Line], fits: [Fit]) -> Bool {
   }
 
   is_indented or spare > measure / 8
+}
+
+// Justification can leave two words as far apart as a table's cells, so those need a figure too.
+fn is_table_row(line: Line) -> Bool {
+  wording.is_tabular(line)
+    and (line.words.size > 2 or line.words.any(word => word.text.bytes.any(b => b.is_digit())))
 }

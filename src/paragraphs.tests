@@ -47,3 +47,9 @@ test "each list item and table row stands alone" {
 test "a dash that happens to start a line doesn't start a list" {
   expect paragraphs_of("The hall was built in a year\n- or so they say - by hand.").size == 1
 }
+
+test "rows in lower case are a table, and a stretched line of two words isn't" {
+  expect paragraphs_of("green tea     2.00\ncoffee        2.50\nAll are served hot.")
+    == ["green tea 2.00", "coffee 2.50", "All are served hot."]
+  expect paragraphs_of("We thank  all  of  the\nAshby      Bellringers\nfor their help.").size == 1
+}
