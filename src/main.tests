@@ -1,6 +1,10 @@
 // These tests run the real main on a simulated machine.
 import server/scenarios { CommandResult, run_command, start_command, write_file }
 
+const gazette: [u8] = embed "../example/gazette.txt"
+const gazette_words: [u8] = embed "../example/words.txt"
+const gazette_report: [u8] = embed "../example/gazette.out"
+
 fn with_tool(scene: fn()) {
   scenarios.run(main, autostart: false, files: [("in", "Hello   there.\n")], scene)
 }
@@ -19,6 +23,23 @@ test "the report has the text and then the map" with scenarios {
     expect run_command("in --only map").stdout == map
     expect run_command("in").stdout == "Hello there.\n\n==== Map ====\n\n{map}"
     expect run_command("", input: "").stdout == "==== Map ====\n\nPage 1 is blank\n"
+  })
+}
+
+test "the example newsletter" with scenarios {
+  with_tool(() => {
+    write_file("gazette", gazette)
+    write_file("words", gazette_words)
+    expect run_command("gazette --words words")
+      == CommandResult { stdout: gazette_report.utf8_lossy() }
+    expect run_command("gazette --only removed").stdout.lines().size == 4
+  })
+}
+
+test "pages can be counted off by lines" with scenarios {
+  with_tool(() => {
+    input = "The hall is\n\n- 1 -\nmended.\n\n- 2 -\n"
+    expect run_command("--page-lines 3 --only text", input: input).stdout == "The hall is mended.\n"
   })
 }
 

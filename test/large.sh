@@ -1,0 +1,19 @@
+#!/bin/sh
+# Runs the built program, $PROGRAM, on 3,000 pages that `pr` has set in three columns, with and
+# without their form feeds. Every word has to come back in its place.
+set -eu
+
+awk 'BEGIN {
+  for (n = 0; n < 500000; n++) print (n % 7 ? "and" : "Now") " item " n (n % 7 == 6 ? " ends." : " goes on")
+}' > galley
+pr -3 -F -w 84 -h "The Gazette" galley > pages
+tr -s ' \n' '\n' < galley > expected
+
+"$PROGRAM" pages --only text | tr -s ' \n' '\n' | cmp - expected
+
+pr -3 -w 84 -h "The Gazette" galley > padded
+"$PROGRAM" padded --page-lines 66 --only text | tr -s ' \n' '\n' | cmp - expected
+
+# As one long page, the headers can't be known for what they are, but still no word is lost.
+"$PROGRAM" padded --only text | tr -s ' \n' '\n' | grep -cx item > count
+[ "$(cat count)" = 500000 ]
