@@ -13,3 +13,14 @@
 4. Columns are read one after another, never across, and ordinary text isn't torn into columns.
 5. A paragraph that runs over a column or a page comes out whole, with no header, sidebar or footnote inside it.
 6. The map shows every block once, under the number that the text uses.
+
+## Other rules
+- A word is a run of characters between blanks of any kind, or drawn lines. Tabs stop every 8 columns, and wide characters take two.
+- Drawn lines are box-drawing characters, a `|` that lines up with one above or below, the edges of a box, and three or more of `-=_~*#+` that stand clear of text.
+- A hyphen that stays joins its pieces with no space (`well-known`), except before "and" or "or". One next to a number always stays. A piece of a broken word is no evidence, but a removed header is.
+- A running header or footer is up to three lines at the edge of a page that recur within two pages, apart from the page number, or that give the page number. So "Chapter 1" and "Chapter 2" at the top of successive pages are listed as headers, and a lone page's unnumbered header stays in the text.
+- A sidebar is text in a box, a column at most two thirds as wide as its neighbor with no sentence running in or out, text set across a gutter, or text between two rules that interrupts a sentence. A box around most of a page, or around a headline, is only a border.
+- A footnote is at the foot of its block, and starts with a mark. A number or `*` only counts if the page cites it, or it's under a rule.
+- A block continues the one before it, unless it finishes the sentence of a story that was interrupted on this page or the last, or a "Continued" line says otherwise. A title that's repeated over "Continued from page 1" is removed with that line.
+- A paragraph ends at a blank row, an indent or a short last line, but not in the middle of a sentence. Where a column ends with a full stop on a full line, the paragraph is taken to go on.
+- Each list item and table row is a paragraph. A table of short entries is read across.
