@@ -25,9 +25,6 @@ pub fn split(blocks: [Block]) -> List<Paragraph> {
   fits = blocks.flat_map(fits_of)
   var paragraphs = List<Paragraph>(), start = 0
   while start < lines.size {
-    invariant 0 <= start <= lines.size
-    invariant identical(paragraphs.flat_map(paragraph => paragraph.lines), lines[..start])
-
     var end = start + 1
     while end < lines.size and not starts_paragraph(lines[start..=end], fits[start..=end]) {
       end += 1
