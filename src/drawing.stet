@@ -3,6 +3,12 @@ import ./geometry { Rect, Span }
 
 const min_rule_width = 3
 
+// A run that's shorter than this could be an entry in a table, such as "---" or a score in stars.
+const min_long_rule = 8
+const min_long_tally = 12
+
+const min_text_width = 12  // of a line in a column, as against an entry in a table
+
 // A page's rows, with a character for each column.
 pub type Grid = List<List<Char>>
 
@@ -21,6 +27,11 @@ fn is_box_drawing(c: Char) -> Bool { c is '\u{2500}'..='\u{257f}' }
 fn is_horizontal(c: Char) -> Bool {
   c is '-' | '=' | '_' | '~' | '*' | '#' | '+' or is_box_drawing(c)
 }
+
+// These draw lines, but they also count things.
+fn is_tally(c: Char) -> Bool { c is '*' | '#' | '+' }
+
+fn is_text(c: Char) -> Bool { c != ' ' and not is_stroke(c) }
 
 fn is_vertical(c: Char) -> Bool { c is '|' | '+' or is_box_drawing(c) }
 
@@ -85,6 +96,9 @@ fn box_at(grid: Grid, top: Int, left: Int) -> Rect? {
     if not is_side(cell(grid, row, right), corner) { return none }
   }
 
+  // Equal scores in stars, one under another, have no inside.
+  if grid[top + 1..bottom].all(cells => cells[left..right].all(is_tally)) { return none }
+
   Rect { top, bottom, span: Span { left, right: right + 1 } }
 }
 
@@ -110,13 +124,15 @@ fn Drawing.add_box(edit self, grid: Grid, box: Rect) {
 }
 
 fn Drawing.add_rules(edit self, grid: Grid, row: Int) {
+  is_beside_text = grid[row].any(is_text)
   var left = 0
   while left < grid[row].size {
     var right = left
     while is_horizontal(cell(grid, row, right)) and not @is_drawn(row, right) { right += 1 }
     if right - left >= min_rule_width
         and @is_clear(grid, row, left - 1, -1)
-        and @is_clear(grid, row, right, 1) {
+        and @is_clear(grid, row, right, 1)
+        and not is_entry(grid, row, Span { left, right }, is_beside_text) {
       @ink[row][left..right].fill(true)
       @rules.push(Rule { row, span: Span { left, right } })
     }
@@ -134,6 +150,48 @@ fn Drawing.is_clear(self, grid: Grid, row: Int, column: Int, direction: Int) -> 
   }
 
   true
+}
+
+// Whether a run of strokes could say something, as a score in stars or a dash in a table does. A
+// rule that's printed does less harm than a word that's lost, so in doubt it could.
+fn is_entry(grid: Grid, row: Int, span: Span, is_beside_text: Bool) -> Bool {
+  run = grid[row][span.left..span.right]
+  if run.any(is_box_drawing) { return false }
+  if not run.all(is_tally) {
+    return is_beside_text and run.size < min_long_rule and not is_in_column(grid, row, span.left)
+  }
+
+  if not is_beside_text {
+    return run.size < min_long_tally and is_under_title(grid, row, span)
+  }
+
+  is_in_chart = [row - 1, row + 1].any(near => cell(grid, near, span.left + 1) == run[0])
+  run.size < min_long_tally or is_in_chart or not is_in_column(grid, row, span.left)
+}
+
+// Whether a column of text begins at `left`, and this row of it has no text.
+fn is_in_column(grid: Grid, row: Int, left: Int) -> Bool {
+  end = left + min_text_width
+  not has_text(grid, row, left, end + 1) and [row - 2, row - 1, row + 1, row + 2].any(near => {
+    has_text(grid, near, end - 1, end + 1) and [left - 1, left, left + 1].any(start => {
+      is_text(cell(grid, near, start)) and not has_text(grid, near, start - 2, start)
+    })
+  })
+}
+
+// Whether the text just above is too wide for this to be its underline.
+fn is_under_title(grid: Grid, row: Int, span: Span) -> Bool {
+  has_text(grid, row - 1, span.left, span.right)
+    and (has_text(grid, row - 1, span.left - 3, span.left - 1)
+      or has_text(grid, row - 1, span.right + 1, span.right + 3))
+}
+
+fn has_text(grid: Grid, row: Int, left: Int, right: Int) -> Bool {
+  for column in left..right {
+    if is_text(cell(grid, row, column)) { return true }
+  }
+
+  false
 }
 
 // The rules in rows `top..end`.

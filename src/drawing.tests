@@ -43,3 +43,53 @@ test "a rule across the columns ends them" {
 
   expect paragraphs_of(page).join(" ").contains("on Friday. The fair")
 }
+
+test "an entry in a table isn't a rule, whatever it's made of" {
+  entry = each("***", "****", "#####", "+++", "---", "===", "~~~", "___", "#".repeat(20))
+  expect paragraphs_of("The Hall      {entry}") == ["The Hall {entry}"]
+
+  table = """
+    The venue     Score
+    The Hall      {entry}
+    The Swan      {entry}
+    The Green     {entry}
+    All of them were visited in the spring of this year.
+    """
+
+  expect paragraphs_of(table)[1..4] == ["Hall", "Swan", "Green"].map(name => "The {name} {entry}")
+}
+
+test "a score is kept before its text, in a ruled table and under a title" {
+  expect paragraphs_of("****   The Hall") == ["**** The Hall"]
+  expect paragraphs_of("| The Hall | **** |\n| The Swan | ***  |").join(" ")
+    == "The Hall **** The Swan ***"
+  expect paragraphs_of("The Third Man\n****").join(" ") == "The Third Man ****"
+  expect paragraphs_of("Hall\n****") == ["Hall"]
+}
+
+test "the bars of a chart are kept under a wide title" {
+  bar = "#".repeat(14)
+  chart = "The day     Number of visitors\nOn Monday   {bar}\nOn Friday   {bar}#"
+  expect paragraphs_of(chart).join(" ").ends_with("On Monday {bar} On Friday {bar}#")
+}
+
+test "a rule in one column is left out, with text beside it in the other" {
+  rule = each("---", "_____", "==========", "*".repeat(18)).pad_end(18)
+  page = each(
+    """
+      The hall is mended      will open again on
+      at long last, too.      Friday, when all of
+      {rule}      Ashby is to be
+      It has a roof, and      there.
+      """,
+    """
+      The hall is mended      will open again on
+      at long last, too.      Friday, when all of
+      It has a roof, and      {rule}
+                              Ashby is to be there.
+      """,
+  )
+
+  expect paragraphs_of(page).join(" ")
+    == "The hall is mended at long last, too. It has a roof, and will open again on Friday, when all of Ashby is to be there."
+}
