@@ -1,3 +1,4 @@
+import ./proofreader { Printout }
 import ./reading
 import ./report
 import ./source
@@ -12,4 +13,14 @@ pub fn removed_from(document: Str) -> List<Text> { printed_lines(document, "", :
 fn printed_lines(document: Str, word_list: Str, part: report.Part) -> List<Text> {
   printed = report.part(reading.restore(source.read_pages(document), word_list), part)
   printed.lines().filter(line => not line.is_empty()).map(line => "{line}")
+}
+
+// What a proofreader finds wrong with the report on a document, or none.
+pub fn fault_in(document: Str, word_list: Str = "") -> Text? {
+  restored = reading.restore(source.read_pages(document), word_list)
+  proofreader.fault(document, Printout {
+    text: report.part(restored, :text),
+    removed: report.part(restored, :removed),
+    map: report.part(restored, :map),
+  })
 }

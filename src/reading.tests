@@ -1,7 +1,6 @@
 // These tests look only at what's printed, for whole documents.
 import random
-import ./helpers { paragraphs_of, removed_from }
-import ./report
+import ./helpers { fault_in, paragraphs_of, removed_from }
 import ./typesetter
 
 // Where a column ends with a sentence and a full line, nothing shows whether its paragraph ended.
@@ -24,27 +23,8 @@ test "nearly all typeset paragraphs come back whole" {
   expect 100 * whole >= 95 * total
 }
 
-// All that's printed of a document's own text.
-fn printed(document: Str) -> Text {
-  restored = restore(source.read_pages(document))
-  _ = report.part(restored, :map)
-  var text = report.part(restored, :text) + report.part(restored, :removed)
-  for (role, title) in [
-    (Role.sidebar, "==== Sidebars ===="),
-    (Role.footnote, "==== Footnotes ===="),
-  ] {
-    if restored.passages.any(passage => passage.role == role) {
-      text = text.replace_first(title, "")
-    }
-  }
-
-  text
-}
-
-fn letters(text: Str) -> List<Char> { text.char_list().filter(unicode.is_letter).sorted() }
-
-test "no letter of any text is lost or added" (document: Text) {
-  expect letters(printed(document)) == letters(document)
+test "the report on any text passes the proofreader" (document: Text) {
+  expect fault_in(document) == none
 }
 
 // Each of these sets off one of the layout rules.
@@ -70,19 +50,22 @@ const scraps: List<Text> = [
   "\nContinued on page 2\n",
   "\nContinued from page 1\n",
   "\n\n7\u{c}",
+  "    £4.50\n",
+  "    ****\n",
+  " (50% & more?!) ",
 ]
 
-test "no letter of a damaged newsletter is lost or added" (seed: u32) {
+test "the report on a damaged newsletter passes the proofreader" (seed: u32) {
   var rng = random.new(seed), document = typesetter.issue(seed).text.first_bytes(4000) + ""
   for _ in 0..rng.below(30) {
     at = document.first_bytes(rng.below(document.size + 1)).size
     document.insert(at, scraps[rng.below(scraps.size)])
   }
 
-  expect letters(printed(document)) == letters(document)
+  expect fault_in(document) == none
 }
 
-type Piece = word | capital | broken | sentence_end | gap | line_end | scrap(u8)
+type Piece = word | capital | figure | symbols | broken | sentence_end | gap | line_end | scrap(u8)
 
 // No two words are alike, so there's never evidence for removing a hyphen.
 test "each word is printed once, with its hyphen" (pieces: List<Piece>) {
@@ -92,6 +75,8 @@ test "each word is printed once, with its hyphen" (pieces: List<Piece>) {
     word = match piece {
       :word => "q{name}"
       :capital => "Q{name}"
+      :figure => "£{index}.00%"
+      :symbols => "**<{index}>=#"
       :broken => "q{name}-"
       :sentence_end => "q{name}."
       :gap | :line_end | :scrap(_) => ""
@@ -99,13 +84,46 @@ test "each word is printed once, with its hyphen" (pieces: List<Piece>) {
 
     if not word.is_empty() { words.push(word) }
     document += word + match piece {
-      :word | :capital | :sentence_end => " "
+      :word | :capital | :figure | :symbols | :sentence_end => " "
       :gap => "   "
       :broken | :line_end => "\n"
       :scrap(number) => scraps[number % scraps.size] + " "
     }
   }
 
-  text = printed(document)
+  expect fault_in(document) == none
+  text = (paragraphs_of(document) + removed_from(document)).join("\n")
   for word in words { expect text.count(word) == 1 }
+}
+
+type Cell = name | price | stars(Score) | dash | symbol
+type Score = Int where 1 <= it <= 10
+
+test "every entry of a table is printed once" (rows: List<(Cell, Cell)>, is_in_prose: Bool) {
+  var document = "The venue     Cost          Score\n"
+  for index, (left, right) in rows {
+    entries = [left, right].map(cell => match cell {
+      :name => "Wednesday"
+      :price => "£{index}.50"
+      :stars(count) => "*".repeat(count)
+      :dash => "---"
+      :symbol => "✓"
+    })
+
+    document += "{"Hall {index}".pad_end(14)}{entries[0].pad_end(14)}{entries[1]}\n"
+  }
+
+  if is_in_prose {
+    document = "Here is what we found at each of them.\n{document}That is all."
+  }
+
+  printed = (paragraphs_of(document) + removed_from(document)).join(" ")
+  var words = printed.words().list()
+  for word in document.words() {
+    at = words.find(word)
+    expect at is not none
+    words.swap_remove(at else return)
+  }
+
+  expect fault_in(document) == none
 }
