@@ -54,10 +54,16 @@ fn sketch(blocks: [Labeled]) -> Text {
     }
   }
 
-  for index, rect in rects {
+  // Where blocks are too close for their numbers to fit, the later ones move along.
+  var taken = List.filled(tops.size, 0)
+  for index in List.filled_by(rects.size, at => at).sorted_by(at => rects[at].span.left) {
+    rect = rects[index]
     number = blocks[index].label.number
     mark = if rect.span.width() / scale < "[{number}]".size { "[{number}]" } else { "[{number}" }
-    stamp(edit rows[rows_above(tops, rect.top)], rect.span.left / scale, mark)
+    row = rows_above(tops, rect.top)
+    at = max(rect.span.left / scale, taken[row])
+    stamp(edit rows[row], at, mark)
+    taken[row] = at + mark.size
   }
 
   rows.map(row => "  {row.utf8_lossy()}\n").join("")

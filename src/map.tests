@@ -26,3 +26,14 @@ test "the map draws and lists each page's blocks" {
 
     """
 }
+
+test "no number is drawn over another, however wide the page" {
+  page = """
+    the hall is now    will open on    and the band is
+    mended at last     the day that    booked to play
+
+    {"and so on ".repeat(120)}
+    """
+
+  expect text(reading.restore(source.read_pages(page))).lines()[1] == "  [1][2][3]"
+}
