@@ -4,6 +4,7 @@
 - **Is a ruled line a word?** Taken as no. Box borders, underlines and column rules guide the layout, and are then left out. But a run that could be an entry, such as the score in `The Hall    ****`, is a word, even if that sometimes prints a rule.
 - **What is "the joined word" in `commit-` `tee's` or `well-estab-` `lished`?** Taken as the run of letters and digits around the hyphen (`committee`, `established`), in any case.
 - **Must a hyphen go whenever there's evidence?** The spec says "only when". If the hyphenated spelling is known too (`re-cover` and `recover`), the hyphen stays.
+- **Is `pre-` over `and` one word or two?** Taken as two only if a hyphenated word comes next. So `direct-` `or` stays one word, but `pre-` `and postwar` becomes `pre-and postwar`.
 - **Is "Continued on page 3" a footer?** Taken as yes, so it goes in the list of removed headers and footers.
 
 ## Rules that must always hold
@@ -18,7 +19,7 @@
 - A word is a run of characters between blanks of any kind, or drawn lines. Tabs stop every 8 columns, and wide characters take two.
 - Drawn lines are box-drawing characters, a `|` that lines up with one above or below, the edges of a box, and three or more of `-=_~*#+` that stand clear of text.
 - Such a run is a word if it has text elsewhere on its row, unless it's at the left edge of a column of text, or is 8 or more and not just `*#+`. Fewer than 12 of `*#+` are always a word there, and also under a title that's too wide for them to underline. So are bars of `*#+`, one under another.
-- A hyphen that stays joins its pieces with no space (`well-known`), except before "and" or "or". One next to a number always stays. A piece of a broken word is no evidence, but a removed header is.
+- A hyphen that stays joins its pieces with no space (`well-known`), unless it hangs before "and" or "or" and another compound (`pre- and post-war`). One next to a number always stays. A piece of a broken word is no evidence, but a removed header is.
 - A running header or footer is up to three lines at the edge of a page that recur within two pages, apart from the page number, or that give the page number. So "Chapter 1" and "Chapter 2" at the top of successive pages are listed as headers, and a lone page's unnumbered header stays in the text.
 - A sidebar is text in a box, a column at most two thirds as wide as its neighbor with no sentence running in or out, text set across a gutter, or text between two rules that interrupts a sentence. A box around most of a page, or around a headline, is only a border.
 - A footnote is at the foot of its block, and starts with a mark. A number or `*` only counts if the page cites it, or it's under a rule.

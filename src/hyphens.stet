@@ -8,6 +8,20 @@ pub data Spelling { heads: List<Head>, tail: Str }
 
 pub data Head { stem: Str, hyphen: Str }
 
+// A paragraph's words on one line.
+pub fn paragraph_text(paragraph: Paragraph, known: Vocabulary) -> Text {
+  spelled = spellings(paragraph)
+  List.filled_by(spelled.size, at => spelled[at].text(known, is_hanging(spelled, at))).join(" ")
+}
+
+// A hyphen can be left hanging on purpose, as in "pre- and post-war". Without the second compound,
+// "and" or "or" is the end of a word, as in "direct-or".
+fn is_hanging(spelled: [Spelling], at: Int) -> Bool {
+  (spelled[at].tail == "and" or spelled[at].tail == "or")
+    and spelled.get(at + 1) is some(next)
+    and vocabulary.is_compound(next.tail)
+}
+
 pub fn spellings(paragraph: Paragraph) -> List<Spelling> {
   var spelled = List<Spelling>(), heads = List<Head>()
   for at, line in paragraph.lines {
@@ -49,11 +63,11 @@ fn head_of(word: Str, next: Str) -> Head? {
 
 fn is_hyphen(text: Str) -> Bool { text == "-" or text == "\u{2010}" or text == "\u{ad}" }
 
-pub fn Spelling.text(self, known: Vocabulary) -> Text {
+fn Spelling.text(self, known: Vocabulary, hangs: Bool) -> Text {
   // A word comes out as it was written, unless the joined word is known.
-  claim result == @as_written() or (result == @joined() and known.words.has(@joined_key()))
+  claim result == @as_written(hangs) or (result == @joined() and known.words.has(@joined_key()))
 
-  if not @heads.is_empty() and @is_mendable(known) { @joined() } else { @as_written() }
+  if not @heads.is_empty() and @is_mendable(known) { @joined() } else { @as_written(hangs) }
 }
 
 // Joining "10-" and "20" would make another number, whether or not 1020 is in the text.
@@ -65,11 +79,10 @@ fn Spelling.is_mendable(self, known: Vocabulary) -> Bool {
 
 fn Spelling.joined(self) -> Text { @heads.map(head => head.stem).join("") + @tail }
 
-fn Spelling.as_written(self) -> Text {
+fn Spelling.as_written(self, hangs: Bool) -> Text {
   if @heads.is_empty() { return @tail }
 
-  // A hyphen can be left hanging on purpose, as in "pre- and post-war".
-  space = if @tail == "and" or @tail == "or" { " " } else { "" }
+  space = if hangs { " " } else { "" }
   @heads.map(head => "{head.stem}{head.hyphen}").join("") + space + @tail
 }
 

@@ -47,3 +47,12 @@ test "a word is mended across columns and pages" {
   expect paragraphs_of(document)
     == ["The committee has said that a committee will meet in the village, at the village hall."]
 }
+
+test "a word that ends in and or or isn't split in two" {
+  expect mended("direct-", "or") == "direct-or"
+  expect mended("direct-", "or of the play.") == "direct-or of the play."
+  expect mended("thous-", "and - or more.") == "thous-and - or more."
+  expect mended("direct-", "or of-\nfice.") == "direct-or of-fice."
+  expect mended("direct-", "or co-wrote it.", listed: "director") == "director co-wrote it."
+  expect mended("two-", "or three-year.") == "two- or three-year."
+}

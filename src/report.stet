@@ -35,9 +35,7 @@ fn passages_in(reading: Reading, section: Section) -> List<Text> {
 
 // Each paragraph is one line, with a blank line before the next.
 fn passage_text(passage: Passage, known: Vocabulary) -> Text {
-  lines = passage.paragraphs.map(paragraph => {
-    hyphens.spellings(paragraph).map(word => word.text(known)).join(" ") + "\n"
-  })
+  lines = passage.paragraphs.map(paragraph => hyphens.paragraph_text(paragraph, known) + "\n")
 
   prefix(passage) + spaced(lines)
 }

@@ -34,6 +34,8 @@ fn keys(word: Str) -> List<Text> {
   unicode.split_where(word, c => not is_word_char(c)).filter(run => not run.is_empty()).map(key)
 }
 
+pub fn is_compound(word: Str) -> Bool { not compound_keys(word).is_empty() }
+
 // The keys of each two runs that have just a hyphen between them.
 fn compound_keys(word: Str) -> List<Text> {
   parts = unicode.split_where(word, c => c is '-' | '\u{2010}')
@@ -41,7 +43,7 @@ fn compound_keys(word: Str) -> List<Text> {
   for at in 1..parts.size {
     before = unicode.split_suffix_where(parts[at - 1], is_word_char).1
     after = unicode.split_prefix_where(parts[at], is_word_char).0
-    found.push(key("{before}-{after}"))
+    if not before.is_empty() and not after.is_empty() { found.push(key("{before}-{after}")) }
   }
 
   found
