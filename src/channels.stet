@@ -10,6 +10,8 @@ import ./wording
 // A byline or a second headline may come between a headline and its columns.
 const max_lines_to_columns = 4
 
+const max_drift = 2  // between two lines of a column whose left edge wanders
+
 const max_ragged_gap = 16  // from the end of a full line to the next column
 
 // A channel runs through lines `first..end`. `column` is where the text on its right begins.
@@ -26,11 +28,14 @@ pub fn Channel.middle(self) -> Int { (@first + @end) / 2 }
 pub data Guides { rules: [Rule], carried: List<(Int, Int)> = [] }
 
 pub fn Guides.expects(self, lines: [Line], channel: Channel) -> Bool {
-  channel.height() > 0 and @carried.has((lines[channel.first].row, channel.column))
+  channel.height() > 0 and @carried.any(((row, column)) => {
+    row == lines[channel.first].row and (channel.column - column).abs() <= max_drift
+  })
 }
 
-// Every channel that might be a gutter, tallest first. Then comes the one that the most words line
-// up on, and then the most central, so that cutting a page again and again halves it.
+// Every channel that might be a gutter, tallest first. Then comes one that the page before had,
+// then the one that the most words line up on, and then the most central, so that cutting a page
+// again and again halves it.
 pub fn find(lines: [Line], guides: Guides) -> List<Channel> {
   if lines.is_empty() { return [] }
 
@@ -39,14 +44,15 @@ pub fn find(lines: [Line], guides: Guides) -> List<Channel> {
     .filter(run => run.height() >= 2 or guides.expects(lines, run))
     .flat_map(run => between_headlines(lines, trimmed(lines, run), span.right))
     .filter(part => part.height() >= 2 or guides.expects(lines, part))
-    .map(part => (rank(lines, part, span), part))
+    .map(part => (rank(lines, part, span, guides), part))
     .sorted_by(((order, _)) => order)
     .map(((_, part)) => part)
 }
 
-fn rank(lines: [Line], channel: Channel, span: Span) -> (Int, Int, Int) {
+fn rank(lines: [Line], channel: Channel, span: Span, guides: Guides) -> (Int, Bool, Int, Int) {
   aligned = gutters.count_aligned(lines[channel.first..channel.end], channel.column)
-  (-channel.height(), -aligned, (2 * channel.column - span.left - span.right).abs())
+  off_center = (2 * channel.column - span.left - span.right).abs()
+  (-channel.height(), not guides.expects(lines, channel), -aligned, off_center)
 }
 
 // The first gutters among `candidates` that have no line in common, from the top down. Taking the

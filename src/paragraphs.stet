@@ -23,10 +23,11 @@ pub fn split(blocks: [Block]) -> List<Paragraph> {
 
   lines = blocks.flat_map(block => block.lines)
   fits = blocks.flat_map(fits_of)
+  drift = drift_of(lines, fits)
   var paragraphs = List<Paragraph>(), start = 0
   while start < lines.size {
     var end = start + 1
-    while end < lines.size and not starts_paragraph(lines[start..=end], fits[start..=end]) {
+    while end < lines.size and not starts_paragraph(lines[start..=end], fits[start..=end], drift) {
       end += 1
     }
 
@@ -64,8 +65,24 @@ fn fit_of(block: Block, index: Int) -> Fit {
   fit
 }
 
+// How far two lines may be out of line, with neither indented. In extracted text the left edge
+// wanders by a place, to one side or to both, which shows in the middle of sentences.
+fn drift_of(lines: [Line], fits: [Fit]) -> Int {
+  var is_seen = [false; 3], starts_at_one = 0
+  for at, fit in fits {
+    if at > 0 and wording.is_open(lines[at - 1]) {
+      if 0 <= fit.indent < 3 { is_seen[fit.indent] = true }
+    } else if fit.indent == 1 {
+      starts_at_one += 1
+    }
+  }
+
+  if is_seen[1] and is_seen[2] { return 2 }
+  if is_seen[1] or starts_at_one == 1 { 1 } else { 0 }
+}
+
 // Whether the last of `lines` starts a new paragraph. The others are the paragraph so far.
-fn starts_paragraph(lines: [Line], fits: [Fit]) -> Bool {
+fn starts_paragraph(lines: [Line], fits: [Fit], drift: Int) -> Bool {
   require lines.size >= 2, fits.size == lines.size
 
   last = lines.size - 1
@@ -91,9 +108,9 @@ fn starts_paragraph(lines: [Line], fits: [Fit]) -> Bool {
 
   step = fits[last].indent - fits[last - 1].indent
   is_indented = if in_list {
-    step < 0
+    step < -drift
   } else {
-    step > 0 or (last == 1 and fits[0].indent > 0 and step == 0)
+    step > drift or (last == 1 and min(fits[0].indent, fits[1].indent) > drift and step >= -drift)
   }
 
   is_indented or spare > measure / 8

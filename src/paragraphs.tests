@@ -53,3 +53,10 @@ test "rows in lower case are a table, and a stretched line of two words isn't" {
     == ["green tea 2.00", "coffee 2.50", "All are served hot."]
   expect paragraphs_of("We thank  all  of  the\nAshby      Bellringers\nfor their help.").size == 1
 }
+
+test "a line that strays by a place isn't indented, unless the story's paragraphs all start so" {
+  expect paragraphs_of("The hall opens on Friday.\n Tickets are at the door.").size == 1
+  expect paragraphs_of(
+    " The hall is to be opened\non Friday next, at seven.\n Tickets are at the door."
+  ) == ["The hall is to be opened on Friday next, at seven.", "Tickets are at the door."]
+}

@@ -1,7 +1,7 @@
 // These tests look only at what's printed, for whole documents.
 import random
 import ./helpers { fault_in, paragraphs_of, removed_from }
-import ./typesetter
+import ./typesetter { Extras, Issue }
 
 // Where a column ends with a sentence and a full line, nothing shows whether its paragraph ended.
 // So this compares the words and the headlines exactly, but not the breaks between paragraphs.
@@ -21,6 +21,27 @@ test "nearly all typeset paragraphs come back whole" {
   }
 
   expect 100 * whole >= 95 * total
+}
+
+// The paragraphs that aren't all on one printed line, with nothing inside them.
+fn torn(issue: Issue, printed: [Text]) -> List<Text> {
+  issue.paragraphs.filter(paragraph => not printed.any(line => line.contains(paragraph)))
+}
+
+test "no paragraph is torn, even where a column's edge wanders by a place" {
+  issue = typesetter.issue(each(0..50), Extras { wander: each(0, 1) })
+  printed = paragraphs_of(issue.text, issue.word_list)
+  expect printed.join(" ") == issue.paragraphs.join(" ")
+  expect torn(issue, printed) == []
+}
+
+// A line may then be two places from the one above it, which is as far as an indent. In about one
+// issue in 150, a short story shows too little of its edge to tell them apart, and is torn.
+test "an edge may wander to both sides" {
+  issue = typesetter.issue(each(0..40), Extras { wander: 2 })
+  printed = paragraphs_of(issue.text, issue.word_list)
+  expect printed.join(" ") == issue.paragraphs.join(" ")
+  expect torn(issue, printed) == []
 }
 
 test "the report on any text passes the proofreader" (document: Text) {
@@ -126,4 +147,11 @@ test "every entry of a table is printed once" (rows: List<(Cell, Cell)>, is_in_p
   }
 
   expect fault_in(document) == none
+}
+
+// Each of these was once misread, in a story's last line or two at the top of a page.
+test "the columns of the page before are kept if they've moved by a place, and beat a river" {
+  (seed, wander) = each((998, 0), (517, 1), (807, 1), (25, 1), (780, 2))
+  issue = typesetter.issue(seed, Extras { wander })
+  expect paragraphs_of(issue.text, issue.word_list).join(" ") == issue.paragraphs.join(" ")
 }

@@ -17,14 +17,20 @@ const headlines: List<Text> = [
 // `paragraphs` are what a reader should get back, with "# " before each headline.
 pub data Issue { text: Text, paragraphs: List<Text>, word_list: Text }
 
+// What an issue may have, besides stories in straight columns.
+pub data Extras {
+  wander: Int = 0,  // 1 if lines stray by a place from their column's edge, and 2 if to either side
+}
+
 data Style { width: Int, height: Int, gutter: Int, is_justified: Bool, indent: Int }
 
-pub fn issue(seed: Int) -> Issue {
-  var rng = random.new(seed)
+pub fn issue(seed: Int, extras: Extras = Extras {}) -> Issue {
+  var rng = random.new(seed), extra_rng = random.new(seed + 1_000_000)
+  stray_share = 0.1 + 0.8 * extra_rng.float()
   style = Style {
     width: rng.between(72, 120),
     height: rng.between(24, 50),
-    gutter: rng.between(3, 6),
+    gutter: rng.between(3, 6) + extras.wander / 2,
     is_justified: rng.chance(0.5),
     indent: 2 * rng.below(2),
   }
@@ -39,7 +45,11 @@ pub fn issue(seed: Int) -> Issue {
       words = made_up_paragraph(edit rng)
       paragraphs.push(words.join(" "))
       if style.indent == 0 and galley.size > 0 { galley.push("") }
-      galley.append(set_paragraph(words, measure, style))
+      for line in set_paragraph(words, measure, style) {
+        strays = extra_rng.chance(stray_share)
+        shift = if strays { extra_rng.below(2) * extras.wander } else { min(extras.wander, 1) }
+        galley.push(" ".repeat(shift) + line)
+      }
     }
 
     if pages[pages.size - 1].size > style.height - 12 { pages.push([]) }
