@@ -1,9 +1,10 @@
 // Finds the blank channels that run down between columns.
 import unicode
 import ./drawing { Rule }
-import ./geometry { Span }
+import ./geometry { Rect, Span }
 import ./gutters
 import ./headings
+import ./marks
 import ./source { Line, touches_previous }
 import ./wording
 
@@ -25,7 +26,7 @@ pub fn Channel.middle(self) -> Int { (@first + @end) / 2 }
 
 // What's known about a page apart from its words. `carried` has the row and the column at which
 // each column would start, if the last story of the page before went on in the same columns.
-pub data Guides { rules: [Rule], carried: List<(Int, Int)> = [] }
+pub data Guides { rules: [Rule], boxes: [Rect] = [], carried: List<(Int, Int)> = [] }
 
 pub fn Guides.expects(self, lines: [Line], channel: Channel) -> Bool {
   channel.height() > 0 and @carried.any(((row, column)) => {
@@ -40,9 +41,9 @@ pub fn find(lines: [Line], guides: Guides) -> List<Channel> {
   if lines.is_empty() { return [] }
 
   span = source.extent(lines)
-  clear_runs(lines, guides.rules)
+  clear_runs(lines, guides)
     .filter(run => run.height() >= 2 or guides.expects(lines, run))
-    .flat_map(run => between_headlines(lines, trimmed(lines, run), span.right))
+    .flat_map(run => between_headlines(lines, trimmed(lines, run), span.right, guides.boxes))
     .filter(part => part.height() >= 2 or guides.expects(lines, part))
     .map(part => (rank(lines, part, span, guides), part))
     .sorted_by(((order, _)) => order)
@@ -61,7 +62,7 @@ pub fn choose(lines: [Line], candidates: [Channel], guides: Guides) -> List<Chan
   var is_taken = List.filled(lines.size, false), chosen = List<Channel>()
   for channel in candidates {
     if is_taken[channel.first..channel.end].has(true) { continue }
-    if gutters.is_gutter(lines, channel, is_expected: guides.expects(lines, channel)) {
+    if gutters.is_gutter(lines, channel, guides.expects(lines, channel), guides.boxes) {
       is_taken[channel.first..channel.end].fill(true)
       chosen.push(channel)
     }
@@ -84,12 +85,12 @@ fn Track.close(edit self, edit runs: List<Channel>, column: Int, at: Int, next: 
 }
 
 // Every longest run of lines with two blanks before some column, at which a word begins.
-fn clear_runs(lines: [Line], rules: [Rule]) -> List<Channel> {
+fn clear_runs(lines: [Line], guides: Guides) -> List<Channel> {
   span = source.extent(lines)
   var tracks = List.filled(span.width() + 2, Track {}), runs = List<Channel>()
   for at, line in lines {
-    for rule in drawing.rules_between(rules, lines[max(at - 1, 0)].row, line.row) {
-      for column in max(rule.span.left + 2, span.left)..min(rule.span.right, span.right) {
+    for barrier in barriers_over(lines, at, guides) {
+      for column in max(barrier.left + 2, span.left)..min(barrier.right, span.right) {
         tracks[column - span.left].close(edit runs, column, at, next: at)
       }
     }
@@ -116,6 +117,17 @@ fn clear_runs(lines: [Line], rules: [Rule]) -> List<Channel> {
   }
 
   runs.filter(run => run.column > span.left)
+}
+
+// What ends the channels above line `at`: a rule, or a box that starts level with it after a blank
+// row, and so is at the head of a new column.
+fn barriers_over(lines: [Line], at: Int, guides: Guides) -> List<Span> {
+  if at == 0 { return [] }
+
+  row = lines[at].row
+  rules = drawing.rules_between(guides.rules, lines[at - 1].row, row).map(rule => rule.span)
+  if touches_previous(lines, at) { return rules }
+  rules + drawing.boxes_starting(guides.boxes, row, row + 1).map(box => box.span)
 }
 
 // Whether word `index` ends a long line that comes within one blank of the next column, just below
@@ -147,10 +159,10 @@ fn trimmed(lines: [Line], run: Channel) -> Channel {
 
 // A short headline needn't cross the channel between the columns that it heads. It shows itself by
 // the blank space beside it, below which both columns start afresh.
-fn between_headlines(lines: [Line], run: Channel, right: Int) -> List<Channel> {
+fn between_headlines(lines: [Line], run: Channel, right: Int, boxes: [Rect]) -> List<Channel> {
   var parts = List<Channel>(), first = run.first, at = run.first
   while at < run.end {
-    end = at + headline_size(lines, at, run, right, follows_headline: at == first)
+    end = at + headline_size(lines, at, run, right, boxes, follows_headline: at == first)
     if end > at {
       parts.push(Channel { column: run.column, first, end: at })
       first = end
@@ -164,7 +176,14 @@ fn between_headlines(lines: [Line], run: Channel, right: Int) -> List<Channel> {
 }
 
 // How many lines from `at` on are a headline over both sides of `run`, or 0.
-fn headline_size(lines: [Line], at: Int, run: Channel, right: Int, follows_headline: Bool) -> Int {
+fn headline_size(
+  lines: [Line],
+  at: Int,
+  run: Channel,
+  right: Int,
+  boxes: [Rect],
+  follows_headline: Bool,
+) -> Int {
   if touches_previous(lines, at) and not follows_headline { return 0 }
   if gutters.is_parted(lines[at], run.column) { return 0 }
 
@@ -180,12 +199,23 @@ fn headline_size(lines: [Line], at: Int, run: Channel, right: Int, follows_headl
     return 0
   }
 
+  // So is a line that has footnotes below it, or a plain one with a box right under it.
+  last = lines[end - 1]
+  is_over_notes = lines.get(end) is some(next)
+    and marks.opening(next) is some(mark)
+    and mark.certainty is not :ambiguous
+
+  is_over_box = drawing.boxes_starting(boxes, last.row + 1, last.row + 2)
+    .any(box => box.span.overlaps(last.span()))
+  if is_over_notes or (is_over_box and not headings.is_title_case(lines[at])) { return 0 }
+
   if end == run.end {
     return if end < lines.size { end - at } else { 0 }
   }
 
   is_on_left = lines[at].span().left < run.column
-  other_side_resumes = lines[end..run.end].first_items(max_lines_to_columns).any(line => {
+  below = lines[end..run.end].first_items(max_lines_to_columns)
+  other_side_resumes = below.any(line => {
     if is_on_left {
       line.count_before(run.column) < line.words.size
     } else {
@@ -193,5 +223,11 @@ fn headline_size(lines: [Line], at: Int, run: Channel, right: Int, follows_headl
     }
   })
 
-  if other_side_resumes { end - at } else { 0 }
+  // A column may start with a box, whose text has been lifted off the page by now.
+  boxes_below = drawing.boxes_starting(boxes, last.row + 1, below[below.size - 1].row + 1)
+  has_box_on_other_side = boxes_below.any(box => {
+    if is_on_left { box.span.left >= run.column - max_drift } else { box.span.right < run.column }
+  })
+
+  if other_side_resumes or has_box_on_other_side { end - at } else { 0 }
 }

@@ -172,7 +172,8 @@ fn is_entry(grid: Grid, row: Int, span: Span, is_beside_text: Bool) -> Bool {
 // Whether a column of text begins at `left`, and this row of it has no text.
 fn is_in_column(grid: Grid, row: Int, left: Int) -> Bool {
   end = left + min_text_width
-  not has_text(grid, row, left, end + 1) and [row - 2, row - 1, row + 1, row + 2].any(near => {
+  not has_text(grid, row, left, end + 1) and [-3, -2, -1, 1, 2, 3].any(distance => {
+    near = row + distance
     has_text(grid, near, end - 1, end + 1) and [left - 1, left, left + 1].any(start => {
       is_text(cell(grid, near, start)) and not has_text(grid, near, start - 2, start)
     })
@@ -198,4 +199,10 @@ fn has_text(grid: Grid, row: Int, left: Int, right: Int) -> Bool {
 pub fn rules_between(rules: [Rule], top: Int, end: Int) -> [Rule] {
   below = rules[rules.partition_point(rule => rule.row < top)..]
   below[..below.partition_point(rule => rule.row < end)]
+}
+
+// The boxes whose top edges are in rows `top..end`.
+pub fn boxes_starting(boxes: [Rect], top: Int, end: Int) -> [Rect] {
+  below = boxes[boxes.partition_point(box => box.top < top)..]
+  below[..below.partition_point(box => box.top < end)]
 }

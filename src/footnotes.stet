@@ -32,14 +32,14 @@ fn notes_start(block: Block, rules: [Rule], cited: Set<Text>, is_below_text: Boo
   for at in reverse 0..block.lines.size {
     line = block.lines[at]
     mark = marks.opening(line)
-    if at > 0 and not block.has_blank_before(at) {
+    rule = separator_before(block, at, rules)
+    if at > 0 and not block.has_blank_before(at) and rule is none {
       if mark is some(found) and found.certainty is :unmistakable { start = at }
       continue
     }
 
     // At the top of a column, a number is more likely to start a sentence.
     is_set_apart = at > 0 or is_below_text
-    rule = separator_before(block, at, rules)
     found = mark else {
       is_carried_over = is_set_apart
         and wording.starts_lower(line)

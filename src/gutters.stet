@@ -1,6 +1,8 @@
 // Tells a gutter between columns from the other things that leave a blank channel: a river through
 // justified text, and the space between the cells of a table.
 import ./channels { Channel }
+import ./drawing
+import ./geometry { Rect }
 import ./source { Line, touches_previous }
 import ./wording
 
@@ -15,14 +17,23 @@ pub fn is_parted(line: Line, column: Int) -> Bool {
 }
 
 // A line or two show a gutter well enough, if the page before makes it `is_expected`.
-pub fn is_gutter(lines: [Line], channel: Channel, is_expected: Bool = false) -> Bool {
+pub fn is_gutter(
+  lines: [Line],
+  channel: Channel,
+  is_expected: Bool = false,
+  boxes: [Rect] = [],
+) -> Bool {
   band = lines[channel.first..channel.end]
   wide = band.count(line => has_wide_gap(line, channel.column))
   aligned = count_aligned(band, channel.column)
   stands_apart =
     not touches_previous(lines, channel.first) and not touches_previous(lines, channel.end)
 
-  if is_expected and stands_apart and aligned > 0 { return true }
+  if is_expected
+      and stands_apart
+      and (aligned > 0 or starts_with_box(band, channel.column, boxes)) {
+    return true
+  }
 
   is_plain = band.size >= 2 and wide >= if stands_apart { 1 } else { 2 }
   is_regular = aligned >= min_aligned_lines
@@ -40,6 +51,14 @@ pub fn is_gutter(lines: [Line], channel: Channel, is_expected: Bool = false) -> 
 
   if is_table(band, left, right) { return false }
   not is_labels(left) and (not is_labels(right) or is_remainder(left, right))
+}
+
+// Whether the left column begins with a box, so that its text may have none beside it.
+fn starts_with_box(band: [Line], column: Int, boxes: [Rect]) -> Bool {
+  first_on_left = band.first_where(line => line.span().left < column) else return false
+  drawing.boxes_starting(boxes, band[0].row, band[0].row + 1)
+      .any(box => box.span.right < column and first_on_left.row == box.bottom + 1)
+    and band[0].span().left >= column
 }
 
 fn has_wide_gap(line: Line, column: Int) -> Bool {

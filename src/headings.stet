@@ -80,7 +80,7 @@ fn is_capitals(line: Line) -> Bool {
 }
 
 // Only short words, such as "of" and "the", may be in lower case.
-fn is_title_case(line: Line) -> Bool {
+pub fn is_title_case(line: Line) -> Bool {
   if not could_start_heading(line) { return false }
   for index, word in line.words {
     is_lower =

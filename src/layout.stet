@@ -1,14 +1,13 @@
 // Divides a page into blocks, along its blank channels.
 import ./block { Block }
 import ./channels { Guides }
-import ./geometry { Rect }
 import ./insets
 import ./sidebars { Inset }
 import ./source { Line }
 
 // Divides the part of a page that's between its header and its footer. Boxes come last.
-pub fn divide_page(take lines: List<Line>, boxes: [Rect], guides: Guides) -> List<Block> {
-  boxed = sidebars.take_boxed(edit lines, boxes)
+pub fn divide_page(take lines: List<Line>, guides: Guides) -> List<Block> {
+  boxed = sidebars.take_boxed(edit lines, guides.boxes)
   divide_around(lines, boxed, guides)
     .flat_map(found => sidebars.separate_ruled(found, guides.rules))
 }

@@ -119,5 +119,8 @@ fn starts_paragraph(lines: [Line], fits: [Fit], drift: Int) -> Bool {
 // Justification can leave two words as far apart as a table's cells, so those need a figure too.
 fn is_table_row(line: Line) -> Bool {
   wording.is_tabular(line)
-    and (line.words.size > 2 or line.words.any(word => word.text.bytes.any(b => b.is_digit())))
+    and (line.words.size > 2 or line.words.any(word => has_figure(word.text)))
 }
+
+// A footnote's mark, as in "roof[2]", is no figure.
+fn has_figure(word: Str) -> Bool { word.cut('[').0.bytes.any(b => b.is_digit()) }

@@ -66,10 +66,15 @@ fn page_blocks(page: Page, margins: Margins, previous: [Block]) -> List<Block> {
     []
   }
 
-  guides = Guides { rules: page.rules, carried }
-  divided = layout.divide_page(lines, page.boxes, guides).flat_map(jumps.separate)
+  guides = Guides { rules: page.rules, boxes: page.boxes, carried }
+  divided = layout.divide_page(lines, guides).flat_map(jumps.separate)
+
+  // Footnotes go first, or one could pass for a heading. But a story in the middle of a block can
+  // have notes too, which are only at a block's foot once the next headline has been split off.
+  cited = marks.cited(lines)
+  headed = headings.separate(footnotes.separate(divided, page.rules, cited))
   block.whole(page.lines[..margins.header], :header)
-    + headings.separate(footnotes.separate(divided, page.rules, marks.cited(lines)))
+    + footnotes.separate(headed, page.rules, cited)
     + block.whole(page.lines[end..], :footer)
 }
 

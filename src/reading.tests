@@ -23,25 +23,50 @@ test "nearly all typeset paragraphs come back whole" {
   expect 100 * whole >= 95 * total
 }
 
-// The paragraphs that aren't all on one printed line, with nothing inside them.
-fn torn(issue: Issue, printed: [Text]) -> List<Text> {
-  issue.paragraphs.filter(paragraph => not printed.any(line => line.contains(paragraph)))
+// Expects each paragraph whole on one line, in its place, with the sidebars and footnotes apart.
+fn expect_restored(issue: Issue) {
+  printed = paragraphs_of(issue.text, issue.word_list)
+  stories = printed.split_where(line => line.starts_with("===="))[0]
+  expect stories.join(" ") == issue.paragraphs.join(" ")
+  expect issue.paragraphs.filter(whole => not stories.any(line => line.contains(whole))) == []
+  expect asides(printed, "Sidebars") == issue.sidebars.sorted()
+  expect asides(printed, "Footnotes") == issue.footnotes.sorted()
+  expect fault_in(issue.text, issue.word_list) == none
+}
+
+// What's printed under a title, without the numbers, and sorted.
+fn asides(printed: [Text], title: Str) -> List<Text> {
+  at = printed.find("==== {title} ====") else return []
+  section = printed[at + 1..].split_where(line => line.starts_with("===="))[0]
+  section.map(line => "{line.cut(' ').1 else ""}").sorted()
 }
 
 test "no paragraph is torn, even where a column's edge wanders by a place" {
-  issue = typesetter.issue(each(0..50), Extras { wander: each(0, 1) })
-  printed = paragraphs_of(issue.text, issue.word_list)
-  expect printed.join(" ") == issue.paragraphs.join(" ")
-  expect torn(issue, printed) == []
+  expect_restored(typesetter.issue(each(0..50), Extras { wander: each(0, 1) }))
 }
 
 // A line may then be two places from the one above it, which is as far as an indent. In about one
 // issue in 150, a short story shows too little of its edge to tell them apart, and is torn.
 test "an edge may wander to both sides" {
-  issue = typesetter.issue(each(0..40), Extras { wander: 2 })
-  printed = paragraphs_of(issue.text, issue.word_list)
-  expect printed.join(" ") == issue.paragraphs.join(" ")
-  expect torn(issue, printed) == []
+  expect_restored(typesetter.issue(each(0..40), Extras { wander: 2 }))
+}
+
+test "no sidebar is left in a paragraph" {
+  expect_restored(typesetter.issue(each(0..70), Extras { has_sidebars: true }))
+}
+
+test "no footnote is left in a paragraph" {
+  expect_restored(typesetter.issue(each(0..70), Extras { has_footnotes: true }))
+}
+
+// The later seeds were once misread, each in its own way.
+test "sidebars and footnotes are set apart together" {
+  seed = each(0, 1, 2, 18, 44, 63, 68, 72, 150, 201, 285, 289, 337, 476, 574, 910, 922)
+  expect_restored(typesetter.issue(seed, Extras {
+    wander: each(0, 1),
+    has_sidebars: true,
+    has_footnotes: true,
+  }))
 }
 
 test "the report on any text passes the proofreader" (document: Text) {

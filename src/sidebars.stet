@@ -8,6 +8,9 @@ import ./wording
 
 const min_sidebar_lines = 3
 
+// A lower box than this only has most of the words because the page is nearly empty.
+const min_border_height = 12
+
 // Some text that's been lifted off the page, and the hole that it left.
 pub data Inset { rect: Rect, lines: List<Line> }
 
@@ -19,7 +22,10 @@ pub fn take_boxed(edit lines: List<Line>, boxes: [Rect]) -> List<Inset> {
   for box in boxes {
     inside = source.inside(lines, box)
     words = source.word_count(inside)
-    if words == 0 or 3 * words > 2 * page_words { continue }
+    is_border = words == page_words
+      or (3 * words > 2 * page_words and box.bottom - box.top >= min_border_height)
+
+    if words == 0 or is_border { continue }
 
     is_alone = words == source.word_count(source.in_rows(lines, box))
     if is_alone and headings.heading_size(inside, box.span.right) == inside.size { continue }

@@ -14,19 +14,42 @@ const headlines: List<Text> = [
   "Library opens late on winter evenings again",
 ]
 
-// `paragraphs` are what a reader should get back, with "# " before each headline.
-pub data Issue { text: Text, paragraphs: List<Text>, word_list: Text }
+const superscripts: List<Text> = ["¹", "²", "³", "⁴", "⁵", "⁶", "⁷", "⁸", "⁹"]
+
+// The rest is what a reader should get back, with "# " before each headline.
+pub data Issue {
+  text: Text,
+  word_list: Text,
+  paragraphs: List<Text>,
+  sidebars: List<Text>,
+  footnotes: List<Text>,
+}
 
 // What an issue may have, besides stories in straight columns.
 pub data Extras {
   wander: Int = 0,  // 1 if lines stray by a place from their column's edge, and 2 if to either side
+  has_sidebars: Bool = false,
+  has_footnotes: Bool = false,
 }
 
 data Style { width: Int, height: Int, gutter: Int, is_justified: Bool, indent: Int }
 
+// Rows that stay together in one column, and the notes that go at its foot.
+data Slug { rows: List<Text>, notes: List<Text> = [] }
+
+// Makes up the extras, with its own numbers so that the stories don't depend on them.
+data Editor {
+  rng: Rng,
+  extras: Extras,
+  stray_share: F64,
+  sidebars: List<Text> = [],
+  footnotes: List<Text> = [],
+}
+
 pub fn issue(seed: Int, extras: Extras = Extras {}) -> Issue {
   var rng = random.new(seed), extra_rng = random.new(seed + 1_000_000)
   stray_share = 0.1 + 0.8 * extra_rng.float()
+  var editor = Editor { rng: extra_rng, extras, stray_share }
   style = Style {
     width: rng.between(72, 120),
     height: rng.between(24, 50),
@@ -40,16 +63,13 @@ pub fn issue(seed: Int, extras: Extras = Extras {}) -> Issue {
     count = rng.between(1, 3)
     measure = (style.width - style.gutter * (count - 1)) / count
     paragraphs.push("# {headline}")
-    var galley = List<Text>()
+    var galley = List<Slug>()
     for _ in 0..rng.between(5, 12) {
-      words = made_up_paragraph(edit rng)
+      var words = made_up_paragraph(edit rng)
+      mark = editor.cite(edit words)
       paragraphs.push(words.join(" "))
-      if style.indent == 0 and galley.size > 0 { galley.push("") }
-      for line in set_paragraph(words, measure, style) {
-        strays = extra_rng.chance(stray_share)
-        shift = if strays { extra_rng.below(2) * extras.wander } else { min(extras.wander, 1) }
-        galley.push(" ".repeat(shift) + line)
-      }
+      if style.indent == 0 and galley.size > 0 { galley.push(Slug { rows: [""] }) }
+      galley.append(editor.slugs(set_paragraph(words, measure, style), mark, measure, style))
     }
 
     if pages[pages.size - 1].size > style.height - 12 { pages.push([]) }
@@ -62,28 +82,76 @@ pub fn issue(seed: Int, extras: Extras = Extras {}) -> Issue {
     "The Gazette        Page {index + 1}\n\n{pages[index].join("\n")}\n\n    - {index + 1} -\n"
   })
 
-  Issue { text: sheets.join("\u{c}"), paragraphs, word_list: word_pool }
+  Issue {
+    text: sheets.join("\u{c}"),
+    word_list: word_pool,
+    paragraphs,
+    sidebars: editor.sidebars,
+    footnotes: editor.footnotes,
+  }
+}
+
+// May put a footnote's mark on a word, and returns the mark.
+fn Editor.cite(edit self, edit words: List<Text>) -> Text? {
+  if not (@extras.has_footnotes and @footnotes.size < 9 and @rng.chance(0.2)) { return none }
+  mark = if @rng.chance(0.5) { superscripts[@footnotes.size] } else { "[{@footnotes.size + 1}]" }
+  at = @rng.below(words.size)
+  words[at] += mark
+  mark
+}
+
+// A paragraph's lines, with its footnote and perhaps a sidebar in the middle of it.
+fn Editor.slugs(edit self, lines: [Text], mark: Text?, measure: Int, style: Style) -> List<Slug> {
+  var slugs = List<Slug>()
+  for line in lines {
+    var slug = Slug { rows: [@strayed(line)] }
+    if mark is some(name) and line.contains(name) {
+      words = [name] + made_up_sentence(edit @rng)
+      @footnotes.push(words.join(" "))
+      slug.notes = set_paragraph(words, measure, Style { ..style, indent: 0 })
+    }
+
+    slugs.push(slug)
+  }
+
+  if @extras.has_sidebars and slugs.size > 1 and @rng.chance(0.15) {
+    words = made_up_sentence(edit @rng)
+    @sidebars.push(words.join(" "))
+    inside = set_paragraph(words, measure - 4, Style { ..style, indent: 0, is_justified: false })
+    edge = "+{"-".repeat(measure - 2)}+"
+    rows = [edge] + inside.map(line => "| {line.pad_end(measure - 4)} |") + [edge]
+    slugs.insert(@rng.between(1, slugs.size - 1), Slug { rows })
+  }
+
+  slugs
+}
+
+fn Editor.strayed(edit self, line: Str) -> Text {
+  strays = @rng.chance(@stray_share)
+  " ".repeat(if strays { @rng.below(2) * @extras.wander } else { min(@extras.wander, 1) }) + line
 }
 
 fn made_up_paragraph(edit rng: Rng) -> List<Text> {
-  pool = word_pool.words().list()
   var words = List<Text>()
-  for _ in 0..rng.between(2, 4) {
-    words.push("We")
-    for _ in 0..rng.between(6, 14) { words.push(pool[rng.below(pool.size)]) }
-    words[words.size - 1] += "."
-  }
+  for _ in 0..rng.between(2, 4) { words.append(made_up_sentence(edit rng)) }
+  words
+}
 
+fn made_up_sentence(edit rng: Rng) -> List<Text> {
+  pool = word_pool.words().list()
+  var words: List<Text> = ["We"]
+  for _ in 0..rng.between(6, 14) { words.push(pool[rng.below(pool.size)]) }
+  words[words.size - 1] += "."
   words
 }
 
 fn set_paragraph(words: [Text], measure: Int, style: Style) -> List<Text> {
   var lines = List<Text>(), line = List<Text>(), indent = style.indent
   for word in words {
-    room = measure - indent - line.sum(placed => placed.size + 1)
+    room = measure - indent - line.sum(placed => placed.char_count() + 1)
     var rest = word[..]
-    if word.size > room {
-      if room >= 4 and word.size - room >= 3 {
+    if word.char_count() > room {
+      if room >= 4 and word.cut('[').0.char_count() - room >= 3 {
         line.push("{word[..room - 1]}-")
         rest = word[room - 1..]
       }
@@ -108,7 +176,7 @@ fn set_paragraph(words: [Text], measure: Int, style: Style) -> List<Text> {
 // The wider gaps go to the left and to the right by turns, as in nroff.
 fn justified(words: [Text], measure: Int, turn: Int) -> Text {
   gaps = words.size - 1
-  blanks = measure - words.sum(word => word.size)
+  blanks = measure - words.sum(word => word.char_count())
   var line = copy words[0]
   for at in 0..gaps {
     is_wider = (if turn % 2 == 0 { at } else { gaps - 1 - at }) < blanks % gaps
@@ -119,22 +187,45 @@ fn justified(words: [Text], measure: Int, turn: Int) -> Text {
 }
 
 // Fills columns with a story's lines, page after page, and balances the last ones.
-fn pour(edit pages: List<List<Text>>, galley: [Text], count: Int, measure: Int, style: Style) {
-  var next = 0
+fn pour(edit pages: List<List<Text>>, galley: [Slug], count: Int, measure: Int, style: Style) {
+  var rest = galley
   loop {
-    height = min(style.height - pages[pages.size - 1].size, (galley.size - next).ceil_div(count))
+    room = style.height - pages[pages.size - 1].size
+    var height = min(room, rest.size.ceil_div(count))
+    while height < room and columns(rest, count, height).1 < rest.size { height += 1 }
+    (filled, used) = columns(rest, count, height)
+
     var rows: List<Text> = List.filled(height, "")
-    for column in 0..count {
-      if galley.get(next) == "" { next += 1 }
-      for row, line in galley[next..].first_items(height) {
+    for column, lines in filled {
+      for row, line in lines {
         rows[row] = rows[row].pad_end(column * (measure + style.gutter)) + line
       }
-
-      next = min(next + height, galley.size)
     }
 
     pages[pages.size - 1].append(rows)
-    if next == galley.size { return }
+    rest = rest[used..]
+    if rest.is_empty() { return }
     pages.push([])
   }
+}
+
+// The rows of each column, and how many slugs they took. A rule goes over a column's footnotes.
+fn columns(galley: [Slug], count: Int, height: Int) -> (List<List<Text>>, Int) {
+  var filled = List<List<Text>>(), next = 0
+  for _ in 0..count {
+    if galley.get(next)?.rows == [""] { next += 1 }
+    var rows = List<Text>(), foot = List<Text>()
+    while galley.get(next) is some(slug) {
+      rule: List<Text> = if foot.is_empty() and slug.notes.size > 0 { ["______"] } else { [] }
+      if rows.size + slug.rows.size + foot.size + rule.size + slug.notes.size > height { break }
+      rows.extend(slug.rows)
+      foot.append(rule + slug.notes)
+      next += 1
+    }
+
+    if foot.size > 0 { rows.grow_to(height - foot.size, "") }
+    filled.push(rows + foot)
+  }
+
+  (filled, next)
 }
