@@ -4,6 +4,7 @@ import ./drawing { Rule }
 import ./geometry { Rect, Span }
 import ./gutters
 import ./headings
+import ./jumps
 import ./marks
 import ./source { Line, touches_previous }
 import ./wording
@@ -25,7 +26,7 @@ pub fn Channel.has(self, line: Int) -> Bool { @first <= line < @end }
 pub fn Channel.middle(self) -> Int { (@first + @end) / 2 }
 
 // What's known about a page apart from its words. `carried` has the row and the column at which
-// each column would start, if the last story of the page before went on in the same columns.
+// each column would start, if a story from an earlier page went on in the same columns.
 pub data Guides { rules: [Rule], boxes: [Rect] = [], carried: List<(Int, Int)> = [] }
 
 pub fn Guides.expects(self, lines: [Line], channel: Channel) -> Bool {
@@ -186,6 +187,9 @@ fn headline_size(
 ) -> Int {
   if touches_previous(lines, at) and not follows_headline { return 0 }
   if gutters.is_parted(lines[at], run.column) { return 0 }
+
+  // With nothing beside it, "Continued from page 1" heads all that's below.
+  if not touches_previous(lines, at + 1) and jumps.parse(lines[at]) is some(:back(_)) { return 1 }
 
   end = at + headings.heading_size(lines[at..run.end], right)
   if end == at or lines[at..end].any(line => gutters.is_parted(line, run.column)) { return 0 }

@@ -2,6 +2,7 @@
 import ./block { Block }
 import ./channels { Guides }
 import ./insets
+import ./jumps
 import ./sidebars { Inset }
 import ./source { Line }
 
@@ -63,12 +64,30 @@ fn side_by_side(take left: List<Block>, take right: List<Block>) -> List<Block> 
   blocks
 }
 
-// Where the columns of a page's last story would start again on the next page, whose text begins at
-// `row`.
-pub fn carried_columns(blocks: [Block], row: Int) -> List<(Int, Int)> {
+// Where the columns of a page's last story begin.
+pub fn last_columns(blocks: [Block]) -> List<Int> {
   last = blocks.last_where(found => found.role is :body)?.rect() else return []
   blocks.filter_map(found => {
     is_beside = found.is_in_column and found.role is :body and found.rect().shares_rows(last)
-    if is_beside { (row, found.column.left) } else { none }
+    if is_beside { found.column.left } else { none }
   })
+}
+
+// The rows and columns at which a story's columns would start again: at the top of the page, and
+// under "Continued from page 1". `earlier` has the `last_columns` of each page before this one.
+pub fn carried_columns(lines: [Line], earlier: [List<Int>]) -> List<(Int, Int)> {
+  var carried = List<(Int, Int)>()
+  for at, line in lines {
+    page = if at == 0 {
+      earlier.size
+    } else {
+      some(:back(origin)) = jumps.parse(lines[at - 1]) else continue
+      Int(origin)
+    }
+
+    columns = earlier.get(page - 1) else continue
+    carried.append(columns.map(column => (line.row, column)))
+  }
+
+  carried
 }

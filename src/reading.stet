@@ -43,10 +43,11 @@ pub fn restore(pages: [Page], word_list: Str = "") -> Reading {
 }
 
 fn labeled_blocks(pages: [Page]) -> List<Labeled> {
-  var labeled = List<Labeled>(), previous = List<Block>()
+  var labeled = List<Labeled>(), columns = List<List<Int>>()
   for index, page in pages {
-    previous = page_blocks(page, running.margins(pages, index), previous)
-    for at, found in previous {
+    blocks = page_blocks(page, running.margins(pages, index), columns)
+    columns.push(layout.last_columns(blocks))
+    for at, found in take blocks {
       labeled.push(Labeled { label: Label { page: page.number, number: at + 1 }, block: found })
     }
   }
@@ -54,18 +55,13 @@ fn labeled_blocks(pages: [Page]) -> List<Labeled> {
   labeled
 }
 
-// `previous` has the blocks of the page before.
-fn page_blocks(page: Page, margins: Margins, previous: [Block]) -> List<Block> {
+// `earlier` has the columns that each page before this one ended in.
+fn page_blocks(page: Page, margins: Margins, earlier: [List<Int>]) -> List<Block> {
   from page
 
   end = page.lines.size - margins.footer
   lines = page.lines[margins.header..end]
-  carried = if lines.first() is some(first) {
-    layout.carried_columns(previous, first.row)
-  } else {
-    []
-  }
-
+  carried = layout.carried_columns(lines, earlier)
   guides = Guides { rules: page.rules, boxes: page.boxes, carried }
   divided = layout.divide_page(lines, guides).flat_map(jumps.separate)
 

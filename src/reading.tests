@@ -69,6 +69,15 @@ test "sidebars and footnotes are set apart together" {
   }))
 }
 
+test "a story that's continued on a later page comes back whole" {
+  expect_restored(typesetter.issue(each(0..70), Extras { has_jumps: true }))
+}
+
+test "all of those are sorted out together" {
+  extras = Extras { wander: 1, has_sidebars: true, has_footnotes: true, has_jumps: true }
+  expect_restored(typesetter.issue(each(0..70), extras))
+}
+
 test "the report on any text passes the proofreader" (document: Text) {
   expect fault_in(document) == none
 }
@@ -102,7 +111,15 @@ const scraps: List<Text> = [
 ]
 
 test "the report on a damaged newsletter passes the proofreader" (seed: u32) {
-  var rng = random.new(seed), document = typesetter.issue(seed).text.first_bytes(4000) + ""
+  var rng = random.new(seed), document = ""
+  extras = Extras {
+    wander: rng.below(3),
+    has_sidebars: rng.chance(0.5),
+    has_footnotes: rng.chance(0.5),
+    has_jumps: true,
+  }
+
+  document += typesetter.issue(seed, extras).text.first_bytes(4000)
   for _ in 0..rng.below(30) {
     at = document.first_bytes(rng.below(document.size + 1)).size
     document.insert(at, scraps[rng.below(scraps.size)])

@@ -130,3 +130,16 @@ test "the middle column of a story between two others isn't a sidebar" {
 
   expect not paragraphs_of(page).has("==== Sidebars ====")
 }
+
+test "a narrow column on the right is a sidebar too" {
+  document = """
+    The hall is mended at long last, and it      INSIDE
+    will open again on Friday, when Mrs Jones    The hall
+    is to cut the ribbon. Tea is free, and so    Summer fair
+    is the cake that the Scouts have baked       Your letters
+    \u{c}for the day.
+    """
+
+  expect paragraphs_of(document)[0].ends_with("have baked for the day.")
+  expect paragraphs_of(document)[1..3] == ["==== Sidebars ====", "[1.2] INSIDE"]
+}

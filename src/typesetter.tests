@@ -30,12 +30,16 @@ pub data Extras {
   wander: Int = 0,  // 1 if lines stray by a place from their column's edge, and 2 if to either side
   has_sidebars: Bool = false,
   has_footnotes: Bool = false,
+  has_jumps: Bool = false,
 }
 
 data Style { width: Int, height: Int, gutter: Int, is_justified: Bool, indent: Int }
 
 // Rows that stay together in one column, and the notes that go at its foot.
 data Slug { rows: List<Text>, notes: List<Text> = [] }
+
+// The rest of a story, which waits until after the others. `row` is to send its reader there.
+data Overmatter { galley: List<Slug>, count: Int, measure: Int, page: Int, row: Int }
 
 // Makes up the extras, with its own numbers so that the stories don't depend on them.
 data Editor {
@@ -58,7 +62,7 @@ pub fn issue(seed: Int, extras: Extras = Extras {}) -> Issue {
     indent: 2 * rng.below(2),
   }
 
-  var pages: List<List<Text>> = [[]], paragraphs = List<Text>()
+  var pages: List<List<Text>> = [[]], paragraphs = List<Text>(), held = List<Overmatter>()
   for headline in rng.sample(headlines, rng.between(1, 4)) {
     count = rng.between(1, 3)
     measure = (style.width - style.gutter * (count - 1)) / count
@@ -75,7 +79,21 @@ pub fn issue(seed: Int, extras: Extras = Extras {}) -> Issue {
     if pages[pages.size - 1].size > style.height - 12 { pages.push([]) }
     margin = if rng.chance(0.5) { (style.width - headline.size) / 2 } else { 0 }
     pages[pages.size - 1].append(["", " ".repeat(margin) + headline, ""])
-    pour(edit pages, galley, count, measure, style)
+    jumps = extras.has_jumps and editor.rng.chance(0.7)
+    rest = pour(edit pages, galley, count, measure, style, stops_at_foot: jumps)
+    if rest.size > 0 {
+      page = pages.size - 1
+      held.push(Overmatter { galley: rest, count, measure, page, row: pages[page].size })
+      pages[page].push(" ".repeat((count - 1) * (measure + style.gutter)))
+      pages.push([])
+    }
+  }
+
+  for story in held {
+    if pages[pages.size - 1].size > style.height - 12 { pages.push([]) }
+    pages[story.page][story.row] += "Continued on page {pages.size}"
+    pages[pages.size - 1].append(["", "Continued from page {story.page + 1}", ""])
+    _ = pour(edit pages, story.galley, story.count, story.measure, style, stops_at_foot: false)
   }
 
   sheets = List.filled_by(pages.size, index => {
@@ -186,8 +204,16 @@ fn justified(words: [Text], measure: Int, turn: Int) -> Text {
   line
 }
 
-// Fills columns with a story's lines, page after page, and balances the last ones.
-fn pour(edit pages: List<List<Text>>, galley: [Slug], count: Int, measure: Int, style: Style) {
+// Fills columns with a story's lines, page after page, and balances the last ones. Returns what's
+// left, if it `stops_at_foot` of the first page.
+fn pour(
+  edit pages: List<List<Text>>,
+  galley: [Slug],
+  count: Int,
+  measure: Int,
+  style: Style,
+  stops_at_foot: Bool,
+) -> List<Slug> {
   var rest = galley
   loop {
     room = style.height - pages[pages.size - 1].size
@@ -204,7 +230,7 @@ fn pour(edit pages: List<List<Text>>, galley: [Slug], count: Int, measure: Int, 
 
     pages[pages.size - 1].append(rows)
     rest = rest[used..]
-    if rest.is_empty() { return }
+    if rest.is_empty() or stops_at_foot { return rest }
     pages.push([])
   }
 }
