@@ -1,12 +1,19 @@
 // Checks a reading against its source. The layout rules are guesses, and may change freely, since
 // no reading gets past this check that has lost, doubled or scrambled any text.
 import ./block { Label, Labeled }
+import ./promises
 import ./reading { Passage }
 import ./source { Line, Page, Word }
 
-pub fn source_words(pages: [Page]) -> List<Word> { pages.flat_map(page => words_of(page.lines)) }
+fn source_words(pages: [Page]) -> List<Word> {
+  claim result == promises.words_on(pages)
 
-pub fn passage_words(passages: [Passage]) -> List<Word> {
+  pages.flat_map(page => words_of(page.lines))
+}
+
+fn passage_words(passages: [Passage]) -> List<Word> {
+  claim result == passages.flat_map(passage => promises.words_read(passage))
+
   passages.flat_map(passage => words_of(lines_of(passage)))
 }
 
@@ -17,27 +24,55 @@ fn lines_of(passage: Passage) -> List<Line> {
 }
 
 pub fn has_every_word_once(pages: [Page], passages: [Passage]) -> Bool {
-  claim if result { is_permutation(passage_words(passages), source_words(pages)) }
+  claim if result { promises.has_each_word_once(pages, passages) }
 
   passage_words(passages).sorted_by(word => word.id) == source_words(pages)
 }
 
 // Whether each block on the map is in just one passage, with its words in their source's order.
 pub fn keeps_blocks_in_order(blocks: [Labeled], passages: [Passage]) -> Bool {
-  var unread = Map<Label, Int>()
-  for index, entry in blocks { unread[entry.label] = index }
-  if unread.size != blocks.size { return false }
+  claim if result { promises.keeps_order(blocks, passages) }
 
-  for passage in passages {
-    var expected = List<Word>()
-    for label in passage.labels {
-      words = words_of(blocks[unread.swap_remove(label) else return false].block.lines)
-      if not words.is_sorted_by(word => word.id) { return false }
-      expected.append(words)
-    }
+  is_numbered_in_order(blocks)
+    and passages.flat_map(passage => passage.labels).sorted_by(label => (label.page, label.number))
+      == blocks.map(entry => entry.label)
+    and blocks.all(entry => words_of(entry.block.lines).is_sorted_by(word => word.id))
+    and passages.all(passage => is_its_blocks(passage, blocks))
+}
 
-    if words_of(lines_of(passage)) != expected { return false }
+fn is_numbered_in_order(blocks: [Labeled]) -> Bool {
+  claim result == promises.is_numbered_in_order(blocks)
+
+  for at in 0..blocks.size {
+    invariant promises.is_numbered_in_order(blocks[..at])
+
+    if at > 0 and not is_before(blocks[at - 1].label, blocks[at].label) { return false }
   }
 
-  unread.is_empty()
+  true
+}
+
+fn is_before(a: Label, b: Label) -> Bool { (a.page, a.number) < (b.page, b.number) }
+
+fn is_its_blocks(passage: Passage, blocks: [Labeled]) -> Bool {
+  claim if result and promises.is_numbered_in_order(blocks) {
+    promises.is_its_blocks(passage, blocks)
+  }
+
+  var expected = List<Word>()
+  for done, label in passage.labels {
+    invariant if promises.is_numbered_in_order(blocks) {
+      expected == passage.labels[..done].flat_map(earlier => promises.words_under(earlier, blocks))
+    }
+
+    at = blocks.partition_point(entry => is_before(entry.label, label))
+    if at == blocks.size or blocks[at].label != label { return false }
+    prove if promises.is_numbered_in_order(blocks) {
+      blocks.find_where(entry => entry.label == label) == at
+    }
+
+    expected.append(words_of(blocks[at].block.lines))
+  }
+
+  words_of(lines_of(passage)) == expected
 }

@@ -18,17 +18,23 @@ test "the check refuses a word that's lost, doubled or changed" {
   expect not has_every_word_once(pages, passages)
 }
 
-test "the check refuses lines out of order, and a block that's unread or read twice" {
+test "the check refuses lines out of order, and a block that's unread, read twice or misnumbered" {
   pages = source.read_pages(document)
   restored = reading.restore(pages)
   var blocks = copy restored.blocks, passages = copy restored.passages
   expect keeps_blocks_in_order(blocks, passages)
 
-  match each(0..5) {
+  match each(0..8) {
     0 => passages[1].paragraphs[0].lines.swap(0, 1)
     1 => passages[1].paragraphs.swap(0, 1)
     2 => passages.pop()
     3 => passages.push(restored.passages[0])
+    4 => blocks[1].label = blocks[0].label
+    5 => passages[0].labels = [Label { page: 9, number: 1 }]
+    6 => {
+      passages[0].labels = [blocks[1].label]
+      passages[1].labels = [blocks[0].label]
+    }
     else => {
       blocks[1].block.lines.swap(0, 1)
       passages[1].paragraphs[0].lines.swap(0, 1)

@@ -11,6 +11,7 @@ import ./jumps
 import ./layout
 import ./marks
 import ./paragraphs { Paragraph }
+import ./promises
 import ./running { Margins }
 import ./source { Page }
 import ./vocabulary { Vocabulary }
@@ -28,8 +29,8 @@ pub data Reading {
 // `word_list` has the words that the user vouches for, with blanks between them.
 pub fn restore(pages: [Page], word_list: Str = "") -> Reading {
   // The passages have each of the source's words exactly once, and keep each block in order.
-  claim is_permutation(audit.passage_words(result.passages), audit.source_words(pages))
-  claim audit.keeps_blocks_in_order(result.blocks, result.passages)
+  claim promises.has_each_word_once(pages, result.passages)
+  claim promises.keeps_order(result.blocks, result.passages)
 
   var blocks = labeled_blocks(pages)
   links = jumps.links(blocks)
