@@ -12,6 +12,11 @@ pub spec fn words_read(passage: Passage) -> List<Word> {
   words_in(passage.paragraphs.flat_map(paragraph => paragraph.lines))
 }
 
+// The words are numbered in the order in which they stand.
+pub spec fn counts_from(first: Int, words: [Word]) -> Bool {
+  every at, word in words { word.id == first + at }
+}
+
 // Rule 1: the passages have each of the pages' words exactly once.
 pub spec fn has_each_word_once(pages: [Page], passages: [Passage]) -> Bool {
   is_permutation(passages.flat_map(passage => words_read(passage)), words_on(pages))

@@ -2,6 +2,8 @@
 import unicode
 import ./drawing { Drawing, Grid, Rule }
 import ./geometry { Rect, Span }
+import ./pieces
+import ./promises { words_in, words_on, counts_from }
 
 const tab_stop = 8
 
@@ -95,23 +97,65 @@ pub fn extent(lines: [Line]) -> Span {
 
 // A form feed ends a page, and so does reaching `page_length` rows.
 pub fn read_pages(text: Str, page_length: PageLength? = none) -> List<Page> {
+  // Apart from what could be a drawn line, the words are the text's, whole and in its order.
+  claim pieces.of_words(words_on(result)) == pieces.of_text(text)
+  claim counts_from(0, words_on(result))
+
   var pages = List<Page>(), next_id = 0
-  for sheet in text.trim_suffix("\u{c}").split('\u{c}') {
-    rows = sheet.lines()
-    if page_length is some(length) and rows.size > length {
-      for part in rows.chunks(length) { pages.push(read_page(pages.size + 1, part, edit next_id)) }
-    } else {
-      pages.push(read_page(pages.size + 1, rows, edit next_id))
-    }
+  body = text.trim_suffix("\u{c}")
+  prove pieces.of_text(body) == pieces.of_text(text) by {
+    pieces.empty_has_none(:blanks_and_strokes)
+    if body.size < text.size { pieces.around_ascii(text, body.size) }
+  }
+
+  proof pieces.by_sheets(body)
+  for sheet in body.split('\u{c}') {
+    invariant pieces.of_words(words_on(pages))
+        + _rest.remaining().flat_map(later => pieces.of_text(later))
+      == pieces.of_text(text)
+    invariant counts_from(0, words_on(pages)) and next_id == words_on(pages).size
+
+    proof pieces.by_rows(sheet)
+    add_sheet(edit pages, sheet.lines(), page_length, edit next_id)
   }
 
   pages
 }
 
+fn add_sheet(edit pages: List<Page>, rows: [Str], page_length: PageLength?, edit next_id: Int) {
+  from rows
+  proved require counts_from(0, words_on(pages)) and next_id == words_on(pages).size
+  claim counts_from(0, words_on(pages)) and next_id == words_on(pages).size
+  claim pieces.of_words(words_on(pages))
+    == pieces.of_words(words_on(old pages)) + rows.flat_map(row => pieces.of_text(row))
+
+  var done = 0
+  loop {
+    invariant 0 <= done <= rows.size
+    invariant counts_from(0, words_on(pages)) and next_id == words_on(pages).size
+    invariant pieces.of_words(words_on(pages))
+      == pieces.of_words(words_on(old pages)) + rows[..done].flat_map(row => pieces.of_text(row))
+
+    end = done + min(rows.size - done, page_length else rows.size)
+    prove rows[..end] == rows[..done] + rows[done..end]
+    pages.push(read_page(pages.size + 1, rows[done..end], edit next_id))
+    done = end
+    if done == rows.size { return }
+  }
+}
+
 fn read_page(number: Int, rows: [Str], edit next_id: Int) -> Page {
+  claim pieces.of_words(words_in(result.lines)) == rows.flat_map(row => pieces.of_text(row))
+  claim counts_from(old next_id, words_in(result.lines))
+  claim next_id == old next_id + words_in(result.lines).size
+
   drawn = drawing.find(grid_of(rows))
   var lines = List<Line>()
   for row, text in rows {
+    invariant pieces.of_words(words_in(lines)) == rows[..row].flat_map(done => pieces.of_text(done))
+    invariant counts_from(old next_id, words_in(lines))
+    invariant next_id == old next_id + words_in(lines).size
+
     words = read_words(text, row, drawn, next_id)
     next_id += words.size
     if words.size > 0 { lines.push(Line { row, words }) }
@@ -133,14 +177,37 @@ fn grid_of(rows: [Str]) -> Grid {
 
 fn read_words(text: Str, row: Int, drawn: Drawing, first_id: Int) -> List<Word> {
   from text
+  claim pieces.of_words(result) == pieces.of_text(text)
+  claim counts_from(first_id, result)
 
-  var words = List<Word>(), column = 0
+  // In a row where nothing is drawn, hyphens, stars and the like are kept too.
+  claim if drawn.ink.get(row) is some(ink) and not ink.has(true) {
+    pieces.with_strokes(result) == pieces.between(text, :blanks)
+  }
+
+  spec is_plain = drawn.ink.get(row) is some(ink) and not ink.has(true)
+  var words = List<Word>(), column = 0, rest = text
   var start = 0, left = 0  // The byte and the column at which the current word began.
-  for (at, c) in unicode.char_indices(text) {
+  loop {
+    invariant 0 <= start <= text.size - rest.size and rest == text.bytes[text.size - rest.size..]
+    invariant text.is_boundary(start) and text.is_boundary(text.size - rest.size)
+    invariant counts_from(first_id, words)
+    invariant pieces.of_words(words) + pieces.of_text(text.bytes[start..]) == pieces.of_text(text)
+    invariant if is_plain {
+      pieces.with_strokes(words) + pieces.between(text.bytes[start..], :blanks)
+        == pieces.between(text, :blanks)
+    }
+
+    at = text.size - rest.size
+    c = rest.next_char() else break
+    end = text.size - rest.size
     next_column = column_after(c, column)
     if c.is_space() or (drawing.is_stroke(c) and drawn.is_drawn(row, column)) {
+      prove pieces.is_gap(Int(c), :blanks_and_strokes)
+        and if is_plain { pieces.is_gap(Int(c), :blanks) }
+      proof pieces.after_word(text, start, at, end, Int(c))
       add_word(edit words, first_id, text[start..at], Span { left, right: column })
-      start = at + c.utf8_size()
+      start = end
       left = next_column
     }
 
@@ -153,7 +220,12 @@ fn read_words(text: Str, row: Int, drawn: Drawing, first_id: Int) -> List<Word> 
 
 fn add_word(edit words: List<Word>, first_id: Int, text: Str, span: Span) {
   from text
+  claim pieces.of_words(words) == pieces.of_words(old words) + pieces.of_text(text)
+  claim pieces.with_strokes(words) == pieces.with_strokes(old words) + pieces.between(text, :blanks)
+  claim if counts_from(first_id, old words) { counts_from(first_id, words) }
 
+  proof pieces.empty_has_none(:blanks)
+  proof pieces.empty_has_none(:blanks_and_strokes)
   if not text.is_empty() { words.push(Word { id: first_id + words.size, text, span }) }
 }
 

@@ -1,0 +1,160 @@
+// What the claims on reading a text mean by its words, and the lemmas that their proofs need.
+import ./source { Word }
+
+// What parts one piece of text from the next.
+pub type Gaps = blanks | blanks_and_strokes
+
+// Unicode's white space, and the byte order mark.
+pub spec fn is_blank(c: Int) -> Bool {
+  c is 9..=13 | 0x20 | 0x85 | 0xa0 | 0x1680 | 0x2000..=0x200a | 0x2028 | 0x2029 | 0x202f | 0x205f
+    or c is 0x3000 | 0xfeff
+}
+
+pub spec fn is_gap(c: Int, gaps: Gaps) -> Bool {
+  is_stroke = c == '-'
+    or c == '='
+    or c == '_'
+    or c == '~'
+    or c == '*'
+    or c == '#'
+    or c == '+'
+    or c == '|'
+    or 0x2500 <= c <= 0x257f
+  is_blank(c) or (gaps is :blanks_and_strokes and is_stroke)
+}
+
+// The runs of characters between a text's gaps, in order.
+pub spec fn between(text: [u8], gaps: Gaps) -> List<List<Int>> {
+  opaque
+  utf8_chars(text).split_where(c => is_gap(c, gaps)).filter(piece => piece.size > 0)
+}
+
+pub spec fn of_text(text: [u8]) -> List<List<Int>> { between(text, :blanks_and_strokes) }
+
+pub spec fn of_words(words: [Word]) -> List<List<Int>> {
+  words.flat_map(word => of_text(word.text))
+}
+
+pub spec fn with_strokes(words: [Word]) -> List<List<Int>> {
+  words.flat_map(word => between(word.text, :blanks))
+}
+
+proof fn split_at_gap(a: [Int], gap: Int, b: [Int], gaps: Gaps) {
+  require is_gap(gap, gaps)
+  decreases a.size
+  claim (a + [gap] + b).split_where(c => is_gap(c, gaps))
+    == a.split_where(c => is_gap(c, gaps)) + b.split_where(c => is_gap(c, gaps))
+
+  all = a + [gap] + b
+  if a.find_where(c => is_gap(c, gaps)) is some(at) {
+    prove all.find_where(c => is_gap(c, gaps)) == at
+    prove all[at + 1..] == a[at + 1..] + [gap] + b and all[..at] == a[..at]
+    split_at_gap(a[at + 1..], gap, b, gaps)
+  } else {
+    prove all.find_where(c => is_gap(c, gaps)) == a.size
+    prove all[a.size + 1..] == b and all[..a.size] == a
+  }
+}
+
+pub proof fn empty_has_none(gaps: Gaps) { claim between([], gaps) == [] }
+
+// Taking out a gap at bytes `at..end` leaves the pieces on each side of it.
+pub proof fn around_gap(text: [u8], at: Int, end: Int, gaps: Gaps) {
+  require is_utf8(text), 0 <= at < text.size, text.is_boundary(at), utf8_whole(text[at..], 0)
+  require end == at + utf8_width(text[at]), is_gap(utf8_point(text[at..], 0), gaps)
+  claim end <= text.size and is_utf8(text[..at]) and is_utf8(text[end..])
+  claim between(text, gaps) == between(text[..at], gaps) + between(text[end..], gaps)
+
+  gap = utf8_point(text[at..], 0)
+  utf8_chars_cut(text, at)
+  utf8_rest(text[at..])
+  prove text[at..][utf8_width(text[at])..] == text[end..]
+  prove utf8_chars(text) == utf8_chars(text[..at]) + [gap] + utf8_chars(text[end..])
+  split_at_gap(utf8_chars(text[..at]), gap, utf8_chars(text[end..]), gaps)
+}
+
+pub proof fn around_ascii(text: [u8], at: Int) {
+  require is_utf8(text), 0 <= at < text.size, text[at] is '\n' | '\r' | 12
+  claim is_utf8(text[..at]) and is_utf8(text[at + 1..])
+  claim of_text(text) == of_text(text[..at]) + of_text(text[at + 1..])
+
+  around_gap(text, at, at + 1, :blanks_and_strokes)
+}
+
+pub proof fn by_sheets(text: [u8]) {
+  require is_utf8(text)
+  decreases text.size
+  claim text.parts(12).flat_map(sheet => of_text(sheet)) == of_text(text)
+
+  end = text.find_or_end(12)
+  if end < text.size {
+    around_ascii(text, end)
+    by_sheets(text[end + 1..])
+  }
+}
+
+proof fn by_line_list(text: [u8]) {
+  require is_utf8(text)
+  decreases text.size
+  claim text.line_list().flat_map(row => of_text(row)) == of_text(text)
+
+  empty_has_none(:blanks_and_strokes)
+  end = text.find_or_end('\n')
+  if end < text.size {
+    around_ascii(text, end)
+    if end > 0 and text[end - 1] == '\r' {
+      around_ascii(text[..end], end - 1)
+      prove text[..end][..end - 1] == text[..end - 1] and text[..end][end..] == []
+    }
+
+    by_line_list(text[end + 1..])
+  }
+}
+
+pub proof fn by_rows(sheet: Str) {
+  claim sheet.lines().flat_map(row => of_text(row)) == of_text(sheet)
+
+  by_line_list(sheet)
+  empty_has_none(:blanks_and_strokes)
+  all = sheet.bytes.line_list()
+  if all.size > 0 and all[0].starts_with("\u{feff}") {
+    prove is_utf8(all[0])
+    prove all[0][0] == 0xef and all[0][1] == 0xbb and all[0][2] == 0xbf
+    around_gap(all[0], 0, 3, :blanks_and_strokes)
+    prove all == [all[0]] + all[1..]
+    prove of_text(all[0]) == of_text(all[0][3..])
+    flat_map_join([all[0]], all[1..], row => of_text(row))
+    flat_map_join([all[0][3..]], all[1..], row => of_text(row))
+    if sheet.size == 3 {
+      prove all[0] == sheet.bytes and all[0][3..] == []
+      prove of_text(sheet) == []
+    } else {
+      rows = sheet.lines()
+      marked = [all[0][3..]] + all[1..]
+      flat_map_same(rows, row => of_text(row), marked, row => of_text(row))
+    }
+  }
+}
+
+// The character `c`, at bytes `at..end`, ends the word that began at `start`.
+pub proof fn after_word(text: [u8], start: Int, at: Int, end: Int, c: Int) {
+  require is_utf8(text), 0 <= start <= at < text.size, text.is_boundary(start), text.is_boundary(at)
+  require utf8_whole(text[at..], 0),
+    c == utf8_point(text[at..], 0),
+    end == at + utf8_width(text[at])
+  claim end <= text.size
+  claim every gaps: Gaps {
+    if is_gap(c, gaps) {
+      between(text[start..], gaps) == between(text[start..at], gaps) + between(text[end..], gaps)
+    }
+  }
+
+  utf8_chars_cut(text, start)
+  rest = text[start..]
+  prove rest[at - start..] == text[at..] and rest[..at - start] == text[start..at]
+  prove end <= text.size and rest[end - start..] == text[end..]
+  if is_gap(c, :blanks) { around_gap(rest, at - start, end - start, :blanks) }
+  if is_gap(c, :blanks_and_strokes) {
+    around_gap(rest, at - start, end - start, :blanks_and_strokes)
+  }
+}
