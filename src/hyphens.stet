@@ -1,100 +1,191 @@
 // Mends the words that were broken between lines, where there's evidence for the whole word.
 import unicode
 import ./paragraphs { Paragraph }
+import ./promises { words_in }
+import ./source { Word }
+import ./spelling_rules { with_hyphens, without_hyphens }
 import ./vocabulary { Vocabulary, is_word_char, key }
 
 // A word as it's read. If it was broken, `heads` are the pieces that ended a line with a hyphen.
-pub data Spelling { heads: List<Head>, tail: Str }
+pub data Spelling { heads: List<Head>, tail: Word }
 
-pub data Head { stem: Str, hyphen: Str }
+pub data Head { word: Word, stem: Str }
 
 // A paragraph's words on one line.
 pub fn paragraph_text(paragraph: Paragraph, known: Vocabulary) -> Text {
-  spelled = spellings(paragraph)
-  List.filled_by(spelled.size, at => spelled[at].text(known, is_hanging(spelled, at))).join(" ")
+  // Each word is printed in a way that rule 3 allows, with one blank before the next.
+  claim any texts: List<Text> {
+    result == texts.join(" ") and are_spelled(texts, spellings(paragraph), known)
+  }
+
+  word_texts(spellings(paragraph), known).join(" ")
 }
 
-// A hyphen can be left hanging on purpose, as in "pre- and post-war". Without the second compound,
-// "and" or "or" is the end of a word, as in "direct-or".
-fn is_hanging(spelled: [Spelling], at: Int) -> Bool {
-  (spelled[at].tail == "and" or spelled[at].tail == "or")
-    and spelled.get(at + 1) is some(next)
-    and vocabulary.is_compound(next.tail)
+fn word_texts(spelled: [Spelling], known: Vocabulary) -> List<Text> {
+  claim are_spelled(result, spelled, known)
+
+  var texts = List<Text>()
+  for at, spelling in spelled {
+    invariant are_spelled(texts, spelled[..at], known)
+
+    texts.push(spelling.text(known, spelled.get(at + 1)?.tail))
+  }
+
+  texts
+}
+
+spec fn are_spelled(texts: [Text], spelled: [Spelling], known: Vocabulary) -> Bool {
+  texts.size == spelled.size and every at, text in texts { is_spelled(text, spelled[at], known) }
+}
+
+spec fn is_spelled(text: [u8], spelling: Spelling, known: Vocabulary) -> Bool {
+  tail = spelling.tail.text.bytes
+  is_broken = spelling.heads.size > 0
+  text == with_hyphens(spelling) + tail
+    or (is_broken and text == without_hyphens(spelling) + tail and spelling.is_known(known))
+    or (is_broken
+      and text == with_hyphens(spelling) + " ".bytes + tail
+      and (tail == "and".bytes or tail == "or".bytes))
 }
 
 pub fn spellings(paragraph: Paragraph) -> List<Spelling> {
+  // Each word is in just one spelling, in order, and only a line's last word can be a head.
+  claim result.flat_map(spelling => spelling_rules.words_of(spelling)) == words_in(paragraph.lines)
+  claim are_broken_at_line_ends(result, paragraph)
+
   var spelled = List<Spelling>(), heads = List<Head>()
   for at, line in paragraph.lines {
-    for word in line.words[..line.words.size - 1] {
-      spelled.push(Spelling { heads: heads.take(), tail: word.text })
-    }
+    invariant spelled.flat_map(spelling => spelling_rules.words_of(spelling))
+        + heads.map(head => head.word)
+      == words_in(paragraph.lines[..at])
+    invariant at < paragraph.lines.size or heads.is_empty()
+    invariant are_broken_at_line_ends(spelled, paragraph)
+    invariant every head in heads { spelling_rules.is_line_end_break(head, paragraph.lines) }
 
-    last = line.last_word()
-    if paragraph.lines.get(at + 1) is some(next)
-        and head_of(last, next.first_word()) is some(head) {
-      heads.push(head)
-    } else {
-      spelled.push(Spelling { heads: heads.take(), tail: last })
+    for index, word in line.words {
+      invariant spelled.flat_map(spelling => spelling_rules.words_of(spelling))
+          + heads.map(head => head.word)
+        == words_in(paragraph.lines[..at]) + line.words[..index]
+      invariant index == 0 or at + 1 < paragraph.lines.size or heads.is_empty()
+      invariant are_broken_at_line_ends(spelled, paragraph)
+      invariant every head in heads { spelling_rules.is_line_end_break(head, paragraph.lines) }
+
+      if index == line.words.size - 1
+          and paragraph.lines.get(at + 1) is some(next)
+          and stem_of(word.text, next.first_word()) is some(stem) {
+        heads.push(Head { word, stem })
+      } else {
+        spelled.push(Spelling { heads: heads.take(), tail: word })
+      }
     }
   }
 
   spelled
 }
 
-// Takes apart a line's last word, if it's the start of a word that `next` goes on with.
-fn head_of(word: Str, next: Str) -> Head? {
+spec fn are_broken_at_line_ends(spelled: [Spelling], paragraph: Paragraph) -> Bool {
+  every spelling in spelled {
+    every head in spelling.heads { spelling_rules.is_line_end_break(head, paragraph.lines) }
+  }
+}
+
+// A line's last word without its hyphen, if it's the start of a word that `next` goes on with.
+fn stem_of(word: Str, next: Str) -> Str? {
   from word
 
   // The word is all there, and what may be removed is one hyphen.
-  claim if result is some(head) {
-    head.stem.bytes + head.hyphen.bytes == word.bytes and is_hyphen(head.hyphen)
-  }
+  claim if result is some(stem) { spelling_rules.lacks_one_hyphen(stem, word) }
 
   (stem, hyphen) = unicode.split_suffix_where(word, c => c is '-' | '\u{2010}' | '\u{ad}')
-  if not is_hyphen(hyphen) { return none }
+  if hyphen != "-" and hyphen != "\u{2010}" and hyphen != "\u{ad}" { return none }
 
   var before = stem, after = next
   if is_word_char(try before.next_back()) and is_word_char(try after.next_char()) {
-    Head { stem, hyphen }
+    stem
   } else {
     none
   }
 }
 
-fn is_hyphen(text: Str) -> Bool { text == "-" or text == "\u{2010}" or text == "\u{ad}" }
+// `next` is the word after this one.
+fn Spelling.text(self, known: Vocabulary, next: Word?) -> Text {
+  claim is_spelled(result, self, known)
 
-fn Spelling.text(self, known: Vocabulary, hangs: Bool) -> Text {
-  // A word comes out as it was written, unless the joined word is known.
-  claim result == @as_written(hangs) or (result == @joined() and known.words.has(@joined_key()))
+  // A blank only goes inside it before another compound, and a word that may be mended is.
+  claim if next is none or not vocabulary.is_compound(next?.text else "") {
+    result == with_hyphens(self) + @tail.text.bytes
+      or result == without_hyphens(self) + @tail.text.bytes
+  }
 
-  if not @heads.is_empty() and @is_mendable(known) { @joined() } else { @as_written(hangs) }
+  claim if @heads.size > 0 and @is_known(known) and not @needs_hyphens(known) {
+    result == without_hyphens(self) + @tail.text.bytes
+  }
+
+  if @heads.is_empty() { return @tail.text }
+
+  is_mended = @is_known(known) and not @needs_hyphens(known)
+  var text = ""
+  for at, head in @heads {
+    invariant text
+      == if is_mended {
+        @heads[..at].flat_map(done => done.stem.bytes)
+      } else {
+        @heads[..at].flat_map(done => done.word.text.bytes)
+      }
+
+    text += if is_mended { head.stem } else { head.word.text }
+  }
+
+  if not is_mended and @is_hanging(next) { text += " " }
+  text + @tail.text
+}
+
+// A hyphen can be left hanging on purpose, as in "pre- and post-war". Without the second compound,
+// "and" or "or" is the end of a word, as in "direct-or".
+fn Spelling.is_hanging(self, next: Word?) -> Bool {
+  (@tail.text == "and" or @tail.text == "or")
+    and next is some(word)
+    and vocabulary.is_compound(word.text)
+}
+
+fn Spelling.is_known(self, known: Vocabulary) -> Bool {
+  claim result == known.words.has(key(@core().join("")))
+
+  known.words.has(key(@core().join("")))
 }
 
 // Joining "10-" and "20" would make another number, whether or not 1020 is in the text.
-fn Spelling.is_mendable(self, known: Vocabulary) -> Bool {
-  known.words.has(@joined_key())
-    and not known.compounds.has(key(@core().join("-")))
-    and not @core().any(piece => piece.char_list().any(unicode.is_digit))
+fn Spelling.needs_hyphens(self, known: Vocabulary) -> Bool {
+  known.compounds.has(key(@core().join("-")))
+    or @core().any(piece => piece.char_list().any(unicode.is_digit))
 }
-
-fn Spelling.joined(self) -> Text { @heads.map(head => head.stem).join("") + @tail }
-
-fn Spelling.as_written(self, hangs: Bool) -> Text {
-  if @heads.is_empty() { return @tail }
-
-  space = if hangs { " " } else { "" }
-  @heads.map(head => "{head.stem}{head.hyphen}").join("") + space + @tail
-}
-
-fn Spelling.joined_key(self) -> Text { key(@core().join("")) }
 
 // The pieces, without what comes before or after the run of letters that was broken.
-fn Spelling.core(self) -> List<Str> {
-  var pieces = @heads.map(head => head.stem)
-  if pieces.size > 0 {
-    pieces[0] = unicode.split_suffix_where(pieces[0], is_word_char).1
+fn Spelling.core(self) -> List<Text> {
+  claim result.size == @heads.size + 1
+  claim if @heads.size > 0 {
+    spelling_rules.is_last_run(result[0].char_list(), @heads[0].stem.char_list())
   }
 
-  pieces.push(unicode.split_prefix_where(@tail, is_word_char).0)
+  claim every at in 1..@heads.size { result[at] == @heads[at].stem }
+  claim spelling_rules.is_first_run(result[@heads.size].char_list(), @tail.text.char_list())
+
+  var pieces: List<Text> = @heads.map(head => copy head.stem)
+  if pieces.size > 0 { pieces[0] = last_run(@heads[0].stem) }
+  pieces.push(first_run(@tail.text))
   pieces
+}
+
+fn first_run(word: Str) -> Text {
+  claim spelling_rules.is_first_run(result.char_list(), word.char_list())
+
+  chars = word.char_list()
+  Text.from_chars(chars[..chars.find_where(c => not is_word_char(c)) else chars.size])
+}
+
+fn last_run(word: Str) -> Text {
+  claim spelling_rules.is_last_run(result.char_list(), word.char_list())
+
+  chars = word.char_list()
+  Text.from_chars(chars[1 + (chars.find_last_where(c => not is_word_char(c)) else -1)..])
 }

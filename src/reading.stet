@@ -81,7 +81,7 @@ fn gather_vocabulary(passages: [Passage], word_list: Str) -> Vocabulary {
   for passage in passages {
     for paragraph in passage.paragraphs {
       for word in hyphens.spellings(paragraph) {
-        if word.heads.is_empty() { whole_words.add(word.tail) }
+        if word.heads.is_empty() { whole_words.add(word.tail.text) }
       }
     }
   }

@@ -1,5 +1,6 @@
 // The evidence for mending a broken word: the words that are known to be whole.
 import unicode
+import ./spelling_rules
 
 pub type Vocabulary {
   pub readonly words: Set<Text>,
@@ -7,9 +8,13 @@ pub type Vocabulary {
 }
 
 pub fn Vocabulary.new(whole_words: [Str]) -> Vocabulary {
-  // Nothing is known but what was given.
+  // Nothing is known but what was given, and all of that is.
   claim every known in result.words {
     any word in whole_words { keys(word).has(known) }
+  }
+
+  claim every word in whole_words {
+    every known in keys(word) { result.words.has(known) }
   }
 
   Vocabulary {
@@ -30,8 +35,14 @@ pub fn key(word: Str) -> Text {
 }
 
 // The keys of a word's runs of letters and digits.
-fn keys(word: Str) -> List<Text> {
-  unicode.split_where(word, c => not is_word_char(c)).filter(run => not run.is_empty()).map(key)
+pub fn keys(word: Str) -> List<Text> {
+  claim result == spelling_rules.runs(word.char_list()).map(run => key(Text.from_chars(run)))
+
+  chars = word.char_list()
+  chars
+    .split_where(c => not is_word_char(c))
+    .filter(run => not run.is_empty())
+    .map(run => key(Text.from_chars(run)))
 }
 
 pub fn is_compound(word: Str) -> Bool { not compound_keys(word).is_empty() }
