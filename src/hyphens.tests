@@ -56,3 +56,27 @@ test "a word that ends in and or or isn't split in two" {
   expect mended("direct-", "or co-wrote it.", listed: "director") == "director co-wrote it."
   expect mended("two-", "or three-year.") == "two- or three-year."
 }
+
+test "a word that's only like the joined one is no evidence" {
+  other = each(
+    "résumé",
+    "resumes",
+    "presume",
+    "resume2",
+    "re sume",
+    "re'sume",
+    "éresume",
+    "resume\u{301}",
+  )
+  expect mended("re-", "sume.", elsewhere: other, listed: other) == "re-sume."
+}
+
+test "a header, a sidebar or a footnote is evidence too" {
+  document = each(
+    "Committee     Page 1\n\nOur commit-\ntee met.",
+    "Our commit-\ntee met at long last.\n+-----------+\n| committee |\n+-----------+",
+    "Our commit-\ntee met.¹\n\n¹ The committee.",
+  )
+
+  expect paragraphs_of(document)[0].starts_with("Our committee met")
+}

@@ -14,6 +14,7 @@ import ./paragraphs { Paragraph }
 import ./promises
 import ./running { Margins }
 import ./source { Page }
+import ./spelling_rules
 import ./vocabulary { Vocabulary }
 
 // The text of some blocks, each of which continues the one before it.
@@ -31,6 +32,12 @@ pub fn restore(pages: [Page], word_list: Str = "") -> Reading {
   // The passages have each of the source's words exactly once, and keep each block in order.
   claim promises.has_each_word_once(pages, result.passages)
   claim promises.keeps_order(result.blocks, result.passages)
+
+  // The evidence for mending is just the word list and the words that aren't broken.
+  claim every known: Text {
+    result.vocabulary.words.has(known)
+      == spelling_rules.is_vouched_for(known, result.passages, word_list)
+  }
 
   var blocks = labeled_blocks(pages)
   links = jumps.links(blocks)
@@ -77,16 +84,58 @@ fn page_blocks(page: Page, margins: Margins, earlier: [List<Int>]) -> List<Block
 
 // The pieces of broken words are left out, or they could vouch for each other.
 fn gather_vocabulary(passages: [Passage], word_list: Str) -> Vocabulary {
-  var whole_words = Set.of(unicode.words(word_list))
-  for passage in passages {
-    for paragraph in passage.paragraphs {
-      for word in hyphens.spellings(paragraph) {
-        if word.heads.is_empty() { whole_words.add(word.tail.text) }
-      }
-    }
+  claim every known: Text {
+    result.words.has(known) == spelling_rules.is_vouched_for(known, passages, word_list)
   }
 
-  Vocabulary.new(whole_words.keys())
+  var whole_words = Set.of(unicode.words(word_list))
+  for at, passage in passages {
+    invariant every word: Str {
+      whole_words.has(word) == spelling_rules.is_evidence(word, passages[..at], word_list)
+    }
+
+    add_whole_words(edit whole_words, passage)
+  }
+
+  words = whole_words.keys()
+  prove passages[..passages.size] == passages
+  prove every word: Str {
+    words.has(word) == spelling_rules.is_evidence(word, passages, word_list)
+  }
+
+  gathered = Vocabulary.new(words)
+  prove every known in gathered.words { spelling_rules.is_vouched_for(known, passages, word_list) }
+  gathered
+}
+
+fn add_whole_words(edit whole_words: Set<Str>, passage: Passage) {
+  from passage
+  claim every word: Str {
+    whole_words.has(word)
+      == ((old whole_words).has(word) or any paragraph in passage.paragraphs {
+        spelling_rules.is_whole_in(word, hyphens.spellings(paragraph))
+      })
+  }
+
+  for at, paragraph in passage.paragraphs {
+    invariant every word: Str {
+      whole_words.has(word)
+        == ((old whole_words).has(word) or any done in passage.paragraphs[..at] {
+          spelling_rules.is_whole_in(word, hyphens.spellings(done))
+        })
+    }
+
+    spelled = hyphens.spellings(paragraph)
+    spec before = whole_words
+    for index, spelling in spelled {
+      invariant every word: Str {
+        whole_words.has(word)
+          == (before.has(word) or spelling_rules.is_whole_in(word, spelled[..index]))
+      }
+
+      if spelling.heads.is_empty() { whole_words.add(spelling.tail.text) }
+    }
+  }
 }
 
 // `thread` has indexes in `blocks`.

@@ -1,8 +1,10 @@
 // The terms in which claims state rule 3 of NOTES.md. They're written apart from the code that they
 // judge, and none of them is ever run.
+import unicode
 import ./hyphens { Head, Spelling }
+import ./reading { Passage }
 import ./source { Line, Word }
-import ./vocabulary { is_word_char }
+import ./vocabulary { is_word_char, keys }
 
 // The source's words that make up a word as it's read.
 pub spec fn words_of(spelling: Spelling) -> List<Word> {
@@ -45,4 +47,22 @@ pub spec fn is_last_run(run: [Char], chars: [Char]) -> Bool {
     and run == chars[start..]
     and (every c in run { is_word_char(c) })
     and (start == 0 or not is_word_char(chars[start - 1]))
+}
+
+// "Elsewhere in my document, or in my word list". `known` is the key of a run of letters.
+pub spec fn is_vouched_for(known: Text, passages: [Passage], word_list: Str) -> Bool {
+  any word: Str {
+    is_evidence(word, passages, word_list) and keys(word).has(known)
+  }
+}
+
+pub spec fn is_evidence(word: Str, passages: [Passage], word_list: Str) -> Bool {
+  opaque
+  unicode.words(word_list).has(word) or any passage in passages {
+    any paragraph in passage.paragraphs { is_whole_in(word, hyphens.spellings(paragraph)) }
+  }
+}
+
+pub spec fn is_whole_in(word: Str, spelled: [Spelling]) -> Bool {
+  any spelling in spelled { spelling.heads.size == 0 and spelling.tail.text == word }
 }
