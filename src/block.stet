@@ -1,6 +1,7 @@
 // A block is a piece of a page that's read from top to bottom.
 import ./drawing { Rule }
 import ./geometry { Rect, Span }
+import ./legible
 import ./source { Line }
 
 // Where in the report a block's text goes.
@@ -71,6 +72,10 @@ pub fn Block.rect(self) -> Rect {
 // Names a block in the report. Pages count from 1, and so do the blocks of each.
 pub data Label { page: Int, number: Int }
 
-pub fn Label.text(self) -> Text { "{@page}.{@number}" }
+pub fn Label.text(self) -> Text {
+  claim result == legible.number(self)
+
+  "{@page}.{@number}"
+}
 
 pub data Labeled { label: Label, block: Block }

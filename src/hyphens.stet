@@ -1,5 +1,6 @@
 // Mends the words that were broken between lines, where there's evidence for the whole word.
 import unicode
+import ./legible
 import ./paragraphs { Paragraph }
 import ./promises { words_in }
 import ./source { Word }
@@ -18,20 +19,37 @@ pub fn paragraph_text(paragraph: Paragraph, known: Vocabulary) -> Text {
     result == texts.join(" ") and are_spelled(texts, spellings(paragraph), known)
   }
 
-  word_texts(spellings(paragraph), known).join(" ")
+  // Apart from hyphens, those are all the characters of its words, in order.
+  claim legible.of_text(result) == legible.of_words(words_in(paragraph.lines))
+
+  texts = word_texts(spellings(paragraph), known)
+  proof legible.of_joined(texts, " ")
+  texts.join(" ")
 }
 
 fn word_texts(spelled: [Spelling], known: Vocabulary) -> List<Text> {
   claim are_spelled(result, spelled, known)
+  claim if every spelling in spelled { has_true_stems(spelling) } {
+    result.flat_map(text => legible.of_text(text))
+      == legible.of_words(spelled.flat_map(spelling => spelling_rules.words_of(spelling)))
+  }
 
   var texts = List<Text>()
   for at, spelling in spelled {
     invariant are_spelled(texts, spelled[..at], known)
+    invariant if every any_one in spelled { has_true_stems(any_one) } {
+      texts.flat_map(text => legible.of_text(text))
+        == legible.of_words(spelled[..at].flat_map(done => spelling_rules.words_of(done)))
+    }
 
     texts.push(spelling.text(known, spelled.get(at + 1)?.tail))
   }
 
   texts
+}
+
+spec fn has_true_stems(spelling: Spelling) -> Bool {
+  every head in spelling.heads { spelling_rules.lacks_one_hyphen(head.stem, head.word.text) }
 }
 
 spec fn are_spelled(texts: [Text], spelled: [Spelling], known: Vocabulary) -> Bool {
@@ -110,6 +128,9 @@ fn stem_of(word: Str, next: Str) -> Str? {
 // `next` is the word after this one.
 fn Spelling.text(self, known: Vocabulary, next: Word?) -> Text {
   claim is_spelled(result, self, known)
+  claim if has_true_stems(self) {
+    legible.of_text(result) == legible.of_words(spelling_rules.words_of(self))
+  }
 
   // A blank only goes inside it before another compound, and a word that may be mended is.
   claim if next is none or not vocabulary.is_compound(next?.text else "") {
@@ -125,7 +146,12 @@ fn Spelling.text(self, known: Vocabulary, next: Word?) -> Text {
 
   is_mended = @is_known(known) and not @needs_hyphens(known)
   var text = ""
+  proof legible.of_blanks()
   for at, head in @heads {
+    invariant if has_true_stems(self) {
+      legible.of_text(text) == legible.of_words(@heads[..at].map(done => done.word))
+    }
+
     invariant text
       == if is_mended {
         @heads[..at].flat_map(done => done.stem.bytes)
@@ -133,10 +159,20 @@ fn Spelling.text(self, known: Vocabulary, next: Word?) -> Text {
         @heads[..at].flat_map(done => done.word.text.bytes)
       }
 
+    prove if has_true_stems(self) {
+      legible.of_text(head.stem) == legible.of_text(head.word.text)
+    } by {
+      legible.of_two(head.stem, head.word.text.bytes[head.stem.size..])
+    }
+
+    proof legible.of_two(text, head.stem)
+    proof legible.of_two(text, head.word.text)
     text += if is_mended { head.stem } else { head.word.text }
   }
 
+  proof legible.of_two(text, " ")
   if not is_mended and @is_hanging(next) { text += " " }
+  proof legible.of_two(text, @tail.text)
   text + @tail.text
 }
 

@@ -1,47 +1,97 @@
 // Writes a reading out.
 import ./block { Role, Section }
 import ./hyphens
+import ./legible
 import ./map
+import ./promises
 import ./reading { Passage, Reading }
 import ./vocabulary { Vocabulary }
 
 pub type Part = text | removed | map
 
 pub fn whole(reading: Reading) -> Text {
+  // Every passage is printed once, in one of the sections, and then comes the map.
+  claim legible.of_text(result)
+    == legible.of_text_part(reading.passages)
+      + legible.of_titled("Removed headers and footers".bytes, reading.passages, :removed)
+      + legible.of_text("==== Map ====\n\n".bytes)
+      + legible.of_text(map.text(reading))
+
   spaced([
     part(reading, :text),
-    titled("Removed headers and footers", part(reading, :removed)),
-    titled("Map", part(reading, :map)),
+    titled_section("Removed headers and footers", reading, :removed),
+    titled("Map", map.text(reading)),
   ])
 }
 
 pub fn part(reading: Reading, wanted: Part) -> Text {
+  claim if wanted is :text {
+    legible.of_text(result) == legible.of_text_part(reading.passages)
+  }
+
+  claim if wanted is :removed {
+    legible.of_text(result) == legible.of_section(reading.passages, :removed)
+  }
+
   match wanted {
     :text => spaced([
-      spaced(passages_in(reading, :prose)),
-      titled("Sidebars", spaced(passages_in(reading, :sidebars))),
-      titled("Footnotes", spaced(passages_in(reading, :footnotes))),
+      section_text(reading, :prose),
+      titled_section("Sidebars", reading, :sidebars),
+      titled_section("Footnotes", reading, :footnotes),
     ])
-    :removed => passages_in(reading, :removed).join("")
+    :removed => section_text(reading, :removed)
     :map => map.text(reading)
   }
 }
 
-fn passages_in(reading: Reading, section: Section) -> List<Text> {
-  reading.passages.filter_map(passage => {
-    if passage.role.section == section { passage_text(passage, reading.vocabulary) } else { none }
-  })
+fn titled_section(title: Str, reading: Reading, section: Section) -> Text {
+  claim legible.of_text(result) == legible.of_titled(title, reading.passages, section)
+
+  proof legible.of_blanks()
+  if not reading.passages.any(passage => passage.role.section == section) { return "" }
+  titled(title, section_text(reading, section))
+}
+
+fn section_text(reading: Reading, section: Section) -> Text {
+  claim legible.of_text(result) == legible.of_section(reading.passages, section)
+
+  var texts = List<Text>()
+  for at, passage in reading.passages {
+    invariant texts.flat_map(text => legible.of_text(text))
+      == legible.of_section(reading.passages[..at], section)
+
+    if passage.role.section == section { texts.push(passage_text(passage, reading.vocabulary)) }
+  }
+
+  proof legible.of_joined(texts, "")
+  if section is :removed { texts.join("") } else { spaced(texts) }
 }
 
 // Each paragraph is one line, with a blank line before the next.
 fn passage_text(passage: Passage, known: Vocabulary) -> Text {
-  lines = passage.paragraphs.map(paragraph => hyphens.paragraph_text(paragraph, known) + "\n")
+  claim legible.of_text(result) == legible.of_passage(passage)
 
-  prefix(passage) + spaced(lines)
+  var lines = List<Text>()
+  proof legible.of_blanks()
+  for at, paragraph in passage.paragraphs {
+    invariant lines.flat_map(line => legible.of_text(line))
+      == legible.of_words(promises.words_in(passage.paragraphs[..at].flat_map(done => done.lines)))
+
+    text = hyphens.paragraph_text(paragraph, known)
+    proof legible.of_two(text, "\n")
+    lines.push(text + "\n")
+  }
+
+  lead = prefix(passage)
+  body = spaced(lines)
+  proof legible.of_two(lead, body)
+  lead + body
 }
 
 // What's been taken out of the prose has its number on the map.
 fn prefix(passage: Passage) -> Text {
+  claim result == legible.lead(passage)
+
   match passage.role {
     :headline => "# "
     :subheading => "## "
@@ -50,8 +100,21 @@ fn prefix(passage: Passage) -> Text {
   }
 }
 
-fn spaced(texts: [Text]) -> Text { texts.filter(text => not text.is_empty()).join("\n") }
+fn spaced(texts: [Text]) -> Text {
+  claim legible.of_text(result) == texts.flat_map(text => legible.of_text(text))
+
+  filled = texts.filter(text => not text.is_empty())
+  proof legible.of_blanks()
+  proof legible.of_joined(filled, "\n")
+  proof filter_flat_map(texts, text => not text.is_empty(), text => legible.of_text(text))
+  filled.join("\n")
+}
 
 fn titled(title: Str, body: Str) -> Text {
-  if body.is_empty() { "" } else { "==== {title} ====\n\n{body}" }
+  claim legible.of_text(result)
+    == legible.of_text("==== ".bytes + title.bytes + " ====\n\n".bytes) + legible.of_text(body)
+
+  heading = "==== {title} ====\n\n"
+  proof legible.of_two(heading, body)
+  heading + body
 }
