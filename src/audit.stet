@@ -44,8 +44,6 @@ fn is_numbered_in_order(blocks: [Labeled]) -> Bool {
   claim result == promises.is_numbered_in_order(blocks)
 
   for at in 0..blocks.size {
-    invariant promises.is_numbered_in_order(blocks[..at])
-
     if at > 0 and not is_before(blocks[at - 1].label, blocks[at].label) { return false }
   }
 
@@ -67,9 +65,6 @@ fn is_its_blocks(passage: Passage, blocks: [Labeled]) -> Bool {
 
     at = blocks.partition_point(entry => is_before(entry.label, label))
     if at == blocks.size or blocks[at].label != label { return false }
-    prove if promises.is_numbered_in_order(blocks) {
-      blocks.find_where(entry => entry.label == label) == at
-    }
 
     expected.append(words_of(blocks[at].block.lines))
   }

@@ -35,15 +35,7 @@ fn word_texts(spelled: [Spelling], known: Vocabulary) -> List<Text> {
   }
 
   var texts = List<Text>()
-  for at, spelling in spelled {
-    invariant are_spelled(texts, spelled[..at], known)
-    invariant if every any_one in spelled { has_true_stems(any_one) } {
-      texts.flat_map(text => legible.of_text(text))
-        == legible.of_words(spelled[..at].flat_map(done => spelling_rules.words_of(done)))
-    }
-
-    texts.push(spelling.text(known, spelled.get(at + 1)?.tail))
-  }
+  for at, spelling in spelled { texts.push(spelling.text(known, spelled.get(at + 1)?.tail)) }
 
   texts
 }
@@ -76,8 +68,6 @@ pub fn spellings(paragraph: Paragraph) -> List<Spelling> {
     invariant spelled.flat_map(spelling => spelling_rules.words_of(spelling))
         + heads.map(head => head.word)
       == words_in(paragraph.lines[..at])
-    invariant at < paragraph.lines.size or heads.is_empty()
-    invariant are_broken_at_line_ends(spelled, paragraph)
     invariant every head in heads { spelling_rules.is_line_end_break(head, paragraph.lines) }
 
     for index, word in line.words {
@@ -86,7 +76,6 @@ pub fn spellings(paragraph: Paragraph) -> List<Spelling> {
         == words_in(paragraph.lines[..at]) + line.words[..index]
       invariant index == 0 or at + 1 < paragraph.lines.size or heads.is_empty()
       invariant are_broken_at_line_ends(spelled, paragraph)
-      invariant every head in heads { spelling_rules.is_line_end_break(head, paragraph.lines) }
 
       if index == line.words.size - 1
           and paragraph.lines.get(at + 1) is some(next)

@@ -64,8 +64,6 @@ pub spec fn of_text_part(passages: [Passage]) -> List<Int> {
 pub proof fn of_two(a: [u8], b: [u8]) {
   require is_utf8(a)
   claim of_text(a + b) == of_text(a) + of_text(b)
-
-  utf8_chars_join(a, b)
 }
 
 pub proof fn of_blanks() {
@@ -84,10 +82,6 @@ pub proof fn of_joined(texts: [Text], separator: Str) {
   of_blanks()
   if texts.size > 1 {
     front = texts[..texts.size - 1]
-    last = texts[texts.size - 1]
     of_joined(front, separator)
-    of_two(front.join(separator), separator)
-    of_two(front.join(separator).bytes + separator.bytes, last)
-    prove texts == front + [last]
   }
 }

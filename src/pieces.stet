@@ -48,10 +48,8 @@ proof fn split_at_gap(a: [Int], gap: Int, b: [Int], gaps: Gaps) {
   all = a + [gap] + b
   if a.find_where(c => is_gap(c, gaps)) is some(at) {
     prove all.find_where(c => is_gap(c, gaps)) == at
-    prove all[at + 1..] == a[at + 1..] + [gap] + b and all[..at] == a[..at]
     split_at_gap(a[at + 1..], gap, b, gaps)
   } else {
-    prove all.find_where(c => is_gap(c, gaps)) == a.size
     prove all[a.size + 1..] == b and all[..a.size] == a
   }
 }
@@ -68,8 +66,6 @@ pub proof fn around_gap(text: [u8], at: Int, end: Int, gaps: Gaps) {
   gap = utf8_point(text[at..], 0)
   utf8_chars_cut(text, at)
   utf8_rest(text[at..])
-  prove text[at..][utf8_width(text[at])..] == text[end..]
-  prove utf8_chars(text) == utf8_chars(text[..at]) + [gap] + utf8_chars(text[end..])
   split_at_gap(utf8_chars(text[..at]), gap, utf8_chars(text[end..]), gaps)
 }
 
@@ -102,10 +98,7 @@ proof fn by_line_list(text: [u8]) {
   end = text.find_or_end('\n')
   if end < text.size {
     around_ascii(text, end)
-    if end > 0 and text[end - 1] == '\r' {
-      around_ascii(text[..end], end - 1)
-      prove text[..end][..end - 1] == text[..end - 1] and text[..end][end..] == []
-    }
+    if end > 0 and text[end - 1] == '\r' { around_ascii(text[..end], end - 1) }
 
     by_line_list(text[end + 1..])
   }
@@ -118,21 +111,9 @@ pub proof fn by_rows(sheet: Str) {
   empty_has_none(:blanks_and_strokes)
   all = sheet.bytes.line_list()
   if all.size > 0 and all[0].starts_with("\u{feff}") {
-    prove is_utf8(all[0])
-    prove all[0][0] == 0xef and all[0][1] == 0xbb and all[0][2] == 0xbf
     around_gap(all[0], 0, 3, :blanks_and_strokes)
     prove all == [all[0]] + all[1..]
-    prove of_text(all[0]) == of_text(all[0][3..])
-    flat_map_join([all[0]], all[1..], row => of_text(row))
     flat_map_join([all[0][3..]], all[1..], row => of_text(row))
-    if sheet.size == 3 {
-      prove all[0] == sheet.bytes and all[0][3..] == []
-      prove of_text(sheet) == []
-    } else {
-      rows = sheet.lines()
-      marked = [all[0][3..]] + all[1..]
-      flat_map_same(rows, row => of_text(row), marked, row => of_text(row))
-    }
   }
 }
 
@@ -149,10 +130,7 @@ pub proof fn after_word(text: [u8], start: Int, at: Int, end: Int, c: Int) {
     }
   }
 
-  utf8_chars_cut(text, start)
   rest = text[start..]
-  prove rest[at - start..] == text[at..] and rest[..at - start] == text[start..at]
-  prove end <= text.size and rest[end - start..] == text[end..]
   if is_gap(c, :blanks) { around_gap(rest, at - start, end - start, :blanks) }
   if is_gap(c, :blanks_and_strokes) {
     around_gap(rest, at - start, end - start, :blanks_and_strokes)

@@ -98,7 +98,6 @@ fn gather_vocabulary(passages: [Passage], word_list: Str) -> Vocabulary {
   }
 
   words = whole_words.keys()
-  prove passages[..passages.size] == passages
   prove every word: Str {
     words.has(word) == spelling_rules.is_evidence(word, passages, word_list)
   }
@@ -117,14 +116,7 @@ fn add_whole_words(edit whole_words: Set<Str>, passage: Passage) {
       })
   }
 
-  for at, paragraph in passage.paragraphs {
-    invariant every word: Str {
-      whole_words.has(word)
-        == ((old whole_words).has(word) or any done in passage.paragraphs[..at] {
-          spelling_rules.is_whole_in(word, hyphens.spellings(done))
-        })
-    }
-
+  for paragraph in passage.paragraphs {
     spelled = hyphens.spellings(paragraph)
     spec before = whole_words
     for index, spelling in spelled {

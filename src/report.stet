@@ -47,7 +47,6 @@ pub fn part(reading: Reading, wanted: Part) -> Text {
 fn titled_section(title: Str, reading: Reading, section: Section) -> Text {
   claim legible.of_text(result) == legible.of_titled(title, reading.passages, section)
 
-  proof legible.of_blanks()
   if not reading.passages.any(passage => passage.role.section == section) { return "" }
   titled(title, section_text(reading, section))
 }
@@ -84,7 +83,6 @@ fn passage_text(passage: Passage, known: Vocabulary) -> Text {
 
   lead = prefix(passage)
   body = spaced(lines)
-  proof legible.of_two(lead, body)
   lead + body
 }
 
@@ -104,7 +102,6 @@ fn spaced(texts: [Text]) -> Text {
   claim legible.of_text(result) == texts.flat_map(text => legible.of_text(text))
 
   filled = texts.filter(text => not text.is_empty())
-  proof legible.of_blanks()
   proof legible.of_joined(filled, "\n")
   proof filter_flat_map(texts, text => not text.is_empty(), text => legible.of_text(text))
   filled.join("\n")
@@ -115,6 +112,5 @@ fn titled(title: Str, body: Str) -> Text {
     == legible.of_text("==== ".bytes + title.bytes + " ====\n\n".bytes) + legible.of_text(body)
 
   heading = "==== {title} ====\n\n"
-  proof legible.of_two(heading, body)
   heading + body
 }

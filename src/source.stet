@@ -113,7 +113,6 @@ pub fn read_pages(text: Str, page_length: PageLength? = none) -> List<Page> {
     invariant pieces.of_words(words_on(pages))
         + _rest.remaining().flat_map(later => pieces.of_text(later))
       == pieces.of_text(text)
-    invariant counts_from(0, words_on(pages)) and next_id == words_on(pages).size
 
     proof pieces.by_rows(sheet)
     add_sheet(edit pages, sheet.lines(), page_length, edit next_id)
@@ -131,7 +130,6 @@ fn add_sheet(edit pages: List<Page>, rows: [Str], page_length: PageLength?, edit
 
   var done = 0
   loop {
-    invariant 0 <= done <= rows.size
     invariant counts_from(0, words_on(pages)) and next_id == words_on(pages).size
     invariant pieces.of_words(words_on(pages))
       == pieces.of_words(words_on(old pages)) + rows[..done].flat_map(row => pieces.of_text(row))
@@ -153,7 +151,6 @@ fn read_page(number: Int, rows: [Str], edit next_id: Int) -> Page {
   var lines = List<Line>()
   for row, text in rows {
     invariant pieces.of_words(words_in(lines)) == rows[..row].flat_map(done => pieces.of_text(done))
-    invariant counts_from(old next_id, words_in(lines))
     invariant next_id == old next_id + words_in(lines).size
 
     words = read_words(text, row, drawn, next_id)
@@ -190,8 +187,6 @@ fn read_words(text: Str, row: Int, drawn: Drawing, first_id: Int) -> List<Word> 
   var start = 0, left = 0  // The byte and the column at which the current word began.
   loop {
     invariant 0 <= start <= text.size - rest.size and rest == text.bytes[text.size - rest.size..]
-    invariant text.is_boundary(start) and text.is_boundary(text.size - rest.size)
-    invariant counts_from(first_id, words)
     invariant pieces.of_words(words) + pieces.of_text(text.bytes[start..]) == pieces.of_text(text)
     invariant if is_plain {
       pieces.with_strokes(words) + pieces.between(text.bytes[start..], :blanks)
@@ -203,8 +198,6 @@ fn read_words(text: Str, row: Int, drawn: Drawing, first_id: Int) -> List<Word> 
     end = text.size - rest.size
     next_column = column_after(c, column)
     if c.is_space() or (drawing.is_stroke(c) and drawn.is_drawn(row, column)) {
-      prove pieces.is_gap(Int(c), :blanks_and_strokes)
-        and if is_plain { pieces.is_gap(Int(c), :blanks) }
       proof pieces.after_word(text, start, at, end, Int(c))
       add_word(edit words, first_id, text[start..at], Span { left, right: column })
       start = end
@@ -224,8 +217,6 @@ fn add_word(edit words: List<Word>, first_id: Int, text: Str, span: Span) {
   claim pieces.with_strokes(words) == pieces.with_strokes(old words) + pieces.between(text, :blanks)
   claim if counts_from(first_id, old words) { counts_from(first_id, words) }
 
-  proof pieces.empty_has_none(:blanks)
-  proof pieces.empty_has_none(:blanks_and_strokes)
   if not text.is_empty() { words.push(Word { id: first_id + words.size, text, span }) }
 }
 
