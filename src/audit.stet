@@ -14,13 +14,22 @@ fn source_words(pages: [Page]) -> List<Word> {
 fn passage_words(passages: [Passage]) -> List<Word> {
   claim result == passages.flat_map(passage => promises.words_read(passage))
 
-  passages.flat_map(passage => words_of(lines_of(passage)))
+  passages.flat_map(passage => words_read(passage))
 }
 
-fn words_of(lines: [Line]) -> List<Word> { lines.flat_map(line => line.words) }
+fn words_of(lines: [Line]) -> List<Word> {
+  claim result == promises.words_in(lines)
 
-fn lines_of(passage: Passage) -> List<Line> {
-  passage.paragraphs.flat_map(paragraph => paragraph.lines)
+  var words = List<Word>()
+  words.reserve(source.word_count(lines))
+  for line in lines { words.extend(line.words) }
+  words
+}
+
+fn words_read(passage: Passage) -> List<Word> {
+  claim result == promises.words_read(passage)
+
+  passage.paragraphs.flat_map(paragraph => words_of(paragraph.lines))
 }
 
 pub fn has_every_word_once(pages: [Page], passages: [Passage]) -> Bool {
@@ -69,5 +78,5 @@ fn is_its_blocks(passage: Passage, blocks: [Labeled]) -> Bool {
     expected.append(words_of(blocks[at].block.lines))
   }
 
-  words_of(lines_of(passage)) == expected
+  words_read(passage) == expected
 }

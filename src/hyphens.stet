@@ -64,6 +64,7 @@ pub fn spellings(paragraph: Paragraph) -> List<Spelling> {
   claim are_broken_at_line_ends(result, paragraph)
 
   var spelled = List<Spelling>(), heads = List<Head>()
+  spelled.reserve(source.word_count(paragraph.lines))
   for at, line in paragraph.lines {
     invariant spelled.flat_map(spelling => spelling_rules.words_of(spelling))
         + heads.map(head => head.word)
