@@ -23,7 +23,7 @@
 - A running header or footer is up to three lines at the edge of a page that recur within two pages, apart from the page number, or that give the page number. So "Chapter 1" and "Chapter 2" at the top of successive pages are listed as headers, and a lone page's unnumbered header stays in the text.
 - A sidebar is text in a box, a column at most two thirds as wide as its neighbor with no sentence running in or out, text set across a gutter, or text between two rules that interrupts a sentence. A box around a headline, around all of a page, or over 12 lines high and around most of one, is only a border.
 - A footnote is at the foot of its block or just before a heading, and starts with a mark. A number or `*` only counts if the page cites it, or it's under a rule.
-- A block continues the one before it, unless it finishes the sentence of a story that was interrupted on this page or the last, or a "Continued" line says otherwise. A title that's repeated over "Continued from page 1" is removed with that line.
+- A block continues the one before it, unless it finishes the sentence of a story that was interrupted on this page or the last, or a "Continued" line says otherwise. A title that's repeated over "Continued from page 1" is removed with that line. With blank rows around it and nothing beside it, that line heads all the columns below.
 - A paragraph ends at a blank row, an indent or a short last line, but not in the middle of a sentence. Where a column ends with a full stop on a full line, the paragraph is taken to go on.
 - A column's left edge may wander by a place. So one place only counts as an indent if two or more lines of a story have it, and none is in the middle of a sentence. Where the edge wanders to both sides, an indent takes three.
 - Each list item and table row is a paragraph. A table of short entries is read across.

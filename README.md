@@ -39,16 +39,21 @@ Page 2
 ```
 
 ## What you can rely on
-**Proved**
-- A broken word keeps its hyphens unless the joined word is in the vocabulary, and the vocabulary holds nothing but the words that it was given. Gathering those from the document and your lists, and putting the pieces of a word together, are only tested.
-- Dividing blocks into paragraphs keeps all their lines, in order.
+The rules are numbered as in [NOTES.md](NOTES.md). A document goes from text to words, from words to passages, and from passages to the report.
 
-**Checked on every run,** before anything is printed. It's proved that these checks are never skipped, and that the first is right. If one failed, the program would stop.
-- Every word that was read is exactly once in the text or among the removed headers and footers.
-- Every block on the map is read once, with its lines and words in their original order.
+**Proved**
+- **From text to words (rules 1 and 2).** All that stands between blanks and the characters that lines are drawn with (`-=_~*#+|` and box drawing) is read once, whole and in order. In a row where nothing is taken for a drawing, those characters are kept too. Deciding what's a drawing is only tested.
+- **Paragraphs (rule 2).** Dividing blocks into paragraphs keeps all their lines, in order.
+- **Hyphens (rule 3).** Each word of a paragraph is printed as it was written, but for this: a word that ends a line with a hyphen may be joined to the next, and it loses that one hyphen only if the joined word is known. The only blank that can come between such pieces is one before "and" or "or". Choosing when is only tested.
+- **Evidence (rule 3).** The known words are exactly the runs of letters and digits in your lists, and in the document's words that aren't being joined. What counts as a letter, and as the same word in another case or with its accents typed another way, is only tested.
+- **From passages to the report (rules 1, 2 and 6).** Each passage is printed once, in its section, with the characters of its words in order. A sidebar, a footnote or a removed line has the number of its first block. Nothing else is printed but `#` marks, titles and the map. This proof doesn't look at blanks, line ends or hyphens, so it's only tested that those get from a paragraph to the report unchanged.
+
+**Checked on every run,** from words to passages, before anything is printed. It's proved that these checks are never skipped, and that they pass no wrong reading. If one failed, the program would stop, and it's only tested that none does.
+- Every word that was read is in the passages exactly once (rule 1).
+- No two blocks have the same number, and each is in just one passage. A passage is exactly the blocks whose numbers it has, each with its words in their original order (rules 2 and 6).
 
 **Only tested**
-- Splitting the input into words and drawn lines, and printing the report. Generated and damaged documents check that no letter is lost or added from input to output.
-- All the decisions about layout, which are guesses from spacing, capitals and punctuation. They're tested on hand-made pages, on 150 typeset newsletters, and on 3,000 pages from `pr`. The map shows what was decided.
+- The printed map (rule 6), and the command that joins the stages up. A proofreader that shares no code with the program holds the reports on generated and damaged documents against their sources. It checks that no letter, figure, stop or symbol is lost or added, that each block is listed and sketched once, and that what the map shows in a block is printed in order, under that number. It lets the characters of drawn lines go missing, so generated tables check that stars and dashes don't.
+- All the decisions about layout (rules 4 and 5), which are guesses from spacing, capitals and punctuation. They're tested on hand-made pages, on 3,000 pages from `pr`, and on some 500 typeset newsletters with boxed sidebars, footnotes, "Continued" lines and wandering edges. In a trial of 4,000 with all of those, on which the guesses were partly tuned, 6 had something out of place. The map shows what was decided.
 
-Columns need a channel two blanks wide, apart from the odd long line, and are read from left to right. The guesses suit scripts that have capitals, and "Page 3" and "Continued on page 3" are only known in English. The whole document is held in memory, at about 40 times its size.
+Columns need a channel two blanks wide, apart from the odd long line, and are read from left to right. A paragraph that ends on a full line may be joined to the next. The guesses suit scripts that have capitals, and "Page 3" and "Continued on page 3" are only known in English. The whole document is held in memory, at about 40 to 60 times its size.
