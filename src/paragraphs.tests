@@ -60,3 +60,19 @@ test "a line that strays by a place isn't indented, unless the story's paragraph
     " The hall is to be opened\non Friday next, at seven.\n Tickets are at the door."
   ) == ["The hall is to be opened on Friday next, at seven.", "Tickets are at the door."]
 }
+
+test "a blank row in the middle of a sentence ends nothing, even before a name" {
+  lines: List<Text> = [
+    "The hall is mended at last, and it",
+    "will be opened again on the first",
+    "Friday in June by our own Bishop",
+    "Jones, who is to bring some Anglo-",
+    "Saxon coins with him for all of us",
+    "to see.",
+  ]
+
+  expect paragraphs_of(lines.join("\n\n")) == paragraphs_of(lines.join("\n"))
+
+  ending = each("the", "Anglo-", "Anglo\u{2010}")
+  expect paragraphs_of("We were all shown {ending}\n\nSaxon coins.").size == 1
+}
