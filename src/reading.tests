@@ -51,6 +51,11 @@ test "an edge may wander to both sides" {
   expect_restored(typesetter.issue(each(0..40), Extras { wander: 2 }))
 }
 
+test "no paragraph is torn, however its lines are spaced and wherever its names fall" {
+  extras = Extras { has_names: true, leading: each(typesetter.Leading.all) }
+  expect_restored(typesetter.issue(each(0..40), extras))
+}
+
 test "no sidebar is left in a paragraph" {
   expect_restored(typesetter.issue(each(0..70), Extras { has_sidebars: true }))
 }

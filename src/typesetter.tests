@@ -14,6 +14,8 @@ const headlines: List<Text> = [
   "Library opens late on winter evenings again",
 ]
 
+const names: List<Text> = ["Ashby", "Friday", "June", "I", "Margaret"]
+
 const superscripts: List<Text> = ["¹", "²", "³", "⁴", "⁵", "⁶", "⁷", "⁸", "⁹"]
 
 // The rest is what a reader should get back, with "# " before each headline.
@@ -31,9 +33,21 @@ pub data Extras {
   has_sidebars: Bool = false,
   has_footnotes: Bool = false,
   has_jumps: Bool = false,
+  has_names: Bool = false,  // whether a word in the middle of a sentence may have a capital
+  leading: Leading = :single,
 }
 
-data Style { width: Int, height: Int, gutter: Int, is_justified: Bool, indent: Int }
+// With `alternate`, every other column is a row lower, so that the lines interleave.
+pub type Leading = single | double | alternate
+
+data Style {
+  width: Int,
+  height: Int,
+  gutter: Int,
+  is_justified: Bool,
+  indent: Int,
+  leading: Leading,
+}
 
 // Rows that stay together in one column, and the notes that go at its foot.
 data Slug { rows: List<Text>, notes: List<Text> = [] }
@@ -60,6 +74,7 @@ pub fn issue(seed: Int, extras: Extras = Extras {}) -> Issue {
     gutter: rng.between(3, 6) + extras.wander / 2,
     is_justified: rng.chance(0.5),
     indent: 2 * rng.below(2),
+    leading: extras.leading,
   }
 
   var pages: List<List<Text>> = [[]], paragraphs = List<Text>(), held = List<Overmatter>()
@@ -70,6 +85,7 @@ pub fn issue(seed: Int, extras: Extras = Extras {}) -> Issue {
     var galley = List<Slug>()
     for _ in 0..rng.between(5, 12) {
       var words = made_up_paragraph(edit rng)
+      editor.add_names(edit words)
       mark = editor.cite(edit words)
       paragraphs.push(words.join(" "))
       if style.indent == 0 and galley.size > 0 { galley.push(Slug { rows: [""] }) }
@@ -106,6 +122,13 @@ pub fn issue(seed: Int, extras: Extras = Extras {}) -> Issue {
     paragraphs,
     sidebars: editor.sidebars,
     footnotes: editor.footnotes,
+  }
+}
+
+fn Editor.add_names(edit self, edit words: List<Text>) {
+  if not @extras.has_names { return }
+  for at in 2..words.size by 5 {
+    if not words[at].ends_with(".") { words[at] = names[@rng.below(names.size)] }
   }
 }
 
@@ -221,9 +244,12 @@ fn pour(
     while height < room and columns(rest, count, height).1 < rest.size { height += 1 }
     (filled, used) = columns(rest, count, height)
 
-    var rows: List<Text> = List.filled(height, "")
+    pitch = if style.leading is :single { 1 } else { 2 }
+    var rows: List<Text> = List.filled(pitch * height, "")
     for column, lines in filled {
-      for row, line in lines {
+      for at, line in lines {
+        if line.is_empty() { continue }
+        row = pitch * at + if style.leading is :alternate { column % 2 } else { 0 }
         rows[row] = rows[row].pad_end(column * (measure + style.gutter)) + line
       }
     }
