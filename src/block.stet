@@ -3,6 +3,7 @@ import ./drawing { Rule }
 import ./geometry { Rect, Span }
 import ./legible
 import ./source { Line }
+import ./wording
 
 // Where in the report a block's text goes.
 pub type Section = prose | sidebars | footnotes | removed
@@ -18,17 +19,40 @@ pub table Role | section: Section | is_one_paragraph: Bool {
   footer       | :removed         | true
 }
 
+// Where the lines of two columns aren't level, extraction leaves blank rows inside their sentences.
+// `loose` text has some of those, and `double` text has a blank row after every line.
+pub type Spacing = close | loose | double
+
 pub data Block {
   lines: List<Line>,
   column: Span,  // The columns that its text was set in, which its own lines may not fill.
   role: Role = :body,
+  spacing: Spacing = :close,
   is_in_column: Bool = false,  // whether a channel runs beside it
   holes: List<Rect> = [],      // the boxes and insets that its text flows around
 } where lines.size > 0
 
 // One block of all these lines, or no block if there are none.
 pub fn whole(lines: [Line], role: Role) -> List<Block> {
-  if lines.is_empty() { [] } else { [Block { lines, column: source.extent(lines), role }] }
+  if lines.is_empty() { return [] }
+  [Block { lines, column: source.extent(lines), role, spacing: spacing_of(lines) }]
+}
+
+fn spacing_of(lines: [Line]) -> Spacing {
+  var is_loose = false, has_close_lines = false
+  for at in 1..lines.size {
+    if source.touches_previous(lines, at) {
+      has_close_lines = true
+    } else if skips_one_row(lines, at) and wording.plainly_continues(lines[at - 1], lines[at]) {
+      is_loose = true
+    }
+  }
+
+  if not is_loose { :close } else if has_close_lines { :loose } else { :double }
+}
+
+fn skips_one_row(lines: [Line], index: Int) -> Bool {
+  0 < index < lines.size and lines[index].row == lines[index - 1].row + 2
 }
 
 pub fn Block.first_line(self) -> read Line { @lines[0] }
@@ -41,6 +65,7 @@ pub fn Block.part(self, first: Int, end: Int, role: Role) -> Block {
     lines: @lines[first..end],
     column: @column,
     role,
+    spacing: @spacing,
     is_in_column: @is_in_column,
     holes: @holes,
   }
@@ -52,9 +77,38 @@ pub fn Block.has_hole_before(self, index: Int) -> Bool {
     and @holes.any(hole => @lines[index - 1].row < hole.top and hole.bottom < @lines[index].row)
 }
 
-// Whether the author left a blank row before line `index`.
+// Whether there's a blank row before line `index` that no hole explains.
 pub fn Block.has_blank_before(self, index: Int) -> Bool {
   index > 0 and not source.touches_previous(@lines, index) and not @has_hole_before(index)
+}
+
+// Whether the text wraps to line `index` over a blank row, which is then only the lines' spacing.
+pub fn Block.wraps_over_blank(self, index: Int) -> Bool {
+  if not skips_one_row(@lines, index) { return false }
+
+  previous = @lines[index - 1]
+  is_spacing = match @spacing {
+    :close => wording.dangles(previous)
+    :loose => wording.is_open(previous)
+    :double => true
+  }
+
+  is_spacing and @wraps_at(index)
+}
+
+// Whether the line before `index` may have ended for lack of room.
+pub fn Block.wraps_at(self, index: Int) -> Bool {
+  @is_filled_by(@lines[index - 1]) or @was_forced_down(index)
+}
+
+// Whether the first word of line `index` is too long to have gone on the line before.
+pub fn Block.was_forced_down(self, index: Int) -> Bool {
+  @lines[index - 1].span().right + 1 + @lines[index].words[0].span.width() > @column.right
+}
+
+// Whether a line reaches the last third of the column, as even ragged text does.
+pub fn Block.is_filled_by(self, line: Line) -> Bool {
+  @column.right - line.span().right < @column.width() / 3
 }
 
 // A rule in the block's column, between line `index` and the one before it, or just over the first.

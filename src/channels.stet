@@ -1,5 +1,6 @@
 // Finds the blank channels that run down between columns.
 import unicode
+import ./block
 import ./drawing { Rule }
 import ./geometry { Rect, Span }
 import ./gutters
@@ -15,6 +16,8 @@ const max_lines_to_columns = 4
 const max_drift = 2  // between two lines of a column whose left edge wanders
 
 const max_ragged_gap = 16  // from the end of a full line to the next column
+
+const spacing_sample = 8  // the lines above and below one that show how its column is spaced
 
 // A channel runs through lines `first..end`. `column` is where the text on its right begins.
 pub data Channel { column: Int, first: Int, end: Int }
@@ -194,6 +197,8 @@ fn headline_size(
   end = at + headings.heading_size(lines[at..run.end], right)
   if end == at or lines[at..end].any(line => gutters.is_parted(line, run.column)) { return 0 }
 
+  if is_column_text(lines, at, end, run) { return 0 }
+
   // A full line with a heading below it is the foot of its column, where a paragraph has just
   // begun.
   is_full = 0 < run.column - lines[end - 1].span().right <= max_ragged_gap
@@ -234,4 +239,14 @@ fn headline_size(
   })
 
   if other_side_resumes or has_box_on_other_side { end - at } else { 0 }
+}
+
+// Whether lines `first..end`, which are on one side of `run`, belong to a paragraph on that side.
+fn is_column_text(lines: [Line], first: Int, end: Int, run: Channel) -> Bool {
+  nearby = lines[max(first - spacing_sample, run.first)..min(end + spacing_sample, run.end)]
+  (left, right) = source.cut_at(nearby, run.column)
+  (block.whole(left, :body) + block.whole(right, :body)).any(side => {
+    at = side.lines.find_where(line => line.row == lines[first].row) else return false
+    headings.is_in_paragraph(side, at, at + end - first)
+  })
 }

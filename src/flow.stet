@@ -146,7 +146,7 @@ fn is_cut_off(block: Block) -> Bool {
   line = block.last_line()
   block.is_in_column
     and block.lines.size > 1
-    and block.column.right - line.span().right < block.column.width() / 3
+    and block.is_filled_by(line)
     and not wording.is_tabular(line)
     and wording.initial(line.last_word()) is some(c)
     and unicode.is_lower(c)

@@ -76,7 +76,7 @@ fn is_set_in_two(line: Line, column: Int) -> Bool {
     if wording.is_wide_gap(line, index, usual) { return true }
   }
 
-  line.words[line.count_before(column) - 1].text.ends_with("-")
+  wording.ends_with_hyphen(line.words[line.count_before(column) - 1].text)
 }
 
 // Counts the lines in which a word begins just at `column`, with other text to its left. That text

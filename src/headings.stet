@@ -9,11 +9,6 @@ import ./wording
 const max_heading_lines = 3
 const max_rows_to_text = 5  // from a headline down to the text that it heads
 
-// A line that ends with one of these is an unfinished sentence.
-const connectives: List<Text> = [
-  "a", "an", "and", "at", "by", "for", "of", "or", "the", "to", "with",
-]
-
 // How many of the first lines make up a heading, or 0. `right` is the edge of their column.
 pub fn heading_size(lines: [Line], right: Int) -> Int {
   claim 0 <= result <= lines.size
@@ -33,7 +28,7 @@ pub fn heading_size(lines: [Line], right: Int) -> Int {
 
   is_plain_heading = group <= min(2, lines.size)
     and lines[..group].all(line => can_end_heading(line, "") and not wording.is_tabular(line))
-    and not connectives.any(word => word == lines[group - 1].last_word())
+    and not wording.dangles(lines[group - 1])
     and not (lines.get(group) is some(next) and (wording.starts_lower(next) or is_capitals(next)))
 
   if is_plain_heading { group } else { 0 }
@@ -52,7 +47,9 @@ fn can_end_heading(line: Line, allowed: Str) -> Bool {
   var word = line.last_word()
   last = word.next_back() else return false
   wording.is_one_of(last, allowed)
-    or (wording.is_open(line) and not wording.is_one_of(last, ",;:-"))
+    or (wording.is_open(line)
+      and not wording.is_one_of(last, ",;:")
+      and not wording.is_hyphen(last))
 }
 
 fn has_style_of(first: Line, line: Line) -> Bool {
@@ -117,6 +114,16 @@ fn changes_to_capitals(previous: Line, line: Line) -> Bool {
   is_capitals(line) and not is_capitals(previous) and not wording.is_open(previous)
 }
 
+// Whether lines `first..end` only look like a heading because a hole or the spacing sets them
+// apart.
+pub fn is_in_paragraph(block: Block, first: Int, end: Int) -> Bool {
+  is_plain = not is_title_case(block.lines[first])
+  if not block.wraps_over_blank(end) { return is_plain and block.has_hole_before(end) }
+
+  runs_in = block.wraps_over_blank(first) and wording.is_open(block.lines[first - 1])
+  runs_in or wording.starts_lower(block.lines[end]) or (is_plain and block.was_forced_down(end))
+}
+
 // A heading needs text below it, so the last lines can only be one if `heads_next`.
 fn split_at_headings(block: Block, heads_next: Bool) -> List<Block> {
   lines = block.lines
@@ -125,8 +132,7 @@ fn split_at_headings(block: Block, heads_next: Bool) -> List<Block> {
     may_start =
       at == done or block.has_blank_before(at) or changes_to_capitals(lines[at - 1], lines[at])
     end = at + if may_start { heading_size(lines[at..], block.column.right) } else { 0 }
-    is_cut_short = block.has_hole_before(end) and not is_title_case(lines[at])
-    if end == at or is_cut_short or (end == lines.size and not heads_next) {
+    if end == at or is_in_paragraph(block, at, end) or (end == lines.size and not heads_next) {
       at += 1
       continue
     }

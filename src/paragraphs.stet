@@ -52,7 +52,7 @@ fn fit_of(block: Block, index: Int) -> Fit {
     indent: span.left - block.column.left,
     room: block.column.right - span.right,
     measure: block.column.width(),
-    follows_blank: block.has_blank_before(index),
+    follows_blank: block.has_blank_before(index) and not block.wraps_over_blank(index),
   }
 
   for hole in block.holes {
@@ -96,7 +96,7 @@ fn starts_paragraph(lines: [Line], fits: [Fit], drift: Int) -> Bool {
     return true
   }
 
-  if was_open and wording.starts_lower(line) and not wording.starts_list_item(line) { return false }
+  if wording.plainly_continues(previous, line) { return false }
   if fits[last].follows_blank or fits[last].is_entry or is_table_row(line) { return true }
 
   in_list = wording.starts_list_item(lines[0])

@@ -76,3 +76,12 @@ test "a blank row in the middle of a sentence ends nothing, even before a name" 
   ending = each("the", "Anglo-", "Anglo\u{2010}")
   expect paragraphs_of("We were all shown {ending}\n\nSaxon coins.").size == 1
 }
+
+test "a blank row still parts entries and headings that have no full stop" {
+  entries: List<Text> = ["Coffee morning in the hall, 10:30,", "Film night for all ages, 7:30"]
+  expect paragraphs_of(entries.join("\n\n")) == entries
+
+  loose = "The hall is mended at long last\n\nand it will open again\non Friday."
+  expect paragraphs_of("{loose}\n\nSummer fair needs stalls\n\nIt is in June.")[1]
+    == "# Summer fair needs stalls"
+}

@@ -8,6 +8,10 @@ const openers = "\"'([‘“«"
 const bullets = "-*•·‣◦▪■●–"
 const abbreviations: List<Text> = ["Mr.", "Mrs.", "Ms.", "Dr.", "Prof.", "Rev.", "e.g.", "i.e."]
 
+const connectives: List<Text> = [
+  "a", "an", "and", "at", "by", "for", "of", "or", "the", "to", "with",
+]
+
 pub fn is_one_of(c: Char, set: Str) -> Bool {
   for member in set.chars {
     if member == c { return true }
@@ -41,6 +45,18 @@ pub fn ends_sentence(word: Str) -> Bool {
 // Whether a line stops in the middle of a sentence.
 pub fn is_open(line: Line) -> Bool { not ends_sentence(line.last_word()) }
 
+pub fn is_hyphen(c: Char) -> Bool { c is '-' | '\u{2010}' | '\u{ad}' }
+
+pub fn ends_with_hyphen(word: Str) -> Bool {
+  var rest = word
+  rest.next_back() is some(c) and is_hyphen(c)
+}
+
+// Whether a line plainly needs more words, where a title or an entry would only lack a full stop.
+pub fn dangles(line: Line) -> Bool {
+  ends_with_hyphen(line.last_word()) or connectives.any(word => word == line.last_word())
+}
+
 // Whether a word could introduce a list item, as "-", "12." and "(b)" do.
 pub fn is_list_marker(word: Str) -> Bool {
   if word.char_count() == 1 { return bullets.contains(word) }
@@ -51,6 +67,11 @@ pub fn is_list_marker(word: Str) -> Bool {
 
 pub fn starts_list_item(line: Line) -> Bool {
   line.words.size > 1 and is_list_marker(line.first_word())
+}
+
+// Whether `line` goes on in lower case with a sentence that `previous` left unfinished.
+pub fn plainly_continues(previous: Line, line: Line) -> Bool {
+  is_open(previous) and starts_lower(line) and not starts_list_item(line)
 }
 
 // Justification spreads its blanks evenly, so that the gaps of a line differ by one at most. This
