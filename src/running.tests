@@ -48,3 +48,18 @@ test "text that happens to repeat, or to end in a number, stays" {
 
   expect removed_from(document).is_empty()
 }
+
+test "a reference to another page isn't a footer" {
+  page = each(
+    """
+      The hall is mended at      more about the fair
+      long last, and it will     in the diary, which
+      open soon. There is        is printed in full on
+      much to do. You can read   page 4
+      """,
+    "IN THIS ISSUE\n\nLetters      Page 2\nSport        Page 4",
+    "The story of the hall is long.\nThis list, continued from page 1,\nhas all of the names.",
+  )
+
+  expect removed_from(page) == []
+}
