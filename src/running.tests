@@ -63,3 +63,23 @@ test "a reference to another page isn't a footer" {
 
   expect removed_from(page) == []
 }
+
+test "only the header and footer are removed, wherever a page's text refers to other pages" {
+  (header, footer) = each(
+    ("", ""),
+    ("Gazette     Page 1\n", ""),
+    ("Gazette     Page 11\n\n", ""),
+    ("", "\n\nPage 11"),
+    ("", "\nPage 11 of 20"),
+    ("", "\n\n1"),
+  )
+
+  form = each("Letters      Page N", "page N       has the letters", "page N", "Page N")
+  references = List.filled_by(each(1..=4), at => form.replace("N", "{at + 2}"))
+  story: List<Text> = ["The hall is mended at last,", "and you can read all about it."]
+  at = each(0..=2)
+  body = (story[..at] + references + story[at..]).join("\n")
+
+  removed = removed_from(header + body + footer).map(line => "{line.cut(' ').1 else ""}")
+  expect removed.join(" ") == (header + footer).words().list().join(" ")
+}
