@@ -12,7 +12,7 @@ pub type Jump = onward(page: u32) | back(page: u32)
 pub fn parse(line: Line) -> Jump? {
   [.., word, preposition, noun, number] = line.words else return none
   page = try u32.of(try bare(number.text).parse_digits(10))
-  if not continued.has(bare(word.text)) { return none }
+  if not continued.has(bare(word.text)) or number.text.ends_with(",") { return none }
   if bare(noun.text) != "page" and bare(noun.text) != "p" { return none }
 
   // The rest of a story may be headed "Hall, continued from page 1", but a sentence may also end

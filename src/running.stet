@@ -37,7 +37,7 @@ fn margin_size(pages: [Page], index: Int, edge: Edge) -> Int {
   nearby = neighbors(pages, index, edge)
   var running = 0
   while running < min(max_margin_lines, lines.size)
-      and is_running(lines[inward(lines, edge, running)], page.number, nearby)
+      and is_running(page, inward(lines, edge, running), nearby)
       and not is_footnote(lines[inward(lines, edge, running)], page) {
     running += 1
   }
@@ -48,7 +48,7 @@ fn margin_size(pages: [Page], index: Int, edge: Edge) -> Int {
     if size < lines.size and not touches_previous(lines, below) { return size }
   }
 
-  if running > 0 and is_unmistakable(lines[inward(lines, edge, 0)], nearby) { 1 } else { 0 }
+  if running > 0 and is_unmistakable(page, inward(lines, edge, 0), nearby) { 1 } else { 0 }
 }
 
 // The index of the line that's `depth` lines in from an edge.
@@ -69,12 +69,13 @@ fn neighbors(pages: [Page], index: Int, edge: Edge) -> List<Neighbor> {
   found
 }
 
-fn is_running(line: Line, page_number: Int, nearby: [Neighbor]) -> Bool {
+fn is_running(page: Page, at: Int, nearby: [Neighbor]) -> Bool {
+  line = page.lines[at]
   if jumps.parse(line) is not none { return false }
-  if nearby.any(other => repeats(line, other)) or phrases(line).any(is_page_label) { return true }
+  if nearby.any(other => repeats(line, other)) or labels_its_page(page, at, nearby) { return true }
   if line.words.size == 1 and is_page_sized(line.first_word()) { return true }
   number = outer_number(line) else return false
-  (page_number > 1 and number == page_number)
+  (page.number > 1 and number == page.number)
     or nearby.any(other => outer_number(other.line) == number + other.distance)
 }
 
@@ -86,9 +87,10 @@ fn is_footnote(line: Line, page: Page) -> Bool {
 }
 
 // With no blank row to set it apart, a line needs more than one chance repeat.
-fn is_unmistakable(line: Line, nearby: [Neighbor]) -> Bool {
+fn is_unmistakable(page: Page, at: Int, nearby: [Neighbor]) -> Bool {
+  line = page.lines[at]
   twins = nearby.filter(other => repeats(line, other))
-  phrases(line).any(is_page_label)
+  labels_its_page(page, at, nearby)
     or twins.any(other => numbers(other.line) != numbers(line))
     or (twins.size >= 2 and line.words.size >= 2 and not wording.starts_lower(line))
 }
@@ -129,10 +131,28 @@ fn lone_number(phrase: [Str]) -> Int? {
   number_in(word)
 }
 
-// "Page 3", "Page 3 of 8" or "- 3 -".
+// The text may refer to "page 3" too. So that's only a label if its line stands alone, or if the
+// number is this page's, by its place in the file or by the labels on the pages nearby.
+fn labels_its_page(page: Page, at: Int, nearby: [Neighbor]) -> Bool {
+  stands_alone = not touches_previous(page.lines, at) and not touches_previous(page.lines, at + 1)
+  phrases(page.lines[at]).any(is_page_label) or named_pages(page.lines[at]).any(number => {
+    stands_alone
+      or number == page.number
+      or nearby.any(other => named_pages(other.line).has(number + other.distance))
+  })
+}
+
+fn named_pages(line: Line) -> List<Int> {
+  phrases(line).filter_map(phrase => {
+    [word, number] = phrase else return none
+    if word.equals_no_case_ascii("page") { number_in(number) } else { none }
+  })
+}
+
+// "Page 3 of 8" or "- 3 -".
 fn is_page_label(phrase: [Str]) -> Bool {
   match phrase {
-    [word, number] | [word, number, "of", _] => {
+    [word, number, "of", _] => {
       word.equals_no_case_ascii("page") and number_in(number) is not none
     }
     [before, number, after] => before == after and "-–—".contains(before) and is_page_sized(number)

@@ -83,3 +83,8 @@ test "only the header and footer are removed, wherever a page's text refers to o
   removed = removed_from(header + body + footer).map(line => "{line.cut(' ').1 else ""}")
   expect removed.join(" ") == (header + footer).words().list().join(" ")
 }
+
+test "a label that touches the text is known by the next page's" {
+  expect removed_from("Sport     Page 14\nWe won.\u{c}Letters     Page 15\nDear Sir.")
+    == ["[1.1] Sport Page 14", "[2.1] Letters Page 15"]
+}
