@@ -88,3 +88,8 @@ test "a label that touches the text is known by the next page's" {
   expect removed_from("Sport     Page 14\nWe won.\u{c}Letters     Page 15\nDear Sir.")
     == ["[1.1] Sport Page 14", "[2.1] Letters Page 15"]
 }
+
+test "a footer like 1/2 doesn't end up inside a sentence" {
+  expect paragraphs_of("The hall is mended and\n\n1/2\u{c}will open on Friday.\n\n2/2")
+    == ["The hall is mended and will open on Friday."]
+}
