@@ -93,3 +93,23 @@ test "a footer like 1/2 doesn't end up inside a sentence" {
   expect paragraphs_of("The hall is mended and\n\n1/2\u{c}will open on Friday.\n\n2/2")
     == ["The hall is mended and will open on Friday."]
 }
+
+test "a line that recurs apart from its page number is removed, however that's written" {
+  form =
+    each("N", "N/12", "Page N.", "Page N/12", "Page N, Gazette", "Gazette p.N", "AN", "2-N", "|N|")
+  numbers = each("1 2 3", "9 10 11", "08 09 10", "iii iv v", "viii ix x").words().list()
+  is_roman = numbers[0].to_int() is none
+  labels =
+    numbers.map(number => form.replace("N", if is_roman { " {number} " } else { "{number}" }))
+
+  is_header = each(true, false)
+  story: List<Text> = ["The hall is mended and", "will open on Friday, at", "seven."]
+  document = List
+    .filled_by(3, at => {
+      if is_header { "{labels[at]}\n\n{story[at]}" } else { "{story[at]}\n\n{labels[at]}" }
+    })
+    .join("\u{c}")
+
+  expect paragraphs_of(document) == [story.join(" ")]
+  expect removed_from(document).size == 3
+}
