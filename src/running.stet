@@ -11,6 +11,8 @@ const max_margin_lines = 3
 // Left and right pages may have different headers, so a header's twin can be two pages away.
 const max_page_distance = 2
 
+const roman_units: List<Text> = ["", "i", "ii", "iii", "iv", "v", "vi", "vii", "viii", "ix"]
+
 type Edge = top | bottom
 
 // How many of a page's lines are its header, and how many are its footer.
@@ -72,7 +74,8 @@ fn neighbors(pages: [Page], index: Int, edge: Edge) -> List<Neighbor> {
 fn is_running(page: Page, at: Int, nearby: [Neighbor]) -> Bool {
   line = page.lines[at]
   if jumps.parse(line) is not none { return false }
-  if nearby.any(other => repeats(line, other)) or labels_its_page(page, at, nearby) { return true }
+  if nearby.any(other => repeats(line, other) or is_renumbered(line, other)) { return true }
+  if labels_its_page(page, at, nearby) { return true }
   if line.words.size == 1 and is_page_sized(line.first_word()) { return true }
   number = outer_number(line) else return false
   (page.number > 1 and number == page.number)
@@ -100,6 +103,55 @@ fn repeats(line: Line, other: Neighbor) -> Bool {
   if line.words.size != other.line.words.size or names(line) != names(other.line) { return false }
   theirs = Set.of(numbers(other.line))
   numbers(line).all(number => theirs.has(number) or theirs.has(number + other.distance))
+}
+
+// The same, where the page number isn't a word of plain digits, as in "3/8", "p.3" or "iii".
+fn is_renumbered(line: Line, other: Neighbor) -> Bool {
+  [ours] = words_not_in(line, other.line) else return false
+  [theirs] = words_not_in(other.line, line) else return false
+  if ours == line.first_word() and wording.starts_list_item(line) { return false }
+  if roman_value(ours) is some(number) { return roman_value(theirs) == number + other.distance }
+
+  (before, our_rest) = split_at_change(ours, theirs)
+  (our_digits, after) = unicode.split_prefix_where(our_rest, c => c.is_digit())
+  their_digits = theirs[before.size..].strip_suffix(after) else return false
+  not is_decimal(ours)
+    and number_in(our_digits) is some(number)
+    and number_in(their_digits) == number + other.distance
+}
+
+fn words_not_in(line: Line, other: Line) -> List<Str> {
+  from line
+
+  theirs = Set.of(other.words.map(word => word.text))
+  line.words.map(word => word.text).filter(text => not theirs.has(text))
+}
+
+// Splits `word` where it first differs from `other`, or at the start of the digits around there.
+fn split_at_change(word: Str, other: Str) -> (Str, Str) {
+  from word
+
+  var shared = 0
+  while shared < word.size and other.get(shared) == word[shared] { shared += 1 }
+  before = unicode.split_suffix_where(word.first_bytes(shared), c => c.is_digit()).0
+  (before, word[before.size..])
+}
+
+// A price, a time or a section's number, such as "£2.50", "10:30" or "1.2".
+fn is_decimal(word: Str) -> Bool {
+  for at in 2..word.size {
+    if word[at - 2].is_digit() and word[at - 1] is '.' | ',' | ':' and word[at].is_digit() {
+      return true
+    }
+  }
+
+  false
+}
+
+// Front matter is numbered in lower case, and doesn't reach "xl".
+fn roman_value(word: Str) -> Int? {
+  (tens, units) = unicode.split_prefix_where(word, c => c == 'x')
+  10 * tens.size + try roman_units.find_where(known => known == units)
 }
 
 fn names(line: Line) -> List<Text> {

@@ -44,6 +44,10 @@ test "text that happens to repeat, or to end in a number, stays" {
     "One.\nTwo.\nThree.\nFour.\u{c}One.\nTwo.\nThree.\nFour.",
     "We won.\n\nFinal score 4\u{c}We lost.\n\nFinal score 9",
     "2024\n\nIt was a good year.",
+    "Tea.\n\nPrice £2.50\u{c}Cake.\n\nPrice £3.50",
+    "Rule 1.1\n\nBe kind.\u{c}Rule 1.2\n\nBe fair.",
+    "Did we win?\n\n1. Yes\u{c}Did they?\n\n2. Yes",
+    "It was built in\n1998.\u{c}It fell down in\n1999.",
   )
 
   expect removed_from(document).is_empty()
@@ -95,8 +99,17 @@ test "a footer like 1/2 doesn't end up inside a sentence" {
 }
 
 test "a line that recurs apart from its page number is removed, however that's written" {
-  form =
-    each("N", "N/12", "Page N.", "Page N/12", "Page N, Gazette", "Gazette p.N", "AN", "2-N", "|N|")
+  form = each(
+    "N",
+    "N/12",
+    "Page N.",
+    "Page N/12",
+    "Page N, Gazette",
+    "Gazette p.N",
+    "AN",
+    "2-N",
+    "- N -",
+  )
   numbers = each("1 2 3", "9 10 11", "08 09 10", "iii iv v", "viii ix x").words().list()
   is_roman = numbers[0].to_int() is none
   labels =
