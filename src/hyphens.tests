@@ -80,3 +80,9 @@ test "a header, a sidebar or a footnote is evidence too" {
 
   expect paragraphs_of(document)[0].starts_with("Our committee met")
 }
+
+test "part of a word is no evidence, before a soft hyphen or a break that's never joined" {
+  expect mended("re-", "sign.", elsewhere: "resign\u{ad}ation") == "re-sign."
+  expect mended("commit-", "tee.", elsewhere: "com\u{ad}mittee") == "committee."
+  expect paragraphs_of("We re-\nsign today.\n\nThey took his resign-")[0] == "We re-sign today."
+}
