@@ -86,3 +86,13 @@ test "part of a word is no evidence, before a soft hyphen or a break that's neve
   expect mended("commit-", "tee.", elsewhere: "com\u{ad}mittee") == "committee."
   expect paragraphs_of("We re-\nsign today.\n\nThey took his resign-")[0] == "We re-sign today."
 }
+
+test "a character that can't be seen doesn't change what a word is evidence for" {
+  word = "resignation"
+  at = each(1..word.size)
+  hidden = word[..at] + each("\u{ad}", "\u{200c}", "\u{200d}", "\u{2060}") + word[at..]
+  (elsewhere, listed) = if each(true, false) { (hidden[..], "") } else { ("", hidden[..]) }
+  expect mended("resig-", "nation.", elsewhere, listed) == "resignation."
+  expect mended("re-", "sign.", elsewhere, listed) == "re-sign."
+  expect mended("na-", "tion.", elsewhere, listed) == "na-tion."
+}

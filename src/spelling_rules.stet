@@ -63,6 +63,8 @@ pub spec fn is_evidence(word: Str, passages: [Passage], word_list: Str) -> Bool 
   }
 }
 
+// A word that ends with a hyphen is only a piece, even if the rest of it was never found.
 pub spec fn is_whole_in(word: Str, spelled: [Spelling]) -> Bool {
-  any spelling in spelled { spelling.heads.size == 0 and spelling.tail.text == word }
+  not (word.ends_with("-") or word.ends_with("\u{2010}") or word.ends_with("\u{ad}"))
+    and any spelling in spelled { spelling.heads.size == 0 and spelling.tail.text == word }
 }
