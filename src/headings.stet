@@ -49,7 +49,7 @@ fn can_end_heading(line: Line, allowed: Str) -> Bool {
   wording.is_one_of(last, allowed)
     or (wording.is_open(line)
       and not wording.is_one_of(last, ",;:")
-      and not wording.is_hyphen(last))
+      and not wording.ends_with_hyphen(line.last_word()))
 }
 
 fn has_style_of(first: Line, line: Line) -> Bool {

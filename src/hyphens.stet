@@ -5,7 +5,7 @@ import ./paragraphs { Paragraph }
 import ./promises { words_in }
 import ./source { Word }
 import ./spelling_rules { with_hyphens, without_hyphens }
-import ./vocabulary { Vocabulary, is_word_char, key }
+import ./vocabulary { Vocabulary, is_letter_or_digit, is_word_char, key }
 
 // A word as it's read. If it was broken, `heads` are the pieces that ended a line with a hyphen.
 pub data Spelling { heads: List<Head>, tail: Word }
@@ -108,7 +108,7 @@ fn stem_of(word: Str, next: Str) -> Str? {
   if hyphen != "-" and hyphen != "\u{2010}" and hyphen != "\u{ad}" { return none }
 
   var before = stem, after = next
-  if is_word_char(try before.next_back()) and is_word_char(try after.next_char()) {
+  if is_letter_or_digit(try before.next_back()) and is_letter_or_digit(try after.next_char()) {
     stem
   } else {
     none

@@ -16,6 +16,7 @@ import ./running { Margins }
 import ./source { Page }
 import ./spelling_rules
 import ./vocabulary { Vocabulary }
+import ./wording
 
 // The text of some blocks, each of which continues the one before it.
 pub data Passage { role: Role, labels: List<Label>, paragraphs: List<Paragraph> }
@@ -125,7 +126,9 @@ fn add_whole_words(edit whole_words: Set<Str>, passage: Passage) {
           == (before.has(word) or spelling_rules.is_whole_in(word, spelled[..index]))
       }
 
-      if spelling.heads.is_empty() { whole_words.add(spelling.tail.text) }
+      if spelling.heads.is_empty() and not wording.ends_with_hyphen(spelling.tail.text) {
+        whole_words.add(spelling.tail.text)
+      }
     }
   }
 }

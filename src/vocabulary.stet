@@ -23,15 +23,21 @@ pub fn Vocabulary.new(whole_words: [Str]) -> Vocabulary {
   }
 }
 
-pub fn is_word_char(c: Char) -> Bool {
+// The soft hyphen and the joiners. They can't be seen inside a word, and don't end it.
+fn is_unseen(c: Char) -> Bool { c is '\u{ad}' | '\u{200c}' | '\u{200d}' | '\u{2060}' }
+
+pub fn is_word_char(c: Char) -> Bool { is_letter_or_digit(c) or is_unseen(c) }
+
+pub fn is_letter_or_digit(c: Char) -> Bool {
   unicode.is_letter(c)
     or unicode.is_digit(c)
     or unicode.category(c) is :nonspacing_mark | :spacing_mark
 }
 
-// Case, ligatures and the way that an accent was typed don't make a different word.
+// Case, ligatures, unseen characters and how an accent was typed don't make a different word.
 pub fn key(word: Str) -> Text {
-  if word.bytes.is_ascii() { word.lower_ascii() } else { unicode.name_key(unicode.nfkc(word)) }
+  if word.bytes.is_ascii() { return word.lower_ascii() }
+  unicode.name_key(unicode.nfkc(Text.from_chars(word.char_list().filter(c => not is_unseen(c)))))
 }
 
 // The keys of a word's runs of letters and digits.

@@ -45,11 +45,8 @@ pub fn ends_sentence(word: Str) -> Bool {
 // Whether a line stops in the middle of a sentence.
 pub fn is_open(line: Line) -> Bool { not ends_sentence(line.last_word()) }
 
-pub fn is_hyphen(c: Char) -> Bool { c is '-' | '\u{2010}' | '\u{ad}' }
-
 pub fn ends_with_hyphen(word: Str) -> Bool {
-  var rest = word
-  rest.next_back() is some(c) and is_hyphen(c)
+  word.ends_with("-") or word.ends_with("\u{2010}") or word.ends_with("\u{ad}")
 }
 
 // Whether a line plainly needs more words, where a title or an entry would only lack a full stop.
