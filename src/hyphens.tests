@@ -96,3 +96,7 @@ test "a character that can't be seen doesn't change what a word is evidence for"
   expect mended("re-", "sign.", elsewhere, listed) == "re-sign."
   expect mended("na-", "tion.", elsewhere, listed) == "na-tion."
 }
+
+test "a hyphen may hang before to" {
+  expect mended("5-", "to 10-year-olds.") == "5- to 10-year-olds."
+}
