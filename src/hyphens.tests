@@ -100,3 +100,18 @@ test "a character that can't be seen doesn't change what a word is evidence for"
 test "a hyphen may hang before to" {
   expect mended("5-", "to 10-year-olds.") == "5- to 10-year-olds."
 }
+
+test "a phrase with a hanging hyphen reads the same, wherever its line ends" {
+  words = each(
+    "all 5- to 10-year-olds",
+    "a two- to three-hour walk",
+    "our pre- and post-war homes",
+    "first- or second-class mail",
+    "short-, mid- and long-term plans",
+  )
+    .words()
+    .list()
+
+  at = each(1..words.size)
+  expect mended(words[..at].join(" "), "{words[at..].join(" ")}.") == "{words.join(" ")}."
+}
