@@ -19,7 +19,7 @@
 - A word is a run of characters between blanks of any kind, or drawn lines. Tabs stop every 8 columns, and wide characters take two.
 - Drawn lines are box-drawing characters, a `|` that lines up with one above or below, the edges of a box, and three or more of `-=_~*#+` that stand clear of text.
 - Such a run is a word if it has text elsewhere on its row, unless it's at the left edge of a column of text, or is 8 or more and not just `*#+`. Fewer than 12 of `*#+` are always a word there, and also under a title that's too wide for them to underline. So are bars of `*#+`, one under another.
-- A hyphen that stays joins its pieces with no space (`well-known`), unless it hangs before "and" or "or" and another compound (`pre- and post-war`). One next to a number always stays. A piece of a broken word is no evidence, nor is any word that ends with a hyphen, but a removed header is. A soft hyphen or a joiner inside a word is ignored.
+- A hyphen that stays joins its pieces with no space (`well-known`), unless it hangs before "and", "or" or "to" and another compound (`pre- and post-war`). One next to a number always stays. A piece of a broken word is no evidence, nor is any word that ends with a hyphen, but a removed header is. A soft hyphen or a joiner inside a word is ignored.
 - A running header or footer is up to three lines at the edge of a page that recur within two pages, apart from the page number, or that give the page number. So "Chapter 1" and "Chapter 2" at the top of successive pages are listed as headers, and a lone page's unnumbered header stays in the text.
 - A page number may be part of a word, as in "3/8" or "p.3", or be in lower-case Roman numerals, if it moves on with the pages and a blank row sets it apart. A price, a time or "1.2" is never one.
 - "Page 4" in a line that touches another is taken for a reference, and stays in the text, unless 4 is that page's place in the file or follows on from the pages nearby.

@@ -44,7 +44,7 @@ The rules are numbered as in [NOTES.md](NOTES.md). A document goes from text to 
 **Proved**
 - **From text to words (rules 1 and 2).** All that stands between blanks and the characters that lines are drawn with (`-=_~*#+|` and box drawing) is read once, whole and in order. In a row where nothing is taken for a drawing, those characters are kept too. Deciding what's a drawing is only tested.
 - **Paragraphs (rule 2).** Dividing blocks into paragraphs keeps all their lines, in order.
-- **Hyphens (rule 3).** Each word of a paragraph is printed as it was written, but for this: a word that ends a line with a hyphen may be joined to the next, and it loses that one hyphen only if the joined word is known. The only blank that can come between such pieces is one before "and" or "or". Choosing when is only tested.
+- **Hyphens (rule 3).** Each word of a paragraph is printed as it was written, but for this: a word that ends a line with a hyphen may be joined to the next, and it loses that one hyphen only if the joined word is known. The only blank that can come between such pieces is one before "and", "or" or "to". Choosing when is only tested.
 - **Evidence (rule 3).** The known words are exactly the runs of letters and digits in your lists, and in the document's words that aren't being joined. What counts as a letter, and as the same word in another case or with its accents typed another way, is only tested.
 - **From passages to the report (rules 1, 2 and 6).** Each passage is printed once, in its section, with the characters of its words in order. A sidebar, a footnote or a removed line has the number of its first block. Nothing else is printed but `#` marks, titles and the map. This proof doesn't look at blanks, line ends or hyphens, so it's only tested that those get from a paragraph to the report unchanged.
 

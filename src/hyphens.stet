@@ -55,7 +55,7 @@ spec fn is_spelled(text: [u8], spelling: Spelling, known: Vocabulary) -> Bool {
     or (is_broken and text == without_hyphens(spelling) + tail and spelling.is_known(known))
     or (is_broken
       and text == with_hyphens(spelling) + " ".bytes + tail
-      and (tail == "and".bytes or tail == "or".bytes))
+      and (tail == "and".bytes or tail == "or".bytes or tail == "to".bytes))
 }
 
 pub fn spellings(paragraph: Paragraph) -> List<Spelling> {
@@ -167,9 +167,9 @@ fn Spelling.text(self, known: Vocabulary, next: Word?) -> Text {
 }
 
 // A hyphen can be left hanging on purpose, as in "pre- and post-war". Without the second compound,
-// "and" or "or" is the end of a word, as in "direct-or".
+// "and", "or" or "to" is the end of a word, as in "direct-or".
 fn Spelling.is_hanging(self, next: Word?) -> Bool {
-  (@tail.text == "and" or @tail.text == "or")
+  (@tail.text == "and" or @tail.text == "or" or @tail.text == "to")
     and next is some(word)
     and vocabulary.is_compound(word.text)
 }

@@ -54,6 +54,7 @@ test "a word that ends in and or or isn't split in two" {
   expect mended("thous-", "and - or more.") == "thous-and - or more."
   expect mended("direct-", "or of-\nfice.") == "direct-or of-fice."
   expect mended("direct-", "or co-wrote it.", listed: "director") == "director co-wrote it."
+  expect mended("pho-", "to of us.") == "pho-to of us."
   expect mended("two-", "or three-year.") == "two- or three-year."
 }
 
