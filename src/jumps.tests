@@ -59,3 +59,22 @@ test "a sentence about a page isn't a jump" {
   page = each("The debate continued on page 4.", "The tale was\ncontinued on page 4.")
   expect removed_from(page).is_empty()
 }
+
+test "a story isn't given another story's ending" {
+  document = """
+    HALL                     FAIR
+    The hall is mended at    The fair is to be held
+    last, and it opens on    on the green, on the
+    Continued on page 2      Continued on page 2
+    \u{c}Fair, continued from page 1
+    first Saturday in June.
+
+    Hall, continued from page 1
+    Friday at seven.
+    """
+
+  expect paragraphs_of(document)[1]
+    == "The hall is mended at last, and it opens on Friday at seven."
+  expect paragraphs_of("We had no letters.\n\nContinued from page 8\nby six wickets.")
+    == ["We had no letters.", "by six wickets."]
+}
