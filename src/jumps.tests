@@ -78,3 +78,24 @@ test "a story isn't given another story's ending" {
   expect paragraphs_of("We had no letters.\n\nContinued from page 8\nby six wickets.")
     == ["We had no letters.", "by six wickets."]
 }
+
+test "each story gets its own ending, in whatever order the endings are printed" {
+  names: List<Text> = ["Hall", "Fair", "School"]
+  starts = names.map(name => "News of the {name}\n\nWe begin with our {name}.\nContinued on page 2")
+  form = each(
+    "X, continued from page 1",
+    "The X (continued from page 1)",
+    "The X\n\nContinued from page 1",
+  )
+  var endings = names.map(name => "{form.replace("X", name)}\nWe end with our {name}.")
+  endings.swap(0, each(0..3))
+  endings.swap(1, each(1..3))
+  endings.insert(each(0..=3), "Continued from page 9\nThis has no start.")
+
+  printed = paragraphs_of("{starts.join("\n\n")}\u{c}{endings.join("\n\n")}")
+  expect printed
+    == names.flat_map(name => [
+      "# News of the {name}",
+      "We begin with our {name}. We end with our {name}.",
+    ]) + ["This has no start."]
+}
