@@ -26,6 +26,7 @@
 - A sidebar is text in a box, a column at most two thirds as wide as its neighbor with no sentence running in or out, text set across a gutter, or text between two rules that interrupts a sentence. A box around a headline, around all of a page, or over 12 lines high and around most of one, is only a border.
 - A footnote is at the foot of its block or just before a heading, and starts with a mark. A number or `*` only counts if the page cites it, or it's under a rule.
 - A block continues the one before it, unless it finishes the sentence of a story that was interrupted on this page or the last, or a "Continued" line says otherwise. A title that's repeated over "Continued from page 1" is removed with that line. With blank rows around it and nothing beside it, that line heads all the columns below.
+- Stories that jump between the same two pages are paired by the words of their titles, or else in order. An ending whose start isn't on an earlier page is printed where it stands, as a story of its own, unless the page before ended in the middle of a sentence.
 - A paragraph ends at a blank row, an indent or a short last line, but not in the middle of a sentence. Where a column ends with a full stop on a full line, the paragraph is taken to go on.
 - One blank row after a full line is only spacing if the line ends with a hyphen or a word like "the", or if it has no full stop and another sentence of the block runs over a blank row. In double-spaced text it always is.
 - A column's left edge may wander by a place. So one place only counts as an indent if two or more lines of a story have it, and none is in the middle of a sentence. Where the edge wanders to both sides, an indent takes three.

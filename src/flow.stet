@@ -98,7 +98,14 @@ fn Flow.follow(edit self, blocks: [Labeled], index: Int, link: Link) {
       @leave_thread(blocks)
       @current = @take_departure(departure => departure.block == start)
     }
-    :unmatched => {}
+    :unmatched => {
+      // Its start may have ended an earlier page, with no line to say so.
+      could_go_on = @current is some(thread)
+        and blocks[@end_of(thread)].label.page < blocks[index].label.page
+        and is_open(blocks[@end_of(thread)].block)
+
+      if not could_go_on { @start_story(blocks) }
+    }
   }
 }
 

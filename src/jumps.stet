@@ -1,7 +1,9 @@
 // Recognizes the lines that send a reader to the rest of a story: "Continued on page 4", and there,
 // "Continued from page 1".
 import ./block { Block, Labeled }
-import ./source { Line, touches_previous }
+import ./source { Line, Word, touches_previous }
+import ./vocabulary
+import ./wording
 
 const continued: List<Text> = ["continued", "continues", "cont", "contd", "cont'd", "cont’d"]
 const punctuation = ascii_set(".,:;()[]<>-*")
@@ -17,7 +19,7 @@ pub fn parse(line: Line) -> Jump? {
 
   // The rest of a story may be headed "Hall, continued from page 1", but a sentence may also end
   // with these words.
-  before = line.words[..line.words.size - 4]
+  before = title_in(line)
   has_title =
     before.last() is some(last) and (last.text.ends_with(",") or word.text.starts_with("("))
   match bare(preposition.text) {
@@ -26,6 +28,9 @@ pub fn parse(line: Line) -> Jump? {
     else => none
   }
 }
+
+// What comes before the four words of a jump.
+fn title_in(line: Line) -> [Word] { line.words[..line.words.size - 4] }
 
 fn bare(word: Str) -> Text { word.trim_chars(punctuation).lower_ascii() }
 
@@ -62,15 +67,16 @@ pub type Link = leaves(page: Int) | resumes(departure: Int) | unmatched
 pub fn links(blocks: [Labeled]) -> Map<Int, Link> {
   found = jumps_in(blocks)
   offset = page_offset(found)
-  var waiting = Map<(Int, Int), Deque<Int>>(), linked = Map<Int, Link>()
+  var waiting = Map<(Int, Int), List<JumpLine>>(), linked = Map<Int, Link>()
   for line in found {
     match line.jump {
       :onward(target) => {
-        waiting.get_or_insert((line.page, target - offset), Deque()).push_back(line.index)
+        waiting.get_or_insert((line.page, target - offset), []).push(line)
         linked[line.index] = :leaves(target - offset)
       }
       :back(origin) => {
-        departure = waiting.get_or_insert((origin - offset, line.page), Deque()).pop_front()
+        edit candidates = waiting.get_or_insert((origin - offset, line.page), [])
+        departure = take_best_match(edit candidates, line.title)
         linked[line.index] = if departure is some(index) { :resumes(index) } else { :unmatched }
       }
     }
@@ -79,17 +85,49 @@ pub fn links(blocks: [Labeled]) -> Map<Int, Link> {
   linked
 }
 
-data JumpLine { index: Int, page: Int, jump: Jump }
+// `title` has the words by which its story is known.
+data JumpLine { index: Int, page: Int, jump: Jump, title: Set<Text> }
 
+// The block of the line that has the most words of `title`, or else of the first.
+fn take_best_match(edit candidates: List<JumpLine>, title: Set<Text>) -> Int? {
+  at = try candidates.find_min_by(line => -title.count(word => line.title.has(word)))
+  candidates.remove(at).index
+}
+
+// A story that leaves is known by the headings since the last jump. One that resumes is known by
+// the start of its jump line, and by a heading just over that.
 fn jumps_in(blocks: [Labeled]) -> List<JumpLine> {
-  var found = List<JumpLine>()
+  var found = List<JumpLine>(), since = 0
   for index, entry in blocks {
-    if entry.block.role is :jump and parse(entry.block.first_line()) is some(jump) {
-      found.push(JumpLine { index, page: entry.label.page, jump })
+    line = entry.block.first_line()
+    if entry.block.role is :jump and parse(line) is some(jump) {
+      title = match jump {
+        :onward(_) => heading_words(blocks[since..index])
+        :back(_) => heading_words(blocks[..index].last_items(1)) + title_in(line)
+      }
+
+      found.push(JumpLine { index, page: entry.label.page, jump, title: telling_words(title) })
+      since = index
     }
   }
 
   found
+}
+
+fn heading_words(blocks: [Labeled]) -> List<Word> {
+  var words = List<Word>()
+  for entry in blocks {
+    if entry.block.role is :headline | :subheading {
+      for line in entry.block.lines { words.extend(line.words) }
+    }
+  }
+
+  words
+}
+
+fn telling_words(words: [Word]) -> Set<Text> {
+  keys = words.flat_map(word => vocabulary.keys(word.text))
+  Set.of(keys.filter(key => not wording.is_connective(key)))
 }
 
 // How far the printed page numbers are ahead of the file's: the amount that matches the most jumps.

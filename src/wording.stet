@@ -51,8 +51,10 @@ pub fn ends_with_hyphen(word: Str) -> Bool {
 
 // Whether a line plainly needs more words, where a title or an entry would only lack a full stop.
 pub fn dangles(line: Line) -> Bool {
-  ends_with_hyphen(line.last_word()) or connectives.any(word => word == line.last_word())
+  ends_with_hyphen(line.last_word()) or is_connective(line.last_word())
 }
+
+pub fn is_connective(word: Str) -> Bool { connectives.any(known => known == word) }
 
 // Whether a word could introduce a list item, as "-", "12." and "(b)" do.
 pub fn is_list_marker(word: Str) -> Bool {
