@@ -143,3 +143,15 @@ test "a narrow column on the right is a sidebar too" {
   expect paragraphs_of(document)[0].ends_with("have baked for the day.")
   expect paragraphs_of(document)[1..3] == ["==== Sidebars ====", "[1.2] INSIDE"]
 }
+
+test "a ruled sidebar may interrupt a line that starts with a capital" {
+  page = """
+    The hall will open on
+    ----------------------
+    Tea is at four.
+    ----------------------
+    Friday, at seven or so.
+    """
+
+  expect paragraphs_of(page)[0] == "The hall will open on Friday, at seven or so."
+}
