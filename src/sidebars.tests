@@ -155,3 +155,26 @@ test "a ruled sidebar may interrupt a line that starts with a capital" {
 
   expect paragraphs_of(page)[0] == "The hall will open on Friday, at seven or so."
 }
+
+test "a sidebar of any style is lifted out of any line of a sentence" {
+  lines: List<Text> = [
+    "The hall is now mended",
+    "and it will be open on",
+    "Friday, when our vicar",
+    "is to show some Anglo-",
+    "Saxon coins to any who",
+    "come.",
+  ]
+
+  rule = "-".repeat(22)
+  sidebar = each(
+    "{rule}\nTea is at four.\n{rule}",
+    "{rule}\n| Tea is at          |\n| four.              |\n{rule}",
+    "+--------------------+\n| Tea is at four.    |\n+--------------------+",
+  )
+
+  at = each(1..lines.size)
+  printed = paragraphs_of("{lines[..at].join("\n")}\n{sidebar}\n{lines[at..].join("\n")}")
+  expect printed
+    == paragraphs_of(lines.join("\n")) + ["==== Sidebars ====", "[1.2] Tea is at four."]
+}
