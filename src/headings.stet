@@ -94,7 +94,9 @@ pub fn separate(blocks: [Block]) -> List<Block> {
   for index, block in blocks {
     if block.role is :body {
       next = blocks[index + 1..].first_where(later => later.role is :body | :jump)
-      heads_next = next is some(text) and could_head(block, text)
+      heads_next = next is some(text)
+        and could_head(block, text)
+        and not is_interrupted(block, blocks[index + 1])
       separated.append(split_at_headings(block, heads_next))
     } else {
       separated.push(block)
@@ -102,6 +104,11 @@ pub fn separate(blocks: [Block]) -> List<Block> {
   }
 
   separated
+}
+
+// A sidebar that was split off the same column came in the middle of a sentence.
+fn is_interrupted(block: Block, next: Block) -> Bool {
+  next.role is :sidebar and next.column == block.column
 }
 
 fn could_head(block: Block, next: Block) -> Bool {

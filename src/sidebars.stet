@@ -73,15 +73,28 @@ pub fn separate_ruled(block: Block, rules: [Rule]) -> List<Block> {
   var opening: (Int, Span)? = none  // the line below the latest rule to interrupt a sentence
   for at in 1..lines.size {
     rule = block.rule_before(at, rules) else continue
-    if opening is some((first, span)) and span == rule.span and wording.starts_lower(lines[at]) {
+    if opening is some((first, span))
+        and span == rule.span
+        and (wording.starts_lower(lines[at]) or awaits_name(lines[first - 1])) {
       parts.push(block.part(done, first, block.role))
       parts.push(block.part(first, at, :sidebar))
       done = at
       opening = none
-    } else if wording.is_open(lines[at - 1]) and wording.could_continue(lines[at - 1]) {
+    } else if is_mid_sentence(block, lines[at - 1]) {
       opening = (at, rule.span)
     }
   }
 
   parts + [block.part(done, lines.size, block.role)]
+}
+
+// An underlined heading has no full stop either.
+fn is_mid_sentence(block: Block, line: Line) -> Bool {
+  wording.is_open(line)
+    and (wording.could_continue(line)
+      or (block.is_filled_by(line) and not headings.is_title_case(line)))
+}
+
+fn awaits_name(line: Line) -> Bool {
+  wording.dangles(line) or line.last_word() is "from" | "in" | "on"
 }

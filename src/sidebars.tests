@@ -178,3 +178,17 @@ test "a sidebar of any style is lifted out of any line of a sentence" {
   expect printed
     == paragraphs_of(lines.join("\n")) + ["==== Sidebars ====", "[1.2] Tea is at four."]
 }
+
+test "the text between two underlined headings isn't a sidebar" {
+  page = """
+    The Hall and the Green
+    ----------------------
+    Both are open again.
+
+    Where to Read the Rest
+    ----------------------
+    www.ashby.example
+    """
+
+  expect not paragraphs_of(page).has("==== Sidebars ====")
+}
