@@ -95,3 +95,14 @@ test "a paragraph's first line at the foot of a column isn't a headline" {
 
   expect paragraphs_of(page)[1] == "Tickets for the day will be sold at the door."
 }
+
+test "a headline with wide spaces isn't cut at the gutter" {
+  page = """
+               VILLAGE  HALL  OPENS  AGAIN
+
+    The hall is mended at     will open again on the
+    long last and so it       first Friday in June.
+    """
+
+  expect paragraphs_of(page)[0] == "# VILLAGE HALL OPENS AGAIN"
+}
