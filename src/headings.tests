@@ -106,3 +106,18 @@ test "a headline with wide spaces isn't cut at the gutter" {
 
   expect paragraphs_of(page)[0] == "# VILLAGE HALL OPENS AGAIN"
 }
+
+test "a headline comes out whole, however it's spaced and wherever it stands" {
+  headline = each("VILLAGE HALL OPENS AGAIN", "A Good Year for Roses")
+  page = """
+    {" ".repeat(each(0..30))}{headline.replace(" ", " ".repeat(each(1..=3)))}
+
+    The hall is mended at     will open again on the
+    long last and so it       first Friday in June.
+    """
+
+  expect paragraphs_of(page) == [
+    "# {headline}",
+    "The hall is mended at long last and so it will open again on the first Friday in June.",
+  ]
+}
