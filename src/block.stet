@@ -38,7 +38,7 @@ pub fn whole(lines: [Line], role: Role) -> List<Block> {
   [Block { lines, column: source.extent(lines), role, spacing: spacing_of(lines) }]
 }
 
-fn spacing_of(lines: [Line]) -> Spacing {
+pub fn spacing_of(lines: [Line]) -> Spacing {
   var is_loose = false, has_close_lines = false
   for at in 1..lines.size {
     if source.touches_previous(lines, at) {

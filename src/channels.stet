@@ -17,6 +17,8 @@ const max_drift = 2  // between two lines of a column whose left edge wanders
 
 const max_ragged_gap = 16  // from the end of a full line to the next column
 
+const max_headline_gap = 3  // between two words of one headline
+
 const spacing_sample = 8  // the lines above and below one that show how its column is spaced
 
 // A channel runs through lines `first..end`. `column` is where the text on its right begins.
@@ -189,7 +191,9 @@ fn headline_size(
   follows_headline: Bool,
 ) -> Int {
   if touches_previous(lines, at) and not follows_headline { return 0 }
-  if gutters.is_parted(lines[at], run.column) { return 0 }
+  if gutters.is_parted(lines[at], run.column) {
+    return if is_spread_headline(lines, at) { 1 } else { 0 }
+  }
 
   // With nothing beside it, "Continued from page 1" heads all that's below.
   if not touches_previous(lines, at + 1) and jumps.parse(lines[at]) is some(:back(_)) { return 1 }
@@ -241,12 +245,29 @@ fn headline_size(
   if other_side_resumes or has_box_on_other_side { end - at } else { 0 }
 }
 
-// Whether lines `first..end`, which are on one side of `run`, belong to a paragraph on that side.
+// Large type can come out with gaps as wide as a gutter. Two headings side by side would have
+// narrower gaps inside them than between them.
+fn is_spread_headline(lines: [Line], at: Int) -> Bool {
+  line = lines[at]
+  if touches_previous(lines, at + 1) or line.words.size < 3 { return false }
+  for index in 1..line.words.size {
+    if not (2 <= line.gap_before(index) <= max_headline_gap) { return false }
+  }
+
+  headings.is_title_case(line)
+}
+
+// Whether lines `first..end`, which start on one side of `run`, are in a paragraph on that side.
 fn is_column_text(lines: [Line], first: Int, end: Int, run: Channel) -> Bool {
   nearby = lines[max(first - spacing_sample, run.first)..min(end + spacing_sample, run.end)]
   (left, right) = source.cut_at(nearby, run.column)
   (block.whole(left, :body) + block.whole(right, :body)).any(side => {
     at = side.lines.find_where(line => line.row == lines[first].row) else return false
-    headings.is_in_paragraph(side, at, at + end - first)
+    after = side.lines.count(line => line.row <= lines[end - 1].row)
+
+    // The blank rows around the lines themselves say nothing about the column's spacing.
+    (block.spacing_of(side.lines[..at]) is not :close
+        or block.spacing_of(side.lines[after..]) is not :close)
+      and headings.is_in_paragraph(side, at, after)
   })
 }

@@ -128,7 +128,8 @@ pub fn is_in_paragraph(block: Block, first: Int, end: Int) -> Bool {
   if not block.wraps_over_blank(end) { return is_plain and block.has_hole_before(end) }
 
   runs_in = block.wraps_over_blank(first) and wording.is_open(block.lines[first - 1])
-  runs_in or wording.starts_lower(block.lines[end]) or (is_plain and block.was_forced_down(end))
+  runs_out = wording.starts_lower(block.lines[end]) and (is_plain or block.spacing is :double)
+  runs_in or runs_out or (is_plain and block.was_forced_down(end))
 }
 
 // A heading needs text below it, so the last lines can only be one if `heads_next`.

@@ -121,3 +121,8 @@ test "a headline comes out whole, however it's spaced and wherever it stands" {
     "The hall is mended at long last and so it will open again on the first Friday in June.",
   ]
 }
+
+test "a heading that fills its column may come before lower case" {
+  heading = each("OUR NEW VILLAGE WEBSITE", "Our New Village Website")
+  expect paragraphs_of("{heading}\n\nashby.example now has all\nof our news.")[0] == "# {heading}"
+}
