@@ -126,3 +126,14 @@ test "a heading that fills its column may come before lower case" {
   heading = each("OUR NEW VILLAGE WEBSITE", "Our New Village Website")
   expect paragraphs_of("{heading}\n\nashby.example now has all\nof our news.")[0] == "# {heading}"
 }
+
+test "a heading at the foot of a column isn't run into its text" {
+  page = """
+    The hall is mended at      The fair is to be held
+    long last, and opens.      on the green in June,
+                               and all are welcome to
+    SUMMER FAIR RETURNS        come along.
+    """
+
+  expect paragraphs_of(page)[1] == "## SUMMER FAIR RETURNS"
+}
