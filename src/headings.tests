@@ -137,3 +137,31 @@ test "a heading at the foot of a column isn't run into its text" {
 
   expect paragraphs_of(page)[1] == "## SUMMER FAIR RETURNS"
 }
+
+test "stories read the same, wherever the column ends" {
+  galley = """
+    The hall is mended at
+    long last, and it will
+    open again on Friday.
+
+    SUMMER FAIR RETURNS
+
+    The fair is to be held
+    on the green in June.
+
+    NEWS FROM THE SCHOOL
+    The children have won a
+    prize for the garden
+    that they made last year.
+    """
+
+  lines = galley.lines()
+  at = each(2..lines.size - 1)
+  (left, right) = (lines[..at], lines[if lines[at].is_empty() { at + 1 } else { at }..])
+  rows = List.filled_by(
+    lines.size,
+    row => (left.get(row) else "").pad_end(30) + (right.get(row) else ""),
+  )
+  expect paragraphs_of(rows.join("\n")).join(" ").replace("##", "#")
+    == paragraphs_of(galley).join(" ")
+}
