@@ -113,8 +113,20 @@ fn is_interrupted(block: Block, next: Block) -> Bool {
 
 fn could_head(block: Block, next: Block) -> Bool {
   if next.role is :jump and jumps.parse(next.first_line()) is some(:onward(_)) { return false }
+  if is_stranded_heading(block, next) { return true }
   0 < next.first_line().row - block.last_line().row <= max_rows_to_text
     and (not wording.starts_lower(next.first_line()) or is_title_case(block.last_line()))
+}
+
+// Capitals at the foot of a column head the next one, if that starts a paragraph. Before another
+// heading, they're more likely a signature.
+fn is_stranded_heading(block: Block, next: Block) -> Bool {
+  next.role is :body
+    and next.column.left >= block.column.right
+    and is_capitals(block.last_line())
+    and not wording.starts_lower(next.first_line())
+    and not is_capitals(next.first_line())
+    and heading_size(next.lines, next.column.right) == 0
 }
 
 fn changes_to_capitals(previous: Line, line: Line) -> Bool {
