@@ -1,5 +1,6 @@
 // These tests look only at what's printed, for whole documents.
 import random
+import sim
 import ./helpers { fault_in, paragraphs_of, removed_from }
 import ./typesetter { Extras, Issue }
 
@@ -201,4 +202,19 @@ test "the columns of the page before are kept if they've moved by a place, and b
   (seed, wander) = each((998, 0), (517, 1), (807, 1), (25, 1), (780, 2))
   issue = typesetter.issue(seed, Extras { wander })
   expect paragraphs_of(issue.text, issue.word_list).join(" ") == issue.paragraphs.join(" ")
+}
+
+fn bytes_to_restore(document: Str) -> Int {
+  sim.bytes_allocated(() => { _ = paragraphs_of(document) })
+}
+
+// Eight times the text may cost twelve times as much, where its square would be 64.
+fn expect_steady_cost(stretch: Str) {
+  expect bytes_to_restore(stretch.repeat(400)) <= 12 * bytes_to_restore(stretch.repeat(50))
+}
+
+const boxed_tea = "+--------+\n| Tea at |\n| four.  |\n+--------+\n"
+
+test "a long page of headlines and boxes takes memory in step with its size" {
+  expect_steady_cost("\nBIG NEWS\n\nThe hall is mended at last.\n{boxed_tea}")
 }
