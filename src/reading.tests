@@ -218,3 +218,18 @@ const boxed_tea = "+--------+\n| Tea at |\n| four.  |\n+--------+\n"
 test "a long page of headlines and boxes takes memory in step with its size" {
   expect_steady_cost("\nBIG NEWS\n\nThe hall is mended at last.\n{boxed_tea}")
 }
+
+const two_columns = "the hall is mended at long    cake that the Scouts have\n"
+
+const around_inset = """
+  Friday, when                             will be a band
+  the vicar is     "The best hall in       to play to us
+  to cut the red   all of the county"      in the evening
+  pair of shears                           dance as well,
+
+  """
+
+test "so does a long page of anything else" {
+  feature = each(scraps + [boxed_tea, around_inset])
+  expect_steady_cost(two_columns.repeat(3) + feature + each("\nBIG NEWS\n\n", ""))
+}
