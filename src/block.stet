@@ -61,13 +61,14 @@ pub fn Block.last_line(self) -> read Line { @lines[@lines.size - 1] }
 
 // Lines `first..end` as a block of their own.
 pub fn Block.part(self, first: Int, end: Int, role: Role) -> Block {
+  reach = Rect { top: @lines[first].row - 1, bottom: @lines[end - 1].row + 1, span: @column }
   Block {
     lines: @lines[first..end],
     column: @column,
     role,
     spacing: @spacing,
     is_in_column: @is_in_column,
-    holes: @holes,
+    holes: @holes.filter(hole => hole.shares_rows(reach)),
   }
 }
 

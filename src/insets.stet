@@ -55,9 +55,14 @@ fn obstacle(lines: [Line], first: Int, end: Int, column: Int) -> Rect? {
 
   var top = first + try lines[first..end].find_where(line => has_phrase_within(line, span))
   var bottom = first + try lines[first..end].find_last_where(line => has_phrase_within(line, span))
-  while touches_previous(lines, top) and has_phrase_within(lines[top - 1], span) { top -= 1 }
+  while touches_previous(lines, top) and has_phrase_within(lines[top - 1], span) {
+    top -= 1
+    if bottom - top > max_inset_lines { return none }
+  }
+
   while touches_previous(lines, bottom + 1) and has_phrase_within(lines[bottom + 1], span) {
     bottom += 1
+    if bottom - top > max_inset_lines { return none }
   }
 
   Rect { top: lines[top].row, bottom: lines[bottom].row, span }
