@@ -85,3 +85,12 @@ test "a blank row still parts entries and headings that have no full stop" {
   expect paragraphs_of("{loose}\n\nSummer fair needs stalls\n\nIt is in June.")[1]
     == "# Summer fair needs stalls"
 }
+
+test "text that's set off in lower case doesn't change the blank rows elsewhere" {
+  page = "Tickets can be had from ashby.example\n\nThe hall opens again on Friday, at last."
+  aside = each(
+    "You can find all of the others listed at\n\n    ",
+    "All of the others are listed on this page:\n\n",
+  )
+  expect paragraphs_of("{page}\n\n{aside}ashby.example")[..2] == paragraphs_of(page)
+}
