@@ -43,12 +43,19 @@ pub fn spacing_of(lines: [Line]) -> Spacing {
   for at in 1..lines.size {
     if source.touches_previous(lines, at) {
       has_close_lines = true
-    } else if skips_one_row(lines, at) and wording.plainly_continues(lines[at - 1], lines[at]) {
+    } else if skips_one_row(lines, at) and is_next_line(lines[at - 1], lines[at]) {
       is_loose = true
     }
   }
 
   if not is_loose { :close } else if has_close_lines { :loose } else { :double }
+}
+
+// A quotation or an address may finish a sentence too, but it's indented or follows a colon.
+fn is_next_line(previous: Line, line: Line) -> Bool {
+  wording.plainly_continues(previous, line)
+    and not previous.last_word().ends_with(":")
+    and line.span().left <= previous.span().left + 1
 }
 
 fn skips_one_row(lines: [Line], index: Int) -> Bool {
@@ -90,7 +97,7 @@ pub fn Block.wraps_over_blank(self, index: Int) -> Bool {
   previous = @lines[index - 1]
   is_spacing = match @spacing {
     :close => wording.dangles(previous)
-    :loose => wording.is_open(previous)
+    :loose => wording.is_open(previous) and not previous.last_word().ends_with(":")
     :double => true
   }
 
