@@ -64,7 +64,7 @@ fn stands_out(last: Line, next: Line, right: Int) -> Bool {
     and (is_capitals(last) or stops_short)
 }
 
-fn is_capitals(line: Line) -> Bool {
+pub fn is_capitals(line: Line) -> Bool {
   var capitals = 0
   for word in line.words {
     for c in word.text.chars {

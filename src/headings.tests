@@ -165,3 +165,9 @@ test "stories read the same, wherever the column ends" {
   expect paragraphs_of(rows.join("\n")).join(" ").replace("##", "#")
     == paragraphs_of(galley).join(" ")
 }
+
+test "capitals at the foot of a page aren't run into the text overleaf" {
+  expect paragraphs_of(
+    "It is so, and that is all.\n\nSUMMER FAIR RETURNS\n\u{c}The fair is in June."
+  ) == ["It is so, and that is all.", "SUMMER FAIR RETURNS", "The fair is in June."]
+}

@@ -1,5 +1,6 @@
 // Divides the lines of blocks that are read one after another into paragraphs.
 import ./block { Block }
+import ./headings
 import ./source { Line }
 import ./wording
 
@@ -98,6 +99,11 @@ fn starts_paragraph(lines: [Line], fits: [Fit], drift: Int) -> Bool {
 
   if wording.plainly_continues(previous, line) { return false }
   if fits[last].follows_blank or fits[last].is_entry or is_table_row(line) { return true }
+
+  // At the foot of a page, this may be a heading or a signature, but it's no part of what follows.
+  is_caption =
+    last == 1 and headings.is_capitals(previous) and headings.heading_size(lines[..1], measure) == 1
+  if is_caption and fits[0].follows_blank and not headings.is_capitals(line) { return true }
 
   in_list = wording.starts_list_item(lines[0])
   if wording.starts_list_item(line) {
