@@ -94,3 +94,11 @@ test "text that's set off in lower case doesn't change the blank rows elsewhere"
   )
   expect paragraphs_of("{page}\n\n{aside}ashby.example")[..2] == paragraphs_of(page)
 }
+
+test "a blank row still counts before a list item, and after a row of dashes" {
+  page = each(
+    "You may hire the hall or\nthe kitchen for a day; and\n\n(b) the green.",
+    "Sign your name here: -----\n\nThank you all.",
+  )
+  expect paragraphs_of(page).size == 2
+}
