@@ -92,7 +92,7 @@ pub fn Block.has_blank_before(self, index: Int) -> Bool {
 
 // Whether the text wraps to line `index` over a blank row, which is then only the lines' spacing.
 pub fn Block.wraps_over_blank(self, index: Int) -> Bool {
-  if not skips_one_row(@lines, index) { return false }
+  if not skips_one_row(@lines, index) or wording.starts_list_item(@lines[index]) { return false }
 
   previous = @lines[index - 1]
   is_spacing = match @spacing {

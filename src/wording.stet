@@ -51,7 +51,8 @@ pub fn ends_with_hyphen(word: Str) -> Bool {
 
 // Whether a line plainly needs more words, where a title or an entry would only lack a full stop.
 pub fn dangles(line: Line) -> Bool {
-  ends_with_hyphen(line.last_word()) or is_connective(line.last_word())
+  word = line.last_word()
+  is_connective(word) or (ends_with_hyphen(word) and word.char_list().any(unicode.is_letter))
 }
 
 pub fn is_connective(word: Str) -> Bool { connectives.any(known => known == word) }
