@@ -93,3 +93,13 @@ test "a rule in one column is left out, with text beside it in the other" {
   expect paragraphs_of(page).join(" ")
     == "The hall is mended at long last, too. It has a roof, and will open again on Friday, when all of Ashby is to be there."
 }
+
+test "a sign that's part of a word is kept, whatever is drawn around it" {
+  sign = each("-", "+", "=", "_", "~", "*", "#").repeat(each(1..=3))
+  word = each("{sign}5.0", "5.0{sign}", "a{sign}b", "{sign}Tea{sign}")
+  cell = word.pad_end(9)
+  row = each("{cell}", "On Monday     {cell}", "| {cell} |", "we say it is {cell} | and so they do")
+  edge = each("", "+-----------+", "-".repeat(30))
+  printed = paragraphs_of("{edge}\n{row}\n{row}\n{row}\n{edge}").join(" ")
+  expect printed.count(word) == 3
+}
