@@ -6,6 +6,10 @@
 - **Must a hyphen go whenever there's evidence?** The spec says "only when". If the hyphenated spelling is known too (`re-cover` and `recover`), the hyphen stays.
 - **Is `pre-` over `and` one word or two?** Taken as two only if a hyphenated word comes next. So `direct-` `or` stays one word, but `pre-` `and postwar` becomes `pre-and postwar`.
 - **Is "Continued on page 3" a footer?** Taken as yes, so it goes in the list of removed headers and footers.
+- **Is "Chapter 1", then "Chapter 2" overleaf, a running header?** Taken as yes, since it looks just like one. So is a last line "Total 21", then "Total 22". The alternative leaves "Gazette 1" and "Gazette 2" in the text.
+- **Is `|` inside a word a drawn line?** Taken as yes if another is just above or below, so `a|b` over `c|d` loses both. The alternative reads across a column rule that has no blanks beside it.
+- **Should a story be followed back to an earlier page, or out of a sidebar?** Neither is, and nor is "Continued overleaf". Each part is printed where it stands.
+- **Does a bare CR end a line?** Taken as a blank, so a file that has only those is read as one line, across its columns.
 
 ## Rules that must always hold
 1. None of my words is lost or doubled: each is once in the text, or once in the list of removed headers and footers.
@@ -30,5 +34,7 @@
 - A paragraph ends at a blank row, an indent or a short last line, but not in the middle of a sentence. Where a column ends with a full stop on a full line, the paragraph is taken to go on.
 - One blank row after a full line is only spacing if the line ends with a hyphen or a word like "the", or if it has no full stop or colon and another sentence of the block runs over a blank row. In double-spaced text it always is.
 - A column's left edge may wander by a place. So one place only counts as an indent if two or more lines of a story have it, and none is in the middle of a sentence. Where the edge wanders to both sides, an indent takes three.
+- A line in capitals at the foot of a column heads the next column, unless that has its own heading. At the foot of a page it's a paragraph by itself.
+- A headline of three or more words may have gaps of two or three blanks. A wider gap over a gutter parts two headings.
 - Each list item and table row is a paragraph. A table of short entries is read across.
 - Where blocks are too close for their numbers to fit in a page's sketch, the later numbers move to the right.

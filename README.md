@@ -6,7 +6,7 @@ Restores the reading order of text that's laid out in columns, such as a newslet
     tmp/main example/gazette.txt --words example/words.txt
     tmp/main --only text < example/gazette.txt
 
-The input is UTF-8, with a form feed between pages. With no file, or `-`, it reads standard input.
+The input is plain UTF-8, with LF or CR LF between lines and a form feed between pages. Colour codes and overstruck letters throw the columns out, so remove them first. With no file, or `-`, it reads standard input.
 
 | Option | |
 |-|-|
@@ -14,7 +14,7 @@ The input is UTF-8, with a form feed between pages. With no file, or `-`, it rea
 | `--only text`, `removed` or `map` | Prints just that part of the report. |
 | `--page-lines N` | Starts a new page every N lines too, for text without form feeds. |
 
-It exits with 2 for a wrong option or input that can't be read, and with 3 if the output can't be written.
+It exits with 2 for a wrong option or input that can't be read, with 3 if the output can't be written, and with 141 if its reader has gone, as after `| head`.
 
 ## The report
 [example/gazette.out](example/gazette.out) is what the first command prints for [example/gazette.txt](example/gazette.txt).
@@ -42,18 +42,18 @@ Page 2
 The rules are numbered as in [NOTES.md](NOTES.md). A document goes from text to words, from words to passages, and from passages to the report.
 
 **Proved**
-- **From text to words (rules 1 and 2).** All that stands between blanks and the characters that lines are drawn with (`-=_~*#+|` and box drawing) is read once, whole and in order. In a row where nothing is taken for a drawing, those characters are kept too. Deciding what's a drawing is only tested.
+- **From text to words (rules 1 and 2).** All that stands between blanks and the characters that lines are drawn with (`-=_~*#+|` and box drawing) is read once, whole and in order. Reading a row in which nothing is taken for a drawing keeps those characters too. Deciding what's a drawing is only tested, so it's only tested that a minus sign or a hyphen gets from a document to its words.
 - **Paragraphs (rule 2).** Dividing blocks into paragraphs keeps all their lines, in order.
 - **Hyphens (rule 3).** Each word of a paragraph is printed as it was written, but for this: a word that ends a line with a hyphen may be joined to the next, and it loses that one hyphen only if the joined word is known. The only blank that can come between such pieces is one before "and", "or" or "to". Choosing when is only tested.
-- **Evidence (rule 3).** The known words are exactly the runs of letters and digits in your lists, and in the document's words that aren't being joined. What counts as a letter, and as the same word in another case or with its accents typed another way, is only tested.
+- **Evidence (rule 3).** The known words are exactly the runs of letters and digits in your lists, and in the document's words that aren't being joined and don't end with a hyphen. So the end of a broken word does count, if the layout parted it from its start. What counts as a letter, and as the same word in another case, with a soft hyphen or with its accents typed another way, is only tested.
 - **From passages to the report (rules 1, 2 and 6).** Each passage is printed once, in its section, with the characters of its words in order. A sidebar, a footnote or a removed line has the number of its first block. Nothing else is printed but `#` marks, titles and the map. This proof doesn't look at blanks, line ends or hyphens, so it's only tested that those get from a paragraph to the report unchanged.
 
-**Checked on every run,** from words to passages, before anything is printed. It's proved that these checks are never skipped, and that they pass no wrong reading. If one failed, the program would stop, and it's only tested that none does.
+**Checked on every run,** from words to passages, before anything is printed. It's proved that these checks are never skipped, and that they pass no reading which breaks either line below. They don't judge the order of the blocks, or which ones are removed. If one failed, the program would stop, and it's only tested that none does.
 - Every word that was read is in the passages exactly once (rule 1).
 - No two blocks have the same number, and each is in just one passage. A passage is exactly the blocks whose numbers it has, each with its words in their original order (rules 2 and 6).
 
 **Only tested**
 - The printed map (rule 6), and the command that joins the stages up. A proofreader that shares no code with the program holds the reports on generated and damaged documents against their sources. It checks that no letter, figure, stop or symbol is lost or added, that each block is listed and sketched once, and that what the map shows in a block is printed in order, under that number. It lets the characters of drawn lines go missing, so generated tables check that stars and dashes don't.
-- All the decisions about layout (rules 4 and 5), which are guesses from spacing, capitals and punctuation. They're tested on hand-made pages, on 3,000 pages from `pr`, and on some 550 typeset newsletters, most with boxed sidebars, footnotes, "Continued" lines or wandering edges. In a trial of 4,000 with all of those, on which the guesses were partly tuned, 6 had something out of place. The map shows what was decided.
+- All the decisions about layout (rules 4 and 5), which are guesses from spacing, capitals and punctuation. They're tested on hand-made pages, on 3,000 pages from `pr`, and on some 670 typeset newsletters, most with boxed sidebars, footnotes, "Continued" lines, wandering edges or spaced lines. In a trial of 4,000 new ones with the first four of those, 8 had a story torn or out of order. The map shows what was decided.
 
-Columns need a channel two blanks wide, apart from the odd long line, and are read from left to right. A paragraph that ends on a full line may be joined to the next. The guesses suit scripts that have capitals, and "Page 3" and "Continued on page 3" are only known in English. The whole document is held in memory, at about 40 to 60 times its size.
+Columns need a channel two blanks wide, apart from the odd long line, and are read from left to right. A paragraph that ends on a full line may be joined to the next. Where there are blank rows inside paragraphs, one is still sometimes torn, or a line with many capitals is taken for a heading. The guesses suit scripts that have capitals, and "Page 3" and "Continued on page 3" are only known in English. The whole document is held in memory, at about 40 to 60 times its size.
