@@ -32,7 +32,7 @@
 - A block continues the one before it, unless it finishes the sentence of a story that was interrupted on this page or the last, or a "Continued" line says otherwise. A title that's repeated over "Continued from page 1" is removed with that line. With blank rows around it and nothing beside it, that line heads all the columns below.
 - Stories that jump between the same two pages are paired by the words of their titles, or else in order. An ending whose start isn't on an earlier page is printed where it stands, as a story of its own, unless the page before ended in the middle of a sentence.
 - A paragraph ends at a blank row, an indent or a short last line, but not in the middle of a sentence. Where a column ends with a full stop on a full line, the paragraph is taken to go on.
-- One blank row after a full line is only spacing if the line ends with a hyphen or a word like "the", or if it has no full stop or colon and another sentence of the block runs over a blank row. In double-spaced text it always is.
+- One blank row after a full line is only spacing if the line ends with a hyphen or a word like "the", or if it has no full stop or colon and another sentence of the block runs over a blank row. Before a list item it never is, except in double-spaced text, where it always is.
 - A column's left edge may wander by a place. So one place only counts as an indent if two or more lines of a story have it, and none is in the middle of a sentence. Where the edge wanders to both sides, an indent takes three.
 - A line in capitals at the foot of a column heads the next column, unless that has its own heading. At the foot of a page it's a paragraph by itself.
 - A headline of three or more words may have gaps of two or three blanks. A wider gap over a gutter parts two headings.

@@ -92,21 +92,17 @@ pub fn Block.has_blank_before(self, index: Int) -> Bool {
 
 // Whether the text wraps to line `index` over a blank row, which is then only the lines' spacing.
 pub fn Block.wraps_over_blank(self, index: Int) -> Bool {
-  if not skips_one_row(@lines, index) or wording.starts_list_item(@lines[index]) { return false }
+  if not skips_one_row(@lines, index) { return false }
 
   previous = @lines[index - 1]
   is_spacing = match @spacing {
+    :double => true
+    _ if wording.starts_list_item(@lines[index]) => false
     :close => wording.dangles(previous)
     :loose => wording.is_open(previous) and not previous.last_word().ends_with(":")
-    :double => true
   }
 
-  is_spacing and @wraps_at(index)
-}
-
-// Whether the line before `index` may have ended for lack of room.
-pub fn Block.wraps_at(self, index: Int) -> Bool {
-  @is_filled_by(@lines[index - 1]) or @was_forced_down(index)
+  is_spacing and (@is_filled_by(previous) or @was_forced_down(index))
 }
 
 // Whether the first word of line `index` is too long to have gone on the line before.

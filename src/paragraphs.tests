@@ -102,3 +102,9 @@ test "a blank row still counts before a list item, and after a row of dashes" {
   )
   expect paragraphs_of(page).size == 2
 }
+
+test "a number that happens to start a double-spaced line doesn't start a list" {
+  page =
+    "You may hire the hall if you\n\nhave done two things, which are\n\n(1) to book and (2) to pay."
+  expect paragraphs_of(page).size == 1
+}
