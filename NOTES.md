@@ -1,14 +1,7 @@
 # Notes
 
 ## Open questions about the spec
-- **Is a ruled line a word?** Taken as no. Box borders, underlines and column rules guide the layout, and are then left out. But a run that could be an entry, such as the score in `The Hall    ****`, is a word, even if that sometimes prints a rule.
-- **What is "the joined word" in `commit-` `tee's` or `well-estab-` `lished`?** Taken as the run of letters and digits around the hyphen (`committee`, `established`), in any case.
-- **Must a hyphen go whenever there's evidence?** The spec says "only when". If the hyphenated spelling is known too (`re-cover` and `recover`), the hyphen stays.
-- **Is `pre-` over `and` one word or two?** Taken as two only if a hyphenated word comes next. So `direct-` `or` stays one word, but `pre-` `and postwar` becomes `pre-and postwar`.
-- **Is "Continued on page 3" a footer?** Taken as yes, so it goes in the list of removed headers and footers.
-- **Is "Chapter 1", then "Chapter 2" overleaf, a running header?** Taken as yes, since it looks just like one. So is a last line "Total 21", then "Total 22". The alternative leaves "Gazette 1" and "Gazette 2" in the text.
 - **Is `|` inside a word a drawn line?** Taken as yes if another is just above or below, so `a|b` over `c|d` loses both. The alternative reads across a column rule that has no blanks beside it.
-- **Should a story be followed back to an earlier page, or out of a sidebar?** Neither is, and nor is "Continued overleaf". Each part is printed where it stands.
 - **Does a bare CR end a line?** Taken as a blank, so a file that has only those is read as one line, across its columns.
 
 ## Rules that must always hold
@@ -21,15 +14,17 @@
 
 ## Other rules
 - A word is a run of characters between blanks of any kind, or drawn lines. Tabs stop every 8 columns, and wide characters take two.
-- Drawn lines are box-drawing characters, a `|` that lines up with one above or below, the edges of a box, and three or more of `-=_~*#+` that stand clear of text.
-- Such a run is a word if it has text elsewhere on its row, unless it's at the left edge of a column of text, or is 8 or more and not just `*#+`. Fewer than 12 of `*#+` are always a word there, and also under a title that's too wide for them to underline. So are bars of `*#+`, one under another.
-- A hyphen that stays joins its pieces with no space (`well-known`), unless it hangs before "and", "or" or "to" and another compound (`pre- and post-war`). One next to a number always stays. A piece of a broken word is no evidence, nor is any word that ends with a hyphen, but a removed header is. A soft hyphen or a joiner inside a word is ignored.
-- A running header or footer is up to three lines at the edge of a page that recur within two pages, apart from the page number, or that give the page number. So "Chapter 1" and "Chapter 2" at the top of successive pages are listed as headers, and a lone page's unnumbered header stays in the text.
+- Drawn lines are box-drawing characters, a `|` that lines up with one above or below, the edges of a box, and three or more of `-=_~*#+` that stand clear of text. They guide the layout, and are then left out.
+- Such a run is a word if it has text elsewhere on its row, unless it's at the left edge of a column of text, or is 8 or more and not just `*#+`. Fewer than 12 of `*#+` are always a word there, and also under a title that's too wide for them to underline. So are bars of `*#+`, one under another. That keeps the score in `The Hall    ****`, even if it sometimes prints a rule.
+- The joined word is the run of letters and digits around the hyphen, in any case: `committee` for `commit-` `tee's`, and `established` for `well-estab-` `lished`. If the hyphenated spelling is known too (`re-cover` and `recover`), the hyphen stays.
+- A hyphen that stays joins its pieces with no space (`well-known`), unless it hangs before "and", "or" or "to" and another compound (`pre- and post-war`). So `direct-` `or` is one word, and `pre-` `and postwar` becomes `pre-and postwar`. One next to a number always stays. A piece of a broken word is no evidence, nor is any word that ends with a hyphen, but a removed header is. A soft hyphen or a joiner inside a word is ignored.
+- A running header or footer is up to three lines at the edge of a page that recur within two pages, apart from the page number, or that give the page number. So "Chapter 1" and "Chapter 2" at the top of successive pages are listed as headers, as last lines "Total 21" and "Total 22" are as footers, and a lone page's unnumbered header stays in the text.
 - A page number may be part of a word, as in "3/8" or "p.3", or be in lower-case Roman numerals, if it moves on with the pages and a blank row sets it apart. A price, a time or "1.2" is never one.
 - "Page 4" in a line that touches another is taken for a reference, and stays in the text, unless 4 is that page's place in the file or follows on from the pages nearby.
 - A sidebar is text in a box, a column at most two thirds as wide as its neighbor with no sentence running in or out, text set across a gutter, or text between two rules that interrupts a sentence. A box around a headline, around all of a page, or over 12 lines high and around most of one, is only a border.
 - A footnote is at the foot of its block or just before a heading, and starts with a mark. A number or `*` only counts if the page cites it, or it's under a rule.
 - A block continues the one before it, unless it finishes the sentence of a story that was interrupted on this page or the last, or a "Continued" line says otherwise. A title that's repeated over "Continued from page 1" is removed with that line. With blank rows around it and nothing beside it, that line heads all the columns below.
+- "Continued on page 3" goes in the list of removed headers and footers. A story isn't followed back to an earlier page, out of a sidebar or from "Continued overleaf", so each part is printed where it stands.
 - Stories that jump between the same two pages are paired by the words of their titles, or else in order. An ending whose start isn't on an earlier page is printed where it stands, as a story of its own, unless the page before ended in the middle of a sentence.
 - A paragraph ends at a blank row, an indent or a short last line, but not in the middle of a sentence. Where a column ends with a full stop on a full line, the paragraph is taken to go on.
 - One blank row after a full line is only spacing if the line ends with a hyphen or a word like "the", or if it has no full stop or colon and another sentence of the block runs over a blank row. Before a list item it never is, except in double-spaced text, where it always is.
