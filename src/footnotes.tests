@@ -55,3 +55,44 @@ test "lists and sentences that start with a number aren't footnotes" {
 
   expect not paragraphs_of(page).has("==== Footnotes ====")
 }
+
+const bridge_story = "The council met on Monday and voted to mend the bridge.¹ The treasurer said that all of the money would come from the reserve, and that work would start in June."
+
+const bridge_note =
+  "[1.2] ¹ The vote was six to two. Two members were away, and sent their apologies."
+
+test "a footnote of two paragraphs stays out of a sentence that goes on in the next column" {
+  page = """
+    The council met on Monday and     money would come from the
+    voted to mend the bridge.¹ The    reserve, and that work would
+    treasurer said that all of the    start in June. The road will
+                                      stay open while it goes on,
+    ----------                        and the buses will run as
+    ¹ The vote was six to two.        they do now, though they may
+                                      be a few minutes late at the
+    Two members were away, and        busiest times of the day.
+    sent their apologies.
+    """
+
+  expect paragraphs_of(page) == [
+    "{bridge_story} The road will stay open while it goes on, and the buses will run as they do now, though they may be a few minutes late at the busiest times of the day.",
+    "==== Footnotes ====",
+    bridge_note,
+  ]
+}
+
+test "a footnote of two paragraphs stays out of a sentence that goes on overleaf" {
+  document = """
+    The council met on Monday and voted to mend
+    the bridge.¹ The treasurer said that all of the
+
+    ¹ The vote was six to two.
+
+    Two members were away, and sent their
+    apologies.
+    \u{c}money would come from the reserve, and that
+    work would start in June.
+    """
+
+  expect paragraphs_of(document) == [bridge_story, "==== Footnotes ====", bridge_note]
+}
