@@ -1,6 +1,7 @@
 # Notes
 
 ## Open questions about the spec
+- **Does a heading end a footnote that breaks into a sentence?** Taken as no, since "everything below it" belongs to the note. So a whole story that's set under such a note goes into it, unless that story runs on into the next column itself.
 - **Is `|` inside a word a drawn line?** Taken as yes if another is just above or below, so `a|b` over `c|d` loses both. The alternative reads across a column rule that has no blanks beside it.
 - **Does a bare CR end a line?** Taken as a blank, so a file that has only those is read as one line, across its columns.
 
@@ -23,6 +24,7 @@
 - "Page 4" in a line that touches another is taken for a reference, and stays in the text, unless 4 is that page's place in the file or follows on from the pages nearby.
 - A sidebar is text in a box, a column at most two thirds as wide as its neighbor with no sentence running in or out, text set across a gutter, or text between two rules that interrupts a sentence. A box around a headline, around all of a page, or over 12 lines high and around most of one, is only a border.
 - A footnote is at the foot of its block or just before a heading, and starts with a mark. A number or `*` only counts if the page cites it, or it's under a rule.
+- Where a footnote breaks into a sentence that goes on in the next column or on the next page, all that's below it is part of it, down to the next footnote or the foot of its column. A number or `*` only starts the next one there if the page cites it, or it's the next in the same series. Other unmarked paragraphs below a note leave it in the text.
 - A block continues the one before it, unless it finishes the sentence of a story that was interrupted on this page or the last, or a "Continued" line says otherwise. A title that's repeated over "Continued from page 1" is removed with that line. With blank rows around it and nothing beside it, that line heads all the columns below.
 - "Continued on page 3" goes in the list of removed headers and footers. A story isn't followed back to an earlier page, out of a sidebar or from "Continued overleaf", so each part is printed where it stands.
 - Stories that jump between the same two pages are paired by the words of their titles, or else in order. An ending whose start isn't on an earlier page is printed where it stands, as a story of its own, unless the page before ended in the middle of a sentence.

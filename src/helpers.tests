@@ -28,9 +28,11 @@ pub fn fault_in(document: Str, word_list: Str = "") -> Text? {
 // A page with two columns, the second of which starts `pitch` places in.
 pub fn side_by_side(left: Str, right: Str, pitch: Int) -> Text {
   (lefts, rights) = (left.lines(), right.lines())
-  List.filled_by(max(lefts.size, rights.size), row => {
-    (lefts.get(row) else "").pad_end(pitch) + (rights.get(row) else "")
-  }).join("\n")
+  List
+    .filled_by(max(lefts.size, rights.size), row => {
+      (lefts.get(row) else "").pad_end(pitch) + (rights.get(row) else "")
+    })
+    .join("\n")
 }
 
 // The words of some lines, with one blank between them.

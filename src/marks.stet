@@ -11,6 +11,11 @@ pub data Mark { name: Text, certainty: Certainty }
 
 pub type Certainty = ambiguous | bracketed | unmistakable
 
+// "2" comes after "1", and "**" after "*".
+pub fn Mark.next_name(self) -> Text {
+  if is_number(@name) and @name.to_int() is some(number) { "{number + 1}" } else { @name + "*" }
+}
+
 // The mark that a line begins with, if some text follows it.
 pub fn opening(line: Line) -> Mark? {
   word = line.first_word()

@@ -3,12 +3,14 @@ import unicode
 import ./audit
 import ./block { Block, Label, Labeled, Role }
 import ./channels { Guides }
+import ./drawing { Rule }
 import ./flow
 import ./footnotes
 import ./headings
 import ./hyphens
 import ./jumps
 import ./layout
+import ./long_notes
 import ./marks
 import ./paragraphs { Paragraph }
 import ./promises
@@ -51,12 +53,28 @@ pub fn restore(pages: [Page], word_list: Str = "") -> Reading {
   Reading { page_count: pages.size, blocks, passages, vocabulary }
 }
 
+// A page that's been divided along its channels, but not yet at its footnotes and headings.
+data Draft { margins: Margins, blocks: List<Block>, cited: Set<Text> }
+
 fn labeled_blocks(pages: [Page]) -> List<Labeled> {
   var labeled = List<Labeled>(), columns = List<List<Int>>()
+  var next = draft_of(pages, 0, columns)
   for index, page in pages {
-    blocks = page_blocks(page, running.margins(pages, index), columns)
+    draft = next.take() else panic("each page is drafted in turn")
+    var blocks = separated(draft.blocks, page.rules, draft.cited)
+
+    // A page's columns help to divide the next, whose first words show where its long notes are.
     columns.push(layout.last_columns(blocks))
-    for at, found in take blocks {
+    next = draft_of(pages, index + 1, columns)
+    overleaf = if next is some(later) { later.blocks[..] } else { [] }
+    noted = long_notes.separate(draft.blocks, page.rules, draft.cited, overleaf)
+    if noted.any(found => found.role is :footnote) {
+      blocks = separated(noted, page.rules, draft.cited)
+    }
+
+    header = block.whole(page.lines[..draft.margins.header], :header)
+    footer = block.whole(page.lines.last_items(draft.margins.footer), :footer)
+    for at, found in header + blocks + footer {
       labeled.push(Labeled { label: Label { page: page.number, number: at + 1 }, block: found })
     }
   }
@@ -65,22 +83,24 @@ fn labeled_blocks(pages: [Page]) -> List<Labeled> {
 }
 
 // `earlier` has the columns that each page before this one ended in.
-fn page_blocks(page: Page, margins: Margins, earlier: [List<Int>]) -> List<Block> {
-  from page
+fn draft_of(pages: [Page], index: Int, earlier: [List<Int>]) -> Draft? {
+  from pages
 
-  end = page.lines.size - margins.footer
-  lines = page.lines[margins.header..end]
+  page = try pages.get(index)
+  margins = running.margins(pages, index)
+  lines = page.lines[margins.header..page.lines.size - margins.footer]
   carried = layout.carried_columns(lines, earlier)
   guides = Guides { rules: page.rules, boxes: page.boxes, carried }
-  divided = layout.divide_page(lines, guides).flat_map(jumps.separate)
+  blocks = layout.divide_page(lines, guides).flat_map(jumps.separate)
+  Draft { margins, blocks, cited: marks.cited(lines) }
+}
 
-  // Footnotes go first, or one could pass for a heading. But a story in the middle of a block can
-  // have notes too, which are only at a block's foot once the next headline has been split off.
-  cited = marks.cited(lines)
-  headed = headings.separate(footnotes.separate(divided, page.rules, cited))
-  block.whole(page.lines[..margins.header], :header)
-    + footnotes.separate(headed, page.rules, cited)
-    + block.whole(page.lines[end..], :footer)
+// Footnotes go first, or one could pass for a heading. But a story in the middle of a block can
+// have notes too, which are only at a block's foot once the next headline has been split off.
+fn separated(blocks: [Block], rules: [Rule], cited: Set<Text>) -> List<Block> {
+  from blocks
+
+  footnotes.separate(headings.separate(footnotes.separate(blocks, rules, cited)), rules, cited)
 }
 
 // The pieces of broken words are left out, or they could vouch for each other.

@@ -75,7 +75,7 @@ pub fn separate_ruled(block: Block, rules: [Rule]) -> List<Block> {
     rule = block.rule_before(at, rules) else continue
     if opening is some((first, span))
         and span == rule.span
-        and (wording.starts_lower(lines[at]) or awaits_name(lines[first - 1])) {
+        and (wording.starts_lower(lines[at]) or wording.awaits_name(lines[first - 1])) {
       parts.push(block.part(done, first, block.role))
       parts.push(block.part(first, at, :sidebar))
       done = at
@@ -93,8 +93,4 @@ fn is_mid_sentence(block: Block, line: Line) -> Bool {
   wording.is_open(line)
     and (wording.could_continue(line)
       or (block.is_filled_by(line) and not headings.is_title_case(line)))
-}
-
-fn awaits_name(line: Line) -> Bool {
-  wording.dangles(line) or line.last_word() is "from" | "in" | "on"
 }

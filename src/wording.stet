@@ -55,6 +55,9 @@ pub fn dangles(line: Line) -> Bool {
   is_connective(word) or (ends_with_hyphen(word) and word.char_list().any(unicode.is_letter))
 }
 
+// Whether a capital after this line would be a name in its sentence.
+pub fn awaits_name(line: Line) -> Bool { dangles(line) or line.last_word() is "from" | "in" | "on" }
+
 pub fn is_connective(word: Str) -> Bool { connectives.any(known => known == word) }
 
 // Whether a word could introduce a list item, as "-", "12." and "(b)" do.
