@@ -192,3 +192,34 @@ test "the text between two underlined headings isn't a sidebar" {
 
   expect not paragraphs_of(page).has("==== Sidebars ====")
 }
+
+test "a pull quote at the foot of two columns doesn't shuffle them" {
+  top = """
+    The council met on Monday night and     the bridge would be shut for most of
+    voted to mend the old bridge at Mill    the summer, and that the buses would
+    Lane, which has been in a poor state    have to go round by the high road to
+    since the floods of last autumn. The    reach the school and the shops. Some
+    clerk told the members that the work    of the members thought that this was
+    """
+
+  foot = each(
+    """
+      would be paid for out of                            too long, and asked for a
+      the reserve, and that he      "We have waited       second estimate from the
+      had found a firm to do it     long enough for       other firm in the town
+      in June. He warned that       our bridge."          before the next meeting.
+      """,
+    """
+      would be paid for out of      "We have waited       too long, and asked for a
+      the reserve, and that he      long enough for       second estimate from the
+      had found a firm to do it     our bridge."          other firm in the town
+      in June. He warned that                             before the next meeting.
+      """,
+  )
+
+  expect paragraphs_of("{top}\n{foot}\n") == [
+    "The council met on Monday night and voted to mend the old bridge at Mill Lane, which has been in a poor state since the floods of last autumn. The clerk told the members that the work would be paid for out of the reserve, and that he had found a firm to do it in June. He warned that the bridge would be shut for most of the summer, and that the buses would have to go round by the high road to reach the school and the shops. Some of the members thought that this was too long, and asked for a second estimate from the other firm in the town before the next meeting.",
+    "==== Sidebars ====",
+    "[1.3] \"We have waited long enough for our bridge.\"",
+  ]
+}
