@@ -23,6 +23,7 @@
 - A page number may be part of a word, as in "3/8" or "p.3", or be in lower-case Roman numerals, if it moves on with the pages and a blank row sets it apart. A price, a time or "1.2" is never one.
 - "Page 4" in a line that touches another is taken for a reference, and stays in the text, unless 4 is that page's place in the file or follows on from the pages nearby.
 - A sidebar is text in a box, a column at most two thirds as wide as its neighbor with no sentence running in or out, text set across a gutter, or text between two rules that interrupts a sentence. A box around a headline, around all of a page, or over 12 lines high and around most of one, is only a border.
+- Text across a gutter may be at the foot of its columns. With under two full rows below it, it needs a gap of three blanks beside it, and either a quotation mark at its start or a sentence that flows down its side.
 - A footnote is at the foot of its block or just before a heading, and starts with a mark. A number or `*` only counts if the page cites it, or it's under a rule.
 - Where a footnote breaks into a sentence that goes on in the next column or on the next page, all that's below it is part of it, down to the next footnote or the foot of its column. A number or `*` only starts the next one there if the page cites it, or it's the next in the same series. Other unmarked paragraphs below a note leave it in the text.
 - A block continues the one before it, unless it finishes the sentence of a story that was interrupted on this page or the last, or a "Continued" line says otherwise. A title that's repeated over "Continued from page 1" is removed with that line. With blank rows around it and nothing beside it, that line heads all the columns below.

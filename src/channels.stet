@@ -19,6 +19,8 @@ const max_ragged_gap = 16  // from the end of a full line to the next column
 
 const max_headline_gap = 3  // between two words of one headline
 
+const max_rows_over_inset = 2  // that a column leaves clear as it narrows
+
 const spacing_sample = 8  // the lines above and below one that show how its column is spaced
 
 // A channel runs through lines `first..end`. `column` is where the text on its right begins.
@@ -31,8 +33,14 @@ pub fn Channel.has(self, line: Int) -> Bool { @first <= line < @end }
 pub fn Channel.middle(self) -> Int { (@first + @end) / 2 }
 
 // What's known about a page apart from its words. `carried` has the row and the column at which
-// each column would start, if a story from an earlier page went on in the same columns.
-pub data Guides { rules: [Rule], boxes: [Rect] = [], carried: List<(Int, Int)> = [] }
+// each column would start, if a story from an earlier page went on in the same columns. `insets`
+// are where text across a gutter has been lifted off, from the top down.
+pub data Guides {
+  rules: [Rule],
+  boxes: [Rect] = [],
+  carried: [(Int, Int)] = [],
+  insets: [Rect] = [],
+}
 
 pub fn Guides.expects(self, lines: [Line], channel: Channel) -> Bool {
   channel.height() > 0 and @carried.any(((row, column)) => {
@@ -49,11 +57,20 @@ pub fn find(lines: [Line], guides: Guides) -> List<Channel> {
   span = source.extent(lines)
   clear_runs(lines, guides)
     .filter(run => run.height() >= 2 or guides.expects(lines, run))
+    .filter(run => not is_pushed_aside(lines, run, guides.insets))
     .flat_map(run => between_headlines(lines, trimmed(lines, run), span.right, guides.boxes))
     .filter(part => part.height() >= 2 or guides.expects(lines, part))
     .map(part => (rank(lines, part, span, guides), part))
     .sorted_by(((order, _)) => order)
     .map(((_, part)) => part)
+}
+
+// Whether a channel only starts where an inset narrows the column on its right.
+fn is_pushed_aside(lines: [Line], run: Channel, insets: [Rect]) -> Bool {
+  row = lines[run.first].row
+  touches_previous(lines, run.first)
+    and drawing.boxes_starting(insets, row, row + max_rows_over_inset + 1)
+      .any(inset => inset.span.right < run.column)
 }
 
 fn rank(lines: [Line], channel: Channel, span: Span, guides: Guides) -> (Int, Bool, Int, Int) {

@@ -71,12 +71,8 @@ fn has_wide_gap(line: Line, column: Int) -> Bool {
 // before `column`.
 fn is_set_in_two(line: Line, column: Int) -> Bool {
   if not is_parted(line, column) { return false }
-  usual = wording.usual_gap(line)
-  for index in 1..line.words.size {
-    if wording.is_wide_gap(line, index, usual) { return true }
-  }
-
-  wording.ends_with_hyphen(line.words[line.count_before(column) - 1].text)
+  wording.has_wide_gap(line)
+    or wording.ends_with_hyphen(line.words[line.count_before(column) - 1].text)
 }
 
 // Counts the lines in which a word begins just at `column`, with other text to its left. That text

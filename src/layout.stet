@@ -38,7 +38,8 @@ fn divide(lines: [Line], guides: Guides) -> List<Block> {
   if obstacles.size > 0 {
     var rest = copy lines
     lifted = sidebars.take_all(edit rest, obstacles)
-    return divide_around(rest, lifted, guides)
+    holes = (guides.insets + obstacles).sorted_by(rect => rect.top)
+    return divide_around(rest, lifted, Guides { ..guides, insets: holes })
   }
 
   var blocks = List<Block>(), done = 0

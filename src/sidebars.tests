@@ -275,8 +275,8 @@ test "columns read the same around a pull quote, however low it's set" {
   quote: List<Text> = List.filled(each(0, 1), "") + lines + List.filled(each(0, 1), "")
   (count, host) = each((2, 0), (3, 0), (3, 1))
   (page, story) = around_quote(quote, each(2, 5), each(0..=2), count, host, each(0, 1))
-  printed =
-    paragraphs_of(page + each("", "\n\nSUMMER FAIR RETURNS TO THE GREEN AT LONG LAST\n\nDo come."))
+  headline = "SUMMER FAIR RETURNS TO THE GREEN AT LONG LAST ".repeat(count - 1)
+  printed = paragraphs_of(page + each("", "\n\n{headline}\n\nDo come."))
   expect printed[0] == story
   expect printed[printed.size - 2] == "==== Sidebars ===="
   expect printed[printed.size - 1].ends_with("] {lines.join(" ")}")
@@ -296,4 +296,16 @@ test "what's straight under two columns isn't always a pull quote" {
   )
 
   expect not paragraphs_of("{columns}\n{foot}").has("==== Sidebars ====")
+}
+
+test "the rest of a middle column isn't a pull quote, after lines that are indented" {
+  page = """
+    The hall is mended at long    Bring:                        on the green, and will end
+    last, and it will open on     Tea       a flask or two      at six, when the band is to
+    Friday, when the vicar is     Cake      as much as you      play for us. Tickets are on
+    to cut the ribbon. All of     The fair will follow it on    sale at the shop, and also
+    us are invited, so please     the first Saturday in June    at the door on the day.
+    """
+
+  expect not paragraphs_of(page).has("==== Sidebars ====")
 }

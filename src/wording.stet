@@ -91,6 +91,15 @@ pub fn is_wide_gap(line: Line, index: Int, usual: Int) -> Bool {
   gap >= usual + 3 or (gap == usual + 2 and not ends_sentence(line.words[index - 1].text))
 }
 
+pub fn has_wide_gap(line: Line) -> Bool {
+  usual = usual_gap(line)
+  for index in 1..line.words.size {
+    if is_wide_gap(line, index, usual) { return true }
+  }
+
+  false
+}
+
 // Whether a line is a row of a table, or of a list of contents with leader dots.
 pub fn is_tabular(line: Line) -> Bool {
   usual = usual_gap(line)
