@@ -171,3 +171,25 @@ test "capitals at the foot of a page aren't run into the text overleaf" {
     "It is so, and that is all.\n\nSUMMER FAIR RETURNS\n\u{c}The fair is in June."
   ) == ["It is so, and that is all.", "SUMMER FAIR RETURNS", "The fair is in June."]
 }
+
+test "a short notice isn't a heading" {
+  page = """
+    The club met on Monday and agreed     To book a stall, please write
+    the plan for the summer fair, to      to fair@ashby.example.org
+    be held in July.
+                                          Dues for the year are now due,
+    For tickets, ring Margaret Hill       and may be left with the clerk
+    in the evening on 01632 960123        or sent in the post.
+
+    The hall will be shut in August
+    for a new floor.
+    """
+
+  expect paragraphs_of(page) == [
+    "The club met on Monday and agreed the plan for the summer fair, to be held in July.",
+    "For tickets, ring Margaret Hill in the evening on 01632 960123",
+    "The hall will be shut in August for a new floor.",
+    "To book a stall, please write to fair@ashby.example.org",
+    "Dues for the year are now due, and may be left with the clerk or sent in the post.",
+  ]
+}
