@@ -2,6 +2,7 @@
 
 ## Open questions about the spec
 - **Does a heading end a footnote that breaks into a sentence?** Taken as no, since "everything below it" belongs to the note. So a whole story that's set under such a note goes into it, unless that story runs on into the next column itself.
+- **Is "Ring Margaret on 01632 960123" in title case?** Taken as yes, like "Box Office on 01632 960123", so it's still a heading. It takes two words with capitals, and none in lower case but the likes of "the" and "on". So "Call us on 01632 960123" and "Tel: 01632 960123" are notices.
 - **Is `|` inside a word a drawn line?** Taken as yes if another is just above or below, so `a|b` over `c|d` loses both. The alternative reads across a column rule that has no blanks beside it.
 - **Does a bare CR end a line?** Taken as a blank, so a file that has only those is read as one line, across its columns.
 
@@ -33,6 +34,7 @@
 - One blank row after a full line is only spacing if the line ends with a hyphen or a word like "the", or if it has no full stop or colon and another sentence of the block runs over a blank row. Before a list item it never is, except in double-spaced text, where it always is.
 - A column's left edge may wander by a place. So one place only counts as an indent if two or more lines of a story have it, and none is in the middle of a sentence. Where the edge wanders to both sides, an indent takes three.
 - A line in capitals at the foot of a column heads the next column, unless that has its own heading. At the foot of a page it's a paragraph by itself.
+- One or two lines that end with a web address, an e-mail address or a telephone number are an ordinary paragraph, unless the words before that are in capitals or title case. README.md says what those look like. Such a notice still parts the columns above it from those below, and a sentence can go on past it.
 - A headline of three or more words may have gaps of two or three blanks. A wider gap over a gutter parts two headings.
 - Each list item and table row is a paragraph. A table of short entries is read across.
 - Where blocks are too close for their numbers to fit in a page's sketch, the later numbers move to the right.

@@ -198,7 +198,7 @@ fn between_headlines(lines: [Line], run: Channel, right: Int, boxes: [Rect]) -> 
   parts
 }
 
-// How many lines from `at` on are a headline over both sides of `run`, or 0.
+// How many lines from `at` on are a headline or a notice over both sides of `run`, or 0.
 fn headline_size(
   lines: [Line],
   at: Int,
@@ -215,7 +215,7 @@ fn headline_size(
   // With nothing beside it, "Continued from page 1" heads all that's below.
   if not touches_previous(lines, at + 1) and jumps.parse(lines[at]) is some(:back(_)) { return 1 }
 
-  end = at + headings.heading_size(lines[at..run.end], right)
+  end = at + headings.display_size(lines[at..run.end], right)
   if end == at or lines[at..end].any(line => gutters.is_parted(line, run.column)) { return 0 }
 
   if is_column_text(lines, at, end, run) { return 0 }
@@ -225,7 +225,7 @@ fn headline_size(
   is_full = 0 < run.column - lines[end - 1].span().right <= max_ragged_gap
   if is_full
       and not touches_previous(lines, end)
-      and headings.heading_size(lines[end..], right) > 0 {
+      and headings.display_size(lines[end..], right) > 0 {
     return 0
   }
 

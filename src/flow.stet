@@ -1,6 +1,7 @@
 // Decides which block continues which.
 import unicode
 import ./block { Block, Labeled, Role }
+import ./headings
 import ./jumps { Link }
 import ./wording
 
@@ -120,6 +121,10 @@ fn Flow.end_of(self, thread: Int) -> Int {
 
 fn Flow.add_body(edit self, blocks: [Labeled], index: Int) {
   entry = blocks[index]
+  if @current is some(thread) and is_notice_below(blocks, index, @end_of(thread)) {
+    @leave_thread(blocks)
+  }
+
   is_mid_sentence = @current is some(thread) and is_open(blocks[@end_of(thread)].block)
   if not is_mid_sentence { @current = @take_waiting(blocks, entry) else @current }
   if @current is some(thread) {
@@ -146,7 +151,20 @@ fn Flow.take_waiting(edit self, blocks: [Labeled], entry: Labeled) -> Int? {
   if finishes(entry, end) or goes_on { @interrupted.pop() } else { none }
 }
 
-fn is_open(block: Block) -> Bool { wording.is_open(block.last_line()) }
+// A notice that's under block `end` is no part of its sentence, unless only a sidebar parts them.
+fn is_notice_below(blocks: [Labeled], index: Int, end: Int) -> Bool {
+  (notice, earlier) = (blocks[index].block, blocks[end].block)
+  headings.notice_size(notice.lines, notice.column.right) > 0
+    and blocks[index].label.page == blocks[end].label.page
+    and notice.first_line().row > earlier.last_line().row
+    and not (blocks[index - 1].block.role is :sidebar and notice.column == earlier.column)
+}
+
+// A notice is complete without a full stop.
+fn is_open(block: Block) -> Bool {
+  wording.is_open(block.last_line())
+    and not (block.role is :body and headings.ends_with_notice(block))
+}
 
 // Whether a block ran out of room, where a signature or a list would only lack a full stop.
 fn is_cut_off(block: Block) -> Bool {

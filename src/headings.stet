@@ -3,6 +3,7 @@
 import unicode
 import ./block { Block }
 import ./jumps
+import ./notices
 import ./source { Line, touches_previous }
 import ./wording
 
@@ -11,6 +12,34 @@ const max_rows_to_text = 5  // from a headline down to the text that it heads
 
 // How many of the first lines make up a heading, or 0. `right` is the edge of their column.
 pub fn heading_size(lines: [Line], right: Int) -> Int {
+  claim 0 <= result <= lines.size
+
+  size = display_size(lines, right)
+  if not notices.is_notice(lines[..size]) { return size }
+
+  is_headed = size > 1 and is_title_case(lines[0]) and stands_out(lines[0], lines[1], right)
+  if is_headed { 1 } else { 0 }
+}
+
+// How many of the first lines are a notice, or 0.
+pub fn notice_size(lines: [Line], right: Int) -> Int {
+  size = display_size(lines, right)
+  if heading_size(lines, right) == 0 { size } else { 0 }
+}
+
+pub fn ends_with_notice(block: Block) -> Bool {
+  for at in max(block.lines.size - max_heading_lines, 0)..block.lines.size {
+    if (at == 0 or block.has_blank_before(at))
+        and at + notice_size(block.lines[at..], block.column.right) == block.lines.size {
+      return true
+    }
+  }
+
+  false
+}
+
+// How many of the first lines are set off as a heading is, which a notice is too.
+pub fn display_size(lines: [Line], right: Int) -> Int {
   claim 0 <= result <= lines.size
 
   first = lines.first() else return 0
@@ -88,7 +117,8 @@ pub fn is_title_case(line: Line) -> Bool {
   true
 }
 
-// Makes a block of each heading in a page's blocks.
+// Makes a block of each heading in a page's blocks, and starts one at a notice that interrupts a
+// sentence.
 pub fn separate(blocks: [Block]) -> List<Block> {
   var separated = List<Block>()
   for index, block in blocks {
@@ -144,11 +174,26 @@ pub fn is_in_paragraph(block: Block, first: Int, end: Int) -> Bool {
   runs_in or runs_out or (is_plain and block.was_forced_down(end))
 }
 
+// Whether line `at` starts a notice under a sentence that has to go on somewhere else.
+fn is_interrupting_notice(block: Block, at: Int) -> Bool {
+  if not block.has_blank_before(at) or not wording.is_open(block.lines[at - 1]) { return false }
+
+  end = at + notice_size(block.lines[at..], block.column.right)
+  could_be_its_end =
+    block.wraps_over_blank(at) and (block.spacing is not :close or end == block.lines.size)
+  end > at and not could_be_its_end and not notices.is_notice(block.lines[at - 1..at])
+}
+
 // A heading needs text below it, so the last lines can only be one if `heads_next`.
 fn split_at_headings(block: Block, heads_next: Bool) -> List<Block> {
   lines = block.lines
   var parts = List<Block>(), done = 0, at = 0
   while at < lines.size {
+    if at > done and is_interrupting_notice(block, at) {
+      parts.push(block.part(done, at, :body))
+      done = at
+    }
+
     may_start =
       at == done or block.has_blank_before(at) or changes_to_capitals(lines[at - 1], lines[at])
     end = at + if may_start { heading_size(lines[at..], block.column.right) } else { 0 }

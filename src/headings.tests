@@ -1,4 +1,4 @@
-import ./helpers { paragraphs_of, run_together }
+import ./helpers { paragraphs_of, run_together, side_by_side }
 
 test "a headline that spans the columns needs no blank row" {
   page = """
@@ -259,4 +259,15 @@ test "a heading may end with a year or a figure, and a styled one with an addres
 test "a heading stays over its notice" {
   expect paragraphs_of("Summer Fair\nCall us on 01632 960123\n\nDo come.")
     == ["# Summer Fair", "Call us on 01632 960123", "Do come."]
+}
+
+test "a notice before a heading doesn't take the next column's text" {
+  left =
+    "The hall is mended at last.\n\nPhotos are at ashby.example\n\nSUMMER FAIR\n\nIt is in June."
+  page = side_by_side(
+    left,
+    "Stalls are free to all who\nask for one by the end of\nMay, or soon after.",
+    32,
+  )
+  expect paragraphs_of(page)[1..3] == ["Photos are at ashby.example", "## SUMMER FAIR"]
 }

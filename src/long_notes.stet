@@ -6,6 +6,7 @@ import ./footnotes
 import ./headings
 import ./jumps
 import ./marks { Mark }
+import ./notices
 import ./source { Line }
 import ./wording
 
@@ -135,13 +136,14 @@ fn resumes_between(block: Block, first: Int, end: Int, foot: Int) -> Bool {
   false
 }
 
-// Whether line `at` ran out of room, where a title or a signature would only lack a full stop.
+// Whether line `at` ran out of room, where a title or a notice would only lack a full stop.
 fn is_cut_off(block: Block, at: Int) -> Bool {
   line = block.lines[at]
   is_in_sentence = source.touches_previous(block.lines, at) and wording.is_open(block.lines[at - 1])
   wording.awaits_name(line)
     or (wording.is_open(line)
       and block.is_filled_by(line)
+      and not notices.is_notice(block.lines[at..=at])
       and (is_in_sentence or not headings.is_title_case(line)))
 }
 

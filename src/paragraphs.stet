@@ -12,6 +12,7 @@ data Fit {
   room: Int,     // the blank columns after it
   measure: Int,  // the width of its column
   follows_blank: Bool,
+  starts_block: Bool,
   is_entry: Bool = false,  // whether its block is a list without markers
 }
 
@@ -54,6 +55,7 @@ fn fit_of(block: Block, index: Int) -> Fit {
     room: block.column.right - span.right,
     measure: block.column.width(),
     follows_blank: block.has_blank_before(index) and not block.wraps_over_blank(index),
+    starts_block: index == 0,
   }
 
   for hole in block.holes {
@@ -104,6 +106,10 @@ fn starts_paragraph(lines: [Line], fits: [Fit], drift: Int) -> Bool {
   is_caption =
     last == 1 and headings.is_capitals(previous) and headings.heading_size(lines[..1], measure) == 1
   if is_caption and fits[0].follows_blank and not headings.is_capitals(line) { return true }
+
+  // A notice has no full stop, and may fill its line. Whatever is set below it starts afresh.
+  is_below = line.row > previous.row + if fits[last].starts_block { 0 } else { 1 }
+  if is_below and headings.notice_size(lines[..last], measure) == last { return true }
 
   in_list = wording.starts_list_item(lines[0])
   if wording.starts_list_item(line) {
