@@ -271,3 +271,15 @@ test "a notice before a heading doesn't take the next column's text" {
   )
   expect paragraphs_of(page)[1..3] == ["Photos are at ashby.example", "## SUMMER FAIR"]
 }
+
+test "a heading doesn't start in the middle of a word" {
+  page = """
+    The notice on the door of the    DEN ON THE GRASS AT ALL
+    hall says that BALL GAMES        TIMES, and the council says
+    AND CYCLING ARE FORBID-          that it means it.
+    """
+
+  expect paragraphs_of(page) == [
+    "The notice on the door of the hall says that BALL GAMES AND CYCLING ARE FORBID-DEN ON THE GRASS AT ALL TIMES, and the council says that it means it.",
+  ]
+}
