@@ -1,4 +1,4 @@
-import ./helpers { paragraphs_of, removed_from, run_together, side_by_side }
+import ./helpers { each_turn, paragraphs_of, removed_from, run_together }
 
 test "a footnote that the text cites doesn't interrupt it" {
   (citation, mark) =
@@ -95,16 +95,6 @@ test "a footnote of two paragraphs stays out of a sentence that goes on overleaf
     """
 
   expect paragraphs_of(document) == [bridge_story, "==== Footnotes ====", bridge_note]
-}
-
-// Each of these is set so that the text on its right goes on from the text on its left.
-fn each_turn(left: Str, right: Str) -> Text {
-  each(
-    side_by_side(left, right, 36),
-    "{left}\n\u{c}{right}",
-    "{left}\n\n- 1 -\u{c}The Gazette    Page 2\n\n{right}",
-    "{left}\n\nContinued on page 2\u{c}Continued from page 1\n\n{right}",
-  )
 }
 
 // The footnotes that are printed, without their numbers on the map.

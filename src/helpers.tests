@@ -37,3 +37,13 @@ pub fn side_by_side(left: Str, right: Str, pitch: Int) -> Text {
 
 // The words of some lines, with one blank between them.
 pub fn run_together(lines: Str) -> Text { lines.words().list().join(" ") }
+
+// Each way in which `right` can go on from `left`: in the next column, or overleaf.
+pub fn each_turn(left: Str, right: Str) -> Text {
+  each(
+    side_by_side(left, right, 36),
+    "{left}\n\u{c}{right}",
+    "{left}\n\n- 1 -\u{c}The Gazette    Page 2\n\n{right}",
+    "{left}\n\nContinued on page 2\u{c}Continued from page 1\n\n{right}",
+  )
+}
