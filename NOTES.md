@@ -35,6 +35,7 @@
 - A column's left edge may wander by a place. So one place only counts as an indent if two or more lines of a story have it, and none is in the middle of a sentence. Where the edge wanders to both sides, an indent takes three.
 - A line in capitals at the foot of a column heads the next column, unless that has its own heading. At the foot of a page it's a paragraph by itself.
 - One or two lines that end with a web address, an e-mail address or a telephone number are an ordinary paragraph, unless the words before that are in capitals or title case. README.md says what those look like. Such a notice still parts the columns above it from those below, and a sentence can go on past it.
+- Where a column or a page ends with a word in capitals that's broken by a hyphen, and the next starts with a line in capitals, that line finishes the word and is no heading. That holds past footnotes, headers and "Continued" lines. The hyphen follows rule 3.
 - A headline of three or more words may have gaps of two or three blanks. A wider gap over a gutter parts two headings.
 - Each list item and table row is a paragraph. A table of short entries is read across.
 - Where blocks are too close for their numbers to fit in a page's sketch, the later numbers move to the right.

@@ -2,6 +2,7 @@
 // punctuation and blank rows.
 import unicode
 import ./block { Block }
+import ./broken_capitals { Tracker }
 import ./jumps
 import ./notices
 import ./source { Line, touches_previous }
@@ -118,19 +119,21 @@ pub fn is_title_case(line: Line) -> Bool {
 }
 
 // Makes a block of each heading in a page's blocks, and starts one at a notice that interrupts a
-// sentence.
-pub fn separate(blocks: [Block]) -> List<Block> {
-  var separated = List<Block>()
+// sentence. `earlier` has passed the pages before.
+pub fn separate(blocks: [Block], earlier: Tracker) -> List<Block> {
+  var separated = List<Block>(), tracker = earlier
   for index, block in blocks {
     if block.role is :body {
       next = blocks[index + 1..].first_where(later => later.role is :body | :jump)
       heads_next = next is some(text)
         and could_head(block, text)
         and not is_interrupted(block, blocks[index + 1])
-      separated.append(split_at_headings(block, heads_next))
+      separated.append(split_at_headings(block, heads_next, tracker.is_finished_by(block)))
     } else {
       separated.push(block)
     }
+
+    tracker.pass(block)
   }
 
   separated
@@ -185,9 +188,9 @@ fn is_interrupting_notice(block: Block, at: Int) -> Bool {
 }
 
 // A heading needs text below it, so the last lines can only be one if `heads_next`.
-fn split_at_headings(block: Block, heads_next: Bool) -> List<Block> {
+fn split_at_headings(block: Block, heads_next: Bool, starts_in_word: Bool) -> List<Block> {
   lines = block.lines
-  var parts = List<Block>(), done = 0, at = 0
+  var parts = List<Block>(), done = 0, at = if starts_in_word { 1 } else { 0 }
   while at < lines.size {
     if at > done and is_interrupting_notice(block, at) {
       parts.push(block.part(done, at, :body))

@@ -1,6 +1,7 @@
 // Splits off the footnotes that break into a sentence. That sentence goes on in the next column or
 // overleaf, so all that's below them is theirs, even paragraphs that have no mark.
 import ./block { Block }
+import ./broken_capitals
 import ./drawing { Rule }
 import ./footnotes
 import ./headings
@@ -10,8 +11,9 @@ import ./notices
 import ./source { Line }
 import ./wording
 
-// How the text after a column begins. A `capital` may start a sentence or be a name in one.
-type Sequel = lower_case | capital | unrelated
+// How the text after a column begins. A `capital` may start a sentence or be a name in one, and
+// a line that's `all_capitals` may be a heading or the end of a broken word.
+type Sequel = lower_case | capital | all_capitals | unrelated
 
 // `cited` has the marks in the page's text, and `overleaf` has the next page's blocks.
 pub fn separate(
@@ -76,7 +78,9 @@ fn first_note(
     // Lower case in the next column has to finish some sentence, and that's the one above the note
     // unless what's below the note is cut off too.
     is_only_open = next is :lower_case and not (top < foot and is_cut_off(block, foot - 1))
-    is_plainly_cut = next is not :unrelated and is_cut_off(host, above) and not has_more_text
+    could_go_on = next is :lower_case | :capital
+      or (next is :all_capitals and broken_capitals.ends(host.lines[above]))
+    is_plainly_cut = could_go_on and is_cut_off(host, above) and not has_more_text
     if wording.is_open(host.lines[above]) and (is_only_open or is_plainly_cut) {
       first = top
       foot = top
@@ -181,7 +185,9 @@ fn opening(blocks: [Block]) -> Sequel {
     else blocks[at + 1..].first_where(found => found.role is :body)?.first_line()
     else return :unrelated
 
-  if wording.starts_lower(line) { :lower_case } else if size == 0 { :capital } else { :unrelated }
+  if wording.starts_lower(line) { return :lower_case }
+  if size == 0 { return :capital }
+  if broken_capitals.could_finish(text.first_line()) { :all_capitals } else { :unrelated }
 }
 
 // A note's later paragraph may begin with a number or a bullet. That only starts another note if

@@ -1,5 +1,6 @@
 // Divides the lines of blocks that are read one after another into paragraphs.
 import ./block { Block }
+import ./broken_capitals
 import ./headings
 import ./source { Line }
 import ./wording
@@ -95,6 +96,7 @@ fn starts_paragraph(lines: [Line], fits: [Fit], drift: Int) -> Bool {
   spare = fits[last - 1].room - line.words[0].span.width() - 1
   measure = fits[last - 1].measure
 
+  if fits[last].starts_block and broken_capitals.is_finished(previous, line) { return false }
   if is_table_row(previous) and (is_table_row(line) or not wording.starts_lower(line)) {
     return true
   }

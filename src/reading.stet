@@ -2,6 +2,7 @@
 import unicode
 import ./audit
 import ./block { Block, Label, Labeled, Role }
+import ./broken_capitals { Tracker }
 import ./channels { Guides }
 import ./drawing { Rule }
 import ./flow
@@ -57,11 +58,11 @@ pub fn restore(pages: [Page], word_list: Str = "") -> Reading {
 data Draft { margins: Margins, blocks: List<Block>, cited: Set<Text> }
 
 fn labeled_blocks(pages: [Page]) -> List<Labeled> {
-  var labeled = List<Labeled>(), columns = List<List<Int>>()
+  var labeled = List<Labeled>(), columns = List<List<Int>>(), tracker = Tracker()
   var next = draft_of(pages, 0, columns)
   for index, page in pages {
     draft = next.take() else panic("each page is drafted in turn")
-    var blocks = separated(draft.blocks, page.rules, draft.cited)
+    var blocks = separated(draft.blocks, page.rules, draft.cited, tracker)
 
     // A page's columns help to divide the next, whose first words show where its long notes are.
     columns.push(layout.last_columns(blocks))
@@ -69,9 +70,10 @@ fn labeled_blocks(pages: [Page]) -> List<Labeled> {
     overleaf = if next is some(later) { later.blocks[..] } else { [] }
     noted = long_notes.separate(draft.blocks, page.rules, draft.cited, overleaf)
     if noted.any(found => found.role is :footnote) {
-      blocks = separated(noted, page.rules, draft.cited)
+      blocks = separated(noted, page.rules, draft.cited, tracker)
     }
 
+    tracker.pass_page(blocks)
     header = block.whole(page.lines[..draft.margins.header], :header)
     footer = block.whole(page.lines.last_items(draft.margins.footer), :footer)
     for at, found in header + blocks + footer {
@@ -97,10 +99,11 @@ fn draft_of(pages: [Page], index: Int, earlier: [List<Int>]) -> Draft? {
 
 // Footnotes go first, or one could pass for a heading. But a story in the middle of a block can
 // have notes too, which are only at a block's foot once the next headline has been split off.
-fn separated(blocks: [Block], rules: [Rule], cited: Set<Text>) -> List<Block> {
+fn separated(blocks: [Block], rules: [Rule], cited: Set<Text>, tracker: Tracker) -> List<Block> {
   from blocks
 
-  footnotes.separate(headings.separate(footnotes.separate(blocks, rules, cited)), rules, cited)
+  headed = headings.separate(footnotes.separate(blocks, rules, cited), tracker)
+  footnotes.separate(headed, rules, cited)
 }
 
 // The pieces of broken words are left out, or they could vouch for each other.

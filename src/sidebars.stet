@@ -1,5 +1,6 @@
 // Tells the text that stands beside a story from the story itself.
 import ./block { Block }
+import ./broken_capitals
 import ./drawing { Rule }
 import ./geometry { Rect, Span }
 import ./headings
@@ -63,6 +64,19 @@ pub fn is_margin_column(side: [Block], other: [Block]) -> Bool {
     and 3 * only.column.width() <= 2 * main.column.width()
     and not wording.starts_lower(only.first_line())
     and not (wording.is_open(only.last_line()) and wording.could_continue(only.last_line()))
+    and not broken_capitals.ends(only.last_line())
+    and not finishes_word_of(only, main)
+}
+
+// Whether `side` finishes a word in capitals from the column before, which may have notes below it.
+fn finishes_word_of(side: Block, main: Block) -> Bool {
+  if side.column.left < main.column.left { return false }
+  for at, line in main.lines {
+    is_at_foot = not source.touches_previous(main.lines, at + 1)
+    if is_at_foot and broken_capitals.is_finished(line, side.first_line()) { return true }
+  }
+
+  false
 }
 
 // Splits off the text between two matching rules, where a sentence stops at one and goes on after
