@@ -74,3 +74,11 @@ test "a reader that goes away ends the tool with 141" with scenarios {
     expect process.wait_for_exit(1m) == 141
   })
 }
+
+test "a file with only CR between its lines is read down its columns" with scenarios {
+  with_tool(() => {
+    input = "The council met on Monday and     money would come from the\rvoted to mend the bridge. The     reserve, and that work would\rtreasurer said that all of the    start in June.\r"
+    expect run_command("--only text", input: input).stdout
+      == "The council met on Monday and voted to mend the bridge. The treasurer said that all of the money would come from the reserve, and that work would start in June.\n"
+  })
+}
