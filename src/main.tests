@@ -82,3 +82,15 @@ test "a file with only CR between its lines is read down its columns" with scena
       == "The council met on Monday and voted to mend the bridge. The treasurer said that all of the money would come from the reserve, and that work would start in June.\n"
   })
 }
+
+test "every count of lines goes by the same line ends" with scenarios {
+  with_tool(() => {
+    ending = each("\r", "\r\n", "\r\r\r\n")
+    input = "The hall is\n\n- 1 -\nmended.\n\n- 2 -\n"
+    expect run_command("--page-lines 3", input: input.replace("\n", ending))
+      == run_command("--page-lines 3", input: input)
+
+    write_file("latin", concat(["fine{ending}{ending}", [0xe9], ending]))
+    expect run_command("latin").stderr == "unpick: \"latin\": line 3 isn't UTF-8\n"
+  })
+}

@@ -25,3 +25,33 @@ test "a last form feed starts no page, and a blank page keeps its number" {
 test "pages can have a fixed length" {
   expect read_pages("a\nb\nc\n\u{c}d", 2).map(page => page.lines.size) == [2, 1, 1]
 }
+
+type Ending = lf | cr | cr_lf | cr_cr_lf
+type Row = blank | word | two_words | form_feed
+type Length = Int where 1 <= it <= 5
+
+test "pages are the same, however each line is ended" (rows: List<(Row, Ending)>, length: Length?) {
+  var plain = "", mixed = ""
+  for (row, ending) in rows {
+    text = match row {
+      :blank => ""
+      :word => "a"
+      :two_words => " b\tc "
+      :form_feed => "\u{c}"
+    }
+
+    // A CR that's straight before another line end may be part of it.
+    is_after_cr = (mixed + text).ends_with("\r")
+    plain += text + "\n"
+    mixed += text + match ending {
+      _ if is_after_cr => "\r"
+      :lf => "\n"
+      :cr => "\r"
+      :cr_lf => "\r\n"
+      :cr_cr_lf => "\r\r\n"
+    }
+  }
+
+  page_length = length.map(count => PageLength(count))
+  expect read_pages(mixed, page_length) == read_pages(plain, page_length)
+}
