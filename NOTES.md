@@ -4,7 +4,6 @@
 - **Does a heading end a footnote that breaks into a sentence?** Taken as no, since "everything below it" belongs to the note. So a whole story that's set under such a note goes into it, unless that story runs on into the next column itself.
 - **Is "Ring Margaret on 01632 960123" in title case?** Taken as yes, like "Box Office on 01632 960123", so it's still a heading. It takes two words with capitals, and none in lower case but the likes of "the" and "on". So "Call us on 01632 960123" and "Tel: 01632 960123" are notices.
 - **Is `|` inside a word a drawn line?** Taken as yes if another is just above or below, so `a|b` over `c|d` loses both. The alternative reads across a column rule that has no blanks beside it.
-- **Does a bare CR end a line?** Taken as a blank, so a file that has only those is read as one line, across its columns.
 
 ## Rules that must always hold
 1. None of my words is lost or doubled: each is once in the text, or once in the list of removed headers and footers.
@@ -15,6 +14,7 @@
 6. The map shows every block once, under the number that the text uses.
 
 ## Other rules
+- A line ends with an LF or a bare CR, and any CRs just before an LF are one line end with it. The map, `--page-lines` and error messages all count lines that way.
 - A word is a run of characters between blanks of any kind, or drawn lines. Tabs stop every 8 columns, and wide characters take two.
 - Drawn lines are box-drawing characters, a `|` that lines up with one above or below, the edges of a box, and three or more of `-=_~*#+` that stand clear of text. They guide the layout, and are then left out.
 - Such a run is a word if it has text elsewhere on its row, unless it's at the left edge of a column of text, or is 8 or more and not just `*#+`. Fewer than 12 of `*#+` are always a word there, and also under a title that's too wide for them to underline. So are bars of `*#+`, one under another. That keeps the score in `The Hall    ****`, even if it sometimes prints a rule.

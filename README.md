@@ -6,7 +6,7 @@ Restores the reading order of text that's laid out in columns, such as a newslet
     tmp/main example/gazette.txt --words example/words.txt
     tmp/main --only text < example/gazette.txt
 
-The input is plain UTF-8, with LF or CR LF between lines and a form feed between pages. Colour codes and overstruck letters throw the columns out, so remove them first. With no file, or `-`, it reads standard input.
+The input is plain UTF-8, with LF, CR LF or CR between lines and a form feed between pages. Colour codes and overstruck letters throw the columns out, so remove them first. With no file, or `-`, it reads standard input.
 
 | Option | |
 |-|-|
@@ -63,6 +63,7 @@ Columns need a channel two blanks wide, apart from the odd long line, and are re
 - A pull quote across a gutter needs two rows of the columns above it, and 8 places for each column beside it. At their foot it also needs a gap of three blanks at its side, and either an opening quotation mark or a sentence that flows down beside it. Justified columns now and then lose a word to it.
 - A short notice is only known by its last word or figures. An address has a dot inside it, and either two lower-case letters after that, or `@`, `://` or `www.`, so "minutes.pdf" counts. A telephone number has six or more digits, with blanks, hyphens, brackets or `+` between them, and isn't just years with days or months. A notice that ends any other way, or is in capitals or title case like "Ring Margaret on 01632 960123", may still be marked as a heading.
 - After a column or a page that ends with a broken word in capitals, any first line in capitals is taken to finish it, even a real heading. Without evidence the hyphen stays, as in `FORBID-DEN`.
+- CRs just before an LF are one line end with it, so they leave no blank row. Any other CR ends a line, even one that was meant for overprinting.
 - `pre-` over `and postwar` becomes `pre-and postwar`.
 - "Chapter 1" and "Chapter 2" at the top of successive pages are listed as headers.
 - A jump backwards, or out of a sidebar, isn't followed.

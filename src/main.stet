@@ -25,8 +25,8 @@ NotUtf8 is Shown {
 fn read_text(path: Path?, name: Str) -> Text {
   bytes = io.reader_or_stdin(path).read_all()
   bytes.utf8() else {
-    lines_before = bytes.split('\n').list().find_where(line => line.utf8() is none)
-    fail NotUtf8 { name, line_number: 1 + (lines_before else panic("some line is invalid")) }
+    at = bytes.find_invalid_utf8() else panic("some byte is invalid")
+    fail NotUtf8 { name, line_number: source.rows_of(bytes[..=at].utf8_lossy()).size }
   }
 }
 

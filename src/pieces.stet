@@ -89,32 +89,16 @@ pub proof fn by_sheets(text: [u8]) {
   }
 }
 
-proof fn by_line_list(text: [u8]) {
-  require is_utf8(text)
-  decreases text.size
-  claim text.line_list().flat_map(row => of_text(row)) == of_text(text)
+// Taking out a run of line ends, at bytes `at..end`, leaves the pieces on each side of it.
+pub proof fn around_line_ends(text: [u8], at: Int, end: Int) {
+  require is_utf8(text), 0 <= at < end <= text.size
+  require every index in at..end { text[index] is '\n' | '\r' }
+  decreases end - at
+  claim of_text(text) == of_text(text[..at]) + of_text(text[end..])
 
+  around_ascii(text, at)
   empty_has_none(:blanks_and_strokes)
-  end = text.find_or_end('\n')
-  if end < text.size {
-    around_ascii(text, end)
-    if end > 0 and text[end - 1] == '\r' { around_ascii(text[..end], end - 1) }
-
-    by_line_list(text[end + 1..])
-  }
-}
-
-pub proof fn by_rows(sheet: Str) {
-  claim sheet.lines().flat_map(row => of_text(row)) == of_text(sheet)
-
-  by_line_list(sheet)
-  empty_has_none(:blanks_and_strokes)
-  all = sheet.bytes.line_list()
-  if all.size > 0 and all[0].starts_with("\u{feff}") {
-    around_gap(all[0], 0, 3, :blanks_and_strokes)
-    prove all == [all[0]] + all[1..]
-    flat_map_join([all[0][3..]], all[1..], row => of_text(row))
-  }
+  if at + 1 < end { around_line_ends(text[at + 1..], 0, end - at - 1) }
 }
 
 // The character `c`, at bytes `at..end`, ends the word that began at `start`.

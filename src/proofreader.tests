@@ -137,7 +137,9 @@ fn visible(text: Str) -> Text { Text.from_chars(text.char_list().filter(is_visib
 
 fn cells(sheet: Str) -> List<Cell> {
   var found = List<Cell>(), line = 1, column = 1
-  for char in sheet.chars {
+  var text = copy sheet
+  while text.contains("\r\n") { text = text.replace("\r\n", "\n") }
+  for char in text.replace("\r", "\n").chars {
     if is_visible(char) { found.push(Cell { line, column, char }) }
     if char == '\n' { line += 1 }
     column = match char {

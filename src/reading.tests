@@ -94,6 +94,7 @@ const scraps: List<Text> = [
   "\n\n",
   "\u{c}",
   "\t",
+  "\r",
   "    ",
   "-\n",
   "|",

@@ -6,6 +6,7 @@ import ./pieces
 import ./promises { words_in, words_on, counts_from }
 
 const tab_stop = 8
+const line_ends = ascii_set("\r\n")
 
 // A run of characters between blanks or drawn lines. `id` counts the words from the start of the
 // document.
@@ -114,11 +115,46 @@ pub fn read_pages(text: Str, page_length: PageLength? = none) -> List<Page> {
         + _rest.remaining().flat_map(later => pieces.of_text(later))
       == pieces.of_text(text)
 
-    proof pieces.by_rows(sheet)
-    add_sheet(edit pages, sheet.lines(), page_length, edit next_id)
+    add_sheet(edit pages, rows_of(sheet), page_length, edit next_id)
   }
 
   pages
+}
+
+// A row ends with an LF and any CRs just before it, or with a CR by itself. The last needs no end.
+pub fn rows_of(text: Str) -> List<Str> {
+  from text
+  claim result.flat_map(row => pieces.of_text(row)) == pieces.of_text(text)
+
+  var rows = List<Str>(), rest = text.trim_prefix("\u{feff}")
+  proof pieces.empty_has_none(:blanks_and_strokes)
+  prove pieces.of_text(rest) == pieces.of_text(text) by {
+    if rest.size < text.size { pieces.around_gap(text, 0, 3, :blanks_and_strokes) }
+  }
+
+  while rest.bytes.find_in(line_ends) is some(end) {
+    invariant rows.flat_map(row => pieces.of_text(row)) + pieces.of_text(rest)
+      == pieces.of_text(text)
+
+    rows.push(rest[..end])
+    var next = rest.bytes.skip(end, "\r")
+    if rest.get(next) == '\n' {
+      next += 1
+    } else {
+      spec before = rows.flat_map(row => pieces.of_text(row))
+      for _ in end + 1..next {
+        invariant rows.flat_map(row => pieces.of_text(row)) == before
+
+        rows.push("")
+      }
+    }
+
+    proof pieces.around_line_ends(rest, end, next)
+    rest = rest[next..]
+  }
+
+  if not rest.is_empty() { rows.push(rest) }
+  rows
 }
 
 fn add_sheet(edit pages: List<Page>, rows: [Str], page_length: PageLength?, edit next_id: Int) {
