@@ -103,3 +103,10 @@ test "a sign that's part of a word is kept, whatever is drawn around it" {
   printed = paragraphs_of("{edge}\n{row}\n{row}\n{row}\n{edge}").join(" ")
   expect printed.count(word) == 3
 }
+
+test "two bars that line up inside words are part of them" {
+  page = "Where the form says yes|no please cross one out,\nand where it offers  am|pm please circle one.\n"
+  expect paragraphs_of(page) == [
+    "Where the form says yes|no please cross one out, and where it offers am|pm please circle one.",
+  ]
+}
