@@ -110,3 +110,23 @@ test "two bars that line up inside words are part of them" {
     "Where the form says yes|no please cross one out, and where it offers am|pm please circle one.",
   ]
 }
+
+test "stacked bars are kept just when there are two, each between letters or digits" {
+  joined: List<Text> = ["yes|no", "am1|2", "thé|été", "the\u{301}|e", " 日|本", "ДА1|НЕТ"]
+  ruled: List<Text> = ["yes| no", "ye |no", "ye.|no", "yes|(no)", "yes│no"]
+  rows = List.filled_by(each(2, 3), at => each(if at == 2 { joined[..1] } else { joined + ruled }))
+  above = each("", "so it is\n", "one+two\n", "---+---\n", "───┬───\n")
+  is_kept = rows.size == 2
+    and rows.all(row => joined.has(row))
+    and not above.contains("-")
+    and not above.contains("┬")
+
+  page = source.read_pages(above + rows.join("\n"))[0]
+  bars = page.lines.sum(line => line.text().count("|"))
+  expect bars == if is_kept { 2 } else { 0 }
+}
+
+test "a rule with no blanks beside it still parts two columns" {
+  page = "The hall is mended|will open again\nat long last and a|on Friday, when\nnew door is put in|we will be there."
+  expect paragraphs_of(page).join(" ").count("|") == 0
+}
