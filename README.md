@@ -64,6 +64,7 @@ Columns need a channel two blanks wide, apart from the odd long line, and are re
 - A short notice is only known by its last word or figures. An address has a dot inside it, and either two lower-case letters after that, or `@`, `://` or `www.`, so "minutes.pdf" counts. A telephone number has six or more digits, with blanks, hyphens, brackets or `+` between them, and isn't just years with days or months. A notice that ends any other way, or is in capitals or title case like "Ring Margaret on 01632 960123", may still be marked as a heading.
 - After a column or a page that ends with a broken word in capitals, any first line in capitals is taken to finish it, even a real heading. Without evidence the hyphen stays, as in `FORBID-DEN`.
 - CRs just before an LF are one line end with it, so they leave no blank row. Any other CR ends a line, even one that was meant for overprinting.
+- `yes|no` over `am|pm` keeps its bars. Three that line up are taken for a rule and left out, and so are two if either lacks a letter or a digit on one side. A rule that's only two rows high, with words hard against it, is read as text.
 - `pre-` over `and postwar` becomes `pre-and postwar`.
 - "Chapter 1" and "Chapter 2" at the top of successive pages are listed as headers.
 - A jump backwards, or out of a sidebar, isn't followed.

@@ -1,5 +1,6 @@
 // Finds what's drawn on a page, rather than written: boxes, and rules across and down.
 import ./geometry { Rect, Span }
+import ./vocabulary
 
 const min_rule_width = 3
 
@@ -59,7 +60,10 @@ pub fn find(grid: Grid) -> Drawing {
 
     drawing.add_rules(grid, row)
     for column, c in cells {
-      if is_box_drawing(c) or (c == '|' and joins_vertical(grid, row, column)) {
+      if is_box_drawing(c)
+          or (c == '|'
+            and joins_vertical(grid, row, column)
+            and not is_in_word_pair(grid, row, column)) {
         drawing.ink[row][column] = true
       }
     }
@@ -70,6 +74,21 @@ pub fn find(grid: Grid) -> Drawing {
 
 fn joins_vertical(grid: Grid, row: Int, column: Int) -> Bool {
   is_vertical(cell(grid, row - 1, column)) or is_vertical(cell(grid, row + 1, column))
+}
+
+// Whether a bar is one of just two that line up by chance, as in "yes|no" over "am|pm".
+fn is_in_word_pair(grid: Grid, row: Int, column: Int) -> Bool {
+  top = if cell(grid, row - 1, column) == '|' { row - 1 } else { row }
+  [top, top + 1].all(at => cell(grid, at, column) == '|' and letters_beside(grid, at, column) == 2)
+    and not [top - 1, top + 2].any(at => {
+      c = cell(grid, at, column)
+      is_vertical(c) and not (c == '+' and letters_beside(grid, at, column) > 0)
+    })
+}
+
+// How many of a cell's two sides have a letter or a digit.
+fn letters_beside(grid: Grid, row: Int, column: Int) -> Int {
+  [column - 1, column + 1].count(at => vocabulary.is_letter_or_digit(cell(grid, row, at)))
 }
 
 // A box of stars or hashes has them all around.
