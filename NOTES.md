@@ -1,7 +1,7 @@
 # Notes
 
 ## Open questions about the spec
-- **Does a heading end a footnote that breaks into a sentence?** Taken as no, since "everything below it" belongs to the note. So a whole story that's set under such a note goes into it, unless that story runs on into the next column itself.
+- **Does a heading end a footnote that breaks into a sentence?** "Everything below it" belongs to the note, but real headings are to be read as before. Taken as yes for a heading in capitals with text under it, and no for any other. So a story under a heading in title case goes into the note, unless it runs on into the next column itself.
 - **Is "Ring Margaret on 01632 960123" in title case?** Taken as yes, like "Box Office on 01632 960123", so it's still a heading. It takes two words with capitals, and none in lower case but the likes of "the" and "on". So "Call us on 01632 960123" and "Tel: 01632 960123" are notices.
 
 ## Rules that must always hold
@@ -26,7 +26,7 @@
 - A sidebar is text in a box, a column at most two thirds as wide as its neighbor with no sentence running in or out, text set across a gutter, or text between two rules that interrupts a sentence. A box around a headline, around all of a page, or over 12 lines high and around most of one, is only a border.
 - Text across a gutter may be at the foot of its columns. With under two full rows below it, it needs a gap of three blanks beside it, and either a quotation mark at its start or a sentence that flows down its side.
 - A footnote is at the foot of its block or just before a heading, and starts with a mark. A number or `*` only counts if the page cites it, or it's under a rule.
-- Where a footnote breaks into a sentence that goes on in the next column or on the next page, all that's below it is part of it, down to the next footnote or the foot of its column. A number or `*` only starts the next one there if the page cites it, or it's the next in the same series. Other unmarked paragraphs below a note leave it in the text.
+- Where a footnote breaks into a sentence that goes on in the next column or on the next page, all that's below it is part of it, down to the next footnote, a heading in capitals or the foot of its column. A number or `*` only starts the next one there if the page cites it, or it's the next in the same series. Other unmarked paragraphs below a note leave it in the text.
 - A block continues the one before it, unless it finishes the sentence of a story that was interrupted on this page or the last, or a "Continued" line says otherwise. A title that's repeated over "Continued from page 1" is removed with that line. With blank rows around it and nothing beside it, that line heads all the columns below.
 - "Continued on page 3" goes in the list of removed headers and footers. A story isn't followed back to an earlier page, out of a sidebar or from "Continued overleaf", so each part is printed where it stands.
 - Stories that jump between the same two pages are paired by the words of their titles, or else in order. An ending whose start isn't on an earlier page is printed where it stands, as a story of its own, unless the page before ended in the middle of a sentence.

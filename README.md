@@ -59,7 +59,7 @@ The rules are numbered as in [NOTES.md](NOTES.md). A document goes from text to 
 ## Limits
 Columns need a channel two blanks wide, apart from the odd long line, and are read from left to right. A paragraph that ends on a full line may be joined to the next. Where there are blank rows inside paragraphs, one is still sometimes torn, or a line with many capitals is taken for a heading. The guesses suit scripts that have capitals, and "Page 3" and "Continued on page 3" are only known in English. The whole document is held in memory, at about 40 to 60 times its size.
 
-- A footnote takes in the unmarked paragraphs below it, and even a heading, only if it breaks into a sentence that goes on in the next column or on the next page. It's then printed on one line. That sentence is taken to go on if the text there starts in lower case, or if the line above the note is full or ends with a word like "the". Otherwise a note with an unmarked paragraph below it stays in the text.
+- A footnote takes in the unmarked paragraphs below it only if it breaks into a sentence that goes on in the next column or on the next page. It's then printed on one line, with any heading among them, but it stops at one in capitals that has text under it. That sentence is taken to go on if the text there starts in lower case, or if the line above the note is full or ends with a word like "the". Otherwise a note with an unmarked paragraph below it stays in the text.
 - A pull quote across a gutter needs two rows of the columns above it, and 8 places for each column beside it. At their foot it also needs a gap of three blanks at its side, and either an opening quotation mark or a sentence that flows down beside it. Justified columns now and then lose a word to it.
 - A short notice is only known by its last word or figures. An address has a dot inside it, and either two lower-case letters after that, or `@`, `://` or `www.`, so "minutes.pdf" counts. A telephone number has six or more digits, with blanks, hyphens, brackets or `+` between them, and isn't just years with days or months. A notice that ends any other way, or is in capitals or title case like "Ring Margaret on 01632 960123", may still be marked as a heading.
 - After a column or a page that ends with a broken word in capitals, any first line in capitals is taken to finish it, even a real heading. Without evidence the hyphen stays, as in `FORBID-DEN`.

@@ -1,4 +1,4 @@
-import ./helpers { each_turn, paragraphs_of, removed_from, run_together }
+import ./helpers { each_turn, paragraphs_of, removed_from, run_together, side_by_side }
 
 test "a footnote that the text cites doesn't interrupt it" {
   (citation, mark) =
@@ -181,4 +181,13 @@ test "a long footnote may run under both columns" {
   expect printed[0].ends_with("with all of the money in the reserve.")
   expect notes_in(printed)
     == ["¹ The chairman was in the room at the time, but he didn't vote. Two members were away."]
+}
+
+test "a story under a heading in capitals is no part of the note above it" {
+  note = "¹ The vote was six to two.{each("", "\n\nTwo members were away.")}"
+  left = "The council met on Monday¹ and\nagreed to spend all of the\n\n{note}\n\nSUMMER FAIR\n\nIt is in June."
+  right = "money that it has on mending\nthe bridge at Mill Lane."
+  printed = paragraphs_of(each(side_by_side(left, right, 36), "{left}\u{c}{right}"))
+  expect printed[0].contains("all of the money") and printed[1].ends_with("# SUMMER FAIR")
+  expect printed[2] == "It is in June." and notes_in(printed) == [run_together(note)]
 }

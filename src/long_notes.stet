@@ -1,5 +1,6 @@
 // Splits off the footnotes that break into a sentence. That sentence goes on in the next column or
-// overleaf, so all that's below them is theirs, even paragraphs that have no mark.
+// overleaf, so all that's below them is theirs, even paragraphs that have no mark, unless another
+// story starts there.
 import ./block { Block }
 import ./broken_capitals
 import ./drawing { Rule }
@@ -32,18 +33,39 @@ pub fn separate(
       none
     }
 
-    if start is some(first) {
-      if first > 0 { separated.push(block.part(0, first, :body)) }
-      separated.append(footnotes.split_notes(block, first, (note, at) => {
-        footnotes.starts_note(block, at, cited)
-          and is_next_note(block.lines[note], block.lines[at], cited)
-      }))
-    } else {
+    first = start else {
       separated.push(block)
+      continue
     }
+
+    end = next_story(block, first) else block.lines.size
+    notes = block.part(first, end, :footnote)
+    if first > 0 { separated.push(block.part(0, first, :body)) }
+    separated.append(footnotes.split_notes(notes, 0, (note, at) => {
+      footnotes.starts_note(notes, at, cited)
+        and is_next_note(notes.lines[note], notes.lines[at], cited)
+    }))
+
+    if end < block.lines.size { separated.push(block.part(end, block.lines.size, :body)) }
   }
 
   separated
+}
+
+// The first heading in capitals below line `first` that has text under it. Any other kind of
+// heading could be a line of a note.
+fn next_story(block: Block, first: Int) -> Int? {
+  for at in first + 1..block.lines.size {
+    if block.has_blank_before(at)
+        and headings.is_capitals(block.lines[at])
+        and 0
+          < headings.heading_size(block.lines[at..], block.column.right)
+          < block.lines.size - at {
+      return at
+    }
+  }
+
+  none
 }
 
 // The line of block `index` at which the footnotes begin, if they break into a sentence.
