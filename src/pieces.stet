@@ -49,8 +49,6 @@ proof fn split_at_gap(a: [Int], gap: Int, b: [Int], gaps: Gaps) {
   if a.find_where(c => is_gap(c, gaps)) is some(at) {
     prove all.find_where(c => is_gap(c, gaps)) == at
     split_at_gap(a[at + 1..], gap, b, gaps)
-  } else {
-    prove all[a.size + 1..] == b and all[..a.size] == a
   }
 }
 
@@ -97,7 +95,6 @@ pub proof fn around_line_ends(text: [u8], at: Int, end: Int) {
   claim of_text(text) == of_text(text[..at]) + of_text(text[end..])
 
   around_ascii(text, at)
-  empty_has_none(:blanks_and_strokes)
   if at + 1 < end { around_line_ends(text[at + 1..], 0, end - at - 1) }
 }
 
