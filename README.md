@@ -54,7 +54,8 @@ The rules are numbered as in [NOTES.md](NOTES.md). A document goes from text to 
 
 **Only tested**
 - The printed map (rule 6), and the command that joins the stages up. A proofreader that shares no code with the program holds the reports on generated and damaged documents against their sources. It checks that no letter, figure, stop or symbol is lost or added, that each block is listed and sketched once, and that what the map shows in a block is printed in order, under that number. It lets the characters of drawn lines go missing, so generated tables check that stars and dashes don't.
-- All the decisions about layout (rules 4 and 5), which are guesses from spacing, capitals and punctuation. They're tested on hand-made pages, on 3,000 pages from `pr`, and on some 670 typeset newsletters, most with boxed sidebars, footnotes, "Continued" lines, wandering edges or spaced lines. In a trial of 4,000 new ones with the first four of those, 8 had a story torn or out of order. The map shows what was decided.
+- Where lines end. Generated files with mixed line ends have to give the same pages as with LF.
+- All the decisions about layout (rules 4 and 5), which are guesses from spacing, capitals and punctuation. They're tested on hand-made pages, on long footnotes, pull quotes, notices and broken words in many settings, on 3,000 pages from `pr`, and on some 670 typeset newsletters, most with boxed sidebars, footnotes, "Continued" lines, wandering edges or spaced lines. In a trial of 4,000 new ones with the first four of those, 8 had a story torn or out of order. The map shows what was decided.
 
 ## Limits
 Columns need a channel two blanks wide, apart from the odd long line, and are read from left to right. A paragraph that ends on a full line may be joined to the next. Where there are blank rows inside paragraphs, one is still sometimes torn, or a line with many capitals is taken for a heading. The guesses suit scripts that have capitals, and "Page 3" and "Continued on page 3" are only known in English. The whole document is held in memory, at about 40 to 60 times its size.
