@@ -1,16 +1,15 @@
 # Notes
 
-## Open questions about the spec
-- **Does a heading end a footnote that breaks into a sentence?** "Everything below it" belongs to the note, but real headings are to be read as before. Taken as yes for a heading in capitals with text under it, and no for any other. So a story under a heading in title case goes into the note, unless it runs on into the next column itself.
-- **Is "Ring Margaret on 01632 960123" in title case?** Taken as yes, like "Box Office on 01632 960123", so it's still a heading. It takes two words with capitals, and none in lower case but the likes of "the" and "on". So "Call us on 01632 960123" and "Tel: 01632 960123" are notices.
-
 ## Rules that must always hold
 1. None of my words is lost or doubled: each is once in the text, or once in the list of removed headers and footers.
 2. The lines of a block come out in the order that they had.
 3. A hyphen at the end of a line is removed only if the joined word is elsewhere in my document, or in my word list. Nothing else about a word changes.
 4. Columns are read one after another, never across, and ordinary text isn't torn into columns.
 5. A paragraph that runs over a column or a page comes out whole, with no header, sidebar or footnote inside it.
-6. The map shows every block once, under the number that the text uses.
+6. The map shows every block once, with the number, the role and the link that the text really uses.
+7. Corrections never renumber a block. A block changes role only by `is`, and loses lines only by `splits`, and the story blocks that a correction doesn't move keep their order.
+
+Rules 1, 2, 3 and 6 hold whatever I correct. For rules 4 and 5, my corrections have the last word on what a block is and which block comes next.
 
 ## Other rules
 - A line ends with an LF or a bare CR, and any CRs just before an LF are one line end with it. The map, `--page-lines` and error messages all count lines that way.
@@ -27,6 +26,7 @@
 - Text across a gutter may be at the foot of its columns. With under two full rows below it, it needs a gap of three blanks beside it, and either a quotation mark at its start or a sentence that flows down its side.
 - A footnote is at the foot of its block or just before a heading, and starts with a mark. A number or `*` only counts if the page cites it, or it's under a rule.
 - Where a footnote breaks into a sentence that goes on in the next column or on the next page, all that's below it is part of it, down to the next footnote, a heading in capitals or the foot of its column. A number or `*` only starts the next one there if the page cites it, or it's the next in the same series. Other unmarked paragraphs below a note leave it in the text.
+- A heading only ends such a footnote if it's in capitals and has text under it. So a story under a heading in title case goes into the note, unless it runs on into the next column itself.
 - A block continues the one before it, unless it finishes the sentence of a story that was interrupted on this page or the last, or a "Continued" line says otherwise. A title that's repeated over "Continued from page 1" is removed with that line. With blank rows around it and nothing beside it, that line heads all the columns below.
 - "Continued on page 3" goes in the list of removed headers and footers. A story isn't followed back to an earlier page, out of a sidebar or from "Continued overleaf", so each part is printed where it stands.
 - Stories that jump between the same two pages are paired by the words of their titles, or else in order. An ending whose start isn't on an earlier page is printed where it stands, as a story of its own, unless the page before ended in the middle of a sentence.
@@ -35,7 +35,18 @@
 - A column's left edge may wander by a place. So one place only counts as an indent if two or more lines of a story have it, and none is in the middle of a sentence. Where the edge wanders to both sides, an indent takes three.
 - A line in capitals at the foot of a column heads the next column, unless that has its own heading. At the foot of a page it's a paragraph by itself.
 - One or two lines that end with a web address, an e-mail address or a telephone number are an ordinary paragraph, unless the words before that are in capitals or title case. README.md says what those look like. Such a notice still parts the columns above it from those below, and a sentence can go on past it.
+- Title case there takes two words with capitals, and none in lower case but the likes of "the" and "on". So "Ring Margaret on 01632 960123" is a heading, like "Box Office on 01632 960123", while "Call us on 01632 960123" and "Tel: 01632 960123" are notices.
 - Where a column or a page ends with a word in capitals that's broken by a hyphen, and the next starts with a line in capitals, that line finishes the word and is no heading. That holds past footnotes, headers and "Continued" lines. The hyphen follows rule 3.
 - A headline of three or more words may have gaps of two or three blanks. A wider gap over a gutter parts two headings.
 - Each list item and table row is a paragraph. A table of short entries is read across.
 - Where blocks are too close for their numbers to fit in a page's sketch, the later numbers move to the right.
+
+### Corrections
+- `--fixes FILE` has one correction on each line. They're applied in order to the finished reading, and only paragraphs and hyphens, with their evidence, are worked out again. Sidebars, footnotes and removed passages are printed by their first blocks' numbers.
+- `is` with a new role makes a block a passage by itself. Within the stories it stays put, and divides its passage. Otherwise its old passage closes up. If it enters the stories, a heading goes straight after the nearest story block before it in the map's list, and body after that block's passage, or first if there's none.
+- `continues` moves a block and the rest of its passage to straight after another of the same role. What continued that one becomes the next passage. `continues nothing` only divides.
+- `follows` moves a story block and the rest of its passage to after another's whole passage, or with `nothing` to the start. A subheading takes everything up to the next heading, and a headline up to the next headline.
+- `splits at line N` gives a block's lines from N on the page's next unused number, so the new block is last in that page's list. Line N may be blank. The parts are set as one block for as long as one comes straight after the other, so a split alone changes only the map.
+- Blank rows around a block that's taken out of a passage don't end a paragraph, just as those around a boxed sidebar don't.
+- The first correction that can't be read or carried out stops the run with exit 2, no output, and its file, line and reason. A block can't continue or follow itself, or any block that would move with it.
+- A correction's words are in lower case, with any blanks around them. A comment may be indented, but can't come after a correction. The file's lines end as a document's do.
