@@ -19,6 +19,9 @@ pub table Role | section: Section | is_one_paragraph: Bool {
   footer       | :removed         | true
 }
 
+// The stories are the headlines, the subheadings and the body.
+pub fn Role.is_story(self) -> Bool { @section is :prose }
+
 // Where the lines of two columns aren't level, extraction leaves blank rows inside their sentences.
 // `loose` text has some of those, and `double` text has a blank row after every line.
 pub type Spacing = close | loose | double
@@ -135,5 +138,8 @@ pub fn Label.text(self) -> Text {
 
   "{@page}.{@number}"
 }
+
+// The map lists blocks in this order.
+pub fn Label.rank(self) -> (Int, Int) { (@page, @number) }
 
 pub data Labeled { label: Label, block: Block }

@@ -1,6 +1,7 @@
 // The command: reads the files that it's given, and prints the report.
 import cli
 import io
+import ./corrections { Refusal }
 import ./reading
 import ./report
 import ./source
@@ -9,16 +10,25 @@ import ./source
 data Options {
   file: cli.FileOrDash?,
   words: List<cli.File>,           // a list of words that may be mended, one on each line
+  fixes: cli.File?,                // corrections by the map's numbers, one on each line
   only: report.Part?,              // print just this part of the report
   page_lines: source.PageLength?,  // start a new page every N lines, as well as at form feeds
 }
 
-Options is cli.Cli { file as "FILE", words as "-w --words FILE", only as "--only" }
+Options is cli.Cli {
+  file as "FILE", words as "-w --words FILE", fixes as "--fixes FILE", only as "--only"
+}
 
 type NotUtf8 { name: Text, line_number: Int }
 
 NotUtf8 is Shown {
   fn text(self) -> LogLine { "{@name}: line {@line_number} isn't UTF-8" }
+}
+
+type BadFix { name: Text, refusal: Refusal }
+
+BadFix is Shown {
+  fn text(self) -> LogLine { "{@name}: line {@refusal.line_number}: {@refusal.problem}" }
 }
 
 // Reads standard input if there's no path.
@@ -34,7 +44,11 @@ fn run(options: Options) -> Text {
   text = read_text(options.file?.path(), options.file?.text() else "-")
   pages = source.read_pages(text, options.page_lines)
   word_list = options.words.map(file => read_text(file.path(), file.text())).join("\n")
-  restored = reading.restore(pages, word_list)
+  fixes = if options.fixes is some(file) { read_text(file.path(), file.text()) } else { "" }
+  restored = reading.restore(pages, word_list, fixes) catch refusal {
+    fail BadFix { name: options.fixes?.text() else panic("a file has the fixes"), refusal }
+  }
+
   if options.only is some(part) { report.part(restored, part) } else { report.whole(restored) }
 }
 

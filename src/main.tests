@@ -94,3 +94,82 @@ test "every count of lines goes by the same line ends" with scenarios {
     expect run_command("latin").stderr == "unpick: \"latin\": line 3 isn't UTF-8\n"
   })
 }
+
+fn run_fixed(input: Str, fixes: Str, options: Str = "") -> CommandResult {
+  write_file("fixes.txt", fixes)
+  run_command("--fixes fixes.txt {options}", input: input)
+}
+
+fn refused(reason: Str) -> CommandResult {
+  CommandResult { exit_code: 2, stderr: "unpick: \"fixes.txt\": {reason}\n" }
+}
+
+test "a file with no corrections changes nothing" with scenarios {
+  with_tool(() => {
+    input = gazette.utf8_lossy()
+    expect run_fixed(input, each("", "\n# Nothing yet\n")) == run_command("", input: input)
+  })
+}
+
+test "corrections that can't be read are refused as a word list is" with scenarios {
+  with_tool(() => {
+    write_file("latin", concat(["# fine\n# caf", [0xe9]]))
+    name = each("missing", "latin")
+    expect run_command("in --fixes {name}") == run_command("in --words {name}")
+    expect run_command("in --fixes {name}").exit_code == 2
+  })
+}
+
+test "a refusal gives the file, the line and the reason" with scenarios {
+  with_tool(() => {
+    expect run_fixed("Hi.", "\n1.2 is body") == refused("line 2: the map has no block 1.2")
+    expect run_fixed("Hi.", "1.1 is caption") == refused(
+      "line 1: \"caption\" isn't a role: use headline, subheading, body, sidebar, footnote, jump, header or footer"
+    )
+    expect run_fixed("Hi.", "Hi.").stderr.contains("line 1: expected a correction like")
+  })
+}
+
+test "chapter titles that were taken for headers become headlines" with scenarios {
+  input = """
+    Chapter 1
+
+    The mill was built in 1790, and it ground corn for the whole
+    valley.
+    \u{c}Chapter 2
+
+    The flood of 1912 took away the wheel and most of the lower
+    floor.
+
+    """
+
+  fixes = "1.1 is headline\n2.1 is headline\n"
+  stdout = """
+    # Chapter 1
+
+    The mill was built in 1790, and it ground corn for the whole valley.
+
+    # Chapter 2
+
+    The flood of 1912 took away the wheel and most of the lower floor.
+
+    ==== Map ====
+
+    Page 1
+      [1.]
+      [2...........................]
+
+      1.1  headline  lines 1-1  columns 1-9
+      1.2  body      lines 3-4  columns 1-60
+
+    Page 2
+      [1.]
+      [2..........................]
+
+      2.1  headline  lines 1-1  columns 1-9
+      2.2  body      lines 3-4  columns 1-59
+
+    """
+
+  with_tool(() => { expect run_fixed(input, fixes) == CommandResult { stdout } })
+}

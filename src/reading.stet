@@ -1,5 +1,6 @@
 // Puts a document's words in the order in which they're read.
 import unicode
+import ./arrangement { Arrangement }
 import ./audit
 import ./block { Block, Label, Labeled, Role }
 import ./broken_capitals { Tracker }
@@ -31,27 +32,40 @@ pub data Reading {
   vocabulary: Vocabulary,
 }
 
-// `word_list` has the words that the user vouches for, with blanks between them.
-pub fn restore(pages: [Page], word_list: Str = "") -> Reading {
+// `word_list` has the words that the user vouches for, with blanks between them, and `fixes` has
+// the user's corrections, one on each line.
+pub fn restore(pages: [Page], word_list: Str = "", fixes: Str = "") -> Reading {
+  claim if fixes.is_empty() { succeeds }
+
   // The passages have each of the source's words exactly once, and keep each block in order.
-  claim promises.has_each_word_once(pages, result.passages)
-  claim promises.keeps_order(result.blocks, result.passages)
+  claim if succeeds { promises.has_each_word_once(pages, result.passages) }
+  claim if succeeds { promises.keeps_order(result.blocks, result.passages) }
 
   // The evidence for mending is just the word list and the words that aren't broken.
-  claim every known: Text {
-    result.vocabulary.words.has(known)
-      == spelling_rules.is_vouched_for(known, result.passages, word_list)
+  claim if succeeds {
+    every known: Text {
+      result.vocabulary.words.has(known)
+        == spelling_rules.is_vouched_for(known, result.passages, word_list)
+    }
   }
 
-  var blocks = labeled_blocks(pages)
-  links = jumps.links(blocks)
-  jumps.mark_titles(edit blocks, links)
-  passages = flow.threads(blocks, links).map(thread => passage_of(blocks, thread))
+  var arranged = guess(pages)
+  arranged.correct(fixes)
+  passages = arranged.threads().map(thread => passage_of(arranged.blocks, thread))
+  blocks = take arranged.blocks
   if not audit.has_every_word_once(pages, passages) { panic("a word was lost or doubled") }
   if not audit.keeps_blocks_in_order(blocks, passages) { panic("a block was scrambled") }
 
   vocabulary = gather_vocabulary(passages, word_list)
   Reading { page_count: pages.size, blocks, passages, vocabulary }
+}
+
+fn guess(pages: [Page]) -> Arrangement {
+  var blocks = labeled_blocks(pages)
+  links = jumps.links(blocks)
+  jumps.mark_titles(edit blocks, links)
+  threads = flow.threads(blocks, links)
+  Arrangement(blocks, threads)
 }
 
 // A page that's been divided along its channels, but not yet at its footnotes and headings.

@@ -1,0 +1,96 @@
+// The order in which a document's blocks are read, as the user's corrections change it.
+import ./block { Label, Labeled, Role }
+import ./corrections { Correction, Problem, Refusal }
+import ./source
+
+// A block is known by its index, which never changes. Its place is where that is in `order`.
+pub data Arrangement {
+  blocks: List<Labeled>,
+  order: List<Int>,       // A passage that's not in the stories may be anywhere in this.
+  is_joined: List<Bool>,  // for each block, whether it continues the one in the place before
+}
+
+// `threads` has every block's index, as `flow.threads` gives them.
+pub fn Arrangement.new(take blocks: List<Labeled>, threads: [List<Int>]) -> Arrangement {
+  var is_joined = List.filled(blocks.size, true)
+  for thread in threads { is_joined[thread[0]] = false }
+  Arrangement { blocks, order: threads.flatten(), is_joined }
+}
+
+// The stories in their order, and then the other passages by their first blocks' numbers.
+pub fn Arrangement.threads(self) -> List<List<Int>> {
+  var stories = List<List<Int>>(), others = List<List<Int>>()
+  for at, index in @order {
+    if @is_joined[index] { continue }
+    edit threads = if @role(index).is_story() { stories } else { others }
+    threads.push(@order[at..@passage_end(at)])
+  }
+
+  stories + others.sorted_by(thread => @blocks[thread[0]].label.rank())
+}
+
+// `fixes` has a correction on each line.
+pub fn Arrangement.correct(edit self, fixes: Str) {
+  for at, line in source.rows_of(fixes) {
+    {
+      if corrections.parse(line) is some(correction) { @apply(correction) }
+    } catch problem {
+      fail Refusal { line_number: at + 1, problem }
+    }
+  }
+}
+
+fn Arrangement.apply(edit self, correction: Correction) {
+  index = @index_of(correction.label)
+  match correction.change {
+    :becomes(role) => @set_role(index, role)
+  }
+}
+
+fn Arrangement.set_role(edit self, index: Int, role: Role) {
+  if role == @role(index) { return }
+
+  at = @place_of(index)
+  stays = @role(index).is_story() and role.is_story()
+  if stays or not @is_joined[index] { @divide_before(at + 1) }
+  if not stays {
+    @order.remove(at)
+    to = if role.is_story() { @entrance(@blocks[index].label, role) } else { @order.size }
+    @divide_before(to)
+    @order.insert(to, index)
+  }
+
+  @is_joined[index] = false
+  @blocks[index].block.role = role
+}
+
+// The place for a block that enters the stories.
+fn Arrangement.entrance(self, label: Label, role: Role) -> Int {
+  nearest = @order
+      .filter(index => @role(index).is_story() and @blocks[index].label.rank() < label.rank())
+      .max_by(index => @blocks[index].label.rank())
+    else return 0
+
+  if role is :body { @passage_end(@place_of(nearest)) } else { @place_of(nearest) + 1 }
+}
+
+fn Arrangement.divide_before(edit self, at: Int) {
+  if at < @order.size { @is_joined[@order[at]] = false }
+}
+
+// The place after the last block of the passage that's at place `at`.
+fn Arrangement.passage_end(self, at: Int) -> Int {
+  var end = at + 1
+  while end < @order.size and @is_joined[@order[end]] { end += 1 }
+  end
+}
+
+fn Arrangement.role(self, index: Int) -> Role { @blocks[index].block.role }
+
+fn Arrangement.index_of(self, label: Label) -> Int {
+  @blocks.find_where(entry => entry.label == label) else fail Problem.unknown_block(label)
+}
+
+fn Arrangement.place_of(self, index: Int) -> Int {
+  @order.find(index) else panic("each block has a place")
+}

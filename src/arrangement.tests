@@ -1,0 +1,75 @@
+import ./reading
+import ./report
+
+const two_stories = """
+  SPORT
+
+  The first team won all of       Bowls
+  its games in April, and is
+  now top of the league.          The green opens in May, and
+                                  new members are welcome.
+
+  NEWS FROM THE COUNCIL AND FROM ITS COMMITTEES
+
+  The council met on Monday and   Bins will be emptied a day
+  voted to mend the old bridge.   late in the week of Easter.
+  """
+
+const gazette: [u8] = embed "../example/gazette.txt"
+
+// The passages in their order, each as its blocks' numbers.
+fn outline(document: Str, fixes: Str) -> Text {
+  passages = reading.restore(source.read_pages(document), fixes: fixes).passages
+  passages.map(passage => passage.labels.map(label => label.text()).join("+")).join(" ")
+}
+
+// The same for the example newsletter, without the headers and footers that it starts with.
+fn gazette_outline(fixes: Str) -> Text {
+  passages = outline(gazette.utf8_lossy(), fixes)
+  passages.words().filter(passage => passage is not "1.1" | "1.7" | "2.1" | "2.7").join(" ")
+}
+
+fn text_of(document: Str, fixes: Str) -> Text {
+  report.part(reading.restore(source.read_pages(document), fixes: fixes), :text)
+}
+
+expect outline(two_stories, "") == "1.1 1.2 1.3 1.4 1.5 1.6+1.7"
+expect gazette_outline("") == "1.2 1.3+1.5+2.2+2.3 2.4 2.5+2.6 1.4 1.6"
+
+test "the role that a block already has changes nothing" {
+  expect gazette_outline("1.5 is body\n1.6 is sidebar") == gazette_outline("")
+}
+
+test "a block that stays in the stories divides its passage" {
+  expect gazette_outline("1.5 is subheading") == "1.2 1.3 1.5 2.2+2.3 2.4 2.5+2.6 1.4 1.6"
+  expect gazette_outline("2.4 is body") == gazette_outline("")
+}
+
+test "a passage closes over a block that leaves it, which is printed by its number" {
+  expect gazette_outline("1.5 is sidebar") == "1.2 1.3+2.2+2.3 2.4 2.5+2.6 1.4 1.5 1.6"
+  expect gazette_outline("1.3 is sidebar") == "1.2 1.5+2.2+2.3 2.4 2.5+2.6 1.3 1.4 1.6"
+  expect gazette_outline("2.4 is jump") == "1.2 1.3+1.5+2.2+2.3 2.5+2.6 1.4 1.6 2.4"
+}
+
+test "a heading enters after the nearest story block, and body after that one's passage" {
+  expect gazette_outline("1.6 is subheading") == "1.2 1.3+1.5 1.6 2.2+2.3 2.4 2.5+2.6 1.4"
+  expect gazette_outline("1.6 is body") == "1.2 1.3+1.5+2.2+2.3 1.6 2.4 2.5+2.6 1.4"
+  expect outline(gazette.utf8_lossy(), "2.1 is headline").starts_with("1.2 1.3+1.5 2.1 2.2+2.3")
+  expect outline(gazette.utf8_lossy(), "1.1 is body").starts_with("1.1 1.2 1.3+")
+}
+
+test "a word that's no longer broken off is mended only on evidence" {
+  document = "The plans go to the commit-\n\u{c}Spring\n\u{c}tee in May.\n\nThe committee meets."
+  expect text_of(document, "2.1 is header").starts_with("The plans go to the committee in May.")
+  expect text_of(document.replace("committee", "council"), "2.1 is header")
+    .starts_with("The plans go to the commit-tee in May.")
+}
+
+test "the first line that can't be carried out is the one that's refused" {
+  ending = each("\n", "\r\n", "\r")
+  fixes = ["\u{feff}# Fixes", "", "1.1 is body", "1.8 is body", "what?"].join(ending)
+  expect outline(two_stories, fixes) fails Refusal {
+    line_number: 4,
+    problem: :unknown_block(Label { page: 1, number: 8 }),
+  }
+}

@@ -1,0 +1,44 @@
+// Reads the user's corrections, and says why one can't be carried out.
+import unicode
+import ./block { Label, Role }
+
+pub data Correction { label: Label, change: Change }
+
+pub type Change = becomes(Role)
+
+pub type Problem = unreadable | unknown_role(Text) | unknown_block(Label)
+
+Problem is Shown {
+  fn text(self) -> LogLine {
+    match self {
+      :unreadable => "expected a correction like \"1.7 is sidebar\""
+      :unknown_role(name) => "{name} isn't a role: use headline, subheading, body, sidebar, footnote, jump, header or footer"
+      :unknown_block(label) => "the map has no block {label.text()}"
+    }
+  }
+}
+
+// A line of the file of corrections that stops the run.
+pub data Refusal { line_number: Int, problem: Problem }
+
+// A blank line or a comment has no correction.
+pub fn parse(line: Str) -> Correction? {
+  words = unicode.words(line)
+  first = try words.first()
+  if first.starts_with("#") { return none }
+
+  label = parse_label(first)
+  change: Change = match words[1..] {
+    ["is", name] => :becomes(Role.from_name(name) else fail Problem.unknown_role(name))
+    else => fail Problem.unreadable
+  }
+
+  Correction { label, change }
+}
+
+fn parse_label(word: Str) -> Label {
+  (page, some(number)) = word.cut('.') else fail Problem.unreadable
+  Label { page: parse_number(page), number: parse_number(number) }
+}
+
+fn parse_number(word: Str) -> Int { word.parse_digits(10) else fail Problem.unreadable }
