@@ -44,6 +44,8 @@ fn Arrangement.apply(edit self, correction: Correction) {
   index = @index_of(correction.label)
   match correction.change {
     :becomes(role) => @set_role(index, role)
+    :continues(none) => @is_joined[index] = false
+    :continues(some(other)) => @join(index, @index_of(other))
   }
 }
 
@@ -54,10 +56,9 @@ fn Arrangement.set_role(edit self, index: Int, role: Role) {
   stays = @role(index).is_story() and role.is_story()
   if stays or not @is_joined[index] { @divide_before(at + 1) }
   if not stays {
-    @order.remove(at)
     to = if role.is_story() { @entrance(@blocks[index].label, role) } else { @order.size }
     @divide_before(to)
-    @order.insert(to, index)
+    @move(at, at + 1, to)
   }
 
   @is_joined[index] = false
@@ -72,6 +73,32 @@ fn Arrangement.entrance(self, label: Label, role: Role) -> Int {
     else return 0
 
   if role is :body { @passage_end(@place_of(nearest)) } else { @place_of(nearest) + 1 }
+}
+
+fn Arrangement.join(edit self, index: Int, other: Int) {
+  if @role(index) != @role(other) { fail Problem.different_roles(@role(index), @role(other)) }
+
+  first = @place_of(index)
+  end = @passage_end(first)
+  @refuse_if_among(other, first, end)
+  @divide_before(@place_of(other) + 1)
+  @move(first, end, @place_of(other) + 1)
+  @is_joined[index] = true
+}
+
+fn Arrangement.refuse_if_among(self, index: Int, first: Int, end: Int) {
+  if first <= @place_of(index) < end { fail Problem.moves_too(@blocks[index].label) }
+}
+
+// Moves the blocks in places `first..end` to just before the one that's now in place `to`.
+fn Arrangement.move(edit self, first: Int, end: Int, to: Int) {
+  require 0 <= first < end <= @order.size, 0 <= to <= first or end <= to <= @order.size
+
+  @order = if to <= first {
+    @order[..to] + @order[first..end] + @order[to..first] + @order[end..]
+  } else {
+    @order[..first] + @order[end..to] + @order[first..end] + @order[to..]
+  }
 }
 
 fn Arrangement.divide_before(edit self, at: Int) {

@@ -73,3 +73,44 @@ test "the first line that can't be carried out is the one that's refused" {
     problem: :unknown_block(Label { page: 1, number: 8 }),
   }
 }
+
+// Why the example newsletter can't be corrected so, or none.
+fn problem_with(fixes: Str) -> Problem? {
+  _ = gazette_outline(fixes) catch refusal { return refusal.problem }
+  none
+}
+
+test "a block takes the rest of its passage, and what it displaces comes next" {
+  expect gazette_outline("2.5 continues 1.5") == "1.2 1.3+1.5+2.5+2.6 2.2+2.3 2.4 1.4 1.6"
+  expect gazette_outline("2.2 continues 2.5") == "1.2 1.3+1.5 2.4 2.5+2.2+2.3 2.6 1.4 1.6"
+  expect gazette_outline("2.3 continues 1.3") == "1.2 1.3+2.3 1.5+2.2 2.4 2.5+2.6 1.4 1.6"
+  expect gazette_outline("2.2 continues 1.5") == gazette_outline("")
+}
+
+test "continuing nothing only divides" {
+  expect gazette_outline("2.2 continues nothing") == "1.2 1.3+1.5 2.2+2.3 2.4 2.5+2.6 1.4 1.6"
+  expect gazette_outline("2.5 continues nothing") == gazette_outline("")
+}
+
+test "passages outside the stories can be joined, and are printed by their first blocks" {
+  document = gazette.utf8_lossy()
+  expect outline(document, "1.1 continues 2.1").ends_with(" 1.4 1.6 1.7 2.1+1.1 2.7")
+  expect text_of(document, "1.4 is sidebar\n1.4 continues 1.6").ends_with(
+    "[1.6] DIARY\n\n5 April: Hall opens\n\n1 June: Summer fair\n\n¹ The roof alone took a year.\n"
+  )
+}
+
+test "a block can't continue one of another role, or one that would move with it" {
+  expect problem_with("1.5 continues 1.6") == :different_roles(:body, :sidebar)
+  expect problem_with("1.1 continues 1.7") == :different_roles(:header, :footer)
+  expect problem_with("1.5 continues 1.5") == :moves_too(Label { page: 1, number: 5 })
+  expect problem_with("1.5 continues 2.3") == :moves_too(Label { page: 2, number: 3 })
+  expect problem_with("1.5 continues 3.1") == :unknown_block(Label { page: 3, number: 1 })
+}
+
+test "the end of a word is no evidence once it's joined to its start" {
+  document = "It was a re-\ncover, not a pre-\n\u{c}NEWS\n\nAll is well.\n\u{c}recover of any kind."
+  expect text_of(document, "3.1 continues nothing").starts_with("It was a recover, not a pre-\n")
+  expect text_of(document, "3.1 continues nothing\n3.1 continues 1.1")
+    .starts_with("It was a re-cover, not a pre-recover of any kind.")
+}

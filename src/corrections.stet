@@ -4,9 +4,15 @@ import ./block { Label, Role }
 
 pub data Correction { label: Label, change: Change }
 
-pub type Change = becomes(Role)
+// A block may continue nothing.
+pub type Change = becomes(Role) | continues(Label?)
 
-pub type Problem = unreadable | unknown_role(Text) | unknown_block(Label)
+pub type Problem =
+  | unreadable
+  | unknown_role(Text)
+  | unknown_block(Label)
+  | different_roles(Role, Role)
+  | moves_too(Label)
 
 Problem is Shown {
   fn text(self) -> LogLine {
@@ -14,6 +20,8 @@ Problem is Shown {
       :unreadable => "expected a correction like \"1.7 is sidebar\""
       :unknown_role(name) => "{name} isn't a role: use headline, subheading, body, sidebar, footnote, jump, header or footer"
       :unknown_block(label) => "the map has no block {label.text()}"
+      :different_roles(role, other) => "a {role.name} block can't continue a {other.name} block"
+      :moves_too(label) => "block {label.text()} would itself be moved"
     }
   }
 }
@@ -30,10 +38,15 @@ pub fn parse(line: Str) -> Correction? {
   label = parse_label(first)
   change: Change = match words[1..] {
     ["is", name] => :becomes(Role.from_name(name) else fail Problem.unknown_role(name))
+    ["continues", other] => :continues(parse_target(other))
     else => fail Problem.unreadable
   }
 
   Correction { label, change }
+}
+
+fn parse_target(word: Str) -> Label? {
+  if word == "nothing" { none } else { parse_label(word) }
 }
 
 fn parse_label(word: Str) -> Label {

@@ -20,3 +20,7 @@ test "a block's number is two whole numbers with a dot between them" {
   number = each("7", "1.", ".7", "1.7.1", "1,7", "-1.7", "1.+7", "[1.7]", "1.{"9".repeat(30)}")
   expect parse("{number} is body") fails :unreadable
 }
+
+expect parse("2.2 continues 1.7")?.change == :continues(block_1_7)
+expect parse("2.2 continues nothing")?.change == :continues(none)
+expect parse("2.2 continues {each("", "it", "1.7 1.8")}") fails :unreadable

@@ -173,3 +173,47 @@ test "chapter titles that were taken for headers become headlines" with scenario
 
   with_tool(() => { expect run_fixed(input, fixes) == CommandResult { stdout } })
 }
+
+const hall_floor = """
+  and so the hall will be shut for the whole of August while the
+  floor is laid.
+
+  SUMMER FAIR
+
+  The fair is on the first Saturday in June, and it opens at ten
+  on the green.
+  \u{c}NEW FLOOR FOR THE HALL
+
+  The trustees have found dry rot under the stage. They say that
+  the work cannot wait for another year,
+
+  """
+
+const sport_and_news = """
+  SPORT
+
+  The first team won all of       Bowls
+  its games in April, and is
+  now top of the league.          The green opens in May, and
+                                  new members are welcome.
+
+  NEWS FROM THE COUNCIL AND FROM ITS COMMITTEES
+
+  The council met on Monday and   Bins will be emptied a day
+  voted to mend the old bridge.   late in the week of Easter.
+
+  """
+
+test "a circle is refused" with scenarios {
+  with_tool(() => {
+    fixes = "# These two make a circle.\n1.1 continues 2.2\n2.2 continues 1.1\n"
+    expect run_fixed(hall_floor, fixes) == refused("line 3: block 1.1 would itself be moved")
+  })
+}
+
+test "body can't continue a subheading" with scenarios {
+  with_tool(() => {
+    expect run_fixed(sport_and_news, "1.4 continues 1.3\n")
+      == refused("line 1: a body block can't continue a subheading block")
+  })
+}
