@@ -46,6 +46,8 @@ fn Arrangement.apply(edit self, correction: Correction) {
     :becomes(role) => @set_role(index, role)
     :continues(none) => @is_joined[index] = false
     :continues(some(other)) => @join(index, @index_of(other))
+    :follows(none) => @put_after(index, none)
+    :follows(some(other)) => @put_after(index, @index_of(other))
   }
 }
 
@@ -84,6 +86,38 @@ fn Arrangement.join(edit self, index: Int, other: Int) {
   @divide_before(@place_of(other) + 1)
   @move(first, end, @place_of(other) + 1)
   @is_joined[index] = true
+}
+
+// With no `other`, the block goes to the very start.
+fn Arrangement.put_after(edit self, index: Int, other: Int?) {
+  @refuse_unless_story(index)
+  first = @place_of(index)
+  var end = @passage_end(first), to = 0
+  while end < @order.size and heads(@role(index), @role(@order[end])) { end = @passage_end(end) }
+
+  @is_joined[index] = false
+  if other is some(leader) {
+    @refuse_unless_story(leader)
+    @refuse_if_among(leader, first, end)
+    to = @passage_end(@place_of(leader))
+  }
+
+  @move(first, end, to)
+}
+
+// Whether a block that's moved takes along the later passages of a role.
+fn heads(role: Role, later: Role) -> Bool {
+  match role {
+    :headline => later is not :headline
+    :subheading => later is not :headline | :subheading
+    else => false
+  }
+}
+
+fn Arrangement.refuse_unless_story(self, index: Int) {
+  if not @role(index).is_story() {
+    fail Problem.not_in_stories(@blocks[index].label, @role(index))
+  }
 }
 
 fn Arrangement.refuse_if_among(self, index: Int, first: Int, end: Int) {

@@ -114,3 +114,29 @@ test "the end of a word is no evidence once it's joined to its start" {
   expect text_of(document, "3.1 continues nothing\n3.1 continues 1.1")
     .starts_with("It was a re-cover, not a pre-recover of any kind.")
 }
+
+test "body takes the rest of its passage to after another's whole passage" {
+  expect gazette_outline("2.2 follows 2.5") == "1.2 1.3+1.5 2.4 2.5+2.6 2.2+2.3 1.4 1.6"
+  expect gazette_outline("2.6 follows 1.3") == "1.2 1.3+1.5+2.2+2.3 2.6 2.4 2.5 1.4 1.6"
+  expect gazette_outline("2.2 follows 1.3") == gazette_outline("2.2 continues nothing")
+  expect gazette_outline("2.3 follows nothing") == "2.3 1.2 1.3+1.5+2.2 2.4 2.5+2.6 1.4 1.6"
+}
+
+test "a subheading takes all up to the next heading, and a headline up to the next headline" {
+  expect outline(two_stories, "1.3 follows nothing") == "1.3 1.4 1.1 1.2 1.5 1.6+1.7"
+  expect outline(two_stories, "1.1 follows 1.6") == "1.5 1.6+1.7 1.1 1.2 1.3 1.4"
+  expect outline(two_stories, "1.1 is subheading\n1.1 follows 1.4") == "1.3 1.4 1.1 1.2 1.5 1.6+1.7"
+  expect outline(two_stories, "1.5 follows 1.1") == "1.1 1.5 1.6+1.7 1.2 1.3 1.4"
+}
+
+test "a heading in two blocks takes its text along" {
+  expect outline(two_stories, "1.2 is headline\n1.2 continues 1.1\n1.1 follows 1.6")
+    == "1.5 1.6+1.7 1.1+1.2 1.3 1.4"
+}
+
+test "only a story block can follow, and only another that stays behind" {
+  sidebar = Problem.not_in_stories(Label { page: 1, number: 6 }, :sidebar)
+  expect problem_with(each("1.6 follows 1.3", "1.3 follows 1.6", "1.6 follows nothing")) == sidebar
+  expect problem_with("{each("1.2", "1.3", "2.3")} follows 2.3")
+    == :moves_too(Label { page: 2, number: 3 })
+}

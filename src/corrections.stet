@@ -4,14 +4,15 @@ import ./block { Label, Role }
 
 pub data Correction { label: Label, change: Change }
 
-// A block may continue nothing.
-pub type Change = becomes(Role) | continues(Label?)
+// A block may continue or follow nothing.
+pub type Change = becomes(Role) | continues(Label?) | follows(Label?)
 
 pub type Problem =
   | unreadable
   | unknown_role(Text)
   | unknown_block(Label)
   | different_roles(Role, Role)
+  | not_in_stories(Label, Role)
   | moves_too(Label)
 
 Problem is Shown {
@@ -21,6 +22,8 @@ Problem is Shown {
       :unknown_role(name) => "{name} isn't a role: use headline, subheading, body, sidebar, footnote, jump, header or footer"
       :unknown_block(label) => "the map has no block {label.text()}"
       :different_roles(role, other) => "a {role.name} block can't continue a {other.name} block"
+      :not_in_stories(label, role) =>
+        "block {label.text()} is a {role.name}, so it isn't in the stories"
       :moves_too(label) => "block {label.text()} would itself be moved"
     }
   }
@@ -39,6 +42,7 @@ pub fn parse(line: Str) -> Correction? {
   change: Change = match words[1..] {
     ["is", name] => :becomes(Role.from_name(name) else fail Problem.unknown_role(name))
     ["continues", other] => :continues(parse_target(other))
+    ["follows", other] => :follows(parse_target(other))
     else => fail Problem.unreadable
   }
 

@@ -24,3 +24,6 @@ test "a block's number is two whole numbers with a dot between them" {
 expect parse("2.2 continues 1.7")?.change == :continues(block_1_7)
 expect parse("2.2 continues nothing")?.change == :continues(none)
 expect parse("2.2 continues {each("", "it", "1.7 1.8")}") fails :unreadable
+
+expect parse("1.8 follows 1.7")?.change == :follows(block_1_7)
+expect parse("1.8 follows nothing")?.change == :follows(none)

@@ -126,6 +126,8 @@ test "a refusal gives the file, the line and the reason" with scenarios {
     expect run_fixed("Hi.", "1.1 is caption") == refused(
       "line 1: \"caption\" isn't a role: use headline, subheading, body, sidebar, footnote, jump, header or footer"
     )
+    expect run_fixed("Hi.", "1.1 is footer\n1.1 follows nothing")
+      == refused("line 2: block 1.1 is a footer, so it isn't in the stories")
     expect run_fixed("Hi.", "Hi.").stderr.contains("line 1: expected a correction like")
   })
 }
@@ -215,5 +217,65 @@ test "body can't continue a subheading" with scenarios {
   with_tool(() => {
     expect run_fixed(sport_and_news, "1.4 continues 1.3\n")
       == refused("line 1: a body block can't continue a subheading block")
+  })
+}
+
+test "a story that ends on an earlier page is put together, and put first" with scenarios {
+  fixes = "1.1 continues 2.2\n2.1 follows nothing\n"
+  stdout = """
+    # NEW FLOOR FOR THE HALL
+
+    The trustees have found dry rot under the stage. They say that the work cannot wait for another year, and so the hall will be shut for the whole of August while the floor is laid.
+
+    # SUMMER FAIR
+
+    The fair is on the first Saturday in June, and it opens at ten on the green.
+
+    ==== Map ====
+
+    Page 1
+      [1............................]
+      [2..]
+      [3............................]
+
+      1.1  body      lines 1-2  columns 1-62  continues 2.2
+      1.2  headline  lines 4-4  columns 1-11
+      1.3  body      lines 6-7  columns 1-62
+
+    Page 2
+      [1........]
+      [2............................]
+
+      2.1  headline  lines 1-1  columns 1-22
+      2.2  body      lines 3-4  columns 1-62
+
+    """
+
+  with_tool(() => {
+    expect run_fixed(hall_floor, fixes) == CommandResult { stdout }
+  })
+}
+
+test "a headline takes its subheadings along" with scenarios {
+  fixes = "1.7 continues nothing\n1.1 follows 1.7\n"
+  stdout = """
+    # NEWS FROM THE COUNCIL AND FROM ITS COMMITTEES
+
+    The council met on Monday and voted to mend the old bridge.
+
+    Bins will be emptied a day late in the week of Easter.
+
+    # SPORT
+
+    The first team won all of its games in April, and is now top of the league.
+
+    ## Bowls
+
+    The green opens in May, and new members are welcome.
+
+    """
+
+  with_tool(() => {
+    expect run_fixed(sport_and_news, fixes, "--only text") == CommandResult { stdout }
   })
 }
