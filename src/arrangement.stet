@@ -48,6 +48,7 @@ fn Arrangement.apply(edit self, correction: Correction) {
     :continues(some(other)) => @join(index, @index_of(other))
     :follows(none) => @put_after(index, none)
     :follows(some(other)) => @put_after(index, @index_of(other))
+    :splits(line) => @split(index, line)
   }
 }
 
@@ -112,6 +113,19 @@ fn heads(role: Role, later: Role) -> Bool {
     :subheading => later is not :headline | :subheading
     else => false
   }
+}
+
+// `line` counts from 1 on the block's page, as the map's do.
+fn Arrangement.split(edit self, index: Int, line: Int) {
+  label = @blocks[index].label
+  at = @blocks[index].block.lines.partition_point(above => above.row + 1 < line)
+  if at == 0 or at == @blocks[index].block.lines.size { fail Problem.empty_part(label) }
+
+  number = @blocks.count(entry => entry.label.page == label.page) + 1
+  lower = @blocks[index].block.split_off(at)
+  @order.insert(@place_of(index) + 1, @blocks.size)
+  @blocks.push(Labeled { label: Label { page: label.page, number }, block: lower })
+  @is_joined.push(true)
 }
 
 fn Arrangement.refuse_unless_story(self, index: Int) {

@@ -140,3 +140,71 @@ test "only a story block can follow, and only another that stays behind" {
   expect problem_with("{each("1.2", "1.3", "2.3")} follows 2.3")
     == :moves_too(Label { page: 2, number: 3 })
 }
+
+test "a new block has its page's next number, and comes straight after the old one" {
+  expect gazette_outline("1.3 splits at line 12\n1.3 splits at line 7\n2.5 splits at line 9")
+    == "1.2 1.3+1.9+1.8+1.5+2.2+2.3 2.4 2.5+2.8+2.6 1.4 1.6"
+  expect gazette_outline("1.6 splits at line 11\n1.8 splits at line 12\n1.8 is footnote")
+    == "1.2 1.3+1.5+2.2+2.3 2.4 2.5+2.6 1.4 1.6+1.9 1.8"
+}
+
+test "a new block is last in its page's list, so that's where it enters the stories from" {
+  expect gazette_outline("1.3 splits at line 12\n1.8 is jump\n1.8 is subheading")
+    == "1.2 1.3+1.5 1.8 2.2+2.3 2.4 2.5+2.6 1.4 1.6"
+}
+
+test "a split has to leave words on both sides" {
+  expect problem_with("1.3 splits at line {each(0, 1, 5, 14, 999)}")
+    == :empty_part(Label { page: 1, number: 3 })
+  expect problem_with("1.3 splits at line {each(6, 11, 13)}") == none
+}
+
+test "a split alone leaves the text as it was" {
+  document = gazette.utf8_lossy()
+  fixes = each(
+    "1.3 splits at line {each(6..=13)}",
+    "1.5 splits at line {each(6..=15)}",
+    "1.6 splits at line {each(11, 12)}",
+  )
+
+  expect text_of(document, fixes) == text_of(document, "")
+}
+
+test "a split keeps a blank row after a full line, and a sidebar's sentence" {
+  document = """
+    The hall is open again at last.
+
+    Tickets are sold at the door.
+
+    +----------------------+
+    | Ring the clerk if it |
+    | rains, or ask for    |
+    | Margaret Hill or for |
+    | John Hill instead.   |
+    +----------------------+
+    """
+
+  expect text_of(document, each("1.1 splits at line 3", "1.2 splits at line 8")) == """
+    The hall is open again at last.
+
+    Tickets are sold at the door.
+
+    ==== Sidebars ====
+
+    [1.2] Ring the clerk if it rains, or ask for Margaret Hill or for John Hill instead.
+
+    """
+}
+
+test "a sentence closes over a caption with blank rows around it" {
+  document = """
+    The hall was opened last week by
+
+    (the hall, as it was in 1910).
+
+    Margaret Hill, who cut the tape.
+    """
+
+  expect text_of(document, "1.1 splits at line 3\n1.2 splits at line 5\n1.2 is sidebar")
+    .starts_with("The hall was opened last week by Margaret Hill, who cut the tape.\n")
+}

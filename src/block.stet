@@ -33,6 +33,7 @@ pub data Block {
   spacing: Spacing = :close,
   is_in_column: Bool = false,  // whether a channel runs beside it
   holes: List<Rect> = [],      // the boxes and insets that its text flows around
+  split_after: Int? = none,    // If the user split it off, the id of the last word above the split.
 } where lines.size > 0
 
 // One block of all these lines, or no block if there are none.
@@ -80,6 +81,34 @@ pub fn Block.part(self, first: Int, end: Int, role: Role) -> Block {
     is_in_column: @is_in_column,
     holes: @holes.filter(hole => hole.shares_rows(reach)),
   }
+}
+
+// Removes the lines from `at` on, as a block that `rejoined` can put back.
+pub fn Block.split_off(edit self, at: Int) -> Block {
+  require 0 < at < @lines.size
+
+  lines = @lines.split_off(at)
+  Block { ..self, lines, split_after: @last_word_id() }
+}
+
+// Undoes each split whose two sides are still read one after the other. Paragraphs depend on where
+// blocks begin, and on all the lines of a sidebar, but a split alone mustn't change them.
+pub fn rejoined(take blocks: List<Block>) -> List<Block> {
+  var joined = List<Block>()
+  for block in take blocks {
+    if edit joined.last() is some(above) and block.split_after == above.last_word_id() {
+      above.lines.extend(block.lines)
+    } else {
+      joined.push(block)
+    }
+  }
+
+  joined
+}
+
+fn Block.last_word_id(self) -> Int {
+  words = @last_line().words
+  words[words.size - 1].id
 }
 
 // Whether a hole lies between line `index` and the one before, which explains the blank rows there.

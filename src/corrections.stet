@@ -5,7 +5,7 @@ import ./block { Label, Role }
 pub data Correction { label: Label, change: Change }
 
 // A block may continue or follow nothing.
-pub type Change = becomes(Role) | continues(Label?) | follows(Label?)
+pub type Change = becomes(Role) | continues(Label?) | follows(Label?) | splits(line: Int)
 
 pub type Problem =
   | unreadable
@@ -14,6 +14,7 @@ pub type Problem =
   | different_roles(Role, Role)
   | not_in_stories(Label, Role)
   | moves_too(Label)
+  | empty_part(Label)
 
 Problem is Shown {
   fn text(self) -> LogLine {
@@ -25,6 +26,7 @@ Problem is Shown {
       :not_in_stories(label, role) =>
         "block {label.text()} is a {role.name}, so it isn't in the stories"
       :moves_too(label) => "block {label.text()} would itself be moved"
+      :empty_part(label) => "one part of block {label.text()} would have no words"
     }
   }
 }
@@ -43,6 +45,7 @@ pub fn parse(line: Str) -> Correction? {
     ["is", name] => :becomes(Role.from_name(name) else fail Problem.unknown_role(name))
     ["continues", other] => :continues(parse_target(other))
     ["follows", other] => :follows(parse_target(other))
+    ["splits", "at", "line", number] => :splits(parse_number(number))
     else => fail Problem.unreadable
   }
 

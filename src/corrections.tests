@@ -27,3 +27,9 @@ expect parse("2.2 continues {each("", "it", "1.7 1.8")}") fails :unreadable
 
 expect parse("1.8 follows 1.7")?.change == :follows(block_1_7)
 expect parse("1.8 follows nothing")?.change == :follows(none)
+
+expect parse("1.5 splits at line 26")?.change == :splits(26)
+
+expect parse(
+  "1.5 splits {each("26", "at 26", "at line", "at line -1", "at line 2 3")}"
+) fails :unreadable

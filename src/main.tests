@@ -128,6 +128,8 @@ test "a refusal gives the file, the line and the reason" with scenarios {
     )
     expect run_fixed("Hi.", "1.1 is footer\n1.1 follows nothing")
       == refused("line 2: block 1.1 is a footer, so it isn't in the stories")
+    expect run_fixed("Hi.", "1.1 splits at line 2")
+      == refused("line 1: one part of block 1.1 would have no words")
     expect run_fixed("Hi.", "Hi.").stderr.contains("line 1: expected a correction like")
   })
 }
@@ -278,4 +280,183 @@ test "a headline takes its subheadings along" with scenarios {
   with_tool(() => {
     expect run_fixed(sport_and_news, fixes, "--only text") == CommandResult { stdout }
   })
+}
+
+test "a letter is put together, with its signature, and the page's edges are removed"
+    with scenarios {
+  input = """
+    Parish News                                                                      Spring 2026
+
+
+                           From the Vicar's Desk
+    Dear friends,                                           The churchyard working party meets on the
+                                                            first Saturday of each month. Please bring
+    As I write, the first daffodils are showing along the   gloves and, if you have one, a rake.
+    churchyard wall, and it is hard to believe that only
+    a month ago we were clearing snow from the path.        Our thanks go to Margaret and John Hill,
+    Lent gives us all a chance to slow down and to take     who have looked after the flowers for twenty
+    stock of what matters most to us.                       years and are now stepping down.
+
+    This year our Lent lunches will be held in the hall     With every blessing,
+    on Wednesdays. Soup and bread will be served, and
+    all donations will go to the food bank in town.         Rev. Susan Clarke
+
+
+    Services in April                                       Coffee Morning
+    • 5 April: Easter Day, 10am                             Join us every Thursday from ten until noon in
+    • 12 April: Morning Prayer, 10am                        the hall. There is always home-made cake, and
+    • 19 April: Family service with baptism,                a book stall once a month. Everyone is wel-
+      followed by lunch                                     come, and lifts can be arranged.
+    • 26 April: Holy Communion, 8am
+
+
+    www.stmarys.example.org                                                                    1
+
+    """
+
+  fixes = """
+    # The letter runs across the top of the page.
+    1.6 follows 1.3
+    1.7 is body
+    1.7 follows 1.6
+
+    # The header and the footer
+    1.1 is header
+    1.5 splits at line 26
+    1.10 is footer
+    1.9 splits at line 24
+    1.11 is footer
+
+    """
+
+  stdout = """
+    # From the Vicar's Desk
+
+    Dear friends,
+
+    As I write, the first daffodils are showing along the churchyard wall, and it is hard to believe that only a month ago we were clearing snow from the path. Lent gives us all a chance to slow down and to take stock of what matters most to us.
+
+    This year our Lent lunches will be held in the hall on Wednesdays. Soup and bread will be served, and all donations will go to the food bank in town.
+
+    The churchyard working party meets on the first Saturday of each month. Please bring gloves and, if you have one, a rake.
+
+    Our thanks go to Margaret and John Hill, who have looked after the flowers for twenty years and are now stepping down.
+
+    With every blessing,
+
+    Rev. Susan Clarke
+
+    ## Services in April
+
+    • 5 April: Easter Day, 10am
+
+    • 12 April: Morning Prayer, 10am
+
+    • 19 April: Family service with baptism, followed by lunch
+
+    • 26 April: Holy Communion, 8am
+
+    ## Coffee Morning
+
+    Join us every Thursday from ten until noon in the hall. There is always home-made cake, and a book stall once a month. Everyone is wel-come, and lifts can be arranged.
+
+    """
+
+  with_tool(() => {
+    expect run_fixed(input, fixes, "--only text") == CommandResult { stdout }
+  })
+}
+
+test "a jump line is freed from the word that it interrupts" with scenarios {
+  input = """
+    COUNCIL APPROVES NEW BRIDGE
+
+    The council voted on Tuesday    half. The plans go next to
+    to replace the footbridge,      the roads and paths commit-
+    and the county is to pay for    See BRIDGE, page 2
+    \u{c}LIBRARY HOURS CHANGE
+
+    The library committee says that it will now stay open until
+    eight on Thursdays.
+
+    BRIDGE, FROM PAGE 1
+
+    tee, which meets in May and is expected to pass them without
+    any change.
+
+    """
+
+  fixes = "1.3 splits at line 5\n1.4 is jump\n2.3 is jump\n"
+  stdout = """
+    # COUNCIL APPROVES NEW BRIDGE
+
+    The council voted on Tuesday to replace the footbridge, and the county is to pay for half. The plans go next to the roads and paths committee, which meets in May and is expected to pass them without any change.
+
+    # LIBRARY HOURS CHANGE
+
+    The library committee says that it will now stay open until eight on Thursdays.
+
+    ==== Removed headers and footers ====
+
+    [1.4] See BRIDGE, page 2
+    [2.3] BRIDGE, FROM PAGE 1
+
+    ==== Map ====
+
+    Page 1
+      [1..........]
+      [2...........]  [3..........]
+      [............]  [4......]
+
+      1.1  headline  lines 1-1  columns 1-27
+      1.2  body      lines 3-5  columns 1-28
+      1.3  body      lines 3-4  columns 33-59  continues 1.2
+      1.4  jump      lines 5-5  columns 33-50
+
+    Page 2
+      [1.......]
+      [2..........................]
+      [3......]
+      [4...........................]
+
+      2.1  headline  lines 1-1  columns 1-20
+      2.2  body      lines 3-4  columns 1-59
+      2.3  jump      lines 6-6  columns 1-19
+      2.4  body      lines 8-9  columns 1-60  continues 1.3
+
+    """
+
+  with_tool(() => { expect run_fixed(input, fixes) == CommandResult { stdout } })
+}
+
+test "a caption is freed from the sentence that it interrupts" with scenarios {
+  input = """
+    The old mill stood empty for     was opened to visitors in
+    forty years, until a trust       May, and the wheel turns on
+    was set up to save it. It        Sundays.
+    The mill in 1910, by Sam Lee
+
+    """
+
+  fixes = "1.1 splits at line 4\n1.3 is sidebar\n"
+  stdout = """
+    The old mill stood empty for forty years, until a trust was set up to save it. It was opened to visitors in May, and the wheel turns on Sundays.
+
+    ==== Sidebars ====
+
+    [1.3] The mill in 1910, by Sam Lee
+
+    ==== Map ====
+
+    Page 1
+      [1...........]  [2..........]
+      [3...........]
+
+      1.1  body     lines 1-3  columns 1-28
+      1.2  body     lines 1-3  columns 34-60  continues 1.1
+      1.3  sidebar  lines 4-4  columns 1-28
+
+    """
+
+  with_tool(() => { expect run_fixed(input, fixes) == CommandResult { stdout } })
 }

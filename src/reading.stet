@@ -52,7 +52,7 @@ pub fn restore(pages: [Page], word_list: Str = "", fixes: Str = "") -> Reading {
   var arranged = guess(pages)
   arranged.correct(fixes)
   passages = arranged.threads().map(thread => passage_of(arranged.blocks, thread))
-  blocks = take arranged.blocks
+  blocks = (take arranged.blocks).sorted_by(entry => entry.label.rank())
   if not audit.has_every_word_once(pages, passages) { panic("a word was lost or doubled") }
   if not audit.keeps_blocks_in_order(blocks, passages) { panic("a block was scrambled") }
 
@@ -172,7 +172,7 @@ fn add_whole_words(edit whole_words: Set<Str>, passage: Passage) {
 
 // `thread` has indexes in `blocks`.
 fn passage_of(blocks: [Labeled], thread: [Int]) -> Passage {
-  members = thread.map(index => blocks[index].block)
+  members = block.rejoined(thread.map(index => blocks[index].block))
   role = members[0].role
   Passage {
     role,
