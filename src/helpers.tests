@@ -16,13 +16,15 @@ fn printed_lines(document: Str, word_list: Str, part: report.Part) -> List<Text>
 }
 
 // What a proofreader finds wrong with the report on a document, or none.
-pub fn fault_in(document: Str, word_list: Str = "") -> Text? {
-  restored = reading.restore(source.read_pages(document), word_list)
-  proofreader.fault(document, Printout {
+pub fn fault_in(document: Str, word_list: Str = "", fixes: Str = "") -> Text? {
+  restored = reading.restore(source.read_pages(document), word_list, fixes)
+  printout = Printout {
     text: report.part(restored, :text),
     removed: report.part(restored, :removed),
     map: report.part(restored, :map),
-  })
+  }
+
+  proofreader.fault(document, printout, is_corrected: not fixes.is_empty())
 }
 
 // A page with two columns, the second of which starts `pitch` places in.

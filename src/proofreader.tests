@@ -30,12 +30,24 @@ fn Listed.has(self, cell: Cell) -> Bool {
 data Cell { line: Int, column: Int, char: Char }
 
 // What's wrong with a printout, or none.
-pub fn fault(document: Str, printout: Printout) -> Text? {
+pub fn fault(document: Str, printout: Printout, is_corrected: Bool = false) -> Text? {
   blocks = listed(printout.map)
   sheets = document.trim_suffix("\u{c}").split('\u{c}').list()
   character_fault(sheets, printout, blocks)
     else numbering_fault(printout.map, sheets.size, blocks)
     else order_fault(sheets, printout, blocks)
+    else if is_corrected { none } else { backward_link(blocks) }
+}
+
+// Only a correction makes a block continue one that's later in the map.
+fn backward_link(blocks: [Listed]) -> Text? {
+  for at, block in blocks {
+    if block.continues is some(label) and not blocks[..at].any(other => other.label() == label) {
+      return "{block.label()} continues {label}, which isn't before it"
+    }
+  }
+
+  none
 }
 
 // Rule 1: every letter, figure, stop and symbol is printed once, and nothing else is but the labels
@@ -46,8 +58,8 @@ fn character_fault(sheets: [Str], printout: Printout, blocks: [Listed]) -> Text?
   if blocks.any(block => block.role == "footnote") { expected += "==== Footnotes ====" }
   for block in blocks {
     if block.is_cited() { expected += "[{block.label()}]" }
-    if block.role == "headline" { expected += "#" }
-    if block.role == "subheading" { expected += "##" }
+    if block.role == "headline" and block.continues is none { expected += "#" }
+    if block.role == "subheading" and block.continues is none { expected += "##" }
   }
 
   var surplus = Map<Char, Int>()
@@ -90,7 +102,7 @@ fn numbering_fault(map: Str, page_count: Int, blocks: [Listed]) -> Text? {
 fn order_fault(sheets: [Str], printout: Printout, blocks: [Listed]) -> Text? {
   text = visible(printout.text)
   removed = visible(printout.removed)
-  var endings = Map<Text, Text>()
+  var contents_of = Map<Text, List<Text>>()
   for index, sheet in sheets {
     on_page = blocks.filter(block => block.page == index + 1)
     var contents: List<List<Text>> = List.filled(on_page.size, [""])
@@ -105,20 +117,25 @@ fn order_fault(sheets: [Str], printout: Printout, blocks: [Listed]) -> Text? {
       }
     }
 
-    for at, block in on_page {
-      pieces = contents[at]
-      lead = if block.continues is some(label) {
-        endings.get(label) else return "{block.label()} continues {label}, which isn't before it"
-      } else if block.is_cited() {
-        "[{block.label()}]"
-      } else {
-        ""
+    for at, block in on_page { contents_of[block.label()] = contents[at] }
+  }
+
+  for block in blocks {
+    lead = if block.continues is some(label) {
+      if not blocks.any(other => other.label() == label and other.role == block.role) {
+        return "{block.label()} continues {label}, which isn't a block of its role"
       }
 
-      endings[block.label()] = pieces[pieces.size - 1]
-      if not has_in_order(if block.is_removed() { removed } else { text }, lead, pieces) {
-        return "{block.label()} isn't printed as the map has it"
-      }
+      contents_of[label].last() else panic("a block has a piece")
+    } else if block.is_cited() {
+      "[{block.label()}]"
+    } else {
+      ""
+    }
+
+    printed = if block.is_removed() { removed } else { text }
+    if not has_in_order(printed, lead, contents_of[block.label()]) {
+      return "{block.label()} isn't printed as the map has it"
     }
   }
 

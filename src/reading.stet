@@ -35,6 +35,7 @@ pub data Reading {
 // `word_list` has the words that the user vouches for, with blanks between them, and `fixes` has
 // the user's corrections, one on each line.
 pub fn restore(pages: [Page], word_list: Str = "", fixes: Str = "") -> Reading {
+  from pages
   claim if fixes.is_empty() { succeeds }
 
   // The passages have each of the source's words exactly once, and keep each block in order.
