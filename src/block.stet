@@ -88,6 +88,9 @@ pub fn Block.split_off(edit self, at: Int) -> Block {
   require 0 < at < @lines.size
 
   lines = @lines.split_off(at)
+
+  // Otherwise each short part of a long block would keep room for all that was below it.
+  if at < lines.size { @lines.shrink_to_fit() }
   Block { ..self, lines, split_after: @last_word_id() }
 }
 

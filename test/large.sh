@@ -11,6 +11,15 @@ tr -s ' \n' '\n' < galley > expected
 
 "$PROGRAM" pages --only text | tr -s ' \n' '\n' | cmp - expected
 
+# Each page's first column is split, and its lower part is taken out and then put back.
+awk 'BEGIN {
+  for (p = 1; p <= 2900; p++) {
+    print p ".2 splits at line 30\n" p ".5 is sidebar\n" p ".5 is body\n" p ".5 follows nothing"
+    print p ".5 continues " p ".2\n" p ".3 continues " p ".5"
+  }
+}' > fixes
+"$PROGRAM" pages --fixes fixes --only text | tr -s ' \n' '\n' | cmp - expected
+
 pr -3 -w 84 -h "The Gazette" galley > padded
 "$PROGRAM" padded --page-lines 66 --only text | tr -s ' \n' '\n' | cmp - expected
 
