@@ -31,6 +31,8 @@ pub fn Arrangement.threads(self) -> List<List<Int>> {
 
 // `fixes` has a correction on each line.
 pub fn Arrangement.correct(edit self, fixes: Str) {
+  claim if fixes.is_empty() { succeeds and identical(self, old self) }
+
   for at, line in source.rows_of(fixes) {
     {
       if corrections.parse(line) is some(correction) { @apply(correction) }

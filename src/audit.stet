@@ -38,7 +38,8 @@ pub fn has_every_word_once(pages: [Page], passages: [Passage]) -> Bool {
   passage_words(passages).sorted_by(word => word.id) == source_words(pages)
 }
 
-// Whether each block on the map is in just one passage, with its words in their source's order.
+// Whether each block on the map is in just one passage, of its own role, with its words in their
+// source's order.
 pub fn keeps_blocks_in_order(blocks: [Labeled], passages: [Passage]) -> Bool {
   claim if result { promises.keeps_order(blocks, passages) }
 
@@ -70,10 +71,14 @@ fn is_its_blocks(passage: Passage, blocks: [Labeled]) -> Bool {
   for done, label in passage.labels {
     invariant if promises.is_numbered_in_order(blocks) {
       expected == passage.labels[..done].flat_map(earlier => promises.words_under(earlier, blocks))
+        and every earlier in passage.labels[..done] {
+          promises.role_under(earlier, blocks) == passage.role
+        }
     }
 
     at = blocks.partition_point(entry => is_before(entry.label, label))
     if at == blocks.size or blocks[at].label != label { return false }
+    if blocks[at].block.role != passage.role { return false }
 
     expected.append(words_of(blocks[at].block.lines))
   }

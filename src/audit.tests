@@ -43,3 +43,12 @@ test "the check refuses lines out of order, and a block that's unread, read twic
 
   expect not keeps_blocks_in_order(blocks, passages)
 }
+
+test "the check refuses a block that's printed in another role than the map's" {
+  restored = reading.restore(source.read_pages(document), fixes: "1.2 splits at line 6")
+  var blocks = copy restored.blocks
+  expect keeps_blocks_in_order(blocks, restored.passages)
+
+  blocks[each(0..4)].block.role = :sidebar
+  expect not keeps_blocks_in_order(blocks, restored.passages)
+}

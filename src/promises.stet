@@ -1,6 +1,6 @@
 // The terms in which claims state the rules of NOTES.md. They're written apart from the code that
 // they judge, and none of them is ever run.
-import ./block { Label, Labeled }
+import ./block { Label, Labeled, Role }
 import ./reading { Passage }
 import ./source { Line, Page, Word }
 
@@ -38,9 +38,16 @@ pub spec fn reads_each_block_once(blocks: [Labeled], passages: [Passage]) -> Boo
   is_permutation(passages.flat_map(passage => passage.labels), blocks.map(entry => entry.label))
 }
 
-// Rules 2 and 6: a passage is the blocks whose numbers it has, one after another.
+// Rules 2 and 6: a passage is the blocks whose numbers it has, one after another, and has their
+// role.
 pub spec fn is_its_blocks(passage: Passage, blocks: [Labeled]) -> Bool {
   words_read(passage) == passage.labels.flat_map(label => words_under(label, blocks))
+    and every label in passage.labels { role_under(label, blocks) == passage.role }
+}
+
+pub spec fn role_under(label: Label, blocks: [Labeled]) -> Role? {
+  at = blocks.find_where(entry => entry.label == label) else return none
+  blocks[at].block.role
 }
 
 pub spec fn words_under(label: Label, blocks: [Labeled]) -> List<Word> {

@@ -125,6 +125,7 @@ pub fn read_pages(text: Str, page_length: PageLength? = none) -> List<Page> {
 pub fn rows_of(text: Str) -> List<Str> {
   from text
   claim result.flat_map(row => pieces.of_text(row)) == pieces.of_text(text)
+  claim if text.is_empty() { result.is_empty() }
 
   var rows = List<Str>(), rest = text.trim_prefix("\u{feff}")
   proof pieces.empty_has_none(:blanks_and_strokes)
