@@ -1,5 +1,6 @@
 // The order in which a document's blocks are read, as the user's corrections change it.
 import ./block { Label, Labeled, Role }
+import ./correction_rules { moved_by, taken_along, without }
 import ./corrections { Correction, Problem, Refusal }
 import ./source
 
@@ -43,6 +44,14 @@ pub fn Arrangement.correct(edit self, fixes: Str) {
 }
 
 fn Arrangement.apply(edit self, correction: Correction) {
+  claim correction_rules.keeps_numbers(old @blocks, @blocks)
+  claim correction_rules.changes_role_only_by_is(old @blocks, @blocks, correction)
+  claim correction_rules.loses_lines_only_by_splits(old @blocks, @blocks, correction)
+
+  // The blocks that it doesn't move keep their order.
+  claim without(@order, moved_by(correction, old self))
+    == without(old @order, moved_by(correction, old self))
+
   index = @index_of(correction.label)
   match correction.change {
     :becomes(role) => @set_role(index, role)
@@ -55,6 +64,8 @@ fn Arrangement.apply(edit self, correction: Correction) {
 }
 
 fn Arrangement.set_role(edit self, index: Int, role: Role) {
+  claim without(@order, [index]) == without(old @order, [index])
+
   if role == @role(index) { return }
 
   at = @place_of(index)
@@ -81,6 +92,11 @@ fn Arrangement.entrance(self, label: Label, role: Role) -> Int {
 }
 
 fn Arrangement.join(edit self, index: Int, other: Int) {
+  claim if (old @order).find(index) is some(first) {
+    moved = taken_along(old self, first, :body)
+    without(@order, moved) == without(old @order, moved)
+  }
+
   if @role(index) != @role(other) { fail Problem.different_roles(@role(index), @role(other)) }
 
   first = @place_of(index)
@@ -93,10 +109,17 @@ fn Arrangement.join(edit self, index: Int, other: Int) {
 
 // With no `other`, the block goes to the very start.
 fn Arrangement.put_after(edit self, index: Int, other: Int?) {
+  claim if (old @order).find(index) is some(first) {
+    moved = taken_along(old self, first, (old self).role(index))
+    without(@order, moved) == without(old @order, moved)
+  }
+
   @refuse_unless_story(index)
   first = @place_of(index)
-  var end = @passage_end(first), to = 0
-  while end < @order.size and heads(@role(index), @role(@order[end])) { end = @passage_end(end) }
+  var end = first + 1, to = 0
+  while end < @order.size and (@is_joined[@order[end]] or heads(@role(index), @role(@order[end]))) {
+    end += 1
+  }
 
   @is_joined[index] = false
   if other is some(leader) {
@@ -143,12 +166,15 @@ fn Arrangement.refuse_if_among(self, index: Int, first: Int, end: Int) {
 // Moves the blocks in places `first..end` to just before the one that's now in place `to`.
 fn Arrangement.move(edit self, first: Int, end: Int, to: Int) {
   require 0 <= first < end <= @order.size, 0 <= to <= first or end <= to <= @order.size
+  claim without(@order, (old @order)[first..end]) == without(old @order, (old @order)[first..end])
 
-  @order = if to <= first {
-    @order[..to] + @order[first..end] + @order[to..first] + @order[end..]
-  } else {
-    @order[..first] + @order[end..to] + @order[first..end] + @order[to..]
-  }
+  moved = @order[first..end]
+  at = if to <= first { to } else { to - moved.size }
+  rest = @order[..first] + @order[end..]
+  proof correction_rules.around_moved(@order[..first], moved, @order[end..])
+  proof correction_rules.around_moved(rest[..at], moved, rest[at..])
+  prove @order == @order[..first] + moved + @order[end..] and rest == rest[..at] + rest[at..]
+  @order = rest[..at] + moved + rest[at..]
 }
 
 fn Arrangement.divide_before(edit self, at: Int) {
