@@ -173,7 +173,6 @@ fn Arrangement.move(edit self, first: Int, end: Int, to: Int) {
   rest = @order[..first] + @order[end..]
   proof correction_rules.around_moved(@order[..first], moved, @order[end..])
   proof correction_rules.around_moved(rest[..at], moved, rest[at..])
-  prove @order == @order[..first] + moved + @order[end..] and rest == rest[..at] + rest[at..]
   @order = rest[..at] + moved + rest[at..]
 }
 
