@@ -42,7 +42,7 @@ Rules 1, 2, 3 and 6 hold whatever I correct. For rules 4 and 5, my corrections h
 - Where blocks are too close for their numbers to fit in a page's sketch, the later numbers move to the right.
 
 ### Corrections
-- `--fixes FILE` has one correction on each line. They're applied in order to the finished reading, and only paragraphs and hyphens, with their evidence, are worked out again. Sidebars, footnotes and removed passages are printed by their first blocks' numbers.
+- `--fixes FILE` has one correction on each line. If it's given twice, the last file counts, as with `--only`. They're applied in order to the finished reading, and only paragraphs and hyphens, with their evidence, are worked out again. Sidebars, footnotes and removed passages are printed by their first blocks' numbers.
 - `is` with a new role makes a block a passage by itself. Within the stories it stays put, and divides its passage. Otherwise its old passage closes up. If it enters the stories, a heading goes straight after the nearest story block before it in the map's list, and body after that block's passage, or first if there's none.
 - `continues` moves a block and the rest of its passage to straight after another of the same role. What continued that one becomes the next passage. `continues nothing` only divides.
 - `follows` moves a story block and the rest of its passage to after another's whole passage, or with `nothing` to the start. A subheading takes everything up to the next heading, and a headline up to the next headline.

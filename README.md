@@ -11,10 +11,11 @@ The input is plain UTF-8, with LF, CR LF or CR between lines and a form feed bet
 | Option | |
 |-|-|
 | `-w`, `--words FILE` | Words that may be mended, one on each line. It can be repeated. |
+| `--fixes FILE` | [Corrections](#correcting-the-reading) by the map's numbers, one on each line. Only one such file is read. |
 | `--only text`, `removed` or `map` | Prints just that part of the report. |
 | `--page-lines N` | Starts a new page every N lines too, for text without form feeds. |
 
-It exits with 2 for a wrong option or input that can't be read, with 3 if the output can't be written, and with 141 if its reader has gone, as after `| head`.
+It exits with 2 for a wrong option, input that can't be read or a correction that can't be carried out, with 3 if the output can't be written, and with 141 if its reader has gone, as after `| head`.
 
 ## The report
 [example/gazette.out](example/gazette.out) is what the first command prints for [example/gazette.txt](example/gazette.txt).
@@ -38,11 +39,72 @@ Page 2
   ...
 ```
 
+## Correcting the reading
+Where a guess is wrong, put corrections in a file, and give it to `--fixes`. This page has a caption under its first column:
+
+```
+The old mill stood empty for     was opened to visitors in
+forty years, until a trust       May, and the wheel turns on
+was set up to save it. It        Sundays.
+The mill in 1910, by Sam Lee
+```
+
+It's read as "It The mill in 1910, by Sam Lee was opened", and the map shows why. The caption is line 4 of block 1.1:
+
+```
+  1.1  body  lines 1-4  columns 1-28
+  1.2  body  lines 1-3  columns 34-60  continues 1.1
+```
+
+So split it off, which gives it the page's next number, and make that a sidebar:
+
+```
+# The caption
+1.1 splits at line 4
+1.3 is sidebar
+```
+
+With those lines in fixes.txt, `tmp/main mill.txt --fixes fixes.txt` prints:
+
+```
+The old mill stood empty for forty years, until a trust was set up to save it. It was opened to visitors in May, and the wheel turns on Sundays.
+
+==== Sidebars ====
+
+[1.3] The mill in 1910, by Sam Lee
+
+==== Map ====
+
+Page 1
+  [1...........]  [2..........]
+  [3...........]
+
+  1.1  body     lines 1-3  columns 1-28
+  1.2  body     lines 1-3  columns 34-60  continues 1.1
+  1.3  sidebar  lines 4-4  columns 1-28
+```
+
+**Editing the document or changing `--page-lines` can change the numbers,** of both blocks and lines. An old correction may then be carried out on the wrong block with no warning, so check it against the new map. Adding or removing a split also changes the numbers that later splits on its page give.
+
+A *passage* is a chain of blocks that continue one another, and the *stories* are the headlines, subheadings and body.
+
+| Correction | |
+|-|-|
+| `1.7 is sidebar` | Gives a block another role: `headline`, `subheading`, `body`, `sidebar`, `footnote`, `jump`, `header` or `footer`. It becomes a passage by itself. If it stays in the stories, it stays where it was, and otherwise its old passage closes up. A heading that enters the stories goes after the nearest story block before it in the map's list, and body after that block's whole passage. |
+| `2.2 continues 1.5` | Joins 2.2, with the rest of its passage, on to 1.5, which must have the same role. What continued 1.5 becomes the next passage. |
+| `2.2 continues nothing` | Divides the passage before 2.2. |
+| `1.8 follows 1.3` | Moves 1.8, with the rest of its passage, to after 1.3's whole passage, without joining them. Both must be in the stories. A subheading takes along everything up to the next heading, and a headline everything up to the next headline. |
+| `1.8 follows nothing` | Moves the same to the very start. |
+| `1.5 splits at line 26` | Makes a new block of 1.5's lines from line 26 of its page on. By itself, this changes only the map. |
+
+Blank lines and lines that start with `#` are ignored. The document is read as usual, and then each correction is applied to the result of the last. Paragraphs and hyphens follow the usual rules, and nothing else is guessed again. A correction that can't be carried out stops the run with no output, and a message like `unpick: "fixes.txt": line 3: the map has no block 1.4`.
+
 ## What you can rely on
-The rules are numbered as in [NOTES.md](NOTES.md). A document goes from text to words, from words to passages, and from passages to the report.
+The rules are numbered as in [NOTES.md](NOTES.md). A document goes from text to words, from words to passages, and from passages to the report. Corrections are made in the middle stage, before its checks, so what's proved and checked here holds whatever you correct.
 
 **Proved**
 - **From text to words (rules 1 and 2).** All that stands between blanks and the characters that lines are drawn with (`-=_~*#+|` and box drawing) is read once, whole and in order. Reading a row in which nothing is taken for a drawing keeps those characters too. Deciding what's a drawing is only tested, so it's only tested that a minus sign or a hyphen gets from a document to its words.
+- **Corrections (rule 7).** No correction changes a block's number. Only `is` changes a role, and only that of the block that it names. Only `splits` takes lines from a block, and they're then the new block. The blocks that a correction doesn't move keep their order, in the list that the passages are made from. It's only tested that the passages are printed in that order.
 - **Paragraphs (rule 2).** Dividing blocks into paragraphs keeps all their lines, in order.
 - **Hyphens (rule 3).** Each word of a paragraph is printed as it was written, but for this: a word that ends a line with a hyphen may be joined to the next, and it loses that one hyphen only if the joined word is known. The only blank that can come between such pieces is one before "and", "or" or "to". Choosing when is only tested.
 - **Evidence (rule 3).** The known words are exactly the runs of letters and digits in your lists, and in the document's words that aren't being joined and don't end with a hyphen. So the end of a broken word does count, if the layout parted it from its start. What counts as a letter, and as the same word in another case, with a soft hyphen or with its accents typed another way, is only tested.
@@ -50,15 +112,16 @@ The rules are numbered as in [NOTES.md](NOTES.md). A document goes from text to 
 
 **Checked on every run,** from words to passages, before anything is printed. It's proved that these checks are never skipped, and that they pass no reading which breaks either line below. They don't judge the order of the blocks, or which ones are removed. If one failed, the program would stop, and it's only tested that none does.
 - Every word that was read is in the passages exactly once (rule 1).
-- No two blocks have the same number, and each is in just one passage. A passage is exactly the blocks whose numbers it has, each with its words in their original order (rules 2 and 6).
+- No two blocks have the same number, and each is in just one passage. A passage is exactly the blocks whose numbers it has, each with its words in their original order, and has the same role as each of them (rules 2 and 6).
 
 **Only tested**
 - The printed map (rule 6), and the command that joins the stages up. A proofreader that shares no code with the program holds the reports on generated and damaged documents against their sources. It checks that no letter, figure, stop or symbol is lost or added, that each block is listed and sketched once, and that what the map shows in a block is printed in order, under that number. It lets the characters of drawn lines go missing, so generated tables check that stars and dashes don't.
+- Reading the corrections, where they put a block, which ones are refused, and that a split alone changes only the map. Random corrections to 120 typeset newsletters are compared with a slow model, and their reports go to the proofreader.
 - Where lines end. Generated files with mixed line ends have to give the same pages as with LF.
 - All the decisions about layout (rules 4 and 5), which are guesses from spacing, capitals and punctuation. They're tested on hand-made pages, on long footnotes, pull quotes, notices and broken words in many settings, on 3,000 pages from `pr`, and on some 670 typeset newsletters, most with boxed sidebars, footnotes, "Continued" lines, wandering edges or spaced lines. In a trial of 4,000 new ones with the first four of those, 8 had a story torn or out of order. The map shows what was decided.
 
 ## Limits
-Columns need a channel two blanks wide, apart from the odd long line, and are read from left to right. A paragraph that ends on a full line may be joined to the next. Where there are blank rows inside paragraphs, one is still sometimes torn, or a line with many capitals is taken for a heading. The guesses suit scripts that have capitals, and "Page 3" and "Continued on page 3" are only known in English. The whole document is held in memory, at about 40 to 60 times its size.
+Columns need a channel two blanks wide, apart from the odd long line, and are read from left to right. A paragraph that ends on a full line may be joined to the next. Where there are blank rows inside paragraphs, one is still sometimes torn, or a line with many capitals is taken for a heading. The guesses suit scripts that have capitals, and "Page 3" and "Continued on page 3" are only known in English. The whole document is held in memory, at about 40 to 60 times its size. Each correction looks through all the blocks: on 3,000 pages, 15,000 of them add under a second, and 78,000 splits add about 15 seconds.
 
 - A footnote takes in the unmarked paragraphs below it only if it breaks into a sentence that goes on in the next column or on the next page. It's then printed on one line, with any heading among them, but it stops at one in capitals that has text under it. That sentence is taken to go on if the text there starts in lower case, or if the line above the note is full or ends with a word like "the". Otherwise a note with an unmarked paragraph below it stays in the text.
 - A pull quote across a gutter needs two rows of the columns above it, and 8 places for each column beside it. At their foot it also needs a gap of three blanks at its side, and either an opening quotation mark or a sentence that flows down beside it. Justified columns now and then lose a word to it.
