@@ -1,5 +1,8 @@
 # Notes
 
+## Open question
+- Where should `--numbers` put the number of a block that begins in the middle of a word, as with `commit-` at the foot of one column and `tee` at the top of the next? Inside the word it would break rules 3 and 9, so for now it goes in front of the whole word: `the [1.3] committee`.
+
 ## Rules that must always hold
 1. None of my words is lost or doubled: each is once in the text, or once in the list of removed headers and footers.
 2. The lines of a block come out in the order that they had.
@@ -8,8 +11,10 @@
 5. A paragraph that runs over a column or a page comes out whole, with no header, sidebar or footnote inside it.
 6. The map shows every block once, with the number, the role and the link that the text really uses.
 7. Corrections never renumber a block. A block changes role only by `is`, and loses lines only by `splits`, and the story blocks that a correction doesn't move keep their order.
+8. With `--numbers`, the text and the removed list give every block's number exactly once between them, in the order in which the blocks are printed.
+9. `--numbers` only adds numbers. The reading and its paragraphs are the same with or without it.
 
-Rules 1, 2, 3 and 6 hold whatever I correct. For rules 4 and 5, my corrections have the last word on what a block is and which block comes next.
+Rules 1, 2, 3, 6, 8 and 9 hold whatever I correct. For rules 4 and 5, my corrections have the last word on what a block is and which block comes next.
 
 ## Other rules
 - A line ends with an LF or a bare CR, and any CRs just before an LF are one line end with it. The map, `--page-lines` and error messages all count lines that way.
@@ -46,7 +51,13 @@ Rules 1, 2, 3 and 6 hold whatever I correct. For rules 4 and 5, my corrections h
 - `is` with a new role makes a block a passage by itself. Within the stories it stays put, and divides its passage. Otherwise its old passage closes up. If it enters the stories, a heading goes straight after the nearest story block before it in the map's list, and body after that block's passage, or first if there's none.
 - `continues` moves a block and the rest of its passage to straight after another of the same role. What continued that one becomes the next passage. `continues nothing` only divides.
 - `follows` moves a story block and the rest of its passage to after another's whole passage, or with `nothing` to the start. A subheading takes everything up to the next heading, and a headline up to the next headline.
-- `splits at line N` gives a block's lines from N on the page's next unused number, so the new block is last in that page's list. Line N may be blank. The parts are set as one block for as long as one comes straight after the other, so a split alone changes only the map.
+- `splits at line N` gives a block's lines from N on the page's next unused number, so the new block is last in that page's list. Line N may be blank. The parts are set as one block for as long as one comes straight after the other, so a split alone changes only the map, and with `--numbers` adds the new block's number to the text.
 - Blank rows around a block that's taken out of a passage don't end a paragraph, just as those around a boxed sidebar don't.
 - The first correction that can't be read or carried out stops the run with exit 2, no output, and its file, line and reason. A block can't continue or follow itself, or any block that would move with it.
 - A correction's words are in lower case, with any blanks around them. A comment may be indented, but can't come after a correction. The file's lines end as a document's do.
+
+### Numbers in the text
+- `--numbers` prints each block's number on the corrected map, and one blank, in front of the block's first word: after a heading's mark, and in the running text if the block begins inside a paragraph. A sidebar, a footnote or a removed line doesn't repeat the number that it starts with.
+- A number never goes inside a word. If a block begins with the end of a broken word, its number goes in front of the whole word, whether or not the hyphen stays, and after the number of any earlier block that begins in that word: `[1.2] [1.3] well-known`.
+- What follows a hanging hyphen is a word by itself, so its number goes between them: `pre- [1.3] and post-war`.
+- Anything in the document that looks like a number, such as `rule [1.2]`, is printed as it is.
