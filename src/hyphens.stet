@@ -27,7 +27,8 @@ pub fn paragraph_text(paragraph: Paragraph, known: Vocabulary) -> Text {
   texts.join(" ")
 }
 
-fn word_texts(spelled: [Spelling], known: Vocabulary) -> List<Text> {
+// How each of a paragraph's spellings is printed.
+pub fn word_texts(spelled: [Spelling], known: Vocabulary) -> List<Text> {
   claim are_spelled(result, spelled, known)
   claim if every spelling in spelled { has_true_stems(spelling) } {
     result.flat_map(text => legible.of_text(text))

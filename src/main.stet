@@ -2,6 +2,7 @@
 import cli
 import io
 import ./corrections { Refusal }
+import ./numbering
 import ./reading
 import ./report
 import ./source
@@ -11,6 +12,7 @@ data Options {
   file: cli.FileOrDash?,
   words: List<cli.File>,           // a list of words that may be mended, one on each line
   fixes: cli.File?,                // corrections by the map's numbers, one on each line
+  numbers: Bool,                   // print each block's number where its text begins
   only: report.Part?,              // print just this part of the report
   page_lines: source.PageLength?,  // start a new page every N lines, as well as at form feeds
 }
@@ -49,7 +51,17 @@ fn run(options: Options) -> Text {
     fail BadFix { name: options.fixes?.text() else panic("a file has the fixes"), refusal }
   }
 
-  if options.only is some(part) { report.part(restored, part) } else { report.whole(restored) }
+  numbers: numbering.Numbers? = if options.numbers {
+    numbering.missing_numbers(restored)
+  } else {
+    none
+  }
+
+  if options.only is some(part) {
+    report.part(restored, part, numbers)
+  } else {
+    report.whole(restored, numbers)
+  }
 }
 
 fn main() -> u8 {

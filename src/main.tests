@@ -429,15 +429,15 @@ test "a jump line is freed from the word that it interrupts" with scenarios {
   with_tool(() => { expect run_fixed(input, fixes) == CommandResult { stdout } })
 }
 
+const captioned_mill = """
+  The old mill stood empty for     was opened to visitors in
+  forty years, until a trust       May, and the wheel turns on
+  was set up to save it. It        Sundays.
+  The mill in 1910, by Sam Lee
+
+  """
+
 test "a caption is freed from the sentence that it interrupts" with scenarios {
-  input = """
-    The old mill stood empty for     was opened to visitors in
-    forty years, until a trust       May, and the wheel turns on
-    was set up to save it. It        Sundays.
-    The mill in 1910, by Sam Lee
-
-    """
-
   fixes = "1.1 splits at line 4\n1.3 is sidebar\n"
   stdout = """
     The old mill stood empty for forty years, until a trust was set up to save it. It was opened to visitors in May, and the wheel turns on Sundays.
@@ -458,5 +458,171 @@ test "a caption is freed from the sentence that it interrupts" with scenarios {
 
     """
 
-  with_tool(() => { expect run_fixed(input, fixes) == CommandResult { stdout } })
+  with_tool(() => {
+    expect run_fixed(captioned_mill, fixes) == CommandResult { stdout }
+  })
+}
+
+test "a number comes after a heading's mark, or in the running text, and the map is as it was"
+    with scenarios {
+  input = """
+                      THE OLD MILL TURNS AGAIN
+
+    The old mill stood empty for     was opened to visitors in
+    forty years, until a trust       May, and the wheel turns on
+    was set up to save it. It        Sundays.
+
+    """
+
+  text = """
+    # [1.1] THE OLD MILL TURNS AGAIN
+
+    [1.2] The old mill stood empty for forty years, until a trust was set up to save it. It [1.3] was opened to visitors in May, and the wheel turns on Sundays.
+
+    """
+
+  map = """
+    Page 1
+               [1.........]
+      [2...........]  [3..........]
+
+      1.1  headline  lines 1-1  columns 19-42
+      1.2  body      lines 3-5  columns 1-28
+      1.3  body      lines 3-5  columns 34-60  continues 1.2
+
+    """
+
+  with_tool(() => {
+    expect run_command("--numbers", input: input)
+      == CommandResult { stdout: "{text}\n==== Map ====\n\n{map}" }
+    expect run_command("--numbers --only map", input: input) == CommandResult { stdout: map }
+  })
+}
+
+test "a block of several paragraphs, a sidebar and a footnote each have their number once"
+    with scenarios {
+  stdout = """
+    # [1.2] VILLAGE HALL TO OPEN AGAIN AT LAST
+
+    [1.3] The village hall is to open again after two years of repairs.¹ The committee has thanked all the volun-teers who gave up their weekends to paint it.
+
+    The first event is a supper for everyone, on [1.5] Friday at seven. The committee hopes that the well-known Ashby Band will play.
+
+    Tickets are free, and can [2.2] be had from the shop. Volun-teers are asked to call as [2.3] soon as they can, and to bring a dish for the supper.
+
+    # [2.4] Summer fair needs stalls
+
+    [2.5] The fair returns to the green in June. If you can run a [2.6] bookstall, or a game for the children, tell Jane Smith.
+
+    ==== Sidebars ====
+
+    [1.6] DIARY
+
+    5 April: Hall opens
+
+    1 June: Summer fair
+
+    ==== Footnotes ====
+
+    [1.4] ¹ The roof alone took a year.
+
+    """
+
+  with_tool(() => {
+    expect run_command("--numbers --only text", input: gazette.utf8_lossy())
+      == CommandResult { stdout }
+  })
+}
+
+test "a block that starts a paragraph or a subheading has its number there" with scenarios {
+  input = """
+      The choir took first place       The choir now goes on to
+    at the regional festival,        the final in June.
+    ahead of choirs from nine
+    other schools. Their director    NEW LIBRARY HOURS
+    thanked all of the parents
+    who drove.                         The library will stay open
+                                     until eight on Thursdays.
+
+    """
+
+  stdout = """
+    [1.1] The choir took first place at the regional festival, ahead of choirs from nine other schools. Their director thanked all of the parents who drove.
+
+    [1.2] The choir now goes on to the final in June.
+
+    ## [1.3] NEW LIBRARY HOURS
+
+    [1.4] The library will stay open until eight on Thursdays.
+
+    """
+
+  with_tool(() => {
+    expect run_command("--numbers --only text", input: input) == CommandResult { stdout }
+  })
+}
+
+test "a split's new block shows its number" with scenarios {
+  split = """
+    [1.1] The old mill stood empty for forty years, until a trust was set up to save it. It [1.3] The mill in 1910, by Sam Lee [1.2] was opened to visitors in May, and the wheel turns on Sundays.
+
+    """
+
+  set_apart = """
+    [1.1] The old mill stood empty for forty years, until a trust was set up to save it. It [1.2] was opened to visitors in May, and the wheel turns on Sundays.
+
+    ==== Sidebars ====
+
+    [1.3] The mill in 1910, by Sam Lee
+
+    """
+
+  (fixes, stdout) =
+    each(("1.1 splits at line 4\n", split), ("1.1 splits at line 4\n1.3 is sidebar\n", set_apart))
+  with_tool(() => {
+    expect run_fixed(captioned_mill, fixes, "--numbers --only text") == CommandResult { stdout }
+  })
+}
+
+test "a later block of a removed line has its number" with scenarios {
+  stdout = """
+    [1.1] The Ashby Gazette March 2024
+    [1.7] 1 [2.7] 2
+    [2.1] The Ashby Gazette March 2024
+
+    """
+
+  with_tool(() => {
+    expect run_fixed(gazette.utf8_lossy(), "2.7 continues 1.7\n", "--numbers --only removed")
+      == CommandResult { stdout }
+    expect run_fixed(gazette.utf8_lossy(), "2.7 continues 1.7\n", "--numbers").stdout
+      .contains(stdout)
+  })
+}
+
+test "what only looks like a block's number is printed as it is" with scenarios {
+  input = """
+    Under rule [1.2] of the club     the treasurer by the end of
+    a member who wants to hire       the month, and pay a deposit
+    the hall must first write to     of ten pounds.
+
+    """
+
+  stdout = """
+    [1.1] Under rule [1.2] of the club a member who wants to hire the hall must first write to [1.2] the treasurer by the end of the month, and pay a deposit of ten pounds.
+
+    """
+
+  with_tool(() => {
+    expect run_command("--numbers --only text", input: input) == CommandResult { stdout }
+  })
+}
+
+test "--numbers takes no value, and is in the help" with scenarios {
+  with_tool(() => {
+    expect run_command("--numbers in --only text")
+      == CommandResult { stdout: "[1.1] Hello there.\n" }
+    expect run_command("--numbers=yes in").exit_code == 2
+    expect run_command("--help").stdout.contains("\n  --numbers  ")
+  })
 }

@@ -3,13 +3,15 @@ import ./block { Role, Section }
 import ./hyphens
 import ./legible
 import ./map
+import ./numbering { Numbers }
 import ./promises
 import ./reading { Passage, Reading }
 import ./vocabulary { Vocabulary }
 
 pub type Part = text | removed | map
 
-pub fn whole(reading: Reading) -> Text {
+// Any `numbers` are printed where their blocks begin.
+pub fn whole(reading: Reading, numbers: Numbers? = none) -> Text {
   // Every passage is printed once, in one of the sections, and then comes the map.
   claim legible.of_text(result)
     == legible.of_text_part(reading.passages)
@@ -18,13 +20,13 @@ pub fn whole(reading: Reading) -> Text {
       + legible.of_text(map.text(reading))
 
   spaced([
-    part(reading, :text),
-    titled_section("Removed headers and footers", reading, :removed),
+    part(reading, :text, numbers),
+    titled_section("Removed headers and footers", reading, :removed, numbers),
     titled("Map", map.text(reading)),
   ])
 }
 
-pub fn part(reading: Reading, wanted: Part) -> Text {
+pub fn part(reading: Reading, wanted: Part, numbers: Numbers? = none) -> Text {
   claim if wanted is :text {
     legible.of_text(result) == legible.of_text_part(reading.passages)
   }
@@ -35,23 +37,23 @@ pub fn part(reading: Reading, wanted: Part) -> Text {
 
   match wanted {
     :text => spaced([
-      section_text(reading, :prose),
-      titled_section("Sidebars", reading, :sidebars),
-      titled_section("Footnotes", reading, :footnotes),
+      section_text(reading, :prose, numbers),
+      titled_section("Sidebars", reading, :sidebars, numbers),
+      titled_section("Footnotes", reading, :footnotes, numbers),
     ])
-    :removed => section_text(reading, :removed)
+    :removed => section_text(reading, :removed, numbers)
     :map => map.text(reading)
   }
 }
 
-fn titled_section(title: Str, reading: Reading, section: Section) -> Text {
+fn titled_section(title: Str, reading: Reading, section: Section, numbers: Numbers?) -> Text {
   claim legible.of_text(result) == legible.of_titled(title, reading.passages, section)
 
   if not reading.passages.any(passage => passage.role.section == section) { return "" }
-  titled(title, section_text(reading, section))
+  titled(title, section_text(reading, section, numbers))
 }
 
-fn section_text(reading: Reading, section: Section) -> Text {
+fn section_text(reading: Reading, section: Section, numbers: Numbers?) -> Text {
   claim legible.of_text(result) == legible.of_section(reading.passages, section)
 
   var texts = List<Text>()
@@ -59,7 +61,9 @@ fn section_text(reading: Reading, section: Section) -> Text {
     invariant texts.flat_map(text => legible.of_text(text))
       == legible.of_section(reading.passages[..at], section)
 
-    if passage.role.section == section { texts.push(passage_text(passage, reading.vocabulary)) }
+    if passage.role.section == section {
+      texts.push(passage_text(passage, reading.vocabulary, numbers))
+    }
   }
 
   proof legible.of_joined(texts, "")
@@ -67,7 +71,7 @@ fn section_text(reading: Reading, section: Section) -> Text {
 }
 
 // Each paragraph is one line, with a blank line before the next.
-fn passage_text(passage: Passage, known: Vocabulary) -> Text {
+fn passage_text(passage: Passage, known: Vocabulary, numbers: Numbers?) -> Text {
   claim legible.of_text(result) == legible.of_passage(passage)
 
   var lines = List<Text>()
@@ -76,7 +80,12 @@ fn passage_text(passage: Passage, known: Vocabulary) -> Text {
     invariant lines.flat_map(line => legible.of_text(line))
       == legible.of_words(promises.words_in(passage.paragraphs[..at].flat_map(done => done.lines)))
 
-    text = hyphens.paragraph_text(paragraph, known)
+    text = if numbers is some(added) {
+      numbering.paragraph_text(paragraph, known, added)
+    } else {
+      hyphens.paragraph_text(paragraph, known)
+    }
+
     proof legible.of_two(text, "\n")
     lines.push(text + "\n")
   }
