@@ -1,5 +1,7 @@
+import ./annotator
+import ./numbering
 import ./proofreader { Printout }
-import ./reading
+import ./reading { Reading }
 import ./report
 import ./source
 
@@ -15,7 +17,7 @@ fn printed_lines(document: Str, word_list: Str, part: report.Part) -> List<Text>
   printed.lines().filter(line => not line.is_empty()).map(line => "{line}")
 }
 
-// What a proofreader finds wrong with the report on a document, or none.
+// What a proofreader finds wrong with the report on a document, or else with its numbers, or none.
 pub fn fault_in(document: Str, word_list: Str = "", fixes: Str = "") -> Text? {
   restored = reading.restore(source.read_pages(document), word_list, fixes)
   printout = Printout {
@@ -25,6 +27,13 @@ pub fn fault_in(document: Str, word_list: Str = "", fixes: Str = "") -> Text? {
   }
 
   proofreader.fault(document, printout, is_corrected: not fixes.is_empty())
+    else misnumbering(restored)
+}
+
+fn misnumbering(restored: Reading) -> Text? {
+  printed = report.whole(restored, numbering.missing_numbers(restored))
+  expected = annotator.numbered(report.whole(restored), restored)
+  if printed == expected { none } else { "--numbers prints\n{printed}\nand not\n{expected}" }
 }
 
 // A page with two columns, the second of which starts `pitch` places in.

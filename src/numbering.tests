@@ -1,5 +1,7 @@
+import ./helpers { fault_in }
 import ./report
 import ./source
+import ./typesetter { Extras }
 
 fn numbered(document: Str, word_list: Str = "", fixes: Str = "") -> Text {
   restored = reading.restore(source.read_pages(document), word_list, fixes)
@@ -42,3 +44,43 @@ test "a heading of two blocks has one mark and both numbers" {
 }
 
 expect numbered("") == ""
+
+// The corrections that make each line of a document a block.
+fn splits_at_every_line(document: Str) -> Text {
+  var fixes = ""
+  for entry in reading.restore(source.read_pages(document)).blocks {
+    for line in reverse entry.block.lines[1..] {
+      fixes += "{entry.label.text()} splits at line {line.row + 1}\n"
+    }
+  }
+
+  fixes
+}
+
+test "the numbers are where the model has them, even if each line of a newsletter is a block" {
+  extras = Extras { has_sidebars: true, has_footnotes: true, has_jumps: true }
+  issue = typesetter.issue(each(0..20), extras)
+  document = issue.text.first_bytes(3000)
+  expect fault_in(document, each(issue.word_list[..], ""), splits_at_every_line(document)) == none
+}
+
+table Scrap   | text: Str {
+  head        | "re-\n"
+  soft_head   | "re\u{ad}\n"
+  tail        | "sign "
+  line        | "sign.\n"
+  conjunction | "and "
+  lone_or     | "or\n"
+  compound    | "post-war "
+  dash        | "-\n"
+  capitals    | "FORBID-\n"
+  lookalike   | "[1.2] "
+  blank_row   | "\n"
+  page_end    | "\u{c}"
+}
+
+test "or if the lines are made of broken words and hanging hyphens" (scraps: List<Scrap>) {
+  document = scraps.map(scrap => scrap.text).join("")
+  expect fault_in(document, each("resign reresign reand", ""), splits_at_every_line(document))
+    == none
+}
