@@ -1,6 +1,7 @@
 // Checks a reading against its source. The layout rules are guesses, and may change freely, since
 // no reading gets past this check that has lost, doubled or scrambled any text.
 import ./block { Label, Labeled }
+import ./numbering { Numbers }
 import ./promises
 import ./reading { Passage }
 import ./source { Line, Page, Word }
@@ -84,4 +85,16 @@ fn is_its_blocks(passage: Passage, blocks: [Labeled]) -> Bool {
   }
 
   words_read(passage) == expected
+}
+
+// Whether each passage will show all of its blocks' numbers, once each and in order.
+pub fn shows_every_number_once(passages: [Passage], numbers: Numbers) -> Bool {
+  claim if result {
+    every passage in passages { promises.shows_its_numbers(passage, numbers) }
+  }
+
+  passages.all(passage => {
+    among = words_read(passage).filter_map(word => numbers.get(word.id))
+    among == passage.labels[if passage.role.is_story() { 0 } else { 1 }..]
+  })
 }

@@ -52,3 +52,23 @@ test "the check refuses a block that's printed in another role than the map's" {
   blocks[each(0..4)].block.role = :sidebar
   expect not keeps_blocks_in_order(blocks, restored.passages)
 }
+
+test "the check refuses a number that's lost, doubled or out of order" {
+  restored = reading.restore(source.read_pages(document), fixes: "1.2 splits at line 6")
+  var numbers = numbering.missing_numbers(restored)
+  expect shows_every_number_once(restored.passages, numbers)
+
+  // These are the ids of "It", "is", the second "It" and the footer's first word.
+  (upper, next, lower, footer) = (1, 2, 6, 9)
+  match each(0..4) {
+    0 => numbers.swap_remove(lower)
+    1 => numbers[next] = Label { page: 1, number: 2 }
+    2 => numbers[footer] = Label { page: 1, number: 3 }
+    else => {
+      numbers[upper] = Label { page: 1, number: 4 }
+      numbers[lower] = Label { page: 1, number: 2 }
+    }
+  }
+
+  expect not shows_every_number_once(restored.passages, numbers)
+}

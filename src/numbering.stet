@@ -1,7 +1,9 @@
 // Puts the map's numbers into the text, each where its block begins.
+import ./audit
 import ./block { Label }
 import ./hyphens { Spelling }
 import ./paragraphs { Paragraph }
+import ./promises
 import ./reading { Reading }
 import ./vocabulary { Vocabulary }
 
@@ -13,6 +15,15 @@ pub type Item = number(Label) | word(Text)
 
 // The numbers that the report doesn't have anyway, at the start of a passage outside the stories.
 pub fn missing_numbers(reading: Reading) -> Numbers {
+  claim every passage in reading.passages { promises.shows_its_numbers(passage, result) }
+
+  // Each goes with its own block's first word.
+  claim every id, label in result {
+    any entry in reading.blocks {
+      entry.label == label and entry.block.lines[0].words[0].id == id
+    }
+  }
+
   asides = reading.passages.filter_map(passage => {
     if passage.role.is_story() { none } else { passage.labels[0] }
   })
@@ -21,6 +32,10 @@ pub fn missing_numbers(reading: Reading) -> Numbers {
   var numbers = Map<Int, Label>()
   for entry in reading.blocks {
     if not shown.has(entry.label) { numbers[entry.block.first_line().words[0].id] = entry.label }
+  }
+
+  if not audit.shows_every_number_once(reading.passages, numbers) {
+    panic("a number was lost or doubled")
   }
 
   numbers

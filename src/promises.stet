@@ -1,6 +1,7 @@
 // The terms in which claims state the rules of NOTES.md. They're written apart from the code that
 // they judge, and none of them is ever run.
 import ./block { Label, Labeled, Role }
+import ./numbering { Numbers }
 import ./reading { Passage }
 import ./source { Line, Page, Word }
 
@@ -65,4 +66,20 @@ pub spec fn keeps_order(blocks: [Labeled], passages: [Passage]) -> Bool {
     and reads_each_block_once(blocks, passages)
     and (every entry in blocks { is_in_source_order(words_in(entry.block.lines)) })
     and every passage in passages { is_its_blocks(passage, blocks) }
+}
+
+// The numbers that go with some words, in their order.
+pub spec fn numbers_among(words: [Word], numbers: Numbers) -> List<Label> {
+  words.filter_map(word => numbers.get(word.id))
+}
+
+// Rule 8: a passage shows the number of each of its blocks once, in their order. Outside the
+// stories, it starts with the first of them anyway.
+pub spec fn shows_its_numbers(passage: Passage, numbers: Numbers) -> Bool {
+  among = numbers_among(words_read(passage), numbers)
+  if passage.role.section is :prose {
+    among == passage.labels
+  } else {
+    passage.labels.size > 0 and among == passage.labels[1..]
+  }
 }
