@@ -89,9 +89,7 @@ fn is_its_blocks(passage: Passage, blocks: [Labeled]) -> Bool {
 
 // Whether each passage will show all of its blocks' numbers, once each and in order.
 pub fn shows_every_number_once(passages: [Passage], numbers: Numbers) -> Bool {
-  claim if result {
-    every passage in passages { promises.shows_its_numbers(passage, numbers) }
-  }
+  claim result == every passage in passages { promises.shows_its_numbers(passage, numbers) }
 
   passages.all(passage => {
     among = words_read(passage).filter_map(word => numbers.get(word.id))

@@ -22,6 +22,9 @@ pub fn paragraph_text(paragraph: Paragraph, known: Vocabulary) -> Text {
   // Apart from hyphens, those are all the characters of its words, in order.
   claim legible.of_text(result) == legible.of_words(words_in(paragraph.lines))
 
+  // A numbered paragraph is made of the same words.
+  claim result == word_texts(spellings(paragraph), known).join(" ")
+
   texts = word_texts(spellings(paragraph), known)
   proof legible.of_joined(texts, " ")
   texts.join(" ")

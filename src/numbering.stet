@@ -2,9 +2,11 @@
 import ./audit
 import ./block { Label }
 import ./hyphens { Spelling }
+import ./legible
 import ./paragraphs { Paragraph }
-import ./promises
+import ./promises { numbers_among, numbers_of_items, words_of_items }
 import ./reading { Reading }
+import ./spelling_rules
 import ./vocabulary { Vocabulary }
 
 // Blocks' numbers, by the ids of their first words.
@@ -43,10 +45,22 @@ pub fn missing_numbers(reading: Reading) -> Numbers {
 
 // A paragraph's words on one line, with the numbers of the blocks that begin in it.
 pub fn paragraph_text(paragraph: Paragraph, known: Vocabulary, numbers: Numbers) -> Text {
+  // Without its numbers, it's just what's printed without the option, so no number is inside a
+  // word. They're the numbers that go with its words, in order.
+  claim any items: List<Item> {
+    result == items.map(item => item.text()).join(" ")
+      and words_of_items(items).join(" ")
+        == hyphens.word_texts(hyphens.spellings(paragraph), known).join(" ")
+      and numbers_of_items(items) == numbers_among(promises.words_in(paragraph.lines), numbers)
+  }
+
   items_of(paragraph, known, numbers).map(item => item.text()).join(" ")
 }
 
 fn Item.text(self) -> Text {
+  claim if self is :number(label) { result == "[".bytes + legible.number(label) + "]".bytes }
+  claim if self is :word(text) { result == text }
+
   match self {
     :number(label) => "[{label.text()}]"
     :word(text) => text
@@ -55,17 +69,39 @@ fn Item.text(self) -> Text {
 
 // The words are mended first, so that a number can't affect a hyphen.
 fn items_of(paragraph: Paragraph, known: Vocabulary, numbers: Numbers) -> List<Item> {
+  claim words_of_items(result).join(" ")
+    == hyphens.word_texts(hyphens.spellings(paragraph), known).join(" ")
+  claim numbers_of_items(result) == numbers_among(promises.words_in(paragraph.lines), numbers)
+
   spelled = hyphens.spellings(paragraph)
   texts = hyphens.word_texts(spelled, known)
   var items = List<Item>()
-  for at, spelling in spelled { add_word(edit items, spelling, texts[at], numbers) }
+  for at, spelling in spelled {
+    invariant words_of_items(items).join(" ") == texts[..at].join(" ")
+    invariant words_of_items(items).is_empty() == (at == 0)
+    invariant numbers_of_items(items)
+      == numbers_among(spelled[..at].flat_map(done => spelling_rules.words_of(done)), numbers)
+
+    add_word(edit items, spelling, texts[at], numbers)
+  }
+
   items
 }
 
 // A number never goes inside a word, so those of all its pieces come first. But `text` is two words
 // if its hyphen is left hanging, as in "pre- and".
 fn add_word(edit items: List<Item>, spelling: Spelling, text: Str, numbers: Numbers) {
-  for head in spelling.heads {
+  claim words_of_items(items).join(" ") == (words_of_items(old items) + [text]).join(" ")
+  claim not words_of_items(items).is_empty()
+  claim numbers_of_items(items)
+    == numbers_of_items(old items) + numbers_among(spelling_rules.words_of(spelling), numbers)
+
+  for at, head in spelling.heads {
+    invariant words_of_items(items) == words_of_items(old items)
+    invariant numbers_of_items(items)
+      == numbers_of_items(old items)
+        + numbers_among(spelling.heads[..at].map(done => done.word), numbers)
+
     if numbers.get(head.word.id) is some(label) { items.push(:number(label)) }
   }
 

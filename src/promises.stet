@@ -1,7 +1,7 @@
 // The terms in which claims state the rules of NOTES.md. They're written apart from the code that
 // they judge, and none of them is ever run.
 import ./block { Label, Labeled, Role }
-import ./numbering { Numbers }
+import ./numbering { Item, Numbers }
 import ./reading { Passage }
 import ./source { Line, Page, Word }
 
@@ -82,4 +82,13 @@ pub spec fn shows_its_numbers(passage: Passage, numbers: Numbers) -> Bool {
   } else {
     passage.labels.size > 0 and among == passage.labels[1..]
   }
+}
+
+// A numbered paragraph without its numbers, and its numbers without its words.
+pub spec fn words_of_items(items: [Item]) -> List<Text> {
+  items.filter_map(item => if item is :word(text) { text } else { none })
+}
+
+pub spec fn numbers_of_items(items: [Item]) -> List<Label> {
+  items.filter_map(item => if item is :number(label) { label } else { none })
 }

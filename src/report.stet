@@ -4,7 +4,6 @@ import ./hyphens
 import ./legible
 import ./map
 import ./numbering { Numbers }
-import ./promises
 import ./reading { Passage, Reading }
 import ./vocabulary { Vocabulary }
 
@@ -14,8 +13,14 @@ pub type Part = text | removed | map
 pub fn whole(reading: Reading, numbers: Numbers? = none) -> Text {
   // Every passage is printed once, in one of the sections, and then comes the map.
   claim legible.of_text(result)
-    == legible.of_text_part(reading.passages)
-      + legible.of_titled("Removed headers and footers".bytes, reading.passages, :removed)
+    == legible.of_text_part(reading.passages, reading.vocabulary, numbers)
+      + legible.of_titled(
+        "Removed headers and footers".bytes,
+        reading.passages,
+        :removed,
+        reading.vocabulary,
+        numbers,
+      )
       + legible.of_text("==== Map ====\n\n".bytes)
       + legible.of_text(map.text(reading))
 
@@ -28,11 +33,12 @@ pub fn whole(reading: Reading, numbers: Numbers? = none) -> Text {
 
 pub fn part(reading: Reading, wanted: Part, numbers: Numbers? = none) -> Text {
   claim if wanted is :text {
-    legible.of_text(result) == legible.of_text_part(reading.passages)
+    legible.of_text(result) == legible.of_text_part(reading.passages, reading.vocabulary, numbers)
   }
 
   claim if wanted is :removed {
-    legible.of_text(result) == legible.of_section(reading.passages, :removed)
+    legible.of_text(result)
+      == legible.of_section(reading.passages, :removed, reading.vocabulary, numbers)
   }
 
   match wanted {
@@ -47,19 +53,21 @@ pub fn part(reading: Reading, wanted: Part, numbers: Numbers? = none) -> Text {
 }
 
 fn titled_section(title: Str, reading: Reading, section: Section, numbers: Numbers?) -> Text {
-  claim legible.of_text(result) == legible.of_titled(title, reading.passages, section)
+  claim legible.of_text(result)
+    == legible.of_titled(title, reading.passages, section, reading.vocabulary, numbers)
 
   if not reading.passages.any(passage => passage.role.section == section) { return "" }
   titled(title, section_text(reading, section, numbers))
 }
 
 fn section_text(reading: Reading, section: Section, numbers: Numbers?) -> Text {
-  claim legible.of_text(result) == legible.of_section(reading.passages, section)
+  claim legible.of_text(result)
+    == legible.of_section(reading.passages, section, reading.vocabulary, numbers)
 
   var texts = List<Text>()
   for at, passage in reading.passages {
     invariant texts.flat_map(text => legible.of_text(text))
-      == legible.of_section(reading.passages[..at], section)
+      == legible.of_section(reading.passages[..at], section, reading.vocabulary, numbers)
 
     if passage.role.section == section {
       texts.push(passage_text(passage, reading.vocabulary, numbers))
@@ -72,13 +80,13 @@ fn section_text(reading: Reading, section: Section, numbers: Numbers?) -> Text {
 
 // Each paragraph is one line, with a blank line before the next.
 fn passage_text(passage: Passage, known: Vocabulary, numbers: Numbers?) -> Text {
-  claim legible.of_text(result) == legible.of_passage(passage)
+  claim legible.of_text(result) == legible.of_passage(passage, known, numbers)
 
   var lines = List<Text>()
   proof legible.of_blanks()
   for at, paragraph in passage.paragraphs {
     invariant lines.flat_map(line => legible.of_text(line))
-      == legible.of_words(promises.words_in(passage.paragraphs[..at].flat_map(done => done.lines)))
+      == legible.of_paragraphs(passage.paragraphs[..at], known, numbers)
 
     text = if numbers is some(added) {
       numbering.paragraph_text(paragraph, known, added)
