@@ -77,6 +77,7 @@ fn items_of(paragraph: Paragraph, known: Vocabulary, numbers: Numbers) -> List<I
   texts = hyphens.word_texts(spelled, known)
   var items = List<Item>()
   for at, spelling in spelled {
+    // A text may be two items, so the lists only match once they're joined.
     invariant words_of_items(items).join(" ") == texts[..at].join(" ")
     invariant words_of_items(items).is_empty() == (at == 0)
     invariant numbers_of_items(items)
