@@ -20,6 +20,14 @@ awk 'BEGIN {
 }' > fixes
 "$PROGRAM" pages --fixes fixes --only text | tr -s ' \n' '\n' | cmp - expected
 
+# The numbers are all that --numbers adds, and the report has each of the map's once.
+"$PROGRAM" pages --fixes fixes > plain
+"$PROGRAM" pages --fixes fixes --numbers > numbered
+sed '/^==== /,$!s/\[[0-9]*\.[0-9]*\] //g' numbered | cmp - plain
+awk '$3 == "lines" { print "[" $1 "]" }' plain | sort > listed
+[ -s listed ]
+grep -o '\[[0-9][0-9]*\.[0-9][0-9]*\]' numbered | sort | cmp - listed
+
 pr -3 -w 84 -h "The Gazette" galley > padded
 "$PROGRAM" padded --page-lines 66 --only text | tr -s ' \n' '\n' | cmp - expected
 
