@@ -12,6 +12,7 @@ The input is plain UTF-8, with LF, CR LF or CR between lines and a form feed bet
 |-|-|
 | `-w`, `--words FILE` | Words that may be mended, one on each line. It can be repeated. |
 | `--fixes FILE` | [Corrections](#correcting-the-reading) by the map's numbers, one on each line. Only one such file is read. |
+| `--numbers` | Prints each block's number on the map where [its text begins](#numbers-in-the-text). |
 | `--only text`, `removed` or `map` | Prints just that part of the report. |
 | `--page-lines N` | Starts a new page every N lines too, for text without form feeds. |
 
@@ -39,6 +40,13 @@ Page 2
   ...
 ```
 
+### Numbers in the text
+With `--numbers`, every block's number is printed once, in front of its first word, in the text or the removed list. It comes after a heading's mark, and stands in the running text where a block begins inside a paragraph. Nothing else changes, and the map is the same.
+
+A number never cuts a word in two. If block 1.3 begins with the `tee` of `commit-` `tee`, the text has `[1.3] committee`.
+
+Anything in your document that looks like a block's number, such as `rule [1.2]`, is printed as it is, and **the two can't be told apart.** If in doubt, look at the map.
+
 ## Correcting the reading
 Where a guess is wrong, put corrections in a file, and give it to `--fixes`. This page has a caption under its first column:
 
@@ -49,9 +57,16 @@ was set up to save it. It        Sundays.
 The mill in 1910, by Sam Lee
 ```
 
-It's read as "It The mill in 1910, by Sam Lee was opened", and the map shows why. The caption is line 4 of block 1.1:
+The caption is read as part of the sentence. `tmp/main mill.txt --numbers` shows that it's the end of block 1.1, and the map says that's line 4:
 
 ```
+[1.1] The old mill stood empty for forty years, until a trust was set up to save it. It The mill in 1910, by Sam Lee [1.2] was opened to visitors in May, and the wheel turns on Sundays.
+
+==== Map ====
+
+Page 1
+  [1...........]  [2..........]
+
   1.1  body  lines 1-4  columns 1-28
   1.2  body  lines 1-3  columns 34-60  continues 1.1
 ```
@@ -64,10 +79,10 @@ So split it off, which gives it the page's next number, and make that a sidebar:
 1.3 is sidebar
 ```
 
-With those lines in fixes.txt, `tmp/main mill.txt --fixes fixes.txt` prints:
+With those lines in fixes.txt, `tmp/main mill.txt --fixes fixes.txt --numbers` prints the corrected reading, with the corrected map's numbers:
 
 ```
-The old mill stood empty for forty years, until a trust was set up to save it. It was opened to visitors in May, and the wheel turns on Sundays.
+[1.1] The old mill stood empty for forty years, until a trust was set up to save it. It [1.2] was opened to visitors in May, and the wheel turns on Sundays.
 
 ==== Sidebars ====
 
@@ -95,7 +110,7 @@ A *passage* is a chain of blocks that continue one another, and the *stories* ar
 | `2.2 continues nothing` | Divides the passage before 2.2. |
 | `1.8 follows 1.3` | Moves 1.8, with the rest of its passage, to after 1.3's whole passage, without joining them. Both must be in the stories. A subheading takes along everything up to the next heading, and a headline everything up to the next headline. |
 | `1.8 follows nothing` | Moves the same to the very start. |
-| `1.5 splits at line 26` | Makes a new block of 1.5's lines from line 26 of its page on. By itself, this changes only the map. |
+| `1.5 splits at line 26` | Makes a new block of 1.5's lines from line 26 of its page on. By itself, this changes only the map, and with `--numbers` adds the new block's number to the text. |
 
 Blank lines and lines that start with `#` are ignored. The document is read as usual, and then each correction is applied to the result of the last. Paragraphs and hyphens follow the usual rules, and nothing else is guessed again. A correction that can't be carried out stops the run with no output, and a message like `unpick: "fixes.txt": line 3: the map has no block 1.4`.
 
@@ -108,15 +123,18 @@ The rules are numbered as in [NOTES.md](NOTES.md). A document goes from text to 
 - **Paragraphs (rule 2).** Dividing blocks into paragraphs keeps all their lines, in order.
 - **Hyphens (rule 3).** Each word of a paragraph is printed as it was written, but for this: a word that ends a line with a hyphen may be joined to the next, and it loses that one hyphen only if the joined word is known. The only blank that can come between such pieces is one before "and", "or" or "to". Choosing when is only tested.
 - **Evidence (rule 3).** The known words are exactly the runs of letters and digits in your lists, and in the document's words that aren't being joined and don't end with a hyphen. So the end of a broken word does count, if the layout parted it from its start. What counts as a letter, and as the same word in another case, with a soft hyphen or with its accents typed another way, is only tested.
-- **From passages to the report (rules 1, 2 and 6).** Each passage is printed once, in its section, with the characters of its words in order. A sidebar, a footnote or a removed line has the number of its first block. Nothing else is printed but `#` marks, titles and the map. This proof doesn't look at blanks, line ends or hyphens, so it's only tested that those get from a paragraph to the report unchanged.
+- **From passages to the report (rules 1, 2 and 6).** Each passage is printed once, in its section, with the characters of its words in order. A sidebar, a footnote or a removed line has the number of its first block. Nothing else is printed but `#` marks, titles, the map and any numbers that `--numbers` adds. This proof doesn't look at blanks, line ends or hyphens, so it's only tested that those get from a paragraph to the report unchanged.
+- **Numbers (rule 9).** With `--numbers`, a paragraph is just what it is without, apart from numbers at its start or between its words. They're the numbers that were found for its words, once each and in order, and each was found for its own block's first word. Which two words a number stands between is only tested.
 
-**Checked on every run,** from words to passages, before anything is printed. It's proved that these checks are never skipped, and that they pass no reading which breaks either line below. They don't judge the order of the blocks, or which ones are removed. If one failed, the program would stop, and it's only tested that none does.
+**Checked on every run,** from words to passages, before anything is printed. It's proved that these checks are never skipped, and that they pass no reading which breaks a line below. They don't judge the order of the blocks, or which ones are removed. If one failed, the program would stop, and it's only tested that none does.
 - Every word that was read is in the passages exactly once (rule 1).
 - No two blocks have the same number, and each is in just one passage. A passage is exactly the blocks whose numbers it has, each with its words in their original order, and has the same role as each of them (rules 2 and 6).
+- With `--numbers`, the numbers found for a passage's words are those of its blocks, once each and in order, less the one that a sidebar, a footnote or a removed line already starts with (rule 8).
 
 **Only tested**
 - The printed map (rule 6), and the command that joins the stages up. A proofreader that shares no code with the program holds the reports on generated and damaged documents against their sources. It checks that no letter, figure, stop or symbol is lost or added, that each block is listed and sketched once, and that what the map shows in a block is printed in order, under that number. It lets the characters of drawn lines go missing, so generated tables check that stars and dashes don't.
 - Reading the corrections, where they put a block, which ones are refused, and that a split alone changes only the map. Random corrections to 120 typeset newsletters are compared with a slow model, and their reports go to the proofreader.
+- Where `--numbers` puts each number. A slow model writes the numbers into the plain report of every document that's proofread, and the two have to match byte for byte. Those include newsletters, and runs of broken words and hanging hyphens, in which each line is a block.
 - Where lines end. Generated files with mixed line ends have to give the same pages as with LF.
 - All the decisions about layout (rules 4 and 5), which are guesses from spacing, capitals and punctuation. They're tested on hand-made pages, on long footnotes, pull quotes, notices and broken words in many settings, on 3,000 pages from `pr`, and on some 670 typeset newsletters, most with boxed sidebars, footnotes, "Continued" lines, wandering edges or spaced lines. In a trial of 4,000 new ones with the first four of those, 8 had a story torn or out of order. The map shows what was decided.
 
