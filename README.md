@@ -115,21 +115,21 @@ A *passage* is a chain of blocks that continue one another, and the *stories* ar
 Blank lines and lines that start with `#` are ignored. The document is read as usual, and then each correction is applied to the result of the last. Paragraphs and hyphens follow the usual rules, and nothing else is guessed again. A correction that can't be carried out stops the run with no output, and a message like `unpick: "fixes.txt": line 3: the map has no block 1.4`.
 
 ## What you can rely on
-The rules are numbered as in [NOTES.md](NOTES.md). A document goes from text to words, from words to passages, and from passages to the report. Corrections are made in the middle stage, before its checks, so what's proved and checked here holds whatever you correct.
+The rules are numbered as in [NOTES.md](NOTES.md). A document goes from text to words, from words to passages (chains of blocks that continue one another), and from passages to the report. Corrections are made in the middle stage, before its checks, so what's proved and checked here holds whatever you correct.
 
 **Proved**
-- **From text to words (rules 1 and 2).** All that stands between blanks and the characters that lines are drawn with (`-=_~*#+|` and box drawing) is read once, whole and in order. Reading a row in which nothing is taken for a drawing keeps those characters too. Deciding what's a drawing is only tested, so it's only tested that a minus sign or a hyphen gets from a document to its words.
-- **Corrections (rule 7).** No correction changes a block's number. Only `is` changes a role, and only that of the block that it names. Only `splits` takes lines from a block, and they're then the new block. The blocks that a correction doesn't move keep their order, in the list that the passages are made from. It's only tested that the passages are printed in that order.
+- **From text to words (rules 1 and 2).** Your text is read once and in order, and nothing in it is lost or cut, except at blanks and at the characters that lines are drawn with (`-=_~*#+|` and box drawing). Which of those count as a drawing is only tested, so it's only tested that a minus sign or a hyphen isn't dropped here.
+- **Corrections (rule 7).** No correction changes a block's number. Only `is` changes a role, and only that of the block that it names. Only `splits` takes lines from a block, and they're then the new block. The blocks that a correction doesn't move keep their order, though it's only tested that they're printed in that order.
 - **Paragraphs (rule 2).** Dividing blocks into paragraphs keeps all their lines, in order.
-- **Hyphens (rule 3).** Each word of a paragraph is printed as it was written, but for this: a word that ends a line with a hyphen may be joined to the next, and it loses that one hyphen only if the joined word is known. The only blank that can come between such pieces is one before "and", "or" or "to". Choosing when is only tested.
-- **Evidence (rule 3).** The known words are exactly the runs of letters and digits in your lists, and in the document's words that aren't being joined and don't end with a hyphen. So the end of a broken word does count, if the layout parted it from its start. What counts as a letter, and as the same word in another case, with a soft hyphen or with its accents typed another way, is only tested.
+- **Hyphens (rule 3).** A word loses a hyphen only if that ends a line and the joined word is known. No other character of a word changes. The joined word is just the letters and digits on each side of the hyphen, so "Joanne" is enough to turn `jo-` `anne@example.org` into `joanne@example.org`. It's only tested that a broken word is joined up at all, and `U.S.-` `based` keeps a blank between its pieces.
+- **Known words (rule 3).** These are exactly the runs of letters and digits in your word lists and your document, leaving out the words that end with a hyphen and the ends that are joined to them. So the end of a broken word does count, if the layout or a correction parted it from its start. What counts as a letter, and as the same word in another case, with a soft hyphen or with its accents typed another way, is only tested.
 - **From passages to the report (rules 1, 2 and 6).** Each passage is printed once, in its section, with the characters of its words in order. A sidebar, a footnote or a removed line has the number of its first block. Nothing else is printed but `#` marks, titles, the map and any numbers that `--numbers` adds. This proof doesn't look at blanks, line ends or hyphens, so it's only tested that those get from a paragraph to the report unchanged.
-- **Numbers (rule 9).** With `--numbers`, a paragraph is just what it is without, apart from numbers at its start or between its words. They're the numbers that were found for its words, once each and in order, and each was found for its own block's first word. Which two words a number stands between is only tested.
+- **Numbers (rule 9).** `--numbers` adds nothing to a paragraph but numbers, and never puts one inside a word. Each is the number of a block that begins in that paragraph, and they come once each and in order. Where in the paragraph a number stands is only tested.
 
 **Checked on every run,** from words to passages, before anything is printed. It's proved that these checks are never skipped, and that they pass no reading which breaks a line below. They don't judge the order of the blocks, or which ones are removed. If one failed, the program would stop, and it's only tested that none does.
 - Every word that was read is in the passages exactly once (rule 1).
-- No two blocks have the same number, and each is in just one passage. A passage is exactly the blocks whose numbers it has, each with its words in their original order, and has the same role as each of them (rules 2 and 6).
-- With `--numbers`, the numbers found for a passage's words are those of its blocks, once each and in order, less the one that a sidebar, a footnote or a removed line already starts with (rule 8).
+- No two blocks have the same number, and each is in just one passage, with its words in their original order. A passage has no other words than its blocks', and has the same role as they do (rules 2 and 6).
+- With `--numbers`, each passage has the numbers of all its blocks, once each and in order, counting the one that a sidebar, a footnote or a removed line already starts with (rule 8).
 
 **Only tested**
 - The printed map (rule 6), and the command that joins the stages up. A proofreader that shares no code with the program holds the reports on generated and damaged documents against their sources. It checks that no letter, figure, stop or symbol is lost or added, that each block is listed and sketched once, and that what the map shows in a block is printed in order, under that number. It lets the characters of drawn lines go missing, so generated tables check that stars and dashes don't.
