@@ -1,8 +1,5 @@
 # Notes
 
-## Open question
-- Where should `--numbers` put the number of a block that begins in the middle of a word, as with `commit-` at the foot of one column and `tee` at the top of the next? Inside the word it would break rules 3 and 9, so for now it goes in front of the whole word: `the [1.3] committee`.
-
 ## Rules that must always hold
 1. None of my words is lost or doubled: each is once in the text, or once in the list of removed headers and footers.
 2. The lines of a block come out in the order that they had.
