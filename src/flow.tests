@@ -1,4 +1,4 @@
-import ./helpers { paragraphs_of }
+import ./helpers { paragraphs_of, side_by_side }
 
 test "a paragraph is rejoined across columns and pages" {
   document = """
@@ -93,4 +93,12 @@ test "a story that ends with a web address takes no column from the story below"
     "# THE OLD MILL TURNS AGAIN AFTER FORTY YEARS",
     "The old mill stood empty for forty years, until a trust was set up to save it. It was opened to visitors in May, and the wheel turns on Sundays.",
   ]
+}
+
+test "a name finishes a sentence past a heading that doesn't span its column" {
+  fair = "The fair is in June,\nand all are welcome.\n".repeat(4)
+  left = "The hall is mended at\nlong last, and our own\n\nSUMMER FAIR\n{fair}"
+  right = "\n".repeat(each(0, 9)) + "Fred can open it up\non Friday at seven,\nif all goes well."
+  expect paragraphs_of(side_by_side(left, right, 28))[0]
+    == "The hall is mended at long last, and our own Fred can open it up on Friday at seven, if all goes well."
 }

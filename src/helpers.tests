@@ -58,3 +58,14 @@ pub fn each_turn(left: Str, right: Str) -> Text {
     "{left}\n\nContinued on page 2\u{c}Continued from page 1\n\n{right}",
   )
 }
+
+// Deals some lines out to `count` columns, each of which starts `pitch` places after the last.
+pub fn set_in_columns(galley: Str, count: Int, pitch: Int = 34) -> Text {
+  lines = galley.lines()
+  var page = ""
+  for index, column in lines.chunks(lines.size.ceil_div(count)) {
+    page = side_by_side(page, column.join("\n"), index * pitch)
+  }
+
+  page
+}
