@@ -4,7 +4,7 @@
 1. None of my words is lost or doubled: each is once in the text, or once in the list of removed headers and footers.
 2. The lines of a block come out in the order that they had.
 3. A hyphen at the end of a line is removed only if the joined word is elsewhere in my document, or in my word list. Nothing else about a word changes.
-4. Columns are read one after another, never across, and ordinary text isn't torn into columns.
+4. Columns of prose are read one after another, never across or as a table, and ordinary text isn't torn into columns. A story that's under its own headline stays there, whole.
 5. A paragraph that runs over a column or a page comes out whole, with no header, sidebar or footnote inside it.
 6. The map shows every block once, with the number, the role and the link that the text really uses.
 7. Corrections never renumber a block. A block changes role only by `is`, and loses lines only by `splits`, and the story blocks that a correction doesn't move keep their order.
@@ -30,6 +30,7 @@ Rules 1, 2, 3, 6, 8 and 9 hold whatever I correct. For rules 4 and 5, my correct
 - Where a footnote breaks into a sentence that goes on in the next column or on the next page, all that's below it is part of it, down to the next footnote, a heading in capitals or the foot of its column. A number or `*` only starts the next one there if the page cites it, or it's the next in the same series. Other unmarked paragraphs below a note leave it in the text.
 - A heading only ends such a footnote if it's in capitals and has text under it. So a story under a heading in title case goes into the note, unless it runs on into the next column itself.
 - A block continues the one before it, unless it finishes the sentence of a story that was interrupted on this page or the last, or a "Continued" line says otherwise. A title that's repeated over "Continued from page 1" is removed with that line. With blank rows around it and nothing beside it, that line heads all the columns below.
+- A column that starts with a capital stays under the headline that spans it, even a short one, unless a "Continued" line says otherwise, or the earlier story breaks off at a hyphen or a word like "the". Those words are a, an, and, at, by, for, of, or, the, to and with.
 - "Continued on page 3" goes in the list of removed headers and footers. A story isn't followed back to an earlier page, out of a sidebar or from "Continued overleaf", so each part is printed where it stands.
 - Stories that jump between the same two pages are paired by the words of their titles, or else in order. An ending whose start isn't on an earlier page is printed where it stands, as a story of its own, unless the page before ended in the middle of a sentence.
 - A paragraph ends at a blank row, an indent or a short last line, but not in the middle of a sentence. Where a column ends with a full stop on a full line, the paragraph is taken to go on.

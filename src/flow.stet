@@ -120,13 +120,12 @@ fn Flow.end_of(self, thread: Int) -> Int {
 }
 
 fn Flow.add_body(edit self, blocks: [Labeled], index: Int) {
-  entry = blocks[index]
   if @current is some(thread) and is_notice_below(blocks, index, @end_of(thread)) {
     @leave_thread(blocks)
   }
 
   is_mid_sentence = @current is some(thread) and is_open(blocks[@end_of(thread)].block)
-  if not is_mid_sentence { @current = @take_waiting(blocks, entry) else @current }
+  if not is_mid_sentence { @current = @take_waiting(blocks, index) else @current }
   if @current is some(thread) {
     @threads[thread].blocks.push(index)
     @story = @threads[thread].story
@@ -138,17 +137,36 @@ fn Flow.add_body(edit self, blocks: [Labeled], index: Int) {
 
 // The thread, if any, whose sentence a block finishes: one that jumped to this page, or else the
 // latest to be interrupted.
-fn Flow.take_waiting(edit self, blocks: [Labeled], entry: Labeled) -> Int? {
+fn Flow.take_waiting(edit self, blocks: [Labeled], index: Int) -> Int? {
+  entry = blocks[index]
   if wording.starts_lower(entry.block.first_line())
       and @take_departure(departure => departure.page == entry.label.page) is some(thread) {
     return thread
   }
 
-  end = blocks[@end_of(try @interrupted.last())]
+  last = @end_of(try @interrupted.last())
+  end = blocks[last]
 
-  // A sentence may also go on with a name, but not right under a heading.
-  goes_on = @current is not none and entry.label.page == end.label.page and is_cut_off(end.block)
+  // A sentence may also go on with a name, but not right under a heading. To take a column from
+  // under another story's heading, it has to be plainly unfinished.
+  goes_on = @current is not none
+    and entry.label.page == end.label.page
+    and is_cut_off(end.block)
+    and (wording.dangles(end.block.last_line()) or not is_under_later_heading(blocks, index, last))
+
   if finishes(entry, end) or goes_on { @interrupted.pop() } else { none }
+}
+
+// Whether a heading that comes after block `end` spans block `index`. A short one needn't reach it,
+// so any that's higher counts, unless it's inside the column of `end`.
+fn is_under_later_heading(blocks: [Labeled], index: Int, end: Int) -> Bool {
+  (text, earlier) = (blocks[index].block, blocks[end].block)
+  blocks[end + 1..index].any(entry => {
+    heading = entry.block
+    heading.role is :headline | :subheading
+      and heading.last_line().row < text.first_line().row
+      and (heading.column != earlier.column or heading.column.overlaps(text.column))
+  })
 }
 
 // A notice that's under block `end` is no part of its sentence, unless only a sidebar parts them.

@@ -6,8 +6,11 @@ const fete = """
   The fete is on Friday in the
   hall, and all are welcome.
   Please bring a bag or a box.
+  There will be cakes, games
+  and a band from the school.
   Stalls are free to everyone.
-  You may book one by asking
+  You may book one for the day
+  or for half of it, by asking
   at the shop in Church Lane.
   """
 
@@ -40,7 +43,10 @@ test "a story keeps its columns, however the one above it ends" {
   upper = fete.replace("at the shop in Church Lane.", ending)
   headline = each("THE OLD MILL TURNS AGAIN AFTER FORTY YEARS", "THE MILL", "The Mill")
   margin = " ".repeat(each(0, 36))
-  (above, below) = (set_in_columns(upper, each(2, 3)), set_in_columns(mill, each(2, 3)))
+
+  // A third column with nothing under it would be beside the headline, and not above it.
+  (upper_count, lower_count) = each((2, 2), (2, 3), (3, 3))
+  (above, below) = (set_in_columns(upper, upper_count), set_in_columns(mill, lower_count))
   expect_reading("FETE\n\n{above}\n\n{margin}{headline}\n\n{below}", [
     "# FETE",
     upper,

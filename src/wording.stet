@@ -3,7 +3,7 @@ import unicode
 import ./source { Line }
 
 const sentence_ends = ".!?…。！？؟।"
-const closers = "\"')]’”»」』*†‡⁰¹²³⁴⁵⁶⁷⁸⁹"  // These may follow a full stop.
+const closers = "\"')]’”»‘“«」』*†‡⁰¹²³⁴⁵⁶⁷⁸⁹"  // These may follow a full stop.
 const openers = "\"'([‘“«"
 const bullets = "-*•·‣◦▪■●–"
 const abbreviations: List<Text> = ["Mr.", "Mrs.", "Ms.", "Dr.", "Prof.", "Rev.", "e.g.", "i.e."]
