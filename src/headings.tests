@@ -314,3 +314,34 @@ test "capitals are still a heading after any other ending, or below a broken wor
 
   expect paragraphs_of(document).any(line => line.ends_with("# SUMMER FAIR RETURNS TO THE GREEN"))
 }
+
+test "a short headline that starts with a sum, or is a question, parts two stories" {
+  page = """
+    FETE ON FRIDAY
+
+    The fete is on Friday in the      Stalls may be booked with
+    hall, and all are welcome.        the secretary, who is in the
+    Please bring a bag.               office on Mondays.
+
+    £5,000 FOR THE MILL
+
+    The old mill stood empty for      It was opened to visitors in
+    forty years, until a trust        May, and the wheel turns on
+    was set up to save it.            Sundays.
+
+    Who has the key?
+
+    The key to the hall has been      Please hand it in at the shop,
+    missing since the whist drive     where no questions at all will
+    that was held at Christmas.       be asked.
+    """
+
+  expect paragraphs_of(page) == [
+    "# FETE ON FRIDAY",
+    "The fete is on Friday in the hall, and all are welcome. Please bring a bag. Stalls may be booked with the secretary, who is in the office on Mondays.",
+    "# £5,000 FOR THE MILL",
+    "The old mill stood empty for forty years, until a trust was set up to save it. It was opened to visitors in May, and the wheel turns on Sundays.",
+    "# Who has the key?",
+    "The key to the hall has been missing since the whist drive that was held at Christmas. Please hand it in at the shop, where no questions at all will be asked.",
+  ]
+}
