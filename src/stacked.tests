@@ -1,5 +1,5 @@
 // Stories that are one under another come back whole, each under its own headline.
-import ./helpers { fault_in, paragraphs_of, run_together, set_in_columns }
+import ./helpers { fault_in, paragraphs_of, run_together, set_in_columns, side_by_side }
 
 // In two columns or in three, each column of these stories starts a sentence.
 const fete = """
@@ -64,4 +64,93 @@ test "a story that plainly breaks off may go on with a name, past a headline" {
     "# THE MILL",
     first,
   ])
+}
+
+// In two columns or in three, a sentence runs from each column of this story to the next.
+const key = """
+  The key to the hall has been
+  missing since the whist drive
+  that was held at Christmas by
+  the friends of the school, so
+  please hand it in at the shop,
+  where no one will ask you how
+  you came by it or why it took
+  you until now to look in the
+  pockets of your winter coat.
+  """
+
+fn each_loud_line() -> Text {
+  each(
+    "£5,000 FOR THE MILL",
+    "BY THE OLD MILL STREAM",
+    "MILL SOLD TO LEE & CO.",
+    "...AND FINALLY:",
+    "CASH FOR THE MILL",
+    "Who saved the mill?",
+    "Mill saved!",
+    "£5,000 is raised for the mill in just one day!",
+  )
+}
+
+test "a line in capitals, a question or an exclamation heads the columns below it" {
+  headline = each_loud_line()
+  margin = " ".repeat(each(0, 37))
+  (upper, lower) = each((fete, mill), (key, mill), (fete, key), (key, key))
+  above = set_in_columns(upper, each(2, 3))
+  below = set_in_columns(lower, each(2, 3), pitch: each(34, 38))
+  expect_reading("{above}\n\n{margin}{headline}\n\n{below}", [upper, "# {headline}", lower])
+}
+
+test "it does so after a story with no full stop, and over a byline or subheadings" {
+  headline = each_loud_line()
+  upper = fete.replace("at the shop in Church Lane.", "at www.ashbyfete.org.uk/stalls")
+  start = "{set_in_columns(upper, 2)}\n\n{headline}\n\n"
+  byline = each("By Jane Smith", "BY JANE SMITH")
+  expect_reading("{start}{byline}\n\n{set_in_columns(key, 2)}", [
+    upper,
+    "# {headline}",
+    byline,
+    key,
+  ])
+  expect_reading(start + side_by_side("THE MILL\n\n{mill}", "THE KEY\n\n{key}", 34), [
+    upper,
+    "# {headline}",
+    "## THE MILL",
+    mill,
+    "## THE KEY",
+    key,
+  ])
+}
+
+test "a notice between two stories parts them, and stays a paragraph" {
+  notice = each("Call us on 01632 960123", "See www.ashby.example!", "Do ring 01632 960123!")
+  expect_reading("{set_in_columns(fete, 2)}\n\n{notice}\n\n{set_in_columns(key, 2)}", [
+    fete,
+    notice,
+    key,
+  ])
+}
+
+// The story is set in two columns, with the line and its blank rows across both.
+test "a line that a sentence runs past doesn't part the columns" {
+  line = each("£5,000 FOR THE MILL", "Who saved the mill?")
+  (start, rest) = (key.lines()[..3].join("\n"), key.lines()[3..].join("\n"))
+  (top_left, low_left, top_right, low_right) = each(
+    (start, rest, mill, mill),
+    (mill, start, rest, mill),
+    (mill, mill, start, rest),
+    (start, rest, start, rest),
+  )
+
+  above = side_by_side(top_left, top_right, 34)
+  below = side_by_side(low_left, low_right, 34)
+  expect paragraphs_of("{above}\n\n{line}\n\n{below}").join(" ")
+    == run_together([top_left, line, low_left, top_right, low_right].join(" "))
+}
+
+test "a question inside a column doesn't part the columns" {
+  left = "{mill}\n\nWho has the key?\n\n{key}"
+  box = "+--------+\n| Tea at |\n| four.  |\n+--------+\n"
+  right = each(mill, "{mill}\n{box}{mill}", "{fete}\n{mill}")
+  expect paragraphs_of(side_by_side(left, right, 34))[1] == "Who has the key?"
 }
