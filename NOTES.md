@@ -40,6 +40,7 @@ Rules 1, 2, 3, 6, 8 and 9 hold whatever I correct. For rules 4 and 5, my correct
 - One or two lines that end with a web address, an e-mail address or a telephone number are an ordinary paragraph, unless the words before that are in capitals or title case. README.md says what those look like. Such a notice still parts the columns above it from those below, and a sentence can go on past it.
 - Title case there takes two words with capitals, and none in lower case but the likes of "the" and "on". So "Ring Margaret on 01632 960123" is a heading, like "Box Office on 01632 960123", while "Call us on 01632 960123" and "Tel: 01632 960123" are notices.
 - Where a column or a page ends with a word in capitals that's broken by a hyphen, and the next starts with a line in capitals, that line finishes the word and is no heading. That holds past footnotes, headers and "Continued" lines. The hyphen follows rule 3.
+- A line that's alone between two sets of columns, with a blank row right across above and below it, is a headline and parts them if it's in capitals or ends with `?` or `!`. That isn't so if a sentence runs past it, which shows as a start in lower case that only the other set can explain. A notice there parts them too, and stays a paragraph, even with `?` or `!` at its end.
 - A headline of three or more words may have gaps of two or three blanks. A wider gap over a gutter parts two headings.
 - Each list item and table row is a paragraph. A table of short entries is read across.
 - Where blocks are too close for their numbers to fit in a page's sketch, the later numbers move to the right.

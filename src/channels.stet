@@ -11,7 +11,7 @@ import ./source { Line, touches_previous }
 import ./wording
 
 // A byline or a second headline may come between a headline and its columns.
-const max_lines_to_columns = 4
+pub const max_lines_to_columns = 4
 
 const max_drift = 2  // between two lines of a column whose left edge wanders
 
@@ -32,6 +32,17 @@ pub fn Channel.has(self, line: Int) -> Bool { @first <= line < @end }
 
 pub fn Channel.middle(self) -> Int { (@first + @end) / 2 }
 
+// What's left of it without some of its lines, which are in order.
+pub fn Channel.without(self, lines: [Int]) -> List<Channel> {
+  var parts = List<Channel>(), first = @first
+  for at in lines {
+    parts.push(Channel { ..self, first, end: at })
+    first = at + 1
+  }
+
+  parts + [Channel { ..self, first }]
+}
+
 // What's known about a page apart from its words. `carried` has the row and the column at which
 // each column would start, if a story from an earlier page went on in the same columns. `insets`
 // are where text across a gutter has been lifted off, from the top down.
@@ -48,9 +59,7 @@ pub fn Guides.expects(self, lines: [Line], channel: Channel) -> Bool {
   })
 }
 
-// Every channel that might be a gutter, tallest first. Then comes one that the page before had,
-// then the one that the most words line up on, and then the most central, so that cutting a page
-// again and again halves it.
+// Every channel that might be a gutter.
 pub fn find(lines: [Line], guides: Guides) -> List<Channel> {
   if lines.is_empty() { return [] }
 
@@ -59,6 +68,16 @@ pub fn find(lines: [Line], guides: Guides) -> List<Channel> {
     .filter(run => run.height() >= 2 or guides.expects(lines, run))
     .filter(run => not is_pushed_aside(lines, run, guides.insets))
     .flat_map(run => between_headlines(lines, trimmed(lines, run), span.right, guides.boxes))
+}
+
+// The channels that are tall enough, tallest first. Then comes one that the page before had, then
+// the one that the most words line up on, and then the most central, so that cutting a page again
+// and again halves it.
+pub fn ranked(lines: [Line], found: [Channel], guides: Guides) -> List<Channel> {
+  if lines.is_empty() { return [] }
+
+  span = source.extent(lines)
+  found
     .filter(part => part.height() >= 2 or guides.expects(lines, part))
     .map(part => (rank(lines, part, span, guides), part))
     .sorted_by(((order, _)) => order)
@@ -262,16 +281,19 @@ fn headline_size(
   if other_side_resumes or has_box_on_other_side { end - at } else { 0 }
 }
 
+fn is_spread_headline(lines: [Line], at: Int) -> Bool {
+  not touches_previous(lines, at + 1) and is_spread(lines[at]) and headings.is_title_case(lines[at])
+}
+
 // Large type can come out with gaps as wide as a gutter. Two headings side by side would have
 // narrower gaps inside them than between them.
-fn is_spread_headline(lines: [Line], at: Int) -> Bool {
-  line = lines[at]
-  if touches_previous(lines, at + 1) or line.words.size < 3 { return false }
+pub fn is_spread(line: Line) -> Bool {
+  if line.words.size < 3 { return false }
   for index in 1..line.words.size {
     if not (2 <= line.gap_before(index) <= max_headline_gap) { return false }
   }
 
-  headings.is_title_case(line)
+  true
 }
 
 // Whether lines `first..end`, which start on one side of `run`, are in a paragraph on that side.

@@ -35,6 +35,7 @@ pub fn threads(blocks: [Labeled], links: Map<Int, Link>) -> List<List<Int>> {
         flow.leave_thread(blocks)
         flow.add_alone(index)
       }
+      :body if entry.block.stands_alone => flow.add_lone_paragraph(blocks, index)
       :body => flow.add_body(blocks, index)
       :sidebar | :footnote => flow.add_aside(blocks, index)
       :jump => {
@@ -50,6 +51,13 @@ pub fn threads(blocks: [Labeled], links: Map<Int, Link>) -> List<List<Int>> {
 
 fn Flow.add_alone(edit self, index: Int) {
   @threads.push(Thread { story: @story, blocks: [index] })
+}
+
+// It belongs to the story that's being read, even one that has only just been resumed.
+fn Flow.add_lone_paragraph(edit self, blocks: [Labeled], index: Int) {
+  if @current is some(thread) { @story = @threads[thread].story }
+  @leave_thread(blocks)
+  @add_alone(index)
 }
 
 fn Flow.add_apart(edit self, index: Int) { @apart.push([index]) }

@@ -1,6 +1,7 @@
 // Divides a page into blocks, along its blank channels.
 import ./block { Block }
 import ./channels { Guides }
+import ./dividers
 import ./insets
 import ./jumps
 import ./sidebars { Inset }
@@ -30,7 +31,10 @@ fn divide_around(lines: [Line], lifted: [Inset], guides: Guides) -> List<Block> 
 
 // The blocks come from the top down, and from left to right where they're side by side.
 fn divide(lines: [Line], guides: Guides) -> List<Block> {
-  candidates = channels.find(lines, guides)
+  found = channels.find(lines, guides)
+  headlines = dividers.find(lines, found, guides)
+  parts = found.flat_map(run => run.without(dividers.between(headlines, run.first, run.end)))
+  candidates = channels.ranked(lines, parts, guides)
   bands = channels.choose(lines, candidates, guides)
   if bands.is_empty() { return block.whole(lines, :body) }
 
@@ -44,10 +48,23 @@ fn divide(lines: [Line], guides: Guides) -> List<Block> {
 
   var blocks = List<Block>(), done = 0
   for band in bands {
-    blocks.append(divide(lines[done..band.first], guides))
+    blocks.append(divide_wide(lines[..band.first], done, headlines, guides))
     (left, right) = source.cut_at(lines[band.first..band.end], band.column)
     blocks.append(side_by_side(divide(left, guides), divide(right, guides)))
     done = band.end
+  }
+
+  blocks + divide_wide(lines, done, headlines, guides)
+}
+
+// Divides the lines from `first` on, which no gutter was chosen for. Each of the `headlines` among
+// them is a block by itself.
+fn divide_wide(lines: [Line], first: Int, headlines: [Int], guides: Guides) -> List<Block> {
+  var blocks = List<Block>(), done = first
+  for at in dividers.between(headlines, first, lines.size) {
+    blocks.append(divide(lines[done..at], guides))
+    blocks.push(dividers.block_of(lines[at]))
+    done = at + 1
   }
 
   blocks + divide(lines[done..], guides)

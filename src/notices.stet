@@ -5,13 +5,14 @@ import ./wording
 
 const min_telephone_digits = 6
 const number_signs = ascii_set("+()-")
+const exclamations = ascii_set("?!")
 
 // Besides the connectives, these may be in lower case in a title.
 const minor_words: List<Text> = ["as", "but", "from", "in", "into", "on", "over", "up", "via"]
 
 // Whether some lines end with a way to get in touch, and aren't in capitals or title case up to it.
 pub fn is_notice(lines: [Line]) -> Bool {
-  words = lines.flat_map(line => line.words.map(word => word.text))
+  words = lines.flat_map(line => line.words.map(word => word.text.trim_chars(exclamations)))
   size = contact_size(words)
   size > 0 and not is_styled(words[..words.size - size])
 }
