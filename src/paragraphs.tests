@@ -108,3 +108,37 @@ test "a number that happens to start a double-spaced line doesn't start a list" 
     "You may hire the hall if you\n\nhave done two things, which are\n\n(1) to book and (2) to pay."
   expect paragraphs_of(page).size == 1
 }
+
+test "a diary and a set of accounts keep their rows when an entry runs on" {
+  diary = """
+    DIARY
+
+    Monday 4 March      Parish council meets in the hall, and all
+                        are welcome to attend.
+    Tuesday 5 March     Whist drive at the Bell.
+    Friday 8 March      Fete on the green.
+    """
+
+  expect paragraphs_of(diary) == [
+    "# DIARY",
+    "Monday 4 March Parish council meets in the hall, and all are welcome to attend.",
+    "Tuesday 5 March Whist drive at the Bell.",
+    "Friday 8 March Fete on the green.",
+  ]
+
+  accounts = """
+    ACCOUNTS
+
+    Hire of the hall for the      120.00     100.00
+    whist drive
+    Printing of posters            45.50      40.00
+    Tea and cakes                  12.00      10.00
+    """
+
+  expect paragraphs_of(accounts) == [
+    "# ACCOUNTS",
+    "Hire of the hall for the 120.00 100.00 whist drive",
+    "Printing of posters 45.50 40.00",
+    "Tea and cakes 12.00 10.00",
+  ]
+}
