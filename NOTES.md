@@ -43,6 +43,8 @@ Rules 1, 2, 3, 6, 8 and 9 hold whatever I correct. For rules 4 and 5, my correct
 - A line that's alone between two sets of columns, with a blank row right across above and below it, is a headline and parts them if it's in capitals or ends with `?` or `!`. That isn't so if a sentence runs past it, which shows as a start in lower case that only the other set can explain. A notice there parts them too, and stays a paragraph, even with `?` or `!` at its end.
 - A headline of three or more words may have gaps of two or three blanks. A wider gap over a gutter parts two headings.
 - Each list item and table row is a paragraph. A table of short entries is read across.
+- A table of two or more rows stays one when its entries run on. A line runs on if it has text in just one of the table's columns, and starts in lower case. It goes at the end of its row's paragraph, whichever column it's in.
+- Such lines are prose instead if an entry would end with a hyphen or a word like "the". Unless one side has a figure in every row, they're also prose if neither side is short labels, if they all hang below the last row and outnumber the rows, or if a sentence wraps from one row into the next.
 - Where blocks are too close for their numbers to fit in a page's sketch, the later numbers move to the right.
 
 ### Corrections

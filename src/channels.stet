@@ -102,15 +102,25 @@ fn rank(lines: [Line], channel: Channel, span: Span, guides: Guides) -> (Int, Bo
 // tallest keeps a column whole, where a headline beside it interrupts the others.
 pub fn choose(lines: [Line], candidates: [Channel], guides: Guides) -> List<Channel> {
   var is_taken = List.filled(lines.size, false), chosen = List<Channel>()
+  level = candidates.group_by(channel => (channel.first, channel.end))
   for channel in candidates {
     if is_taken[channel.first..channel.end].has(true) { continue }
-    if gutters.is_gutter(lines, channel, guides.expects(lines, channel), guides.boxes) {
+    if gutters.is_gutter(lines, channel, guides.expects(lines, channel), guides.boxes)
+        and not neighbors(channel, level[(channel.first, channel.end)])
+          .any(other => gutters.is_in_table_beside(lines, channel, other)) {
       is_taken[channel.first..channel.end].fill(true)
       chosen.push(channel)
     }
   }
 
   chosen.sorted_by(channel => channel.first)
+}
+
+// The nearest of `others` on each side of `channel`.
+fn neighbors(channel: Channel, others: [Channel]) -> List<Channel> {
+  left = others.filter(other => other.column < channel.column).sorted_by(other => other.column)
+  right = others.filter(other => other.column > channel.column).sorted_by(other => other.column)
+  left.last_items(1) + right.first_items(1)
 }
 
 // What a sweep down the page knows about one column, since the last line that blocked it.

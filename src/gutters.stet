@@ -3,10 +3,13 @@
 import ./channels { Channel }
 import ./drawing
 import ./geometry { Rect }
+import ./run_ons
 import ./source { Line, touches_previous }
 import ./wording
 
 const min_column_width = 12
+
+pub const max_cell_words = 3  // in a short entry of a table
 
 // Rivers line up two or three words by chance, but hardly ever this many.
 const min_aligned_lines = 6
@@ -44,6 +47,54 @@ pub fn is_gutter(
   if not is_plain and not is_regular { return false }
 
   (left, right) = source.cut_at(band, channel.column)
+  are_columns(band, left, right, is_plain)
+    and not (has_two_rows(lines, channel) and runs_on_as_table(band, channel.column, is_plain))
+}
+
+// Whether `band` has lines that run on at one side of `column`, and is a table without them.
+fn runs_on_as_table(band: [Line], column: Int, is_plain: Bool) -> Bool {
+  if not band.any(line => run_ons.is_at(line, column)) { return false }
+
+  rows = band.filter(line => not run_ons.is_at(line, column))
+  (left_cells, right_cells) = source.cut_at(rows, column)
+  if are_columns(rows, left_cells, right_cells, is_plain) { return false }
+
+  (left, right) = source.cut_at(band, column)
+  not run_ons.are_prose(left, right)
+}
+
+// Whether `channel` is inside a table whose entries run on, and only looks like a gutter because of
+// the text beyond `other`, which runs through the same lines.
+pub fn is_in_table_beside(lines: [Line], channel: Channel, other: Channel) -> Bool {
+  (left, right) = source.cut_at(lines[channel.first..channel.end], other.column)
+  side = if channel.column < other.column { left } else { right }
+  rows = side.filter(line => is_parted(line, channel.column))
+  rows.size >= 2
+    and rows.all(line => has_wide_gap(line, channel.column) and not wording.starts_lower(line))
+    and runs_on_as_table(side, channel.column, is_plain: true)
+    and is_gutter(lines, other)
+}
+
+// A longer sum than the others ends a channel, so the second row may be just outside it.
+fn has_two_rows(lines: [Line], channel: Channel) -> Bool {
+  inside = lines[channel.first..channel.end].count(line => is_parted(line, channel.column))
+  if inside != 1 { return inside > 1 }
+
+  above = lines[..channel.first].last_where(line => not run_ons.could_be(line))
+  below = lines[channel.end..].first_where(line => not run_ons.could_be(line))
+  (above is some(line) and has_cell_across(line, channel.column))
+    or (below is some(line) and has_cell_across(line, channel.column))
+}
+
+fn has_cell_across(line: Line, column: Int) -> Bool {
+  index = line.count_before(column) - 1
+  index > 0
+    and line.words[index].span.right > column
+    and wording.is_wide_gap(line, index, wording.usual_gap(line))
+}
+
+// Whether the two sides of a band read as columns, and not as a list or a table.
+fn are_columns(band: [Line], left: [Line], right: [Line], is_plain: Bool) -> Bool {
   if left.is_empty() or right.is_empty() or ends_in_markers(left) { return false }
   if not is_plain {
     return not is_narrow(left) and not is_narrow(right) and wraps(left)
@@ -110,8 +161,8 @@ fn is_narrow(side: [Line]) -> Bool { source.extent(side).width() < min_column_wi
 // Whether sentences run from line to line, or the lines are long enough that they might.
 fn wraps(side: [Line]) -> Bool { side.any(wording.could_continue) or not is_cells(side) }
 
-fn is_cells(side: [Line]) -> Bool {
-  side.sum(line => line.words.size) <= 3 * side.size or side.all(wording.is_tabular)
+pub fn is_cells(side: [Line]) -> Bool {
+  side.sum(line => line.words.size) <= max_cell_words * side.size or side.all(wording.is_tabular)
 }
 
 // Short entries, such as prices, that belong with the text across from them.

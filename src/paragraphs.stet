@@ -2,8 +2,11 @@
 import ./block { Block }
 import ./broken_capitals
 import ./headings
+import ./run_ons
 import ./source { Line }
 import ./wording
+
+const max_drift = 2  // between two lines of a column whose left edge wanders
 
 pub data Paragraph { lines: List<Line> }
 
@@ -15,6 +18,7 @@ data Fit {
   follows_blank: Bool,
   starts_block: Bool,
   is_entry: Bool = false,  // whether its block is a list without markers
+  runs_on: Bool = false,   // whether it's the rest of an entry in a table
 }
 
 pub fn split(blocks: [Block]) -> List<Paragraph> {
@@ -44,7 +48,15 @@ pub fn split(blocks: [Block]) -> List<Paragraph> {
 // A sidebar in which no sentence runs on, such as a list of contents, has an entry on each line.
 fn fits_of(block: Block) -> List<Fit> {
   is_entry = block.role is :sidebar and not block.lines.any(wording.could_continue)
-  List.filled_by(block.lines.size, index => Fit { ..fit_of(block, index), is_entry })
+  var fits = List.filled_by(block.lines.size, index => Fit { ..fit_of(block, index), is_entry })
+  for at in 1..fits.size {
+    previous = block.lines[at - 1]
+    fits[at].runs_on = (fits[at - 1].runs_on or is_table_row(previous))
+      and run_ons.could_be(block.lines[at])
+      and (not fits[at].follows_blank or wording.is_open(previous))
+  }
+
+  fits
 }
 
 // Where a hole pushes a line aside or down, the space that it leaves says nothing.
@@ -101,6 +113,8 @@ fn starts_paragraph(lines: [Line], fits: [Fit], drift: Int) -> Bool {
     return true
   }
 
+  if fits[last].runs_on { return false }
+  if fits[last - 1].runs_on and not is_rest_of_entry(previous, line) { return true }
   if wording.plainly_continues(previous, line) { return false }
   if fits[last].follows_blank or fits[last].is_entry or is_table_row(line) { return true }
 
@@ -130,11 +144,13 @@ fn starts_paragraph(lines: [Line], fits: [Fit], drift: Int) -> Bool {
   is_indented or spare > measure / 8
 }
 
+// Whether a line that's under the rest of an entry might be more of it, as in a hanging paragraph.
+fn is_rest_of_entry(previous: Line, line: Line) -> Bool {
+  not wording.has_wide_gap(line) and (line.span().left - previous.span().left).abs() <= max_drift
+}
+
 // Justification can leave two words as far apart as a table's cells, so those need a figure too.
 fn is_table_row(line: Line) -> Bool {
   wording.is_tabular(line)
-    and (line.words.size > 2 or line.words.any(word => has_figure(word.text)))
+    and (line.words.size > 2 or line.words.any(word => wording.has_figure(word.text)))
 }
-
-// A footnote's mark, as in "roof[2]", is no figure.
-fn has_figure(word: Str) -> Bool { word.cut('[').0.bytes.any(b => b.is_digit()) }

@@ -116,3 +116,19 @@ test "nor is prose beside a list of contents" {
   page = each(side_by_side(contents, story, 22), side_by_side(story, contents, 40))
   expect paragraphs_of(page)[0] == run_together(story)
 }
+
+test "nor is a short story that starts with a subheading" {
+  (left, right) = each(
+    (
+      "HISTORY\n\nThe old mill was saved last",
+      "Friday, and it is now open\nto all of us on most days.\nDo come.",
+    ),
+    (
+      "HISTORY\n\nThe old mill was saved by Sam\nLee, and it is now open to us\non most days.",
+      "Opening Hours\n\nThe doors are open from ten on\nSundays.",
+    ),
+  )
+
+  printed = paragraphs_of(side_by_side(left, right, 34)).join(" ")
+  expect printed.replace("## ", "") == run_together("{left} {right}")
+}

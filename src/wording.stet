@@ -26,9 +26,9 @@ pub fn initial(word: Str) -> Char? {
   rest.next_char()
 }
 
-pub fn starts_lower(line: Line) -> Bool {
-  initial(line.first_word()) is some(c) and unicode.is_lower(c)
-}
+pub fn is_lower_case(word: Str) -> Bool { initial(word) is some(c) and unicode.is_lower(c) }
+
+pub fn starts_lower(line: Line) -> Bool { is_lower_case(line.first_word()) }
 
 // Looks past closing quotes and footnote marks, as in `done."` and `done.[2]`.
 pub fn ends_sentence(word: Str) -> Bool {
@@ -115,3 +115,6 @@ pub fn is_tabular(line: Line) -> Bool {
 pub fn could_continue(line: Line) -> Bool {
   initial(line.first_word()) is some(c) and unicode.is_letter(c) and not unicode.is_upper(c)
 }
+
+// A footnote's mark, as in "roof[2]", is no figure.
+pub fn has_figure(word: Str) -> Bool { word.cut('[').0.bytes.any(b => b.is_digit()) }
