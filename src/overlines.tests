@@ -79,10 +79,23 @@ fn expect_reading(document: Str, parts: [Text]) {
 test "a byline comes before the story, over whichever column it stands" {
   (story, count) = (each_story(), each(2, 3))
   byline = each("By Jane Smith", "by Jane Smith", "BY JANE SMITH", "By Jane Smith, our editor.")
-  columns = set_in_columns(story, count).replace("\n", each("\n", "\n\n"))
+
+  // At the left edge of double-spaced text, "by Jane Smith" is just the next line.
+  (line_end, indent) = each(("\n", 0), ("\n", 3), ("\n\n", 3))
+  columns = set_in_columns(story, count).replace("\n", line_end)
   gap = each("\n\n", "\n\n\n")
-  expect_reading("THE MILL\n\n{over_column(byline, count, 0)}{gap}{columns}", [
+  expect_reading("THE MILL\n\n{over_column(byline, count, indent)}{gap}{columns}", [
     "# THE MILL",
+    byline,
+    story,
+  ])
+}
+
+test "a byline is a paragraph, wherever it stands under its headline" {
+  story = each_story()
+  byline = "{each("\n", "\n\n")}{" ".repeat(each(0..50))}By Jane Smith"
+  expect_reading("{" ".repeat(18)}THE OLD MILL TURNS AGAIN{byline}\n\n{set_in_columns(story, 2)}", [
+    "# THE OLD MILL TURNS AGAIN",
     byline,
     story,
   ])
@@ -90,15 +103,15 @@ test "a byline comes before the story, over whichever column it stands" {
 
 test "the lines over a story come from left to right, with their marks" {
   (story, count) = (each_story(), each(2, 3))
-  (left, left_mark) = each(("Issue 12", "## "), ("By Jane Smith", ""), ("It is free.", ""))
-  (right, right_mark) = each(("March 2024", "## "), ("SPRING", "## "), ("By Sam Lee", ""))
+  (left, left_mark) = each(("Issue 12", "# "), ("By Jane Smith", ""), ("It is free.", ""))
+  (right, right_mark) = each(("March 2024", "# "), ("SPRING", "# "), ("By Sam Lee", ""))
   masthead = left + over_column(right, count, 3)[left.size..]
-  expect_reading("THE GAZETTE\n\n{masthead}\n\n{set_in_columns(story, count)}", [
-    "# THE GAZETTE",
-    left_mark + left,
-    right_mark + right,
-    story,
-  ])
+  page = "THE GAZETTE\n\n{masthead}\n\n{set_in_columns(story, count)}"
+
+  // A heading that's alone over two of three columns is their headline, and has one mark.
+  printed = paragraphs_of(page).map(line => line.replace("## ", "# "))
+  expect printed == ["# THE GAZETTE", left_mark + left, right_mark + right, run_together(story)]
+  expect fault_in(page) == none
 }
 
 test "a date may be beyond the last column, and have a byline under it" {
@@ -117,6 +130,12 @@ test "a sentence runs into the next column past a footnote and a byline" {
     "By Jane Smith",
     "The old mill stood empty¹ for forty years, until a trust was set up to save it. It was opened to visitors in the spring.",
   ]
+}
+
+test "a narrow last column isn't a sidebar for having a byline over it" {
+  left = "The old mill stood empty for\nforty years, until a trust\nwas set up to save it. It"
+  page = side_by_side("\n\n{left}", "By Jane Smith\n\nwas opened to\nus all in May.", 34)
+  expect_reading(page, ["By Jane Smith", "{left} was opened to us all in May."])
 }
 
 test "a story stays under its own heading, however the one beside it ends" {

@@ -14,6 +14,7 @@ import ./jumps
 import ./layout
 import ./long_notes
 import ./marks
+import ./overlines
 import ./paragraphs { Paragraph }
 import ./promises
 import ./running { Margins }
@@ -88,6 +89,7 @@ fn labeled_blocks(pages: [Page]) -> List<Labeled> {
       blocks = separated(noted, page.rules, draft.cited, tracker)
     }
 
+    blocks = overlines.move_to_front(blocks)
     tracker.pass_page(blocks)
     header = block.whole(page.lines[..draft.margins.header], :header)
     footer = block.whole(page.lines.last_items(draft.margins.footer), :footer)

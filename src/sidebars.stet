@@ -4,6 +4,7 @@ import ./broken_capitals
 import ./drawing { Rule }
 import ./geometry { Rect, Span }
 import ./headings
+import ./overlines
 import ./source { Line }
 import ./wording
 
@@ -66,6 +67,7 @@ pub fn is_margin_column(side: [Block], other: [Block]) -> Bool {
     and not (wording.is_open(only.last_line()) and wording.could_continue(only.last_line()))
     and not broken_capitals.ends(only.last_line())
     and not finishes_word_of(only, main)
+    and not (main.column.left < only.column.left and overlines.hide_sentence([main], side))
 }
 
 // Whether `side` finishes a word in capitals from the column before, which may have notes below it.

@@ -1,0 +1,287 @@
+// Moves the lines that stand over a story's columns, such as a byline or a masthead's date, to the
+// front of the story. At the top of a later column they'd be read inside a sentence.
+import unicode
+import ./block { Block }
+import ./geometry { Span }
+import ./headings
+import ./source { Line, touches_previous }
+import ./wording
+
+const max_indent = 2  // of a heading that's still at its column's left edge
+
+const spacing_sample = 8  // the lines below a blank row that show how their column is spaced
+
+const periods: List<Text> = [
+  "january", "february", "march", "april", "may", "june", "july", "august", "september", "october",
+  "november", "december", "spring", "summer", "autumn", "fall", "winter",
+]
+
+// Some lines of a block that have no blank row between them. `rest` goes on to the block's end.
+data Group { block: read Block, lines: [Line], rest: [Line] }
+
+fn Group.top(self) -> Int { @lines[0].row }
+
+fn Group.last_line(self) -> read Line { @lines[@lines.size - 1] }
+
+fn Group.is_heading(self) -> Bool { @block.role is :headline | :subheading }
+
+// In lower case at the left edge, "by Sam Lee" could also be the next line of a sentence.
+fn Group.is_byline(self) -> Bool {
+  line = @lines[0]
+  word = line.first_word().trim_suffix(":")
+  could_go_on = word == "by"
+    and line.span().left - @block.column.left <= max_indent
+    and (@lines.size > 1
+      or not wording.is_open(line)
+      or (@block.spacing is :double and @block.is_filled_by(line)))
+
+  word.equals_no_case_ascii("by") and @lines.size <= 2 and not could_go_on
+}
+
+// Whether it reads as part of a paragraph, wherever it stands.
+fn Group.is_prose(self) -> Bool {
+  @block.role is :body and not @is_byline() and @lines.any(wording.starts_lower)
+}
+
+// The first `over` groups of a column could be overlines. `runs_in` says whether a sentence comes
+// from the column before to the text under them.
+data Column { blocks: [Block], groups: List<Group>, over: Int = 0, runs_in: Bool = false }
+
+fn Column.new(blocks: [Block]) -> Column {
+  from blocks
+
+  var groups = List<Group>()
+  for block in blocks {
+    var first = 0
+    for end in 1..=block.lines.size {
+      if touches_previous(block.lines, end) { continue }
+      groups.push(Group { block, lines: block.lines[first..end], rest: block.lines[first..] })
+      first = end
+    }
+  }
+
+  Column { blocks, groups }
+}
+
+// The row at which its prose begins.
+fn Column.text_top(self) -> Int {
+  var at = min(@over, @groups.size - 1)
+  while at + 1 < @groups.size and is_set_off(@groups[at], @groups[at + 1]) { at += 1 }
+  @groups[at].top()
+}
+
+// How many of its groups are higher than `row`, with a blank row between.
+fn Column.count_above(self, row: Int) -> Int {
+  @groups.find_where(group => {
+    group.last_line().row >= row - 1 or not group.block.role.is_story()
+  }) else @groups.size
+}
+
+// A page's blocks, in their new order.
+pub fn move_to_front(take blocks: List<Block>) -> List<Block> {
+  var moves = List<(Int, Int, List<Block>)>(), first = 0
+  while first < blocks.size {
+    story = first_story(blocks[first..])
+    end = first + story.sum(column => column.blocks.size)
+    if story.any(column => column.runs_in) and byline_over(blocks, first) is some(byline) {
+      moves.push((first - 1, first, [byline]))
+    }
+
+    if rearranged(story) is some(ordered) { moves.push((first, end, ordered)) }
+    first = end
+  }
+
+  for (start, end, ordered) in reverse moves { blocks.replace_range(start, end, ordered) }
+  blocks
+}
+
+// A byline that crosses the gutter is in front already, as the block before `first`. It only has to
+// be kept out of the first paragraph.
+fn byline_over(blocks: [Block], first: Int) -> Block? {
+  (above, next) = (try blocks.get(first - 1), blocks[first].first_line())
+  if above.role is not :body or above.is_in_column or above.lines.size > 1 { return none }
+
+  is_byline = Group { block: above, lines: above.lines, rest: above.lines }.is_byline()
+    and above.last_line().row < next.row - 1
+    and not wording.dangles(above.last_line())
+    and not wording.starts_lower(next)
+
+  if is_byline { Block { ..above, stands_alone: true } } else { none }
+}
+
+// Whether a sentence runs from `left` to a line in lower case that's under the overlines of
+// `right`.
+pub fn hide_sentence(left: [Block], right: [Block]) -> Bool {
+  (before, after) = (Column(left), Column(right))
+  open_ending(before) is not none
+    and lower_case_start(after.groups, after.count_above(before.text_top())) is not none
+}
+
+// The first columns, up to one that isn't beside them or has a headline of its own.
+fn first_story(blocks: [Block]) -> List<Column> {
+  from blocks
+
+  var done = column_size(blocks)
+  var story: List<Column> = [Column(blocks[..done])]
+  while next_column(story[story.size - 1], blocks[done..]) is some(next) {
+    done += next.blocks.size
+    story.push(next)
+  }
+
+  story
+}
+
+// The parts of a column were all cut from one block, and have its span.
+fn column_size(blocks: [Block]) -> Int {
+  blocks.find_where(block => block.column != blocks[0].column) else blocks.size
+}
+
+// The column that `later` starts with, if it's to the right of `left` and in the same story.
+fn next_column(left: Column, later: [Block]) -> Column? {
+  from later
+
+  // An overline may have been divided from its column, whose text then comes next.
+  (foot, top) = (left.blocks[left.blocks.size - 1], left.text_top())
+  var size = 0
+  while later.get(size) is some(next)
+      and next.is_in_column
+      and next.column.left >= foot.column.right
+      and next.first_line().row <= foot.last_line().row
+      and (size == 0 or later[size - 1].last_line().row < top - 1) {
+    size += column_size(later[size..])
+  }
+
+  if size == 0 { return none }
+
+  column = Column(later[..size])
+  higher = column.count_above(top)
+  ending = open_ending(left)
+  if ending is not none and lower_case_start(column.groups, higher) is some(over) {
+    return Column { ..column, over, runs_in: true }
+  }
+
+  if higher == column.groups.size {
+    has_text =
+      column.groups.any(group => group.is_prose() or not wording.is_open(group.last_line()))
+    return if has_text { none } else { Column { ..column, over: higher } }
+  }
+
+  // Otherwise only its place on the row, or its words, can tell an overline from the column's own.
+  runs_in = ending is some(last) and is_cut_off(last)
+  text = source.extent(column.groups[higher..].flat_map(group => group.lines))
+  over = column.groups[..higher].find_where(group => belongs_over(group, text, runs_in)) else higher
+  if column.groups[over].is_heading() { none } else { Column { ..column, over, runs_in } }
+}
+
+// The last of a column's text, if that stops in the middle of a sentence and doesn't jump.
+fn open_ending(column: Column) -> read Block? {
+  text = try column.blocks.last_where(block => block.role.is_story() or block.role is :jump)
+  is_open = wording.is_open(text.last_line()) and not headings.ends_with_notice(text)
+  if text.role is :body and is_open { text } else { none }
+}
+
+// Whether a name could come next. A story that's complete may end with an address or a signature.
+fn is_cut_off(text: Block) -> Bool {
+  line = text.last_line()
+  wording.awaits_name(line)
+    or (text.is_filled_by(line)
+      and not headings.is_title_case(line)
+      and line.last_word().trim_suffix(",").char_list().all(unicode.is_letter))
+}
+
+// The group that takes up a sentence in lower case, if it has only the `higher` ones above it.
+fn lower_case_start(groups: [Group], higher: Int) -> Int? {
+  at = try groups.first_items(higher + 1).find_where(group => {
+    wording.starts_lower(group.lines[0]) and not group.is_byline()
+  })
+
+  if at > 0 and wraps_to(groups[at - 1], groups[at]) { none } else { at }
+}
+
+// Whether a group is no paragraph of prose, nor the start of the one in `next`.
+fn is_set_off(group: Group, next: Group) -> Bool {
+  group.block.role.is_story()
+    and next.top() > group.last_line().row + 1
+    and not group.is_prose()
+    and not wraps_to(group, next)
+}
+
+// Whether the blank row under a group is only the spacing of a column that isn't closely set.
+fn wraps_to(group: Group, next: Group) -> Bool {
+  if group.is_heading() or group.is_byline() { return false }
+
+  line = group.last_line()
+  below = next.rest.first_items(spacing_sample)
+  text = source.extent(below)
+  is_close = touches_previous(below, 1) and block.spacing_of(below) is :close
+  is_at_edge = line.span().left - text.left <= max(text.width() / 4, max_indent)
+  wording.dangles(line)
+    or (wording.is_open(line) and next.top() == line.row + 2 and is_at_edge and not is_close)
+}
+
+// Whether a group could be the heading or the first paragraph of the column that covers `text`.
+// Those are at its left edge or in its middle, and a headline may be over the next gutter too.
+fn belongs_over(group: Group, text: Span, runs_in: Bool) -> Bool {
+  if group.is_byline() or (runs_in and is_date(group)) { return false }
+
+  span = source.extent(group.lines)
+  (indent, room) = (span.left - text.left, text.right - span.right)
+  is_over_gutter = span.left <= text.right + max_indent and room < -max_indent
+  group.is_prose()
+    or indent <= max_indent
+    or (indent - room).abs() <= text.width() / 4
+    or (group.block.role is :headline and (is_over_gutter or not runs_in))
+}
+
+// Whether it's a heading that ends as "March 2024" does.
+fn is_date(group: Group) -> Bool {
+  [.., period, year] = group.last_line().words else return false
+  group.is_heading()
+    and year.text.to_u64() is not none
+    and periods.has(period.text.trim_suffix(",").lower_ascii())
+}
+
+// A story's blocks with the overlines first, if a sentence runs between two of its columns and a
+// column but the first has any.
+fn rearranged(story: [Column]) -> List<Block>? {
+  if story.all(column => column.over == 0) { return none }
+
+  at = try story.find_where(column => column.runs_in)
+  top = min(story[at - 1].text_top(), story[at].groups[story[at].over].top())
+  var overlines = List<Block>(), text = List<Block>()
+  for index, column in story {
+    count = if index == 0 {
+      column.count_above(min(top, column.text_top()))
+    } else if column.runs_in {
+      column.over
+    } else {
+      min(column.count_above(top), column.over)
+    }
+
+    (upper, lower) = cut(column.blocks, column.groups[..count].sum(group => group.lines.size))
+    overlines.append(upper)
+    text.append(lower)
+  }
+
+  overlines + text
+}
+
+// A column's first `count` lines, and the rest, which is measured again without them.
+fn cut(blocks: [Block], count: Int) -> (List<Block>, List<Block>) {
+  var upper = List<Block>(), lower = List<Block>(), wanted = count
+  for block in blocks {
+    at = min(wanted, block.lines.size)
+    wanted -= at
+    if at > 0 {
+      upper.push(Block { ..block.part(0, at, block.role), stands_alone: true })
+    }
+
+    if at < block.lines.size { lower.push(block.part(at, block.lines.size, block.role)) }
+  }
+
+  if count > 0 and block.whole(lower.flat_map(part => part.lines), :body) is [text] {
+    for edit part in lower { (part.column, part.spacing) = (text.column, text.spacing) }
+  }
+
+  (upper, lower)
+}
