@@ -130,3 +130,10 @@ test "a rule with no blanks beside it still parts two columns" {
   page = "The hall is mended|will open again\nat long last and a|on Friday, when\nnew door is put in|we will be there."
   expect paragraphs_of(page).join(" ").count("|") == 0
 }
+
+test "a bar is kept over C++" {
+  page = "Please choose yes|no on the form if you would like to\ncome and study C++ in the hall on Mondays.\n"
+  expect paragraphs_of(page) == [
+    "Please choose yes|no on the form if you would like to come and study C++ in the hall on Mondays.",
+  ]
+}
