@@ -1,4 +1,4 @@
-import ./helpers { paragraphs_of }
+import ./helpers { paragraphs_of, run_together }
 import ./source
 
 test "a box is found in any style, and its title is kept" {
@@ -136,4 +136,27 @@ test "a bar is kept over C++" {
   expect paragraphs_of(page) == [
     "Please choose yes|no on the form if you would like to come and study C++ in the hall on Mondays.",
   ]
+}
+
+test "no word costs another a character, wherever they stand" {
+  word = each("yes|no", "yes | no", "|x", "(a|b)")
+  other = each("C++", "A+++", "+44", "18+", "one+two", "(+)", "+/-", "+-5", "C++--so", "+", "++")
+  (line, next) = ("we do say {word} here", "{"o".repeat(each(4..16))} {other} there")
+  page =
+    each("{line}\n{next}", "{next}\n{line}", "{next}\n{line}\n{next}", "{line}\n{next}\n{line}")
+
+  expect paragraphs_of(page).join(" ") == run_together(page)
+}
+
+test "nor does it cost a pair of words their bars" {
+  other = "{"o".repeat(each(5..12))} {each("C++", "A+++", "+", "+/-")} there"
+  pair = "we do say yes|no here\nand we say am|pm too"
+  page = each("{other}\n{pair}", "{pair}\n{other}")
+  expect paragraphs_of(page).join(" ") == run_together(page)
+}
+
+test "a single bar is still drawn where it meets a rule" {
+  rule = each("-----+-----", "=====+=====", "+++++++++++", "     +-----", "Tea--+--Jam")
+  page = each("{rule}\nHall | Swan", "Hall | Swan\n{rule}")
+  expect not paragraphs_of(page).join(" ").has('|')
 }
