@@ -19,6 +19,7 @@ Rules 1, 2, 3, 6, 8 and 9 hold whatever I correct. For rules 4 and 5, my correct
 - Drawn lines are box-drawing characters, a `|` that lines up with one above or below, the edges of a box, and three or more of `-=_~*#+` that stand clear of text. They guide the layout, and are then left out.
 - Such a run is a word if it has text elsewhere on its row, unless it's at the left edge of a column of text, or is 8 or more and not just `*#+`. Fewer than 12 of `*#+` are always a word there, and also under a title that's too wide for them to underline. So are bars of `*#+`, one under another. That keeps the score in `The Hall    ****`, even if it sometimes prints a rule.
 - Where only two bars line up, and each has a letter or a digit on both sides, they're part of their words. They're still drawn if a corner or a junction carries their line on.
+- A `+` is only such a corner or junction if it's on a line that's drawn across. One that's alone or in a word, as in `C++`, costs no bar above or below it.
 - The joined word is the run of letters and digits around the hyphen, in any case: `committee` for `commit-` `tee's`, and `established` for `well-estab-` `lished`. If the hyphenated spelling is known too (`re-cover` and `recover`), the hyphen stays.
 - A hyphen that stays joins its pieces with no space (`well-known`), unless it hangs before "and", "or" or "to" and another compound (`pre- and post-war`). So `direct-` `or` is one word, and `pre-` `and postwar` becomes `pre-and postwar`. One next to a number always stays. A piece of a broken word is no evidence, nor is any word that ends with a hyphen, but a removed header is. A soft hyphen or a joiner inside a word is ignored.
 - A running header or footer is up to three lines at the edge of a page that recur within two pages, apart from the page number, or that give the page number. So "Chapter 1" and "Chapter 2" at the top of successive pages are listed as headers, as last lines "Total 21" and "Total 22" are as footers, and a lone page's unnumbered header stays in the text.

@@ -73,17 +73,33 @@ pub fn find(grid: Grid) -> Drawing {
 }
 
 fn joins_vertical(grid: Grid, row: Int, column: Int) -> Bool {
-  is_vertical(cell(grid, row - 1, column)) or is_vertical(cell(grid, row + 1, column))
+  carries_line(grid, row - 1, column) or carries_line(grid, row + 1, column)
+}
+
+// Whether a line could run down through a cell.
+fn carries_line(grid: Grid, row: Int, column: Int) -> Bool {
+  c = cell(grid, row, column)
+  is_vertical(c) and (c != '+' or is_junction(grid, row, column))
+}
+
+// Whether a plus sign is on a line that's drawn across. In "C++", "+-5" or "a + b" it's text.
+fn is_junction(grid: Grid, row: Int, column: Int) -> Bool {
+  var left = column, right = column + 1
+  while is_horizontal(cell(grid, row, left - 1)) and column - left < min_long_rule { left -= 1 }
+  while is_horizontal(cell(grid, row, right)) and right - column <= min_long_rule { right += 1 }
+  dashes = grid[row][left..right].count(c => c != '+')
+  if is_text(cell(grid, row, left - 1)) or is_text(cell(grid, row, right)) {
+    dashes >= min_rule_width
+  } else {
+    dashes > 0 or right - left >= min_rule_width
+  }
 }
 
 // Whether a bar is one of just two that line up by chance, as in "yes|no" over "am|pm".
 fn is_in_word_pair(grid: Grid, row: Int, column: Int) -> Bool {
   top = if cell(grid, row - 1, column) == '|' { row - 1 } else { row }
   [top, top + 1].all(at => cell(grid, at, column) == '|' and letters_beside(grid, at, column) == 2)
-    and not [top - 1, top + 2].any(at => {
-      c = cell(grid, at, column)
-      is_vertical(c) and not (c == '+' and letters_beside(grid, at, column) > 0)
-    })
+    and not [top - 1, top + 2].any(at => carries_line(grid, at, column))
 }
 
 // How many of a cell's two sides have a letter or a digit.
