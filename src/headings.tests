@@ -345,3 +345,21 @@ test "a short headline that starts with a sum, or is a question, parts two stori
     "The key to the hall has been missing since the whist drive that was held at Christmas. Please hand it in at the shop, where no questions at all will be asked.",
   ]
 }
+
+test "a short headline parts a story of one row from the next" {
+  page = """
+    The supper will be held      on the first Friday in       May.
+
+    Library opens late again
+
+    The library will stay        Members asked for the        pleased that the council
+    open until eight on          change in a survey last      has now found the money
+    Thursdays from now on.       autumn, and they are         to pay for it.
+    """
+
+  expect paragraphs_of(page) == [
+    "The supper will be held on the first Friday in May.",
+    "# Library opens late again",
+    "The library will stay open until eight on Thursdays from now on. Members asked for the change in a survey last autumn, and they are pleased that the council has now found the money to pay for it.",
+  ]
+}
