@@ -154,3 +154,35 @@ test "a question inside a column doesn't part the columns" {
   right = each(mill, "{mill}\n{box}{mill}", "{fete}\n{mill}")
   expect paragraphs_of(side_by_side(left, right, 34))[1] == "Who has the key?"
 }
+
+// The lines of a story, one for each column.
+fn each_row(count: Int) -> Text {
+  if count == 2 {
+    each(
+      "The supper will be held\non the first Friday in May.",
+      "The supper is to be held on\nFriday in the village hall.",
+      "The supper is on Friday.\nAll of you are welcome.",
+      "The supper will be on Fri-\nday in the village hall.",
+    )
+  } else {
+    each(
+      "The supper will be held\non the first Friday in\nMay.",
+      "The supper will be held\non the very first Fri-\nday in May.",
+      "The supper will be on Fri-\nday, at the home of Sam\nLee in Church Lane.",
+    )
+  }
+}
+
+test "a headline parts two stories, though either has only one row" {
+  headline = each("Library opens late again", "THE MILL", "£5,000 FOR THE MILL", "Who saved it?")
+  margin = " ".repeat(each(0, 37))
+  count = each(2, 3)
+  (upper, lower) = (each_row(count), each(key, "The library is now open\nuntil eight on Fridays."))
+  (start, first) = each(("", List<Text>()), ("SUPPER\n\n", ["# SUPPER"]))
+  page =
+    "{start}{set_in_columns(upper, count)}\n\n{margin}{headline}\n\n" + set_in_columns(lower, count)
+
+  expect paragraphs_of(page, "friday")
+    == first + [upper.replace("-\n", ""), "# {headline}", lower].map(run_together)
+  expect fault_in(page) == none
+}
