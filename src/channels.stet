@@ -45,12 +45,14 @@ pub fn Channel.without(self, lines: [Int]) -> List<Channel> {
 
 // What's known about a page apart from its words. `carried` has the row and the column at which
 // each column would start, if a story from an earlier page went on in the same columns. `insets`
-// are where text across a gutter has been lifted off, from the top down.
+// are where text across a gutter has been lifted off, from the top down. `is_over_columns` says
+// that the lines are what was left above some columns that have been found.
 pub data Guides {
   rules: [Rule],
   boxes: [Rect] = [],
   carried: [(Int, Int)] = [],
   insets: [Rect] = [],
+  is_over_columns: Bool = false,
 }
 
 pub fn Guides.expects(self, lines: [Line], channel: Channel) -> Bool {
@@ -68,6 +70,16 @@ pub fn find(lines: [Line], guides: Guides) -> List<Channel> {
     .filter(run => run.height() >= 2 or guides.expects(lines, run))
     .filter(run => not is_pushed_aside(lines, run, guides.insets))
     .flat_map(run => between_headlines(lines, trimmed(lines, run), span.right, guides.boxes))
+    .filter(part => not (guides.is_over_columns and is_row_over_headlines(lines, part)))
+}
+
+// Whether a channel parts only one row, and then runs on beside the last lines. Those head the
+// columns below, or it would have been chosen along with them.
+fn is_row_over_headlines(lines: [Line], channel: Channel) -> Bool {
+  channel.height() >= 2
+    and channel.end == lines.size
+    and not touches_previous(lines, channel.first + 1)
+    and not lines[channel.first + 1..].any(line => gutters.is_parted(line, channel.column))
 }
 
 // The channels that are tall enough, tallest first. Then comes one that the page before had, then

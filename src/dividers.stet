@@ -83,7 +83,7 @@ fn is_divider(
   above = columns_of(lines, over, guides) else return false
   below = columns_of(lines, under, guides) else return false
   not is_beside_box(line, guides)
-    and not is_in_sentence(above, line)
+    and not is_in_sentence(above, line, below)
     and not runs_past(above, below)
 }
 
@@ -95,7 +95,8 @@ fn starts_both_sides(lines: [Line], column: Int) -> Bool {
 // The columns that are between the tallest gutters of `stretches`, if there are any.
 fn columns_of(lines: [Line], stretches: [Channel], guides: Guides) -> Columns? {
   found = stretches.filter(stretch => {
-    gutters.is_gutter(lines, stretch, guides.expects(lines, stretch), guides.boxes)
+    is_in_lone_row(lines, stretch)
+      or gutters.is_gutter(lines, stretch, guides.expects(lines, stretch), guides.boxes)
   })
 
   tallest = try found.max_by(gutter => gutter.height())
@@ -111,16 +112,28 @@ fn columns_of(lines: [Line], stretches: [Channel], guides: Guides) -> Columns? {
   columns.filter(column => column.size > 0)
 }
 
+// One row shows no gutter, but it's a story in columns if it ends with a sentence or one crosses.
+fn is_in_lone_row(lines: [Line], stretch: Channel) -> Bool {
+  [line] = lines[stretch.first..stretch.end] else return false
+  ([left], [right]) = source.cut_at([line], stretch.column) else return false
+  not touches_previous(lines, stretch.first)
+    and not touches_previous(lines, stretch.end)
+    and gutters.has_wide_gap(line, stretch.column)
+    and (wording.plainly_continues(left, right) or not wording.is_open(line))
+}
+
 // The text of a box has been lifted off the page by now, which leaves rows that only look blank.
 fn is_beside_box(line: Line, guides: Guides) -> Bool {
   guides.boxes.any(box => box.top <= line.row <= box.bottom and not box.span.overlaps(line.span()))
 }
 
 // Whether the column over `line` wraps to it, as in double-spaced text.
-fn is_in_sentence(above: Columns, line: Line) -> Bool {
+fn is_in_sentence(above: Columns, line: Line, below: Columns) -> Bool {
   column = above.last_where(lines => source.extent(lines).left <= line.span().left) else above[0]
   previous = column[column.size - 1]
-  is_spaced = block.spacing_of(column) is not :close and line.row == previous.row + 2
+  is_spaced = line.row == previous.row + 2
+    and (block.spacing_of(column) is not :close or block.spacing_of(below[0]) is :double)
+
   wording.is_open(previous) and (is_spaced or wording.starts_lower(line))
 }
 

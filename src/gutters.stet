@@ -112,7 +112,7 @@ fn starts_with_box(band: [Line], column: Int, boxes: [Rect]) -> Bool {
     and band[0].span().left >= column
 }
 
-fn has_wide_gap(line: Line, column: Int) -> Bool {
+pub fn has_wide_gap(line: Line, column: Int) -> Bool {
   is_parted(line, column)
     and line.words.size > 2
     and wording.is_wide_gap(line, line.count_before(column), wording.usual_gap(line))

@@ -6,6 +6,7 @@ import ./insets
 import ./jumps
 import ./sidebars { Inset }
 import ./source { Line }
+import ./wording
 
 // Divides the part of a page that's between its header and its footer. Boxes come last.
 pub fn divide_page(take lines: List<Line>, guides: Guides) -> List<Block> {
@@ -36,7 +37,7 @@ fn divide(lines: [Line], guides: Guides) -> List<Block> {
   parts = found.flat_map(run => run.without(dividers.between(headlines, run.first, run.end)))
   candidates = channels.ranked(lines, parts, guides)
   bands = channels.choose(lines, candidates, guides)
-  if bands.is_empty() { return block.whole(lines, :body) }
+  if bands.is_empty() and headlines.is_empty() { return block.whole(lines, :body) }
 
   obstacles = insets.find(lines, candidates, bands)
   if obstacles.size > 0 {
@@ -46,11 +47,13 @@ fn divide(lines: [Line], guides: Guides) -> List<Block> {
     return divide_around(rest, lifted, Guides { ..guides, insets: holes })
   }
 
+  over_columns = Guides { ..guides, is_over_columns: true }
+  in_column = Guides { ..guides, is_over_columns: false }
   var blocks = List<Block>(), done = 0
   for band in bands {
-    blocks.append(divide_wide(lines[..band.first], done, headlines, guides))
+    blocks.append(divide_wide(lines[..band.first], done, headlines, over_columns))
     (left, right) = source.cut_at(lines[band.first..band.end], band.column)
-    blocks.append(side_by_side(divide(left, guides), divide(right, guides)))
+    blocks.append(side_by_side(divide(left, in_column), divide(right, in_column)))
     done = band.end
   }
 
@@ -93,9 +96,11 @@ pub fn last_columns(blocks: [Block]) -> List<Int> {
 
 // The rows and columns at which a story's columns would start again: at the top of the page, and
 // under "Continued from page 1". `earlier` has the `last_columns` of each page before this one.
+// A story of one row may show its own.
 pub fn carried_columns(lines: [Line], earlier: [List<Int>]) -> List<(Int, Int)> {
   var carried = List<(Int, Int)>()
   for at, line in lines {
+    carried.append(lone_row_columns(lines, at).map(column => (line.row, column)))
     page = if at == 0 {
       earlier.size
     } else {
@@ -108,4 +113,20 @@ pub fn carried_columns(lines: [Line], earlier: [List<Int>]) -> List<(Int, Int)> 
   }
 
   carried
+}
+
+// One row of columns can be read straight across, unless a word is broken between two of them.
+// These are where its columns start, if it's such a row and the next line could be a headline.
+fn lone_row_columns(lines: [Line], at: Int) -> List<Int> {
+  line = lines[at]
+  next = lines.get(at + 1) else return []
+  if source.touches_previous(lines, at) or source.touches_previous(lines, at + 1) { return [] }
+  if wording.has_wide_gap(next) or (at > 0 and wording.has_wide_gap(lines[at - 1])) { return [] }
+
+  usual = wording.usual_gap(line)
+  starts = List
+    .filled_by(line.words.size, index => index)
+    .filter(index => index > 0 and wording.is_wide_gap(line, index, usual))
+  is_broken = starts.any(index => wording.is_broken(line.words[index - 1].text))
+  if is_broken { starts.map(index => line.words[index].span.left) } else { [] }
 }

@@ -177,7 +177,9 @@ test "a headline parts two stories, though either has only one row" {
   headline = each("Library opens late again", "THE MILL", "£5,000 FOR THE MILL", "Who saved it?")
   margin = " ".repeat(each(0, 37))
   count = each(2, 3)
-  (upper, lower) = (each_row(count), each(key, "The library is now open\nuntil eight on Fridays."))
+  library =
+    "The library is now open\nuntil eight o'clock{if count == 2 { " " } else { "\n" }}on Fridays."
+  (upper, lower) = (each_row(count), each(key, library))
   (start, first) = each(("", List<Text>()), ("SUPPER\n\n", ["# SUPPER"]))
   page =
     "{start}{set_in_columns(upper, count)}\n\n{margin}{headline}\n\n" + set_in_columns(lower, count)
@@ -185,4 +187,17 @@ test "a headline parts two stories, though either has only one row" {
   expect paragraphs_of(page, "friday")
     == first + [upper.replace("-\n", ""), "# {headline}", lower].map(run_together)
   expect fault_in(page) == none
+}
+
+test "so do two headlines, one under the other" {
+  row = each_row(2)
+  page = "{set_in_columns(row, 2)}\n\nVILLAGE NEWS\n\nThe Lost Key\n\n{set_in_columns(key, 2)}"
+  expect paragraphs_of(page, "friday")
+    == [row.replace("-\n", ""), "# VILLAGE NEWS", "# The Lost Key", key].map(run_together)
+}
+
+test "the second line of a double-spaced column isn't a headline" {
+  right = "and so we all thank Jane\nSmith and the Ashby Band!\n{mill}"
+  page = side_by_side("Thanks\n\n{key}", right, 34).replace("\n", "\n\n")
+  expect paragraphs_of(page).any(line => line.contains("thank Jane Smith and the Ashby Band!"))
 }

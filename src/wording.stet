@@ -52,7 +52,12 @@ pub fn ends_with_hyphen(word: Str) -> Bool {
 // Whether a line plainly needs more words, where a title or an entry would only lack a full stop.
 pub fn dangles(line: Line) -> Bool {
   word = line.last_word()
-  is_connective(word) or (ends_with_hyphen(word) and word.char_list().any(unicode.is_letter))
+  is_connective(word) or is_broken(word)
+}
+
+// Whether a word ends with a hyphen, and isn't just a dash or a figure.
+pub fn is_broken(word: Str) -> Bool {
+  ends_with_hyphen(word) and word.char_list().any(unicode.is_letter)
 }
 
 // Whether a capital after this line would be a name in its sentence.
