@@ -6,8 +6,6 @@ import ./run_ons
 import ./source { Line }
 import ./wording
 
-const max_drift = 2  // between two lines of a column whose left edge wanders
-
 pub data Paragraph { lines: List<Line> }
 
 // How a line sits in its block.
@@ -114,7 +112,12 @@ fn starts_paragraph(lines: [Line], fits: [Fit], drift: Int) -> Bool {
   }
 
   if fits[last].runs_on { return false }
-  if fits[last - 1].runs_on and not is_rest_of_entry(previous, line) { return true }
+  if fits[last - 1].runs_on
+      and fits[..last].find_last_where(fit => not fit.runs_on) is some(row)
+      and ends_entry(lines[row], previous, line) {
+    return true
+  }
+
   if wording.plainly_continues(previous, line) { return false }
   if fits[last].follows_blank or fits[last].is_entry or is_table_row(line) { return true }
 
@@ -144,9 +147,20 @@ fn starts_paragraph(lines: [Line], fits: [Fit], drift: Int) -> Bool {
   is_indented or spare > measure / 8
 }
 
-// Whether a line that's under the rest of an entry might be more of it, as in a hanging paragraph.
-fn is_rest_of_entry(previous: Line, line: Line) -> Bool {
-  not wording.has_wide_gap(line) and (line.span().left - previous.span().left).abs() <= max_drift
+// Whether `line` is no part of the entry that began in `row` and ran on to `previous`. Prose can
+// have a wide gap too, so it has to be another row in the same columns, or go to a different
+// column.
+fn ends_entry(row: Line, previous: Line, line: Line) -> Bool {
+  (channels, gaps) = (wording.wide_gaps(row), wording.wide_gaps(line))
+  if wording.dangles(previous) or (wording.starts_lower(line) and not is_table_row(line)) {
+    return false
+  }
+
+  if gaps.size > 0 {
+    return gaps.any(gap => channels.any(channel => channel.overlaps(gap)))
+  }
+
+  channels.any(gap => (previous.span().left > gap.left) != (line.span().left > gap.left))
 }
 
 // Justification can leave two words as far apart as a table's cells, so those need a figure too.

@@ -132,3 +132,13 @@ test "nor is a short story that starts with a subheading" {
   printed = paragraphs_of(side_by_side(left, right, 34)).join(" ")
   expect printed.replace("## ", "") == run_together("{left} {right}")
 }
+
+test "a wide gap in prose doesn't make a table of the lines below it" {
+  page = each(
+    "The mill has not been         mended\nsince it was sold, against the\nwishes         of the last miller.",
+    "The mill has not been         mended\nsince it was sold for a small sum\n        to Mrs Margaret Hill\nSmith of Church Lane.",
+    "3.2,      Contributor\nshall promptly modify\ncopies    Contributor\nmakes available.",
+  )
+
+  expect paragraphs_of(page) == [run_together(page)]
+}

@@ -1,5 +1,6 @@
 // What the words and the spacing of a line suggest about it.
 import unicode
+import ./geometry { Span }
 import ./source { Line }
 
 const sentence_ends = ".!?…。！？؟।"
@@ -103,6 +104,19 @@ pub fn has_wide_gap(line: Line) -> Bool {
   }
 
   false
+}
+
+// The columns of each of a line's wide gaps.
+pub fn wide_gaps(line: Line) -> List<Span> {
+  usual = usual_gap(line)
+  var gaps = List<Span>()
+  for index in 1..line.words.size {
+    if is_wide_gap(line, index, usual) {
+      gaps.push(Span { left: line.words[index - 1].span.right, right: line.words[index].span.left })
+    }
+  }
+
+  gaps
 }
 
 // Whether a line is a row of a table, or of a list of contents with leader dots.
