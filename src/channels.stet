@@ -45,8 +45,8 @@ pub fn Channel.without(self, lines: [Int]) -> List<Channel> {
 
 // What's known about a page apart from its words. `carried` has the row and the column at which
 // each column would start, if a story from an earlier page went on in the same columns. `insets`
-// are where text across a gutter has been lifted off, from the top down. `is_over_columns` says
-// that the lines are what was left above some columns that have been found.
+// are where text across a gutter has been lifted off. Both are in order from the top.
+// `is_over_columns` says that the lines are what was left above some columns that have been found.
 pub data Guides {
   rules: [Rule],
   boxes: [Rect] = [],
@@ -56,9 +56,13 @@ pub data Guides {
 }
 
 pub fn Guides.expects(self, lines: [Line], channel: Channel) -> Bool {
-  channel.height() > 0 and @carried.any(((row, column)) => {
-    row == lines[channel.first].row and (channel.column - column).abs() <= max_drift
-  })
+  if channel.height() == 0 { return false }
+
+  row = lines[channel.first].row
+  below = @carried[@carried.partition_point(start => start.0 < row)..]
+  below[..below.partition_point(start => start.0 == row)].any(
+    ((_, column)) => (channel.column - column).abs() <= max_drift
+  )
 }
 
 // Every channel that might be a gutter.

@@ -123,10 +123,7 @@ fn lone_row_columns(lines: [Line], at: Int) -> List<Int> {
   if source.touches_previous(lines, at) or source.touches_previous(lines, at + 1) { return [] }
   if wording.has_wide_gap(next) or (at > 0 and wording.has_wide_gap(lines[at - 1])) { return [] }
 
-  usual = wording.usual_gap(line)
-  starts = List
-    .filled_by(line.words.size, index => index)
-    .filter(index => index > 0 and wording.is_wide_gap(line, index, usual))
-  is_broken = starts.any(index => wording.is_broken(line.words[index - 1].text))
-  if is_broken { starts.map(index => line.words[index].span.left) } else { [] }
+  starts = wording.wide_gaps(line).map(gap => gap.right)
+  is_broken = starts.any(start => wording.is_broken(line.words[line.count_before(start) - 1].text))
+  if is_broken { starts } else { [] }
 }

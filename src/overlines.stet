@@ -79,34 +79,49 @@ fn Column.count_above(self, row: Int) -> Int {
 
 // A page's blocks, in their new order.
 pub fn move_to_front(take blocks: List<Block>) -> List<Block> {
-  var moves = List<(Int, Int, List<Block>)>(), first = 0
+  // The overlines that are cut from a block make the list longer, so it's changed afterwards.
+  var moves = Map<Int, Move>(), bylines = List<Int>(), first = 0
   while first < blocks.size {
     story = first_story(blocks[first..])
     end = first + story.sum(column => column.blocks.size)
-    if story.any(column => column.runs_in) and byline_over(blocks, first) is some(byline) {
-      moves.push((first - 1, first, [byline]))
+    if story.any(column => column.runs_in) and is_under_byline(blocks, first) {
+      bylines.push(first - 1)
     }
 
-    if rearranged(story) is some(ordered) { moves.push((first, end, ordered)) }
+    if rearranged(story) is some(ordered) { moves[first] = Move { end, ordered } }
     first = end
   }
 
-  for (start, end, ordered) in reverse moves { blocks.replace_range(start, end, ordered) }
-  blocks
+  for at in bylines { blocks[at].stands_alone = true }
+
+  var moved = List<Block>(), done = 0
+  for at, block in take blocks {
+    if moves.swap_remove(at) is some(move) {
+      done = move.end
+      moved.append(move.ordered)
+    } else if at >= done {
+      moved.push(block)
+    }
+  }
+
+  moved
 }
+
+// The blocks that take the place of a story's, which end before index `end`.
+data Move { end: Int, ordered: List<Block> }
 
 // A byline that crosses the gutter is in front already, as the block before `first`. It only has to
 // be kept out of the first paragraph.
-fn byline_over(blocks: [Block], first: Int) -> Block? {
-  (above, next) = (try blocks.get(first - 1), blocks[first].first_line())
-  if above.role is not :body or above.is_in_column or above.lines.size > 1 { return none }
-
-  is_byline = Group { block: above, lines: above.lines, rest: above.lines }.is_byline()
+fn is_under_byline(blocks: [Block], first: Int) -> Bool {
+  above = blocks.get(first - 1) else return false
+  next = blocks[first].first_line()
+  above.role is :body
+    and not above.is_in_column
+    and above.lines.size == 1
+    and Group { block: above, lines: above.lines, rest: above.lines }.is_byline()
     and above.last_line().row < next.row - 1
     and not wording.dangles(above.last_line())
     and not wording.starts_lower(next)
-
-  if is_byline { Block { ..above, stands_alone: true } } else { none }
 }
 
 // Whether a sentence runs from `left` to a line in lower case that's under the overlines of
