@@ -198,6 +198,9 @@ fn sequel(
   if has_ended and opening(overleaf) is :lower_case { :lower_case } else { :unrelated }
 }
 
+// Whether a sentence could go on at the start of some blocks.
+pub fn could_continue(blocks: [Block]) -> Bool { opening(blocks) is :lower_case | :capital }
+
 // How the text of some blocks begins. A sentence can go on under a heading, but not with a name.
 fn opening(blocks: [Block]) -> Sequel {
   at = blocks.find_where(found => found.role is :body) else return :unrelated

@@ -77,12 +77,16 @@ fn Column.count_above(self, row: Int) -> Int {
   }) else @groups.size
 }
 
-// A page's blocks, in their new order.
-pub fn move_to_front(take blocks: List<Block>) -> List<Block> {
+// A page's blocks, in their new order. `has_text_overleaf` says that the next page starts with no
+// heading, or in the middle of a sentence.
+pub fn move_to_front(take blocks: List<Block>, has_text_overleaf: Bool) -> List<Block> {
+  last = blocks.last_where(block => block.role is :body) else return blocks
+  could_turn = has_text_overleaf and not wording.is_open(last.last_line())
+
   // The overlines that are cut from a block make the list longer, so it's changed afterwards.
   var moves = Map<Int, Move>(), bylines = List<Int>(), first = 0
   while first < blocks.size {
-    story = first_story(blocks[first..])
+    story = first_story(blocks[first..], could_turn)
     end = first + story.sum(column => column.blocks.size)
     if story.any(column => column.runs_in) and is_under_byline(blocks, first) {
       bylines.push(first - 1)
@@ -132,13 +136,14 @@ pub fn hide_sentence(left: [Block], right: [Block]) -> Bool {
     and lower_case_start(after.groups, after.count_above(before.text_top())) is not none
 }
 
-// The first columns, up to one that isn't beside them or has a headline of its own.
-fn first_story(blocks: [Block]) -> List<Column> {
+// The first columns, up to one that isn't beside them or has a headline of its own. `could_turn`
+// says that a sentence in any of them could go on overleaf.
+fn first_story(blocks: [Block], could_turn: Bool) -> List<Column> {
   from blocks
 
   var done = column_size(blocks)
   var story: List<Column> = [Column(blocks[..done])]
-  while next_column(story[story.size - 1], blocks[done..]) is some(next) {
+  while next_column(story[story.size - 1], blocks[done..], could_turn) is some(next) {
     done += next.blocks.size
     story.push(next)
   }
@@ -152,7 +157,7 @@ fn column_size(blocks: [Block]) -> Int {
 }
 
 // The column that `later` starts with, if it's to the right of `left` and in the same story.
-fn next_column(left: Column, later: [Block]) -> Column? {
+fn next_column(left: Column, later: [Block], could_turn: Bool) -> Column? {
   from later
 
   // An overline may have been divided from its column, whose text then comes next.
@@ -184,7 +189,20 @@ fn next_column(left: Column, later: [Block]) -> Column? {
   // Otherwise only its place on the row, or its words, can tell an overline from the column's own.
   runs_in = ending is some(last) and is_cut_off(last)
   text = source.extent(column.groups[higher..].flat_map(group => group.lines))
-  over = column.groups[..higher].find_where(group => belongs_over(group, text, runs_in)) else higher
+
+  // A sentence that's plainly unfinished has to go on here, if it can go nowhere else. But in
+  // spaced text, or with a stop, what looks like a heading may be its next line.
+  must_run_in = not could_turn
+    and ending is some(last)
+    and wording.awaits_name(last.last_line())
+    and column.groups[higher].lines.size > 1
+    and not starts_afresh(column.groups[higher].lines[0])
+
+  over = column.groups[..higher].find_where(group => {
+    belongs_over(group, text, runs_in)
+      and not (must_run_in and group.is_heading() and wording.is_open(group.last_line()))
+  }) else higher
+
   if column.groups[over].is_heading() { none } else { Column { ..column, over, runs_in } }
 }
 
@@ -204,6 +222,12 @@ fn is_cut_off(text: Block) -> Bool {
       and line.last_word().trim_suffix(",").char_list().all(unicode.is_letter))
 }
 
+// Whether a line starts with a word that only has a capital at the start of a sentence.
+fn starts_afresh(line: Line) -> Bool {
+  word = line.first_word().lower_ascii()
+  wording.is_connective(word) or word is "it" | "we" | "our" | "this" | "there"
+}
+
 // The group that takes up a sentence in lower case, if it has only the `higher` ones above it.
 fn lower_case_start(groups: [Group], higher: Int) -> Int? {
   at = try groups.first_items(higher + 1).find_where(group => {
@@ -215,10 +239,7 @@ fn lower_case_start(groups: [Group], higher: Int) -> Int? {
 
 // Whether a group is no paragraph of prose, nor the start of the one in `next`.
 fn is_set_off(group: Group, next: Group) -> Bool {
-  group.block.role.is_story()
-    and next.top() > group.last_line().row + 1
-    and not group.is_prose()
-    and not wraps_to(group, next)
+  group.block.role.is_story() and not group.is_prose() and not wraps_to(group, next)
 }
 
 // Whether the blank row under a group is only the spacing of a column that isn't closely set.

@@ -114,6 +114,25 @@ test "the lines over a story come from left to right, with their marks" {
   expect fault_in(page) == none
 }
 
+test "a masthead may have two rows" {
+  story = each_story()
+  masthead = side_by_side("Issue 12\nFree to every home", "March 2024\n Price 50p", 51)
+  expect_reading("{masthead}\n\n{set_in_columns(story, 2)}", [
+    "## Issue 12",
+    "## Free to every home",
+    "## March 2024 Price 50p",
+    story,
+  ])
+}
+
+test "a heading isn't its column's own if the sentence before has nowhere else to go" {
+  left = "The old mill stood empty for\nforty years, until a trust\nwas set up to save it by"
+  right = "Sam Lee. It opened in May,\nand the wheel now turns on\nSundays."
+  page =
+    side_by_side("Issue 12\n\n{left}", "{" ".repeat(each(0..16))}Spring Edition\n\n{right}", 34)
+  expect_reading(page, ["## Issue 12", "## Spring Edition", "{left} {right}"])
+}
+
 test "a date may be beyond the last column, and have a byline under it" {
   story = each_story()
   masthead = "Issue 12".pad_end(each(34, 50, 66, 80)) + "March 2024"
@@ -144,10 +163,12 @@ test "a story stays under its own heading, however the one beside it ends" {
     ("was set up: see ashby.example", ""),
     ("was set up, and it was then", "opened to all."),
     ("was set up to save it by", "the end of May."),
+    ("was set up to save it by", ""),
   )
 
   mill = "The old mill stood empty for\nforty years, until a trust\n{ending}"
-  fete = "The fete is on Friday in the\nhall, and all are welcome.\nPlease bring a bag."
+  start = if overleaf.is_empty() { "The fete is" } else { each("The fete is", "Stalls open") }
+  fete = "{start} on Friday in the\nhall, and all are welcome.\nPlease bring a bag."
   page = side_by_side("THE MILL\n\n{mill}", "{" ".repeat(each(0, 10))}THE FETE\n\n{fete}", 34)
   expect_reading("{page}\u{c}{overleaf}", ["## THE MILL", "{mill} {overleaf}", "## THE FETE", fete])
 }

@@ -89,7 +89,7 @@ fn labeled_blocks(pages: [Page]) -> List<Labeled> {
       blocks = separated(noted, page.rules, draft.cited, tracker)
     }
 
-    blocks = overlines.move_to_front(blocks)
+    blocks = overlines.move_to_front(blocks, long_notes.could_continue(overleaf))
     tracker.pass_page(blocks)
     header = block.whole(page.lines[..draft.margins.header], :header)
     footer = block.whole(page.lines.last_items(draft.margins.footer), :footer)
