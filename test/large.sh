@@ -34,3 +34,33 @@ pr -3 -w 84 -h "The Gazette" galley > padded
 # As one long page, the headers can't be known for what they are, but still no word is lost.
 "$PROGRAM" padded --only text | tr -s ' \n' '\n' | grep -cx item > count
 [ "$(cat count)" = 500000 ]
+
+# One page has 5,000 each of short headlines, bylines, stories of one row and entries that run on.
+awk 'BEGIN {
+  for (n = 0; n < 5000; n++) {
+    print "The supper will be held           on the first Friday in May.\n"
+    print "£" n " FOR THE MILL\n"
+    print "                                     By Jane Smith\n"
+    print "The old mill stood empty for      was opened to visitors in"
+    print "forty years, until a trust        May, and the wheel turns on"
+    print "was set up to save it. It         Sundays.\n"
+    print "THE DIARY FOR THE MONTH OF MARCH, AND WHAT IS ON\n"
+    print "Monday 4 March      Parish council meets, and all"
+    print "                    are welcome."
+    print "Friday 8 March      Fete on the green.\n"
+    print "THE SUPPER FOR THE FRIENDS OF THE VILLAGE HALL\n"
+  }
+  print "Do come."
+}' > stacked
+awk 'BEGIN {
+  for (n = 0; n < 5000; n++) {
+    print "The supper will be held on the first Friday in May.\n# £" n " FOR THE MILL\nBy Jane Smith"
+    printf "The old mill stood empty for forty years, until a trust was set up to save it. "
+    print "It was opened to visitors in May, and the wheel turns on Sundays."
+    print "# THE DIARY FOR THE MONTH OF MARCH, AND WHAT IS ON"
+    print "Monday 4 March Parish council meets, and all are welcome."
+    print "Friday 8 March Fete on the green.\n# THE SUPPER FOR THE FRIENDS OF THE VILLAGE HALL"
+  }
+  print "Do come."
+}' > unstacked
+"$PROGRAM" stacked --only text | grep . | cmp - unstacked
