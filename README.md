@@ -132,11 +132,11 @@ The rules are numbered as in [NOTES.md](NOTES.md). A document goes from text to 
 - With `--numbers`, each passage has the numbers of all its blocks, once each and in order, counting the one that a sidebar, a footnote or a removed line already starts with (rule 8).
 
 **Only tested**
-- The printed map (rule 6), and the command that joins the stages up. A proofreader that shares no code with the program holds the reports on generated and damaged documents against their sources. It checks that no letter, figure, stop or symbol is lost or added, that each block is listed and sketched once, and that what the map shows in a block is printed in order, under that number. It lets the characters of drawn lines go missing, so generated tables check that stars and dashes don't.
+- The printed map (rule 6), and the command that joins the stages up. A proofreader that shares no code with the program holds the reports on generated and damaged documents against their sources. It checks that no letter, figure, stop or symbol is lost or added, that each block is listed and sketched once, and that what the map shows in a block is printed in order, under that number. It lets the characters of drawn lines go missing, so generated tables check that stars and dashes don't, and generated lines check bars beside plus signs.
 - Reading the corrections, where they put a block, which ones are refused, and that a split alone changes only the map. Random corrections to 120 typeset newsletters are compared with a slow model, and their reports go to the proofreader.
 - Where `--numbers` puts each number. A slow model writes the numbers into the plain report of every document that's proofread, and the two have to match byte for byte. Those include newsletters, and runs of broken words and hanging hyphens, in which each line is a block.
 - Where lines end. Generated files with mixed line ends have to give the same pages as with LF.
-- All the decisions about layout (rules 4 and 5), which are guesses from spacing, capitals and punctuation. They're tested on hand-made pages, on long footnotes, pull quotes, notices and broken words in many settings, on 3,000 pages from `pr`, and on some 670 typeset newsletters, most with boxed sidebars, footnotes, "Continued" lines, wandering edges or spaced lines. In a trial of 4,000 new ones with the first four of those, 8 had a story torn or out of order. The map shows what was decided.
+- All the decisions about layout (rules 4 and 5), which are guesses from spacing, capitals and punctuation. They're tested on hand-made pages, on long footnotes, pull quotes, notices, broken words, stacked stories, bylines and tables that run on in many settings, on 3,000 pages from `pr`, and on some 670 typeset newsletters, most with boxed sidebars, footnotes, "Continued" lines, wandering edges or spaced lines. In a trial of 4,000 new ones with the first four of those, 8 had a story torn or out of order. The map shows what was decided.
 
 ## Limits
 Columns need a channel two blanks wide, apart from the odd long line, and are read from left to right. A paragraph that ends on a full line may be joined to the next. Where there are blank rows inside paragraphs, one is still sometimes torn, or a line with many capitals is taken for a heading. The guesses suit scripts that have capitals, and "Page 3" and "Continued on page 3" are only known in English. The whole document is held in memory, at about 40 to 60 times its size. Each correction looks through all the blocks: on 3,000 pages, 15,000 of them add under a second, and 78,000 splits add about 15 seconds.
@@ -144,9 +144,13 @@ Columns need a channel two blanks wide, apart from the odd long line, and are re
 - A footnote takes in the unmarked paragraphs below it only if it breaks into a sentence that goes on in the next column or on the next page. It's then printed on one line, with any heading among them, but it stops at one in capitals that has text under it. That sentence is taken to go on if the text there starts in lower case, or if the line above the note is full or ends with a word like "the". Otherwise a note with an unmarked paragraph below it stays in the text.
 - A pull quote across a gutter needs two rows of the columns above it, and 8 places for each column beside it. At their foot it also needs a gap of three blanks at its side, and either an opening quotation mark or a sentence that flows down beside it. Justified columns now and then lose a word to it.
 - A short notice is only known by its last word or figures. An address has a dot inside it, and either two lower-case letters after that, or `@`, `://` or `www.`, so "minutes.pdf" counts. A telephone number has six or more digits, with blanks, hyphens, brackets or `+` between them, and isn't just years with days or months. A notice that ends any other way, or is in capitals or title case like "Ring Margaret on 01632 960123", may still be marked as a heading.
+- A story that breaks off at a hyphen or a word like "the" may take a column that starts with a capital from under the next headline. Any other story can't, even if that column does finish its sentence.
+- A line in capitals, or one that ends with `?` or `!`, is a headline if it's alone between two sets of columns, even if it's really a signature or a one-line paragraph. Only a start in lower case shows that a sentence runs past it. Any other headline, such as one of two lines or one over a single column, has to begin with a capital or a digit, not with "By", and have no full stop.
+- A table's entry only runs on in lower case, and in one column at a time. A run-on line that starts with a capital or a figure may become a paragraph, or have the table read as columns. So may a table of one row, an entry that ends with a word like "the", and a table with no dates or sums that looks like prose beside a short list. Now and then a story of three or four lines is taken for a table, if nearly all its lines start with capitals. A run-on comes after all of its row, as in `Hire of the hall for the 120.00 whist drive`.
+- A byline or a date over a later column only moves to the front if a sentence runs between the columns. Otherwise it's printed at the top of its own column. Where the sentence goes on with a name, a line at the column's left edge or in its middle may be taken for that column's heading, unless it starts with "By" or ends like "March 2024". Those words are only known in English.
 - After a column or a page that ends with a broken word in capitals, any first line in capitals is taken to finish it, even a real heading. Without evidence the hyphen stays, as in `FORBID-DEN`.
 - CRs just before an LF are one line end with it, so they leave no blank row. Any other CR ends a line, even one that was meant for overprinting.
-- `yes|no` over `am|pm` keeps its bars. Three that line up are taken for a rule and left out, and so are two if either lacks a letter or a digit on one side. A rule that's only two rows high, with words hard against it, is read as text.
+- `yes|no` over `am|pm` keeps its bars. Three that line up are taken for a rule and left out, and so are two if either lacks a letter or a digit on one side. A `+` only costs a bar above or below it if it's on a drawn line, as in `--+--`. A rule that's only two rows high, with words hard against it, is read as text.
 - `pre-` over `and postwar` becomes `pre-and postwar`.
 - "Chapter 1" and "Chapter 2" at the top of successive pages are listed as headers.
 - A jump backwards, or out of a sidebar, isn't followed.
