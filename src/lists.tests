@@ -1,5 +1,5 @@
 // A story beside a list comes back whole, however narrow the list is, and a table keeps its rows.
-import ./helpers { paragraphs_of }
+import ./helpers { fault_in, paragraphs_of, run_together, side_by_side }
 
 test "a story isn't read across into a narrow list at its right" {
   page = """
@@ -109,4 +109,113 @@ test "so does one with a sum on an entry's last line" {
     "Printing of posters and leaflets 45.50",
     "Tea and cakes 12.00",
   ]
+}
+
+// In one column or in two, each column has a whole sentence that takes more than one line.
+const ragged = """
+  The old mill stood empty for
+  forty years, until a trust
+  was set up to save it. It
+  was opened to visitors in
+  the spring, and its wheel
+  turns when the river is high
+  enough to drive it. The tea
+  room is open all day long,
+  and sells cakes that are
+  made with its flour. Helpers
+  are always welcome, and they
+  need no experience.
+  """
+
+const justified = """
+  The old mill stood empty for
+  forty  years,  until a trust
+  was  set  up  to save it. It
+  was  opened  to  visitors in
+  the  spring,  and  its wheel
+  turns when the river is high
+  enough  to drive it. The tea
+  room  is  open all day long,
+  and  sells  cakes  that  are
+  made with its flour. Helpers
+  are always welcome, and they
+  need no experience.
+  """
+
+fn each_list() -> Text {
+  each(
+    "Jo\nSam\nAnn\nTom",
+    "TRUSTEES\n\nJane Smith\nSam Lee\nAnn Ford",
+    "TRUSTEES\n\nJane Smithson\nSam Lee\nAnn Ford",
+    "Fete     2\nDiary    3\nLetters  4",
+    "Tea     50p\nCake     £1\nSoup     £2",
+    "1910\n1952\n1970\n1984\n2010\n2024",
+  )
+}
+
+fn width_of(text: Str) -> Int { text.lines().map(line => line.char_count()).max() else 0 }
+
+// Sets some columns from left to right, with `gutter` blanks after the longest line of each.
+fn set_out(columns: [Text], gutter: Int) -> Text {
+  var page = copy columns[0]
+  for column in columns[1..] { page = side_by_side(page, column, width_of(page) + gutter) }
+  page
+}
+
+test "a story is whole and a list is a sidebar, whatever the list's width and place" {
+  (story, list) = (each(ragged, justified), each_list())
+  var columns = story.lines().chunks(each(12, 6)).map(lines => lines.join("\n"))
+  columns.insert(each(0..=columns.size), each("", "\n") + list)
+  page = set_out(columns, each(3, 6))
+
+  printed = paragraphs_of(page)
+  expect printed[..2] == [run_together(story), "==== Sidebars ===="]
+  expect printed[2..]
+      .map(entry => if entry.starts_with("[") { entry[6..] } else { entry[..] })
+      .join("\n")
+    == list.lines().filter(line => not line.is_empty()).map(run_together).join("\n")
+  expect fault_in(page) == none
+}
+
+test "two blanks are enough to part a long list from a story" {
+  list = "1910\n1952\n1970\n1984\n2010\n2024"
+  story = each(ragged, justified)
+  expect paragraphs_of(set_out(each([story, list], [list, story]), 2))[0] == run_together(story)
+}
+
+// Each has two lines running that start in lower case, and no sentence that takes more than a line.
+fn each_table() -> Text {
+  each(
+    "Mon     closed for Easter\nTue     open from nine\nWed     open until one.",
+    "Mon     Closed all day.\nTue     open from nine\nWed     open until one.",
+    "tickets for one adult     4.00\ntickets for one child     2.00\na family of four          9.00",
+  )
+}
+
+test "a table in lower case keeps its rows beside a story" {
+  table = each_table()
+  printed = paragraphs_of(set_out(each([ragged, table], [table, ragged]), 6)).join("\n")
+  expect printed.contains(run_together(ragged))
+  expect table.lines().all(row => printed.contains(run_together(row)))
+}
+
+test "and over or under a paragraph that's no wider than its entries" {
+  rows: List<Text> = ["tickets for one adult        4.00", "tickets for one child        2.00"]
+  paragraph = "These are the prices for\nthe coming year."
+  parts: List<Text> = each([paragraph, rows.join("\n")], [rows.join("\n"), paragraph])
+  printed = paragraphs_of(parts.join("\n\n")).join("\n")
+  expect rows.all(row => printed.contains(run_together(row)))
+}
+
+test "and under a heading of its own" {
+  rows = "Mon     closed all day\nTue     open from nine\nWed     open until one."
+  heading = each("Day     Hours", "        HOURS\n", "        Opening hours in May\n")
+  printed = paragraphs_of("{heading}\n{rows}")
+  expect rows.lines().all(row => printed.any(line => line.ends_with(run_together(row))))
+}
+
+test "a story's one sentence is enough, though it has a stop inside it or is double-spaced" {
+  story = "The mill opens at 10 a.m. on\nmost days, if the river is\nhigh enough to drive it."
+  page = set_out([story, "Jo\nSam\nAnn"], 4).replace("\n", each("\n", "\n\n"))
+  expect paragraphs_of(page)[..2] == [run_together(story), "==== Sidebars ===="]
 }
