@@ -3,6 +3,7 @@
 import ./channels { Channel }
 import ./drawing
 import ./geometry { Rect }
+import ./prose
 import ./run_ons
 import ./source { Line, touches_previous }
 import ./wording
@@ -60,7 +61,7 @@ fn runs_on_as_table(band: [Line], column: Int, is_plain: Bool) -> Bool {
   if are_columns(rows, left_cells, right_cells, is_plain) { return false }
 
   (left, right) = source.cut_at(band, column)
-  not run_ons.are_prose(left, right)
+  not run_ons.are_prose(left, right) and not prose.is_on_either_side(left, right)
 }
 
 // Whether `channel` is inside a table whose entries run on, and only looks like a gutter because of
@@ -97,11 +98,15 @@ fn has_cell_across(line: Line, column: Int) -> Bool {
 fn are_columns(band: [Line], left: [Line], right: [Line], is_plain: Bool) -> Bool {
   if left.is_empty() or right.is_empty() or ends_in_markers(left) { return false }
   if not is_plain {
-    return not is_narrow(left) and not is_narrow(right) and wraps(left)
+    // A river can leave a narrow strip too, but that has words from the middle of sentences.
+    return (not is_narrow(left) and not is_narrow(right) and wraps(left))
+      or ([left, right].any(side => not side.any(wording.could_continue))
+        and prose.is_on_either_side(left, right))
   }
 
   if is_table(band, left, right) { return false }
-  not is_labels(left) and (not is_labels(right) or is_remainder(left, right))
+  (not is_labels(left) and (not is_labels(right) or is_remainder(left, right)))
+    or prose.is_on_either_side(left, right)
 }
 
 // Whether the left column begins with a box, so that its text may have none beside it.
