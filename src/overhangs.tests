@@ -82,11 +82,10 @@ fn expect_reading(document: Str, parts: [Text]) {
 test "last columns finish the story below that breaks off, whatever its headline is" {
   headline = each_headline()
   (start, rest) = (mill.trim_suffix("."), each(wheel, "{wheel}\n{tea_room}"))
-  upper = each(fete, "{fete}\n{tea_room}")
   later: List<Text> = each([], ["# TEA", fete])
   more = if later.is_empty() { "" } else { "\n\nTEA\n\n{set_by_threes(fete)}" }
-  parts: List<Text> = ["# FETE", upper, "# {headline}", "{start} {rest}"]
-  expect_reading(stack("{upper}\n{rest}", headline, start) + more, parts + later)
+  parts: List<Text> = ["# FETE", fete, "# {headline}", "{start} {rest}"]
+  expect_reading(stack("{fete}\n{rest}", headline, start) + more, parts + later)
 }
 
 test "they do so past the footnotes of either story" {

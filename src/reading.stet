@@ -14,6 +14,7 @@ import ./jumps
 import ./layout
 import ./long_notes
 import ./marks
+import ./overhangs
 import ./overlines
 import ./paragraphs { Paragraph }
 import ./promises
@@ -120,7 +121,7 @@ fn separated(blocks: [Block], rules: [Rule], cited: Set<Text>, tracker: Tracker)
   from blocks
 
   headed = headings.separate(footnotes.separate(blocks, rules, cited), tracker)
-  footnotes.separate(headed, rules, cited)
+  overhangs.put_with_stories(footnotes.separate(headed, rules, cited))
 }
 
 // The pieces of broken words are left out, or they could vouch for each other.
