@@ -104,3 +104,49 @@ test "a column in lower case stays in its story if the one below has a column un
   headline = each_headline()
   expect_reading(stack(upper, headline, start), ["# FETE", upper, "# {headline}", start])
 }
+
+test "a third column is read before a headline in lower case" {
+  page = """
+    THE SUMMER FETE IS BACK ON THE GREEN THIS YEAR, WITH MORE STALLS THAN IT HAS EVER HAD BEFORE
+
+    The fete is on Friday in the      booked with the secretary,        office on Mondays, and will
+    hall, and all are welcome.        who is always glad to hear        take your money. Please bring
+    Stalls and tables may be          from you. She is in the           a bag for what you buy.
+
+    The old mill turns again
+
+    The old mill stood empty for      It was opened to visitors in
+    forty years, until a trust        May, and the wheel turns on
+    was set up to save it.            Sundays.
+    """
+
+  expect paragraphs_of(page) == [
+    "# THE SUMMER FETE IS BACK ON THE GREEN THIS YEAR, WITH MORE STALLS THAN IT HAS EVER HAD BEFORE",
+    "The fete is on Friday in the hall, and all are welcome. Stalls and tables may be booked with the secretary, who is always glad to hear from you. She is in the office on Mondays, and will take your money. Please bring a bag for what you buy.",
+    "# The old mill turns again",
+    "The old mill stood empty for forty years, until a trust was set up to save it. It was opened to visitors in May, and the wheel turns on Sundays.",
+  ]
+}
+
+test "so is one that starts with a capital, before a headline in title case" {
+  page = """
+    THE SUMMER FETE IS BACK ON THE GREEN THIS YEAR, WITH MORE STALLS THAN IT HAS EVER HAD BEFORE
+
+    The fete is on Friday in the      booked with the secretary,        The office opens on Mondays,
+    hall, and all are welcome.        who is always glad to hear        to take your money. Please
+    Stalls and tables may be          from anyone who can help us.      bring a bag for what you buy.
+
+    The Old Mill Turns Again
+
+    The old mill stood empty for      It was opened to visitors in
+    forty years, until a trust        May, and the wheel turns on
+    was set up to save it.            Sundays.
+    """
+
+  expect paragraphs_of(page) == [
+    "# THE SUMMER FETE IS BACK ON THE GREEN THIS YEAR, WITH MORE STALLS THAN IT HAS EVER HAD BEFORE",
+    "The fete is on Friday in the hall, and all are welcome. Stalls and tables may be booked with the secretary, who is always glad to hear from anyone who can help us. The office opens on Mondays, to take your money. Please bring a bag for what you buy.",
+    "# The Old Mill Turns Again",
+    "The old mill stood empty for forty years, until a trust was set up to save it. It was opened to visitors in May, and the wheel turns on Sundays.",
+  ]
+}
