@@ -44,8 +44,7 @@ test "a story keeps its columns, however the one above it ends" {
   headline = each("THE OLD MILL TURNS AGAIN AFTER FORTY YEARS", "THE MILL", "The Mill")
   margin = " ".repeat(each(0, 36))
 
-  // A third column with nothing under it would be beside the headline, and not above it.
-  (upper_count, lower_count) = each((2, 2), (2, 3), (3, 3))
+  (upper_count, lower_count) = (each(2, 3), each(2, 3))
   (above, below) = (set_in_columns(upper, upper_count), set_in_columns(mill, lower_count))
   expect_reading("FETE\n\n{above}\n\n{margin}{headline}\n\n{below}", [
     "# FETE",
