@@ -42,7 +42,9 @@ Rules 1, 2, 3, 6, 8 and 9 hold whatever I correct. For rules 4 and 5, my correct
 - Title case there takes two words with capitals, and none in lower case but the likes of "the" and "on". So "Ring Margaret on 01632 960123" is a heading, like "Box Office on 01632 960123", while "Call us on 01632 960123" and "Tel: 01632 960123" are notices.
 - Where a column or a page ends with a word in capitals that's broken by a hyphen, and the next starts with a line in capitals, that line finishes the word and is no heading. That holds past footnotes, headers and "Continued" lines. The hyphen follows rule 3.
 - A line that's alone between two sets of columns, with a blank row right across above and below it, is a headline and parts them if it's in capitals or ends with `?` or `!`. That isn't so if a sentence runs past it, which shows as a start in lower case that only the other set can explain. A notice there parts them too, and stays a paragraph, even with `?` or `!` at its end.
-- A column that's level with the story over a headline finishes the story under it if it starts in lower case, the column before it ends with a full stop, and the lower story breaks off in the middle of a sentence. That story has to be in columns, all of them to its left. Any further columns go with it, up to a sidebar or one with its own heading.
+- A column that's level with a story, has no heading of its own and ends above the blank row over the next headline belongs to that story, and is read before the headline, whatever the headline's case. So is a fourth column. Sidebars and columns with their own headings aren't moved, nor is any column for a subheading in a single column.
+- Such a column has ended even if footnotes or another story are lower down in its place, unless text with no heading goes on beside the headline.
+- The one exception is a column that starts in lower case, where the column before it ends with a full stop and the story below breaks off in the middle of a sentence. It then finishes the story below, whatever the headline's case. That story has to be in columns, all of them to its left. Any further columns go with it, up to a sidebar or one with its own heading.
 - Where a sentence runs from one column into the next, the lines that stand higher than both, over a blank row, come before the story, from left to right. A heading keeps its mark, and any other line, such as a byline, is a paragraph that continues nothing.
 - That sentence runs on if the next column starts in lower case. Before a capital, its line has to end with a word like "the" or "in", or be full and end with a plain word. Then a line at the column's left edge or in its middle is that column's own, unless it starts with "By" or is a date like "March 2024". Nor is a heading there its own after a word like "the" or "in", if that sentence can't go on overleaf and the column doesn't start with a word like "The" or "It".
 - A headline parts two stories though either has only one row of columns. Such a row is one block, unless a word is broken between its columns.

@@ -32,6 +32,7 @@ pub data Block {
   role: Role = :body,
   spacing: Spacing = :close,
   is_in_column: Bool = false,  // whether a channel runs beside it
+  spans_gutter: Bool = false,  // whether it's over or under several columns at that channel's left
   stands_alone: Bool = false,  // whether its place shows that it's no part of the text around it
   holes: List<Rect> = [],      // the boxes and insets that its text flows around
   split_after: Int? = none,    // If the user split it off, the id of the last word above the split.
@@ -80,6 +81,7 @@ pub fn Block.part(self, first: Int, end: Int, role: Role) -> Block {
     role,
     spacing: @spacing,
     is_in_column: @is_in_column,
+    spans_gutter: @spans_gutter,
     stands_alone: @stands_alone,
     holes: @holes.filter(hole => hole.shares_rows(reach)),
   }

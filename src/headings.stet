@@ -9,7 +9,7 @@ import ./source { Line, touches_previous }
 import ./wording
 
 const max_heading_lines = 3
-const max_rows_to_text = 5  // from a headline down to the text that it heads
+pub const max_rows_to_text = 5  // from a headline down to the text that it heads
 
 // How many of the first lines make up a heading, or 0. `right` is the edge of their column.
 pub fn heading_size(lines: [Line], right: Int) -> Int {
@@ -147,6 +147,9 @@ fn is_interrupted(block: Block, next: Block) -> Bool {
 fn could_head(block: Block, next: Block) -> Bool {
   if next.role is :jump and jumps.parse(next.first_line()) is some(:onward(_)) { return false }
   if is_stranded_heading(block, next) { return true }
+
+  // The last of some columns doesn't head what's under them all, and may go on beyond them.
+  if next.spans_gutter and not block.spans_gutter { return false }
   0 < next.first_line().row - block.last_line().row <= max_rows_to_text
     and (not wording.starts_lower(next.first_line()) or is_title_case(block.last_line()))
 }

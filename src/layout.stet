@@ -80,6 +80,12 @@ fn side_by_side(take left: List<Block>, take right: List<Block>) -> List<Block> 
     right = sidebars.marked(right)
   }
 
+  if left.any(member => member.is_in_column) {
+    for edit member in left {
+      if not member.is_in_column { member.spans_gutter = true }
+    }
+  }
+
   var blocks = left + right
   for edit member in blocks { member.is_in_column = true }
   blocks

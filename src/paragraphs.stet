@@ -107,6 +107,10 @@ fn starts_paragraph(lines: [Line], fits: [Fit], drift: Int) -> Bool {
   measure = fits[last - 1].measure
 
   if fits[last].starts_block and broken_capitals.is_finished(previous, line) { return false }
+
+  // A story of one row has the gaps of a table, and its last column may be a block by itself.
+  is_same_row = line.row == previous.row and line.span().left > previous.span().right
+  if is_same_row and fits[last - 1].starts_block and is_table_row(previous) { return false }
   if is_table_row(previous) and (is_table_row(line) or not wording.starts_lower(line)) {
     return true
   }
