@@ -51,7 +51,7 @@ Rules 1, 2, 3, 6, 8 and 9 hold whatever I correct. For rules 4 and 5, my correct
 - A headline of three or more words may have gaps of two or three blanks. A wider gap over a gutter parts two headings.
 - Each list item and table row is a paragraph. A table of short entries is read across.
 - A column is prose, however narrow its neighbor, if two of its lines running start in lower case and each has an entry beside it, and it has a whole sentence that takes more than one line. The list beside it is then read as a wider one is.
-- That sentence starts with a capital at the top of the column, or after a full stop or a heading, so a name or a table's heading doesn't start one. Rows between blank rows that start in lower case, have no full stop and each have an entry beside them stay a table, whatever paragraph is above or below.
+- That sentence starts with a capital at the top of the column, or after a full stop or a heading, so a name or a table's heading doesn't start one. Lines between blank rows that start in lower case, or do so under a short heading, stay a table, whatever paragraph is above or below, if they have no full stop and no sentence goes on under them. So do those that start in lower case after a full stop or a colon.
 - A table of two or more rows stays one when its entries run on. A line runs on if it has text in just one of the table's columns, and starts in lower case. It goes at the end of its row's paragraph, whichever column it's in.
 - Such lines are prose instead if an entry would end with a hyphen or a word like "the". Unless one side has a figure in every row, they're also prose if neither side is short labels, if they all hang below the last row and outnumber the rows, or if a sentence wraps from one row into the next.
 - Where blocks are too close for their numbers to fit in a page's sketch, the later numbers move to the right.

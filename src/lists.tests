@@ -219,3 +219,22 @@ test "a story's one sentence is enough, though it has a stop inside it or is dou
   page = set_out([story, "Jo\nSam\nAnn"], 4).replace("\n", each("\n", "\n\n"))
   expect paragraphs_of(page)[..2] == [run_together(story), "==== Sidebars ===="]
 }
+
+test "so do accounts that run on or end with a full stop, under such a paragraph" {
+  rows: List<Text> = [
+    "hire of the hall for the\nwhist drive                   20.00",
+    "printing of posters           45.50",
+    "tea and cakes{each(" ", ".")}                12.00",
+  ]
+
+  paragraph = "These are the sums for\nthe year that has gone{each(".", ":")}\n\n"
+  ending = each("", "\n\nAsk the clerk if you\nwant to know more.")
+  printed = paragraphs_of(paragraph + rows.join("\n") + ending).join("\n")
+  expect rows.all(row => printed.contains(run_together(row)))
+}
+
+test "and those with a row of headings, over one" {
+  rows: List<Text> = ["tickets for one adult        4.00", "tickets for one child        2.00"]
+  page = "Item                         Cost\n{rows.join("\n")}\n\nAsk the clerk if you\nwant to know more."
+  expect rows.all(row => paragraphs_of(page).any(line => line.ends_with(run_together(row))))
+}

@@ -53,8 +53,9 @@ fn has_own_heading(column: [Block], story: [Block]) -> Bool {
 }
 
 // The first headline that's read before `column`, though it's lower than the column's top. One that
-// shares a block with a byline or some text has passed for a subheading. It really is one if it's
-// in a wide column that only has a pair of lists in it.
+// shares a block with a byline or some text has passed for a subheading. But the block may only be
+// an ordinary column with a pair of lists in it, so there have to be columns above it or just
+// below.
 fn next_headline(earlier: [Block], column: Block) -> Int? {
   level = try earlier.find_last_where(block => {
     block.role is not :sidebar and block.first_line().row <= column.first_line().row

@@ -36,7 +36,12 @@ fn gutters_in(line: Line) -> List<Span> {
 // Whether `column` is prose, and not the text that goes with the `entries` across from it.
 fn is_beside(column: [Line], entries: [Line]) -> Bool {
   rows = Set.of(entries.map(line => line.row))
-  lines = groups_of(column).filter(group => not is_table(group, rows)).flat_map(group => copy group)
+  groups = groups_of(column)
+  var lines = List<Line>()
+  for at, group in groups {
+    if not is_table(groups, at) { lines.extend(group) }
+  }
+
   for at in 1..lines.size {
     if lines[at - 1..=at].all(line => rows.has(line.row) and wording.starts_lower(line)) {
       return has_wrapped_sentence(lines)
@@ -58,14 +63,24 @@ fn groups_of(lines: [Line]) -> List<[Line]> {
   groups
 }
 
-// Rows that are set apart, and neither begin a sentence nor end one, are no part of the paragraphs
-// above and below them.
-fn is_table(group: [Line], rows: Set<Int>) -> Bool {
-  group.size >= 2
-    and wording.starts_lower(group[0])
-    and group.all(line => rows.has(line.row))
-    and not group.any(line => line.words.any(word => wording.ends_sentence(word.text)))
+// Whether group `at` is no part of the paragraphs around it. It starts in lower case, perhaps under
+// a short heading, and either no sentence leads into it, or it has no full stop and none goes on.
+fn is_table(groups: [[Line]], at: Int) -> Bool {
+  [first, second, ..] = groups[at] else return false
+  if wording.starts_lower(first)
+      and groups.get(at - 1)?.last() is some(above)
+      and (not wording.is_open(above) or above.last_word().ends_with(":")) {
+    return true
+  }
+
+  start = if is_short(first, source.extent(groups[at]).width()) { second } else { first }
+  wording.starts_lower(start)
+    and not groups[at].any(line => line.words.any(word => wording.ends_sentence(word.text)))
+    and not (groups.get(at + 1) is some(below) and wording.starts_lower(below[0]))
 }
+
+// A sentence wouldn't wrap after so short a line.
+fn is_short(line: Line, width: Int) -> Bool { 2 * line.span().width() < width }
 
 // Whether a whole sentence, from a capital to a full stop, takes more than one line. Any capital
 // but the first, or one after a full stop or a heading, could be a name.
@@ -76,7 +91,7 @@ fn has_wrapped_sentence(lines: [Line]) -> Bool {
   for at, line in lines {
     is_under_heading = at > 0
       and (not (is_double_spaced or touches_previous(lines, at))
-        or (start == at - 1 and 2 * lines[at - 1].span().width() < width))
+        or (start == at - 1 and is_short(lines[at - 1], width)))
 
     if is_under_heading { (start, could_start) = (none, true) }
     for index, word in line.words {
