@@ -64,3 +64,37 @@ awk 'BEGIN {
   print "Do come."
 }' > unstacked
 "$PROGRAM" stacked --only text | grep . | cmp - unstacked
+
+# Another has 3,000 each of third columns that stay above, ones that finish the story below, and
+# narrow lists beside a story.
+awk 'BEGIN {
+  for (n = 0; n < 3000; n++) {
+    print "The fete is on Friday in the      Stalls may be booked with         The office opens on Mondays,"
+    print "hall, and all are welcome.        the secretary, in advance.        to take your money.\n"
+    print "The old mill turns again\n"
+    print "The old mill stood empty for      It was opened to visitors in"
+    print "forty years, until a sale.        May, with a new roof.\n"
+    print "THE SUPPER FOR THE FRIENDS OF THE VILLAGE HALL IS TO BE HELD AGAIN THIS YEAR\n"
+    print "The supper is on Friday in        Seats may be booked with          wheel turns on Sundays, if"
+    print "the hall, at seven or so.         the secretary, in advance.        the river is high enough.\n"
+    print "THE MILL\n"
+    print "The old mill stood empty for      It was opened to visitors in"
+    print "forty years, until a trust        May, with a new roof and new"
+    print "was set up to save it.            floors, and now its great\n"
+    print "THE TRUSTEES OF THE MILL WOULD LIKE TO HEAR FROM ANYONE WHO IS ABLE TO HELP\n"
+    print "Helpers are always welcome,       Jo"
+    print "and need no experience, as        Sam"
+    print "they will be shown the way.       Ann\n"
+    print "THE SUMMER FETE IS BACK ON THE GREEN THIS YEAR, WITH MORE STALLS THAN EVER\n"
+  }
+  print "Do come."
+}' > uneven
+"$PROGRAM" uneven --only text > evened
+for whole in \
+  'in advance. The office opens on Mondays, to take your money.$' \
+  'and now its great wheel turns on Sundays, if the river is high enough.$' \
+  '^Helpers are always welcome, and need no experience, as they will be shown the way.$' \
+  '^\[1\.[0-9]*\] Jo$'
+do
+  [ "$(grep -c "$whole" evened)" = 3000 ]
+done
