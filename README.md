@@ -136,7 +136,7 @@ The rules are numbered as in [NOTES.md](NOTES.md). A document goes from text to 
 - Reading the corrections, where they put a block, which ones are refused, and that a split alone changes only the map. Random corrections to 120 typeset newsletters are compared with a slow model, and their reports go to the proofreader.
 - Where `--numbers` puts each number. A slow model writes the numbers into the plain report of every document that's proofread, and the two have to match byte for byte. Those include newsletters, and runs of broken words and hanging hyphens, in which each line is a block.
 - Where lines end. Generated files with mixed line ends have to give the same pages as with LF.
-- All the decisions about layout (rules 4 and 5), which are guesses from spacing, capitals and punctuation. They're tested on hand-made pages, on long footnotes, pull quotes, notices, broken words, stacked stories, bylines and tables that run on in many settings, on 3,000 pages from `pr`, and on some 670 typeset newsletters, most with boxed sidebars, footnotes, "Continued" lines, wandering edges or spaced lines. In a trial of 4,000 new ones with the first four of those, 8 had a story torn or out of order. The map shows what was decided.
+- All the decisions about layout (rules 4 and 5), which are guesses from spacing, capitals and punctuation. They're tested on hand-made pages, on long footnotes, pull quotes, notices, broken words, stacked stories of unequal widths, narrow lists, bylines and tables that run on in many settings, on 3,000 pages from `pr`, and on some 670 typeset newsletters, most with boxed sidebars, footnotes, "Continued" lines, wandering edges or spaced lines. In a trial of 4,000 new ones with the first four of those, 8 had a story torn or out of order. The map shows what was decided.
 
 ## Limits
 Columns need a channel two blanks wide, apart from the odd long line, and are read from left to right. A paragraph that ends on a full line may be joined to the next. Where there are blank rows inside paragraphs, one is still sometimes torn, or a line with many capitals is taken for a heading. The guesses suit scripts that have capitals, and "Page 3" and "Continued on page 3" are only known in English. The whole document is held in memory, at about 40 to 60 times its size. Each correction looks through all the blocks: on 3,000 pages, 15,000 of them add under a second, and 78,000 splits add about 15 seconds.
@@ -146,6 +146,9 @@ Columns need a channel two blanks wide, apart from the odd long line, and are re
 - A short notice is only known by its last word or figures. An address has a dot inside it, and either two lower-case letters after that, or `@`, `://` or `www.`, so "minutes.pdf" counts. A telephone number has six or more digits, with blanks, hyphens, brackets or `+` between them, and isn't just years with days or months. A notice that ends any other way, or is in capitals or title case like "Ring Margaret on 01632 960123", may still be marked as a heading.
 - A story that breaks off at a hyphen or a word like "the" may take a column that starts with a capital from under the next headline. Any other story can't, even if that column does finish its sentence.
 - A line in capitals, or one that ends with `?` or `!`, is a headline if it's alone between two sets of columns, even if it's really a signature or a one-line paragraph. Only a start in lower case shows that a sentence runs past it. Any other headline, such as one of two lines or one over a single column, has to begin with a capital or a digit, not with "By", and have no full stop.
+- A column that's level with a story is only moved in front of the next headline if it has no heading and isn't a sidebar. A heading inside a single column is no headline, so a short column beside that one is still read after it. A column can be taken for a sidebar if the story below is in much wider ones, and a last column of a word or two may be read across. Under a headline that isn't in capitals, a long footnote or a broken word in capitals just before such a column may not be seen for what it is.
+- Such a column only finishes the story below if it starts in lower case after a full stop, even that of "a.m.", and that story is in columns to its left and ends without one. If that story's last paragraph has only a line or two and a headline comes next, it may be taken for a heading, and the column then stays above.
+- A list under 12 places wide is only parted from a story if two lines running of the column next to it start in lower case, each beside an entry, and that column has a whole sentence of more than one line before it widens. So a list beside only one line in lower case is still read across. A table that meets both tests is read as prose beside a list, as is one in lower case that ends with a full stop and has a paragraph under its entries. Like a wider list, a narrow one needs three lines to be a sidebar, and can't start or end in lower case. With a gutter of just two blanks it may need six.
 - A table's entry only runs on in lower case, and in one column at a time. A run-on line that starts with a capital or a figure may become a paragraph, or have the table read as columns. So may a table of one row, an entry that ends with a word like "the", and a table with no dates or sums that looks like prose beside a short list. Now and then a story of three or four lines is taken for a table, if nearly all its lines start with capitals. A run-on comes after all of its row, as in `Hire of the hall for the 120.00 whist drive`.
 - A byline or a date over a later column only moves to the front if a sentence runs between the columns. Otherwise it's printed at the top of its own column. Where the sentence goes on with a name, a line at the column's left edge or in its middle may be taken for that column's heading, unless it starts with "By" or ends like "March 2024". Those words are only known in English.
 - After a column or a page that ends with a broken word in capitals, any first line in capitals is taken to finish it, even a real heading. Without evidence the hyphen stays, as in `FORBID-DEN`.
