@@ -34,6 +34,35 @@ test "stories are followed to the pages that they jump to" {
   ]
 }
 
+test "a story that jumps is finished before the stories that are between its parts" {
+  document = """
+    MILL TO OPEN
+
+    The old mill stood empty for forty years, and now its wheel
+    Continued on page 2
+
+    FETE ON FRIDAY
+
+    The fete is on Friday in the hall, and all are welcome.
+    \u{c}LIBRARY HOURS
+
+    The library will stay open until eight on Thursdays.
+
+    Continued from page 1
+
+    turns on Sundays, when the river is high enough to drive it.
+    """
+
+  expect paragraphs_of(document) == [
+    "# MILL TO OPEN",
+    "The old mill stood empty for forty years, and now its wheel turns on Sundays, when the river is high enough to drive it.",
+    "# FETE ON FRIDAY",
+    "The fete is on Friday in the hall, and all are welcome.",
+    "# LIBRARY HOURS",
+    "The library will stay open until eight on Thursdays.",
+  ]
+}
+
 test "one jump inside another isn't mistaken for it" {
   document = [
     "The hall is\nContinued on page 4",

@@ -43,6 +43,50 @@ test "pages can be counted off by lines" with scenarios {
   })
 }
 
+test "pages that are counted off by lines have their own footers and maps" with scenarios {
+  input = """
+    The hall is to be shut for the whole
+    of August, while the floor is
+
+    - 1 -
+    sanded and sealed by the same firm
+    that mended the roof.
+
+    - 2 -
+
+    """
+
+  stdout = """
+    The hall is to be shut for the whole of August, while the floor is sanded and sealed by the same firm that mended the roof.
+
+    ==== Removed headers and footers ====
+
+    [1.2] - 1 -
+    [2.2] - 2 -
+
+    ==== Map ====
+
+    Page 1
+      [1...............]
+      [2]
+
+      1.1  body    lines 1-2  columns 1-36
+      1.2  footer  lines 4-4  columns 1-5
+
+    Page 2
+      [1..............]
+      [2]
+
+      2.1  body    lines 1-2  columns 1-34  continues 1.1
+      2.2  footer  lines 4-4  columns 1-5
+
+    """
+
+  with_tool(() => {
+    expect run_command("--page-lines 4", input: input) == CommandResult { stdout }
+  })
+}
+
 test "word lists add evidence" with scenarios {
   with_tool(() => {
     write_file("first", "committee")
@@ -52,6 +96,27 @@ test "word lists add evidence" with scenarios {
     expect run_command("--only text -w first --words second", input: input).stdout
       == "a committee in a village\n"
     expect run_command("in -w third").exit_code == 2
+  })
+}
+
+test "word lists don't remove a hyphen that one of them spells, or one in a number" with scenarios {
+  page = """
+    The commit-
+    tee has asked the vil-
+    lage to re-
+    cover the chairs, and some 10-
+    20 volun-
+    teers will do it.
+
+    """
+
+  stdout = "The committee has asked the village to re-cover the chairs, and some 10-20 volun-teers will do it.\n"
+  with_tool(() => {
+    write_file("hall.txt", page)
+    write_file("first.txt", "committee\nrecover\n1020\n")
+    write_file("second.txt", "Village\nre-cover\n")
+    expect run_command("hall.txt --only text -w first.txt --words second.txt")
+      == CommandResult { stdout }
   })
 }
 
@@ -176,6 +241,34 @@ test "chapter titles that were taken for headers become headlines" with scenario
     """
 
   with_tool(() => { expect run_fixed(input, fixes) == CommandResult { stdout } })
+}
+
+test "a headline that's missed over three columns and an opening paragraph gets its mark"
+    with scenarios {
+  input = """
+    THE OLD MILL TURNS AGAIN AFTER FORTY YEARS OF STANDING EMPTY BY THE RIVER
+
+    A trust has saved the last mill on the river, and
+    you can now go inside.
+
+    The old mill stood empty for      was opened to visitors in         room is open all day long,
+    forty years, until a trust        May, and the wheel turns on       and sells cakes that are made
+    was set up to save it. It         Sundays. The trust's new tea      with its flour.
+
+    """
+
+  stdout = """
+    # THE OLD MILL TURNS AGAIN AFTER FORTY YEARS OF STANDING EMPTY BY THE RIVER
+
+    A trust has saved the last mill on the river, and you can now go inside.
+
+    The old mill stood empty for forty years, until a trust was set up to save it. It was opened to visitors in May, and the wheel turns on Sundays. The trust's new tea room is open all day long, and sells cakes that are made with its flour.
+
+    """
+
+  with_tool(() => {
+    expect run_fixed(input, "1.1 is headline\n", "--only text") == CommandResult { stdout }
+  })
 }
 
 const hall_floor = """

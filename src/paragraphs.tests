@@ -44,6 +44,32 @@ test "each list item and table row stands alone" {
   ]
 }
 
+test "a bullet's second line stays with it, and a row keeps its score in stars" {
+  page = """
+    WHAT TO BRING
+
+    Everyone who comes on the walk will need:
+    - boots, since the path by the river is
+      muddy at this time of year
+    - a packed lunch
+
+    Cakes are scored as follows.
+
+    Lemon sponge      ****
+    Fruit loaf        ***
+    """
+
+  expect paragraphs_of(page) == [
+    "# WHAT TO BRING",
+    "Everyone who comes on the walk will need:",
+    "- boots, since the path by the river is muddy at this time of year",
+    "- a packed lunch",
+    "Cakes are scored as follows.",
+    "Lemon sponge ****",
+    "Fruit loaf ***",
+  ]
+}
+
 test "a dash that happens to start a line doesn't start a list" {
   expect paragraphs_of("The hall was built in a year\n- or so they say - by hand.").size == 1
 }

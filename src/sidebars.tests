@@ -115,6 +115,22 @@ test "text between two rules is a sidebar if it interrupts a sentence" {
   ]
 }
 
+test "a sidebar's rules may be shorter than the lines of the sentence that it interrupts" {
+  page = """
+    The old mill stood empty for forty years, until a trust was
+    ----------------------------------------
+    Tours start at two, and take an hour.
+    ----------------------------------------
+    set up to save it. It was opened to visitors in May.
+    """
+
+  expect paragraphs_of(page) == [
+    "The old mill stood empty for forty years, until a trust was set up to save it. It was opened to visitors in May.",
+    "==== Sidebars ====",
+    "[1.2] Tours start at two, and take an hour.",
+  ]
+}
+
 test "the middle column of a story between two others isn't a sidebar" {
   page = """
     The hall is mended at long    on Friday, when the vicar is
