@@ -1,6 +1,6 @@
 // Decides which block continues which.
-import unicode
 import ./block { Block, Labeled, Role }
+import ./breaks { breaks_off, is_cut_off }
 import ./headings
 import ./jumps { Link }
 import ./wording
@@ -77,7 +77,7 @@ fn Flow.add_aside(edit self, blocks: [Labeled], index: Int) {
 
 // Whether a block starts in the middle of a sentence that `earlier` could have left unfinished.
 fn finishes(entry: Labeled, earlier: Labeled) -> Bool {
-  is_open(earlier.block)
+  breaks_off(earlier.block)
     and wording.starts_lower(entry.block.first_line())
     and entry.label.page - earlier.label.page <= 1
 }
@@ -89,7 +89,7 @@ fn Flow.start_story(edit self, blocks: [Labeled]) {
 }
 
 fn Flow.leave_thread(edit self, blocks: [Labeled]) {
-  if @current.take() is some(thread) and is_open(blocks[@end_of(thread)].block) {
+  if @current.take() is some(thread) and breaks_off(blocks[@end_of(thread)].block) {
     @interrupted.push(thread)
   }
 }
@@ -111,7 +111,7 @@ fn Flow.follow(edit self, blocks: [Labeled], index: Int, link: Link) {
       // Its start may have ended an earlier page, with no line to say so.
       could_go_on = @current is some(thread)
         and blocks[@end_of(thread)].label.page < blocks[index].label.page
-        and is_open(blocks[@end_of(thread)].block)
+        and breaks_off(blocks[@end_of(thread)].block)
 
       if not could_go_on { @start_story(blocks) }
     }
@@ -132,7 +132,7 @@ fn Flow.add_body(edit self, blocks: [Labeled], index: Int) {
     @leave_thread(blocks)
   }
 
-  is_mid_sentence = @current is some(thread) and is_open(blocks[@end_of(thread)].block)
+  is_mid_sentence = @current is some(thread) and breaks_off(blocks[@end_of(thread)].block)
   if not is_mid_sentence { @current = @take_waiting(blocks, index) else @current }
   if @current is some(thread) {
     @threads[thread].blocks.push(index)
@@ -159,7 +159,7 @@ fn Flow.take_waiting(edit self, blocks: [Labeled], index: Int) -> Int? {
   // under another story's heading, it has to be plainly unfinished.
   goes_on = @current is not none
     and entry.label.page == end.label.page
-    and is_cut_off(end.block)
+    and is_cut_off(end.block, end.block.lines.size - 1, :heading)
     and (wording.dangles(end.block.last_line()) or not is_under_later_heading(blocks, index, last))
 
   if finishes(entry, end) or goes_on { @interrupted.pop() } else { none }
@@ -184,21 +184,4 @@ fn is_notice_below(blocks: [Labeled], index: Int, end: Int) -> Bool {
     and blocks[index].label.page == blocks[end].label.page
     and notice.first_line().row > earlier.last_line().row
     and not (blocks[index - 1].block.role is :sidebar and notice.column == earlier.column)
-}
-
-// A notice is complete without a full stop.
-fn is_open(block: Block) -> Bool {
-  wording.is_open(block.last_line())
-    and not (block.role is :body and headings.ends_with_notice(block))
-}
-
-// Whether a block ran out of room, where a signature or a list would only lack a full stop.
-fn is_cut_off(block: Block) -> Bool {
-  line = block.last_line()
-  block.is_in_column
-    and block.lines.size > 1
-    and block.is_filled_by(line)
-    and not wording.is_tabular(line)
-    and wording.initial(line.last_word()) is some(c)
-    and unicode.is_lower(c)
 }

@@ -2,6 +2,7 @@
 // overleaf, so all that's below them is theirs, even paragraphs that have no mark, unless another
 // story starts there.
 import ./block { Block }
+import ./breaks { Sequel }
 import ./broken_capitals
 import ./drawing { Rule }
 import ./footnotes
@@ -12,17 +13,8 @@ import ./notices
 import ./source { Line }
 import ./wording
 
-// How the text after a column begins. A `capital` may start a sentence or be a name in one, and
-// a line that's `all_capitals` may be a heading or the end of a broken word.
-type Sequel = lower_case | capital | all_capitals | unrelated
-
-// `cited` has the marks in the page's text, and `overleaf` has the next page's blocks.
-pub fn separate(
-  blocks: [Block],
-  rules: [Rule],
-  cited: Set<Text>,
-  overleaf: [Block],
-) -> List<Block> {
+// `cited` has the marks in the page's text, and `overleaf` is how the next page's text begins.
+pub fn separate(blocks: [Block], rules: [Rule], cited: Set<Text>, overleaf: Sequel) -> List<Block> {
   from blocks
 
   var separated = List<Block>()
@@ -74,7 +66,7 @@ fn first_note(
   index: Int,
   rules: [Rule],
   cited: Set<Text>,
-  overleaf: [Block],
+  overleaf: Sequel,
 ) -> Int? {
   block = blocks[index]
   tops = notes_under_text(block, rules, cited, footnotes.is_below_text(blocks, index))
@@ -99,10 +91,11 @@ fn first_note(
 
     // Lower case in the next column has to finish some sentence, and that's the one above the note
     // unless what's below the note is cut off too.
-    is_only_open = next is :lower_case and not (top < foot and is_cut_off(block, foot - 1))
-    could_go_on = next is :lower_case | :capital
+    is_only_open =
+      next is :lower_case and not (top < foot and breaks.is_cut_off(block, foot - 1, :footnote))
+    could_go_on = next.could_take_up_sentence
       or (next is :all_capitals and broken_capitals.ends(host.lines[above]))
-    is_plainly_cut = could_go_on and is_cut_off(host, above) and not has_more_text
+    is_plainly_cut = could_go_on and breaks.is_cut_off(host, above, :footnote) and not has_more_text
     if wording.is_open(host.lines[above]) and (is_only_open or is_plainly_cut) {
       first = top
       foot = top
@@ -162,32 +155,21 @@ fn resumes_between(block: Block, first: Int, end: Int, foot: Int) -> Bool {
   false
 }
 
-// Whether line `at` ran out of room, where a title or a notice would only lack a full stop.
-fn is_cut_off(block: Block, at: Int) -> Bool {
-  line = block.lines[at]
-  is_in_sentence = source.touches_previous(block.lines, at) and wording.is_open(block.lines[at - 1])
-  wording.awaits_name(line)
-    or (wording.is_open(line)
-      and block.is_filled_by(line)
-      and not notices.is_notice(block.lines[at..=at])
-      and (is_in_sentence or not headings.is_title_case(line)))
-}
-
 fn sequel(
   blocks: [Block],
   index: Int,
   rules: [Rule],
   cited: Set<Text>,
-  overleaf: [Block],
+  overleaf: Sequel,
 ) -> Sequel {
   later = blocks[index + 1..]
-  next = later.first_where(found => found.role is :body | :jump) else return opening(overleaf)
+  next = later.first_where(found => found.role is :body | :jump) else return overleaf
   if next.role is :jump and jumps.parse(next.first_line()) is some(:onward(_)) {
-    return if opening(overleaf) is :lower_case { :lower_case } else { :capital }
+    return if overleaf is :lower_case { :lower_case } else { :capital }
   }
 
-  if next.column.left >= blocks[index].column.right or opening(later) is :lower_case {
-    return opening(later)
+  if next.column.left >= blocks[index].column.right or breaks.opening(later) is :lower_case {
+    return breaks.opening(later)
   }
 
   // Another story is below this one, which can still go on overleaf if the other has ended.
@@ -195,24 +177,7 @@ fn sequel(
   has_ended = blocks[last].lines.get(text_end(blocks, last, rules, cited) - 1) is some(line)
     and not wording.is_open(line)
 
-  if has_ended and opening(overleaf) is :lower_case { :lower_case } else { :unrelated }
-}
-
-// Whether a sentence could go on at the start of some blocks.
-pub fn could_continue(blocks: [Block]) -> Bool { opening(blocks) is :lower_case | :capital }
-
-// How the text of some blocks begins. A sentence can go on under a heading, but not with a name.
-fn opening(blocks: [Block]) -> Sequel {
-  at = blocks.find_where(found => found.role is :body) else return :unrelated
-  text = blocks[at]
-  size = headings.heading_size(text.lines, text.column.right)
-  line = text.lines.get(size)
-    else blocks[at + 1..].first_where(found => found.role is :body)?.first_line()
-    else return :unrelated
-
-  if wording.starts_lower(line) { return :lower_case }
-  if size == 0 { return :capital }
-  if broken_capitals.could_finish(text.first_line()) { :all_capitals } else { :unrelated }
+  if has_ended and overleaf is :lower_case { :lower_case } else { :unrelated }
 }
 
 // A note's later paragraph may begin with a number or a bullet. That only starts another note if

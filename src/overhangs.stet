@@ -1,6 +1,7 @@
 // Where a story has more columns than the one below it, its last ones overhang that story. This
 // puts each of them with the story that it belongs to.
 import ./block { Block }
+import ./breaks
 import ./channels
 import ./headings
 import ./wording
@@ -46,7 +47,7 @@ fn move_up(edit blocks: List<Block>, first: Int) {
 fn has_own_heading(column: [Block], story: [Block]) -> Bool {
   runs_in = column.get(1) is some(text)
     and wording.starts_lower(text.first_line())
-    and last_text(story) is some(last)
+    and breaks.last_text(story) is some(last)
     and wording.is_open(last.last_line())
 
   column[0].role is not :body and not runs_in
@@ -132,7 +133,7 @@ fn loose_columns(above: [Block], headline: Block) -> List<Int> {
     if block.column.left < previous.column.right { break }
     if block.role is :body
         and wording.starts_lower(block.first_line())
-        and last_text(above[..at]) is some(text)
+        and breaks.last_text(above[..at]) is some(text)
         and not wording.is_open(text.last_line()) {
       loose.push(at)
     }
@@ -144,12 +145,6 @@ fn loose_columns(above: [Block], headline: Block) -> List<Int> {
 // Whether a block ends above the blank row over another.
 fn ends_above(block: Block, lower: Block) -> Bool {
   block.last_line().row < lower.first_line().row - 1
-}
-
-// The last of a story's text, unless a heading or a "Continued" line comes after that.
-fn last_text(blocks: [Block]) -> read Block? {
-  last = try blocks.last_where(block => block.role.is_story() or block.role is :jump)
-  if last.role is :body { last } else { none }
 }
 
 // How many blocks the first story has, if its columns are all to the left of `column` and it breaks
@@ -167,10 +162,8 @@ fn broken_story_size(blocks: [Block], column: Block) -> Int? {
     return none
   }
 
-  text = try last_text(blocks[..end])
-  breaks_off =
-    text.is_in_column and wording.is_open(text.last_line()) and not headings.ends_with_notice(text)
-  if not breaks_off { return none }
+  text = try breaks.unfinished_text(blocks[..end])
+  if not text.is_in_column { return none }
   1 + try blocks[..end].find_last_where(block => block.role is not :sidebar)
 }
 

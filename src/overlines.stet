@@ -1,7 +1,7 @@
 // Moves the lines that stand over a story's columns, such as a byline or a masthead's date, to the
 // front of the story. At the top of a later column they'd be read inside a sentence.
-import unicode
 import ./block { Block }
+import ./breaks { Sequel }
 import ./geometry { Span }
 import ./headings
 import ./source { Line, touches_previous }
@@ -77,11 +77,10 @@ fn Column.count_above(self, row: Int) -> Int {
   }) else @groups.size
 }
 
-// A page's blocks, in their new order. `has_text_overleaf` says that the next page starts with no
-// heading, or in the middle of a sentence.
-pub fn move_to_front(take blocks: List<Block>, has_text_overleaf: Bool) -> List<Block> {
+// A page's blocks, in their new order. `overleaf` is how the next page's text begins.
+pub fn move_to_front(take blocks: List<Block>, overleaf: Sequel) -> List<Block> {
   last = blocks.last_where(block => block.role is :body) else return blocks
-  could_turn = has_text_overleaf and not wording.is_open(last.last_line())
+  could_turn = overleaf.could_take_up_sentence and not wording.is_open(last.last_line())
 
   // The overlines that are cut from a block make the list longer, so it's changed afterwards.
   var moves = Map<Int, Move>(), bylines = List<Int>(), first = 0
@@ -132,7 +131,7 @@ fn is_under_byline(blocks: [Block], first: Int) -> Bool {
 // `right`.
 pub fn hide_sentence(left: [Block], right: [Block]) -> Bool {
   (before, after) = (Column(left), Column(right))
-  open_ending(before) is not none
+  breaks.unfinished_text(left) is not none
     and lower_case_start(after.groups, after.count_above(before.text_top())) is not none
 }
 
@@ -175,7 +174,7 @@ fn next_column(left: Column, later: [Block], could_turn: Bool) -> Column? {
 
   column = Column(later[..size])
   higher = column.count_above(top)
-  ending = open_ending(left)
+  ending = breaks.unfinished_text(left.blocks)
   if ending is not none and lower_case_start(column.groups, higher) is some(over) {
     return Column { ..column, over, runs_in: true }
   }
@@ -187,7 +186,7 @@ fn next_column(left: Column, later: [Block], could_turn: Bool) -> Column? {
   }
 
   // Otherwise only its place on the row, or its words, can tell an overline from the column's own.
-  runs_in = ending is some(last) and is_cut_off(last)
+  runs_in = ending is some(last) and breaks.is_cut_off(last, last.lines.size - 1, :overline)
   text = source.extent(column.groups[higher..].flat_map(group => group.lines))
 
   // A sentence that's plainly unfinished has to go on here, if it can go nowhere else. But in
@@ -204,22 +203,6 @@ fn next_column(left: Column, later: [Block], could_turn: Bool) -> Column? {
   }) else higher
 
   if column.groups[over].is_heading() { none } else { Column { ..column, over, runs_in } }
-}
-
-// The last of a column's text, if that stops in the middle of a sentence and doesn't jump.
-fn open_ending(column: Column) -> read Block? {
-  text = try column.blocks.last_where(block => block.role.is_story() or block.role is :jump)
-  is_open = wording.is_open(text.last_line()) and not headings.ends_with_notice(text)
-  if text.role is :body and is_open { text } else { none }
-}
-
-// Whether a name could come next. A story that's complete may end with an address or a signature.
-fn is_cut_off(text: Block) -> Bool {
-  line = text.last_line()
-  wording.awaits_name(line)
-    or (text.is_filled_by(line)
-      and not headings.is_title_case(line)
-      and line.last_word().trim_suffix(",").char_list().all(unicode.is_letter))
 }
 
 // Whether a line starts with a word that only has a capital at the start of a sentence.

@@ -3,6 +3,7 @@ import unicode
 import ./arrangement { Arrangement }
 import ./audit
 import ./block { Block, Label, Labeled, Role }
+import ./breaks { Sequel }
 import ./broken_capitals { Tracker }
 import ./channels { Guides }
 import ./drawing { Rule }
@@ -84,13 +85,13 @@ fn labeled_blocks(pages: [Page]) -> List<Labeled> {
     // A page's columns help to divide the next, whose first words show where its long notes are.
     columns.push(layout.last_columns(blocks))
     next = draft_of(pages, index + 1, columns)
-    overleaf = if next is some(later) { later.blocks[..] } else { [] }
+    overleaf: Sequel = if next is some(later) { breaks.opening(later.blocks) } else { :unrelated }
     noted = long_notes.separate(draft.blocks, page.rules, draft.cited, overleaf)
     if noted.any(found => found.role is :footnote) {
       blocks = separated(noted, page.rules, draft.cited, tracker)
     }
 
-    blocks = overlines.move_to_front(blocks, long_notes.could_continue(overleaf))
+    blocks = overlines.move_to_front(blocks, overleaf)
     tracker.pass_page(blocks)
     header = block.whole(page.lines[..draft.margins.header], :header)
     footer = block.whole(page.lines.last_items(draft.margins.footer), :footer)

@@ -1,5 +1,6 @@
 // Tells the text that stands beside a story from the story itself.
 import ./block { Block }
+import ./breaks
 import ./broken_capitals
 import ./drawing { Rule }
 import ./geometry { Rect, Span }
@@ -96,17 +97,10 @@ pub fn separate_ruled(block: Block, rules: [Rule]) -> List<Block> {
       parts.push(block.part(first, at, :sidebar))
       done = at
       opening = none
-    } else if is_mid_sentence(block, lines[at - 1]) {
+    } else if breaks.is_cut_off(block, at - 1, :rule) {
       opening = (at, rule.span)
     }
   }
 
   parts + [block.part(done, lines.size, block.role)]
-}
-
-// An underlined heading has no full stop either.
-fn is_mid_sentence(block: Block, line: Line) -> Bool {
-  wording.is_open(line)
-    and (wording.could_continue(line)
-      or (block.is_filled_by(line) and not headings.is_title_case(line)))
 }
