@@ -141,17 +141,12 @@ pub fn Block.wraps_over_blank(self, index: Int) -> Bool {
     :loose => wording.is_open(previous) and not previous.last_word().ends_with(":")
   }
 
-  is_spacing and (@is_filled_by(previous) or @was_forced_down(index))
+  is_spacing and (previous.fills(@column) or @was_forced_down(index))
 }
 
 // Whether the first word of line `index` is too long to have gone on the line before.
 pub fn Block.was_forced_down(self, index: Int) -> Bool {
   @lines[index - 1].span().right + 1 + @lines[index].words[0].span.width() > @column.right
-}
-
-// Whether a line reaches the last third of the column, as even ragged text does.
-pub fn Block.is_filled_by(self, line: Line) -> Bool {
-  @column.right - line.span().right < @column.width() / 3
 }
 
 // A rule in the block's column, between line `index` and the one before it, or just over the first.

@@ -39,7 +39,7 @@ pub fn is_cut_off(block: Block, at: Int, interruption: Interruption) -> Bool {
   line = block.lines[at]
   if not wording.is_open(line) { return false }
 
-  is_full = block.is_filled_by(line)
+  is_full = line.fills(block.column)
   match interruption {
     // A story may end with a signature or a list. Words alone aren't enough here, since a mistake
     // would take a column from another story.

@@ -2,7 +2,7 @@
 import unicode
 import ./block
 import ./drawing { Rule }
-import ./geometry { Rect, Span }
+import ./geometry { Channel, Rect, Span }
 import ./gutters
 import ./headings
 import ./jumps
@@ -22,26 +22,6 @@ const max_headline_gap = 3  // between two words of one headline
 const max_rows_over_inset = 2  // that a column leaves clear as it narrows
 
 const spacing_sample = 8  // the lines above and below one that show how its column is spaced
-
-// A channel runs through lines `first..end`. `column` is where the text on its right begins.
-pub data Channel { column: Int, first: Int, end: Int }
-
-pub fn Channel.height(self) -> Int { @end - @first }
-
-pub fn Channel.has(self, line: Int) -> Bool { @first <= line < @end }
-
-pub fn Channel.middle(self) -> Int { (@first + @end) / 2 }
-
-// What's left of it without some of its lines, which are in order.
-pub fn Channel.without(self, lines: [Int]) -> List<Channel> {
-  var parts = List<Channel>(), first = @first
-  for at in lines {
-    parts.push(Channel { ..self, first, end: at })
-    first = at + 1
-  }
-
-  parts + [Channel { ..self, first }]
-}
 
 // What's known about a page apart from its words. `carried` has the row and the column at which
 // each column would start, if a story from an earlier page went on in the same columns. `insets`
@@ -83,7 +63,7 @@ fn is_row_over_headlines(lines: [Line], channel: Channel) -> Bool {
   channel.height() >= 2
     and channel.end == lines.size
     and not touches_previous(lines, channel.first + 1)
-    and not lines[channel.first + 1..].any(line => gutters.is_parted(line, channel.column))
+    and not lines[channel.first + 1..].any(line => line.is_parted(channel.column))
 }
 
 // The channels that are tall enough, tallest first. Then comes one that the page before had, then
@@ -220,8 +200,8 @@ fn trimmed(lines: [Line], run: Channel) -> Channel {
   var first = run.first, end = run.end
   while first < run.end and touches_previous(lines, first) { first += 1 }
   while end > run.first and touches_previous(lines, end) { end -= 1 }
-  if lines[run.first..first].any(line => gutters.is_parted(line, run.column)) { first = run.first }
-  if lines[end..run.end].any(line => gutters.is_parted(line, run.column)) { end = run.end }
+  if lines[run.first..first].any(line => line.is_parted(run.column)) { first = run.first }
+  if lines[end..run.end].any(line => line.is_parted(run.column)) { end = run.end }
   Channel { column: run.column, first, end: max(first, end) }
 }
 
@@ -253,7 +233,7 @@ fn headline_size(
   follows_headline: Bool,
 ) -> Int {
   if touches_previous(lines, at) and not follows_headline { return 0 }
-  if gutters.is_parted(lines[at], run.column) {
+  if lines[at].is_parted(run.column) {
     return if is_spread_headline(lines, at) { 1 } else { 0 }
   }
 
@@ -261,7 +241,7 @@ fn headline_size(
   if not touches_previous(lines, at + 1) and jumps.parse(lines[at]) is some(:back(_)) { return 1 }
 
   end = at + headings.display_size(lines[at..run.end], right)
-  if end == at or lines[at..end].any(line => gutters.is_parted(line, run.column)) { return 0 }
+  if end == at or lines[at..end].any(line => line.is_parted(run.column)) { return 0 }
 
   if is_column_text(lines, at, end, run) { return 0 }
 

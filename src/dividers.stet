@@ -1,7 +1,8 @@
 // Finds the headlines that are known by their place, whatever their words: a line in capitals, a
 // question or an exclamation that's alone between two sets of columns.
 import ./block { Block, Role }
-import ./channels { Channel, Guides }
+import ./channels { Guides }
+import ./geometry { Channel }
 import ./gutters
 import ./headings
 import ./jumps
@@ -70,7 +71,7 @@ fn is_divider(
   guides: Guides,
 ) -> Bool {
   line = lines[at]
-  is_in_two = reaching.any(channel => channel.has(at) and gutters.is_parted(line, channel.column))
+  is_in_two = reaching.any(channel => channel.has(at) and line.is_parted(channel.column))
   if is_in_two and not channels.is_spread(line) { return false }
 
   over = reaching
@@ -118,7 +119,7 @@ fn is_in_lone_row(lines: [Line], stretch: Channel) -> Bool {
   ([left], [right]) = source.cut_at([line], stretch.column) else return false
   not touches_previous(lines, stretch.first)
     and not touches_previous(lines, stretch.end)
-    and gutters.has_wide_gap(line, stretch.column)
+    and wording.has_wide_gap_at(line, stretch.column)
     and (wording.plainly_continues(left, right) or not wording.is_open(line))
 }
 

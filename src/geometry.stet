@@ -1,4 +1,4 @@
-// Places on a page, in character cells counted from 0.
+// Places on a page, in character cells and lines that are counted from 0.
 
 // The columns from `left` up to, but not including, `right`.
 pub data Span { left: Int, right: Int }
@@ -17,3 +17,23 @@ pub fn Span.union(self, other: Span) -> Span {
 pub data Rect { top: Int, bottom: Int, span: Span }
 
 pub fn Rect.shares_rows(self, other: Rect) -> Bool { @top <= other.bottom and other.top <= @bottom }
+
+// A channel runs through lines `first..end`. `column` is where the text on its right begins.
+pub data Channel { column: Int, first: Int, end: Int }
+
+pub fn Channel.height(self) -> Int { @end - @first }
+
+pub fn Channel.has(self, line: Int) -> Bool { @first <= line < @end }
+
+pub fn Channel.middle(self) -> Int { (@first + @end) / 2 }
+
+// What's left of it without some of its lines, which are in order.
+pub fn Channel.without(self, lines: [Int]) -> List<Channel> {
+  var parts = List<Channel>(), first = @first
+  for at in lines {
+    parts.push(Channel { ..self, first, end: at })
+    first = at + 1
+  }
+
+  parts + [Channel { ..self, first }]
+}

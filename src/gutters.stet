@@ -1,8 +1,7 @@
 // Tells a gutter between columns from the other things that leave a blank channel: a river through
 // justified text, and the space between the cells of a table.
-import ./channels { Channel }
 import ./drawing
-import ./geometry { Rect }
+import ./geometry { Channel, Rect }
 import ./prose
 import ./run_ons
 import ./source { Line, touches_previous }
@@ -15,11 +14,6 @@ pub const max_cell_words = 3  // in a short entry of a table
 // Rivers line up two or three words by chance, but hardly ever this many.
 const min_aligned_lines = 6
 
-// Whether a line has text on both sides of `column`.
-pub fn is_parted(line: Line, column: Int) -> Bool {
-  line.words[0].span.left < column <= line.words[line.words.size - 1].span.left
-}
-
 // A line or two show a gutter well enough, if the page before makes it `is_expected`.
 pub fn is_gutter(
   lines: [Line],
@@ -28,7 +22,7 @@ pub fn is_gutter(
   boxes: [Rect] = [],
 ) -> Bool {
   band = lines[channel.first..channel.end]
-  wide = band.count(line => has_wide_gap(line, channel.column))
+  wide = band.count(line => wording.has_wide_gap_at(line, channel.column))
   aligned = count_aligned(band, channel.column)
   stands_apart =
     not touches_previous(lines, channel.first) and not touches_previous(lines, channel.end)
@@ -69,16 +63,18 @@ fn runs_on_as_table(band: [Line], column: Int, is_plain: Bool) -> Bool {
 pub fn is_in_table_beside(lines: [Line], channel: Channel, other: Channel) -> Bool {
   (left, right) = source.cut_at(lines[channel.first..channel.end], other.column)
   side = if channel.column < other.column { left } else { right }
-  rows = side.filter(line => is_parted(line, channel.column))
+  rows = side.filter(line => line.is_parted(channel.column))
   rows.size >= 2
-    and rows.all(line => has_wide_gap(line, channel.column) and not wording.starts_lower(line))
+    and rows.all(
+      line => wording.has_wide_gap_at(line, channel.column) and not wording.starts_lower(line)
+    )
     and runs_on_as_table(side, channel.column, is_plain: true)
     and is_gutter(lines, other)
 }
 
 // A longer sum than the others ends a channel, so the second row may be just outside it.
 fn has_two_rows(lines: [Line], channel: Channel) -> Bool {
-  inside = lines[channel.first..channel.end].count(line => is_parted(line, channel.column))
+  inside = lines[channel.first..channel.end].count(line => line.is_parted(channel.column))
   if inside != 1 { return inside > 1 }
 
   above = lines[..channel.first].last_where(line => not run_ons.could_be(line))
@@ -117,16 +113,10 @@ fn starts_with_box(band: [Line], column: Int, boxes: [Rect]) -> Bool {
     and band[0].span().left >= column
 }
 
-pub fn has_wide_gap(line: Line, column: Int) -> Bool {
-  is_parted(line, column)
-    and line.words.size > 2
-    and wording.is_wide_gap(line, line.count_before(column), wording.usual_gap(line))
-}
-
 // Whether a line can't be one justified line: its gaps are uneven, or it has a broken word just
 // before `column`.
 fn is_set_in_two(line: Line, column: Int) -> Bool {
-  if not is_parted(line, column) { return false }
+  if not line.is_parted(column) { return false }
   wording.has_wide_gap(line)
     or wording.ends_with_hyphen(line.words[line.count_before(column) - 1].text)
 }

@@ -1,6 +1,5 @@
 // Finds text with no border that's set across a gutter, with the columns flowing down both sides.
-import ./channels { Channel }
-import ./geometry { Rect, Span }
+import ./geometry { Channel, Rect, Span }
 import ./gutters
 import ./source { Line, touches_previous }
 import ./wording
@@ -84,9 +83,8 @@ fn at_foot(lines: [Line], above: Channel, bands: [Channel], region: Span) -> Rec
   last = try lines[above.end..end].find_last_where(line => crossing(line, above.column).size > 0)
   rect = try obstacle(lines, above.end, above.end + last + 1, above.column)
   rows = source.in_rows(lines, rect)
-  below = lines[above.end..end].count(
-    line => line.row > rect.bottom and gutters.is_parted(line, above.column)
-  )
+  below =
+    lines[above.end..end].count(line => line.row > rect.bottom and line.is_parted(above.column))
   is_inset = below <= max_lines_under_low_inset
     and juts_into_both(lines[above.first..above.end], rect.span, above.column)
     and is_inside(rows, rect, region)

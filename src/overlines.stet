@@ -33,7 +33,7 @@ fn Group.is_byline(self) -> Bool {
     and line.span().left - @block.column.left <= max_indent
     and (@lines.size > 1
       or not wording.is_open(line)
-      or (@block.spacing is :double and @block.is_filled_by(line)))
+      or (@block.spacing is :double and line.fills(@block.column)))
 
   word.equals_no_case_ascii("by") and @lines.size <= 2 and not could_go_on
 }

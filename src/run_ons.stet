@@ -1,5 +1,4 @@
 // Tells the lines that a table's entries run on to from the lines of a column of prose.
-import ./block { Block }
 import ./gutters
 import ./headings
 import ./source { Line }
@@ -11,9 +10,7 @@ pub fn could_be(line: Line) -> Bool {
 }
 
 // Whether it could be that, at one side of `column`.
-pub fn is_at(line: Line, column: Int) -> Bool {
-  not gutters.is_parted(line, column) and could_be(line)
-}
+pub fn is_at(line: Line, column: Int) -> Bool { not line.is_parted(column) and could_be(line) }
 
 // One side of a channel. `rows` has the indexes of the lines that have text across from them.
 data Side { lines: [Line], rows: List<Int> }
@@ -73,7 +70,7 @@ fn has_cell_in_lower_case(line: Line) -> Bool {
 fn Side.hangs_below(self) -> Bool {
   has_heading = not gutters.is_cells(@lines)
     and headings.is_title_case(@lines[0])
-    and not @column().is_filled_by(@lines[0])
+    and not @lines[0].fills(source.extent(@lines))
 
   end = 1 + (@rows.last() else return false)
   not @lines[..end].any(could_be)
@@ -82,15 +79,11 @@ fn Side.hangs_below(self) -> Bool {
 
 // Whether it's a paragraph of full lines, with a sentence that runs from one row into the next.
 fn Side.wraps(self) -> Bool {
-  column = @column()
+  column = source.extent(@lines)
   @lines.any(could_be)
     and not gutters.is_cells(@lines)
     and not @has_labels()
-    and @lines[..@lines.size - 1].all(
-      line => column.is_filled_by(line) or not wording.is_open(line)
-    )
+    and @lines[..@lines.size - 1].all(line => line.fills(column) or not wording.is_open(line))
     and @entry_ends().any(wording.is_open)
     and @lines.any(line => line.words.any(word => wording.ends_sentence(word.text)))
 }
-
-fn Side.column(self) -> Block { Block { lines: @lines, column: source.extent(@lines) } }

@@ -37,6 +37,14 @@ pub fn Line.count_before(self, column: Int) -> Int {
   @words.partition_point(word => word.span.left < column)
 }
 
+// Whether the line has text on both sides of `column`.
+pub fn Line.is_parted(self, column: Int) -> Bool {
+  @words[0].span.left < column <= @words[@words.size - 1].span.left
+}
+
+// Whether the line reaches the last third of its column, as even ragged text does.
+pub fn Line.fills(self, column: Span) -> Bool { column.right - @span().right < column.width() / 3 }
+
 // Whether there's no blank row between line `index` and the one before it.
 pub fn touches_previous(lines: [Line], index: Int) -> Bool {
   0 < index < lines.size and lines[index].row == lines[index - 1].row + 1

@@ -106,6 +106,13 @@ pub fn has_wide_gap(line: Line) -> Bool {
   false
 }
 
+// Whether there's one just before `column`. A line of two words has no usual gap to judge it by.
+pub fn has_wide_gap_at(line: Line, column: Int) -> Bool {
+  line.is_parted(column)
+    and line.words.size > 2
+    and is_wide_gap(line, line.count_before(column), usual_gap(line))
+}
+
 // The columns of each of a line's wide gaps.
 pub fn wide_gaps(line: Line) -> List<Span> {
   usual = usual_gap(line)
