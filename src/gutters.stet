@@ -1,15 +1,11 @@
 // Tells a gutter between columns from the other things that leave a blank channel: a river through
-// justified text, and the space between the cells of a table.
+// justified text, and the space between the cells of a table. This module measures how clearly a
+// channel shows, and leaves it to tables.stet to judge the text on its two sides.
 import ./drawing
 import ./geometry { Channel, Rect }
-import ./prose
-import ./run_ons
 import ./source { Line, touches_previous }
+import ./tables
 import ./wording
-
-const min_column_width = 12
-
-pub const max_cell_words = 3  // in a short entry of a table
 
 // Rivers line up two or three words by chance, but hardly ever this many.
 const min_aligned_lines = 6
@@ -39,23 +35,7 @@ pub fn is_gutter(
       and aligned >= 3
       and band.count(line => is_set_in_two(line, channel.column)) >= 2)
 
-  if not is_plain and not is_regular { return false }
-
-  (left, right) = source.cut_at(band, channel.column)
-  are_columns(band, left, right, is_plain)
-    and not (has_two_rows(lines, channel) and runs_on_as_table(band, channel.column, is_plain))
-}
-
-// Whether `band` has lines that run on at one side of `column`, and is a table without them.
-fn runs_on_as_table(band: [Line], column: Int, is_plain: Bool) -> Bool {
-  if not band.any(line => run_ons.is_at(line, column)) { return false }
-
-  rows = band.filter(line => not run_ons.is_at(line, column))
-  (left_cells, right_cells) = source.cut_at(rows, column)
-  if are_columns(rows, left_cells, right_cells, is_plain) { return false }
-
-  (left, right) = source.cut_at(band, column)
-  not run_ons.are_prose(left, right) and not prose.is_on_either_side(left, right)
+  (is_plain or is_regular) and tables.parts_columns(lines, channel, is_plain)
 }
 
 // Whether `channel` is inside a table whose entries run on, and only looks like a gutter because of
@@ -63,46 +43,7 @@ fn runs_on_as_table(band: [Line], column: Int, is_plain: Bool) -> Bool {
 pub fn is_in_table_beside(lines: [Line], channel: Channel, other: Channel) -> Bool {
   (left, right) = source.cut_at(lines[channel.first..channel.end], other.column)
   side = if channel.column < other.column { left } else { right }
-  rows = side.filter(line => line.is_parted(channel.column))
-  rows.size >= 2
-    and rows.all(
-      line => wording.has_wide_gap_at(line, channel.column) and not wording.starts_lower(line)
-    )
-    and runs_on_as_table(side, channel.column, is_plain: true)
-    and is_gutter(lines, other)
-}
-
-// A longer sum than the others ends a channel, so the second row may be just outside it.
-fn has_two_rows(lines: [Line], channel: Channel) -> Bool {
-  inside = lines[channel.first..channel.end].count(line => line.is_parted(channel.column))
-  if inside != 1 { return inside > 1 }
-
-  above = lines[..channel.first].last_where(line => not run_ons.could_be(line))
-  below = lines[channel.end..].first_where(line => not run_ons.could_be(line))
-  (above is some(line) and has_cell_across(line, channel.column))
-    or (below is some(line) and has_cell_across(line, channel.column))
-}
-
-fn has_cell_across(line: Line, column: Int) -> Bool {
-  index = line.count_before(column) - 1
-  index > 0
-    and line.words[index].span.right > column
-    and wording.is_wide_gap(line, index, wording.usual_gap(line))
-}
-
-// Whether the two sides of a band read as columns, and not as a list or a table.
-fn are_columns(band: [Line], left: [Line], right: [Line], is_plain: Bool) -> Bool {
-  if left.is_empty() or right.is_empty() or ends_in_markers(left) { return false }
-  if not is_plain {
-    // A river can leave a narrow strip too, but that has words from the middle of sentences.
-    return (not is_narrow(left) and not is_narrow(right) and wraps(left))
-      or ([left, right].any(side => not side.any(wording.could_continue))
-        and prose.is_on_either_side(left, right))
-  }
-
-  if is_table(band, left, right) { return false }
-  (not is_labels(left) and (not is_labels(right) or is_remainder(left, right)))
-    or prose.is_on_either_side(left, right)
+  tables.is_run_on_table(side, channel.column) and is_gutter(lines, other)
 }
 
 // Whether the left column begins with a box, so that its text may have none beside it.
@@ -139,41 +80,4 @@ pub fn count_aligned(band: [Line], column: Int) -> Int {
   }
 
   aligned
-}
-
-// Whether it's list markers that stand next to the channel, which is then only a hanging indent.
-fn ends_in_markers(left: [Line]) -> Bool {
-  edge = source.extent(left).right
-  left.all(line => {
-    last = line.words.size - 1
-    line.span().right < edge - 1
-      or (wording.is_list_marker(line.last_word()) and (last == 0 or line.gap_before(last) >= 2))
-  })
-}
-
-fn is_narrow(side: [Line]) -> Bool { source.extent(side).width() < min_column_width }
-
-// Whether sentences run from line to line, or the lines are long enough that they might.
-fn wraps(side: [Line]) -> Bool { side.any(wording.could_continue) or not is_cells(side) }
-
-pub fn is_cells(side: [Line]) -> Bool {
-  side.sum(line => line.words.size) <= max_cell_words * side.size or side.all(wording.is_tabular)
-}
-
-// Short entries, such as prices, that belong with the text across from them.
-fn is_labels(side: [Line]) -> Bool {
-  is_narrow(side) and not side.any(line => line.words.size > 1 and wording.could_continue(line))
-}
-
-fn is_table(band: [Line], left: [Line], right: [Line]) -> Bool {
-  paired = left.size + right.size - band.size
-  not left.any(wording.could_continue)
-    and not right.any(wording.could_continue)
-    and (is_cells(left) or is_cells(right))
-    and (paired == left.size or paired == right.size)
-}
-
-// The last word or two of a story, alone at the top of its last column.
-fn is_remainder(left: [Line], right: [Line]) -> Bool {
-  right.size == 1 and right[0].row == left[0].row and left.count(wording.could_continue) >= 2
 }

@@ -2,8 +2,8 @@
 import ./block { Block }
 import ./broken_capitals
 import ./headings
-import ./run_ons
 import ./source { Line }
+import ./tables
 import ./wording
 
 pub data Paragraph { lines: List<Line> }
@@ -50,7 +50,7 @@ fn fits_of(block: Block) -> List<Fit> {
   for at in 1..fits.size {
     previous = block.lines[at - 1]
     fits[at].runs_on = (fits[at - 1].runs_on or is_table_row(previous))
-      and run_ons.could_be(block.lines[at])
+      and tables.could_run_on(block.lines[at])
       and (not fits[at].follows_blank or wording.is_open(previous))
   }
 
