@@ -1,5 +1,4 @@
 // Puts a document's words in the order in which they're read.
-import unicode
 import ./arrangement { Arrangement }
 import ./audit
 import ./block { Block, Label, Labeled, Role }
@@ -7,6 +6,7 @@ import ./breaks { Sequel }
 import ./broken_capitals { Tracker }
 import ./channels { Guides }
 import ./drawing { Rule }
+import ./evidence
 import ./flow
 import ./footnotes
 import ./headings
@@ -60,7 +60,7 @@ pub fn restore(pages: [Page], word_list: Str = "", fixes: Str = "") -> Reading {
   if not audit.has_every_word_once(pages, passages) { panic("a word was lost or doubled") }
   if not audit.keeps_blocks_in_order(blocks, passages) { panic("a block was scrambled") }
 
-  vocabulary = gather_vocabulary(passages, word_list)
+  vocabulary = evidence.gather(passages, word_list)
   Reading { page_count: pages.size, blocks, passages, vocabulary }
 }
 
@@ -123,56 +123,6 @@ fn separated(blocks: [Block], rules: [Rule], cited: Set<Text>, tracker: Tracker)
 
   headed = headings.separate(footnotes.separate(blocks, rules, cited), tracker)
   overhangs.put_with_stories(footnotes.separate(headed, rules, cited))
-}
-
-// The pieces of broken words are left out, or they could vouch for each other.
-fn gather_vocabulary(passages: [Passage], word_list: Str) -> Vocabulary {
-  claim every known: Text {
-    result.words.has(known) == spelling_rules.is_vouched_for(known, passages, word_list)
-  }
-
-  var whole_words = Set.of(unicode.words(word_list))
-  for at, passage in passages {
-    invariant every word: Str {
-      whole_words.has(word) == spelling_rules.is_evidence(word, passages[..at], word_list)
-    }
-
-    add_whole_words(edit whole_words, passage)
-  }
-
-  words = whole_words.keys()
-  prove every word: Str {
-    words.has(word) == spelling_rules.is_evidence(word, passages, word_list)
-  }
-
-  gathered = Vocabulary.new(words)
-  prove every known in gathered.words { spelling_rules.is_vouched_for(known, passages, word_list) }
-  gathered
-}
-
-fn add_whole_words(edit whole_words: Set<Str>, passage: Passage) {
-  from passage
-  claim every word: Str {
-    whole_words.has(word)
-      == ((old whole_words).has(word) or any paragraph in passage.paragraphs {
-        spelling_rules.is_whole_in(word, hyphens.spellings(paragraph))
-      })
-  }
-
-  for paragraph in passage.paragraphs {
-    spelled = hyphens.spellings(paragraph)
-    spec before = whole_words
-    for index, spelling in spelled {
-      invariant every word: Str {
-        whole_words.has(word)
-          == (before.has(word) or spelling_rules.is_whole_in(word, spelled[..index]))
-      }
-
-      if spelling.heads.is_empty() and not wording.ends_with_hyphen(spelling.tail.text) {
-        whole_words.add(spelling.tail.text)
-      }
-    }
-  }
 }
 
 // `thread` has indexes in `blocks`.
