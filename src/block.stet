@@ -174,3 +174,13 @@ pub fn Label.text(self) -> Text {
 pub fn Label.rank(self) -> (Int, Int) { (@page, @number) }
 
 pub data Labeled { label: Label, block: Block }
+
+// Numbers a page's blocks in their order.
+pub fn numbered(page: Int, take blocks: List<Block>) -> List<Labeled> {
+  var labeled = List<Labeled>()
+  for at, block in take blocks {
+    labeled.push(Labeled { label: Label { page, number: at + 1 }, block })
+  }
+
+  labeled
+}

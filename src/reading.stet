@@ -1,4 +1,6 @@
-// Puts a document's words in the order in which they're read.
+// Puts a document's words in the order in which they're read. This file has the stages in their
+// order, and other modules do the work. `restore` guesses at the layout, applies the user's
+// corrections, makes the passages, audits them, and gathers the evidence for mending words.
 import ./arrangement { Arrangement }
 import ./audit
 import ./block { Block, Label, Labeled, Role }
@@ -19,7 +21,7 @@ import ./overhangs
 import ./overlines
 import ./paragraphs { Paragraph }
 import ./promises
-import ./running { Margins }
+import ./running
 import ./source { Page }
 import ./spelling_rules
 import ./vocabulary { Vocabulary }
@@ -64,47 +66,47 @@ pub fn restore(pages: [Page], word_list: Str = "", fixes: Str = "") -> Reading {
   Reading { page_count: pages.size, blocks, passages, vocabulary }
 }
 
+// Finds each page's blocks, and then decides which block continues which.
 fn guess(pages: [Page]) -> Arrangement {
-  var blocks = labeled_blocks(pages)
+  var blocks = blocks_of(pages)
   links = jumps.links(blocks)
   jumps.mark_titles(edit blocks, links)
   threads = flow.threads(blocks, links)
   Arrangement(blocks, threads)
 }
 
-// A page that's been divided along its channels, but not yet at its footnotes and headings.
-data Draft { margins: Margins, blocks: List<Block>, cited: Set<Text> }
-
-fn labeled_blocks(pages: [Page]) -> List<Labeled> {
-  var labeled = List<Labeled>(), columns = List<List<Int>>(), tracker = Tracker()
-  var next = draft_of(pages, 0, columns)
+// Takes each page through the three stages below. The next page is divided before this one is
+// finished: it needs the columns that this one ends in, and this one needs its first words.
+fn blocks_of(pages: [Page]) -> List<Labeled> {
+  var labeled = List<Labeled>(), last_columns = List<List<Int>>(), tracker = Tracker()
+  var next = divide(pages, 0, last_columns)
   for index, page in pages {
-    draft = next.take() else panic("each page is drafted in turn")
-    var blocks = separated(draft.blocks, page.rules, draft.cited, tracker)
+    draft = next.take() else panic("each page is divided in turn")
+    stories = find_stories(draft, draft.blocks, tracker)
 
-    // A page's columns help to divide the next, whose first words show where its long notes are.
-    columns.push(layout.last_columns(blocks))
-    next = draft_of(pages, index + 1, columns)
-    overleaf: Sequel = if next is some(later) { breaks.opening(later.blocks) } else { :unrelated }
-    noted = long_notes.separate(draft.blocks, page.rules, draft.cited, overleaf)
-    if noted.any(found => found.role is :footnote) {
-      blocks = separated(noted, page.rules, draft.cited, tracker)
-    }
+    last_columns.push(layout.last_columns(stories))
+    next = divide(pages, index + 1, last_columns)
 
-    blocks = overlines.move_to_front(blocks, overleaf)
+    blocks = finish(draft, stories, tracker, next)
     tracker.pass_page(blocks)
-    header = block.whole(page.lines[..draft.margins.header], :header)
-    footer = block.whole(page.lines.last_items(draft.margins.footer), :footer)
-    for at, found in header + blocks + footer {
-      labeled.push(Labeled { label: Label { page: page.number, number: at + 1 }, block: found })
-    }
+    labeled.append(block.numbered(page.number, blocks))
   }
 
   labeled
 }
 
-// `earlier` has the columns that each page before this one ended in.
-fn draft_of(pages: [Page], index: Int, earlier: [List<Int>]) -> Draft? {
+// A page that's been divided along its channels, but not yet at its footnotes and headings.
+data Draft {
+  header: List<Block>,
+  blocks: List<Block>,
+  footer: List<Block>,
+  rules: [Rule],
+  cited: Set<Text>,  // the footnote marks in its text
+}
+
+// Stage 1 takes off the header and the footer, and divides the rest into columns, sidebars and
+// "Continued" lines. `earlier` has the columns that each page before this one ended in.
+fn divide(pages: [Page], index: Int, earlier: [List<Int>]) -> Draft? {
   from pages
 
   page = try pages.get(index)
@@ -112,17 +114,44 @@ fn draft_of(pages: [Page], index: Int, earlier: [List<Int>]) -> Draft? {
   lines = page.lines[margins.header..page.lines.size - margins.footer]
   carried = layout.carried_columns(lines, earlier)
   guides = Guides { rules: page.rules, boxes: page.boxes, carried }
-  blocks = layout.divide_page(lines, guides).flat_map(jumps.separate)
-  Draft { margins, blocks, cited: marks.cited(lines) }
+  Draft {
+    header: block.whole(page.lines[..margins.header], :header),
+    blocks: layout.divide_page(lines, guides).flat_map(jumps.separate),
+    footer: block.whole(page.lines.last_items(margins.footer), :footer),
+    rules: page.rules,
+    cited: marks.cited(lines),
+  }
 }
 
+// Stage 2 splits off the footnotes and the headings, and then moves each column to its own story.
 // Footnotes go first, or one could pass for a heading. But a story in the middle of a block can
 // have notes too, which are only at a block's foot once the next headline has been split off.
-fn separated(blocks: [Block], rules: [Rule], cited: Set<Text>, tracker: Tracker) -> List<Block> {
+fn find_stories(draft: Draft, blocks: [Block], tracker: Tracker) -> List<Block> {
   from blocks
 
-  headed = headings.separate(footnotes.separate(blocks, rules, cited), tracker)
-  overhangs.put_with_stories(footnotes.separate(headed, rules, cited))
+  noted = footnotes.separate(blocks, draft.rules, draft.cited)
+  headed = headings.separate(noted, tracker)
+  separated = footnotes.separate(headed, draft.rules, draft.cited)
+  overhangs.put_with_stories(separated)
+}
+
+// Stage 3 does what depends on whether a sentence could go on overleaf: it splits off the long
+// footnotes, and moves bylines and dates to the front of their stories. It returns all of the
+// page's blocks, in the order in which they're numbered.
+fn finish(
+  take draft: Draft,
+  take stories: List<Block>,
+  tracker: Tracker,
+  next: Draft?,
+) -> List<Block> {
+  from draft, stories
+
+  overleaf: Sequel = if next is some(page) { breaks.opening(page.blocks) } else { :unrelated }
+  noted = long_notes.separate(draft.blocks, draft.rules, draft.cited, overleaf)
+
+  // A long note takes in what stage 2 may have read as a heading, so that stage is done again.
+  if noted.any(found => found.role is :footnote) { stories = find_stories(draft, noted, tracker) }
+  take draft.header + overlines.move_to_front(stories, overleaf) + take draft.footer
 }
 
 // `thread` has indexes in `blocks`.
