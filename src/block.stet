@@ -26,16 +26,23 @@ pub fn Role.is_story(self) -> Bool { @section is :prose }
 // `loose` text has some of those, and `double` text has a blank row after every line.
 pub type Spacing = close | loose | double
 
+// This many lines on one side of a place are enough to show how its column is spaced there.
+pub const spacing_sample = 8
+
 pub data Block {
   lines: List<Line>,
   column: Span,  // The columns that its text was set in, which its own lines may not fill.
   role: Role = :body,
   spacing: Spacing = :close,
   is_in_column: Bool = false,  // whether a channel runs beside it
-  spans_gutter: Bool = false,  // whether it's over or under several columns at that channel's left
   stands_alone: Bool = false,  // whether its place shows that it's no part of the text around it
   holes: List<Rect> = [],      // the boxes and insets that its text flows around
   split_after: Int? = none,    // If the user split it off, the id of the last word above the split.
+
+  // Whether it lies across several columns, though a channel runs down its right. A headline over
+  // two columns of three does. It `is_in_column` just as a subheading is, and only this shows that
+  // it isn't part of one of the columns above or below it.
+  spans_gutter: Bool = false,
 } where lines.size > 0
 
 // One block of all these lines, or no block if there are none.
@@ -85,6 +92,16 @@ pub fn Block.part(self, first: Int, end: Int, role: Role) -> Block {
     stands_alone: @stands_alone,
     holes: @holes.filter(hole => hole.shares_rows(reach)),
   }
+}
+
+// Whether two blocks are parts of one column. The layout gives each column as one block, and every
+// `part` that's cut from it keeps its span, while a column beside it has another. One that's higher
+// or lower could have the same span by chance, and then counts as the same column.
+pub fn Block.shares_column(self, other: Block) -> Bool { @column == other.column }
+
+// How many of the first blocks are parts of one column.
+pub fn column_size(blocks: [Block]) -> Int {
+  blocks.find_where(block => not block.shares_column(blocks[0])) else blocks.size
 }
 
 // Removes the lines from `at` on, as a block that `rejoined` can put back.

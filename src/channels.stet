@@ -21,8 +21,6 @@ const max_headline_gap = 3  // between two words of one headline
 
 const max_rows_over_inset = 2  // that a column leaves clear as it narrows
 
-const spacing_sample = 8  // the lines above and below one that show how its column is spaced
-
 // What's known about a page apart from its words. `carried` has the row and the column at which
 // each column would start, if a story from an earlier page went on in the same columns. `insets`
 // are where text across a gutter has been lifted off. Both are in order from the top.
@@ -304,7 +302,8 @@ pub fn is_spread(line: Line) -> Bool {
 
 // Whether lines `first..end`, which start on one side of `run`, are in a paragraph on that side.
 fn is_column_text(lines: [Line], first: Int, end: Int, run: Channel) -> Bool {
-  nearby = lines[max(first - spacing_sample, run.first)..min(end + spacing_sample, run.end)]
+  nearby =
+    lines[max(first - block.spacing_sample, run.first)..min(end + block.spacing_sample, run.end)]
   (left, right) = source.cut_at(nearby, run.column)
   (block.whole(left, :body) + block.whole(right, :body)).any(side => {
     at = side.lines.find_where(line => line.row == lines[first].row) else return false

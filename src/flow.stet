@@ -173,7 +173,7 @@ fn is_under_later_heading(blocks: [Labeled], index: Int, end: Int) -> Bool {
     heading = entry.block
     heading.role is :headline | :subheading
       and heading.last_line().row < text.first_line().row
-      and (heading.column != earlier.column or heading.column.overlaps(text.column))
+      and (not heading.shares_column(earlier) or heading.column.overlaps(text.column))
   })
 }
 
@@ -183,5 +183,5 @@ fn is_notice_below(blocks: [Labeled], index: Int, end: Int) -> Bool {
   headings.notice_size(notice.lines, notice.column.right) > 0
     and blocks[index].label.page == blocks[end].label.page
     and notice.first_line().row > earlier.last_line().row
-    and not (blocks[index - 1].block.role is :sidebar and notice.column == earlier.column)
+    and not (blocks[index - 1].block.role is :sidebar and notice.shares_column(earlier))
 }

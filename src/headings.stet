@@ -141,7 +141,7 @@ pub fn separate(blocks: [Block], earlier: Tracker) -> List<Block> {
 
 // A sidebar that was split off the same column came in the middle of a sentence.
 fn is_interrupted(block: Block, next: Block) -> Bool {
-  next.role is :sidebar and next.column == block.column
+  next.role is :sidebar and next.shares_column(block)
 }
 
 fn could_head(block: Block, next: Block) -> Bool {

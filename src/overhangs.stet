@@ -10,7 +10,7 @@ import ./wording
 pub fn put_with_stories(take blocks: List<Block>) -> List<Block> {
   var first = 1
   while first < blocks.size {
-    if blocks[first].column != blocks[first - 1].column { move_up(edit blocks, first) }
+    if not blocks[first].shares_column(blocks[first - 1]) { move_up(edit blocks, first) }
     first += 1
   }
 
@@ -33,9 +33,8 @@ fn move_up(edit blocks: List<Block>, first: Int) {
   end = end_column(edit blocks, first, headline) else return
 
   // Nothing is beside the headline now, or beside its byline.
-  span = blocks[headline].column
-  for edit block in blocks[headline..first] {
-    if block.column != span { break }
+  size = block.column_size(blocks[headline..first])
+  for edit block in blocks[headline..headline + size] {
     block.is_in_column = false
     if block.role is :subheading { block.role = :headline }
   }
@@ -84,20 +83,21 @@ fn heads_columns(heading: Block, later: [Block]) -> Bool {
 // The index after the column that starts at block `first`, if it ends above block `headline`. Lower
 // down in its place there may be footnotes or another story, whose text is then split off.
 fn end_column(edit blocks: List<Block>, first: Int, headline: Int) -> Int? {
-  (span, heading) = (blocks[first].column, blocks[headline].rect())
   var end = first
-  while end < blocks.size
-      and blocks[end].column == span
-      and ends_above(blocks[end], blocks[headline]) {
+  while blocks.get(end) is some(part)
+      and part.shares_column(blocks[first])
+      and ends_above(part, blocks[headline]) {
     end += 1
   }
 
-  goes_on = blocks.get(end) is some(next) and next.column == span and next.role is :body | :sidebar
+  goes_on = blocks.get(end) is some(next)
+    and next.shares_column(blocks[first])
+    and next.role is :body | :sidebar
   if not goes_on {
     return if end > first { end } else { none }
   }
 
-  text = blocks[end]
+  (text, heading) = (blocks[end], blocks[headline].rect())
   at = text.lines.partition_point(line => line.row < heading.top - 1)
   if text.lines[at].row <= heading.bottom + 1 or not text.has_blank_before(at) { return none }
 
@@ -129,7 +129,7 @@ fn loose_columns(above: [Block], headline: Block) -> List<Int> {
   for at in reverse 1..above.size {
     (previous, block) = (above[at - 1], above[at])
     if not block.is_in_column or not ends_above(block, headline) { break }
-    if block.column == previous.column { continue }
+    if block.shares_column(previous) { continue }
     if block.column.left < previous.column.right { break }
     if block.role is :body
         and wording.starts_lower(block.first_line())
@@ -170,7 +170,7 @@ fn broken_story_size(blocks: [Block], column: Block) -> Int? {
 // How many blocks come before a sidebar or a heading that starts another column.
 fn run_size(blocks: [Block]) -> Int {
   for at in 1..blocks.size {
-    if blocks[at].role is not :body and blocks[at].column != blocks[at - 1].column { return at }
+    if blocks[at].role is not :body and not blocks[at].shares_column(blocks[at - 1]) { return at }
   }
 
   blocks.size

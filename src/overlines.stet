@@ -9,8 +9,6 @@ import ./wording
 
 const max_indent = 2  // of a heading that's still at its column's left edge
 
-const spacing_sample = 8  // the lines below a blank row that show how their column is spaced
-
 const periods: List<Text> = [
   "january", "february", "march", "april", "may", "june", "july", "august", "september", "october",
   "november", "december", "spring", "summer", "autumn", "fall", "winter",
@@ -53,10 +51,9 @@ fn Column.new(blocks: [Block]) -> Column {
   var groups = List<Group>()
   for block in blocks {
     var first = 0
-    for end in 1..=block.lines.size {
-      if touches_previous(block.lines, end) { continue }
-      groups.push(Group { block, lines: block.lines[first..end], rest: block.lines[first..] })
-      first = end
+    for lines in source.groups_of(block.lines) {
+      groups.push(Group { block, lines, rest: block.lines[first..] })
+      first += lines.size
     }
   }
 
@@ -140,7 +137,7 @@ pub fn hide_sentence(left: [Block], right: [Block]) -> Bool {
 fn first_story(blocks: [Block], could_turn: Bool) -> List<Column> {
   from blocks
 
-  var done = column_size(blocks)
+  var done = block.column_size(blocks)
   var story: List<Column> = [Column(blocks[..done])]
   while next_column(story[story.size - 1], blocks[done..], could_turn) is some(next) {
     done += next.blocks.size
@@ -148,11 +145,6 @@ fn first_story(blocks: [Block], could_turn: Bool) -> List<Column> {
   }
 
   story
-}
-
-// The parts of a column were all cut from one block, and have its span.
-fn column_size(blocks: [Block]) -> Int {
-  blocks.find_where(block => block.column != blocks[0].column) else blocks.size
 }
 
 // The column that `later` starts with, if it's to the right of `left` and in the same story.
@@ -167,7 +159,7 @@ fn next_column(left: Column, later: [Block], could_turn: Bool) -> Column? {
       and next.column.left >= foot.column.right
       and next.first_line().row <= foot.last_line().row
       and (size == 0 or later[size - 1].last_line().row < top - 1) {
-    size += column_size(later[size..])
+    size += block.column_size(later[size..])
   }
 
   if size == 0 { return none }
@@ -230,7 +222,7 @@ fn wraps_to(group: Group, next: Group) -> Bool {
   if group.is_heading() or group.is_byline() { return false }
 
   line = group.last_line()
-  below = next.rest.first_items(spacing_sample)
+  below = next.rest.first_items(block.spacing_sample)
   text = source.extent(below)
   is_close = touches_previous(below, 1) and block.spacing_of(below) is :close
   is_at_edge = line.span().left - text.left <= max(text.width() / 4, max_indent)

@@ -50,6 +50,18 @@ pub fn touches_previous(lines: [Line], index: Int) -> Bool {
   0 < index < lines.size and lines[index].row == lines[index - 1].row + 1
 }
 
+// The runs of lines that have no blank row between them.
+pub fn groups_of(lines: [Line]) -> List<[Line]> {
+  var groups = List<[Line]>(), first = 0
+  for end in 1..=lines.size {
+    if touches_previous(lines, end) { continue }
+    groups.push(lines[first..end])
+    first = end
+  }
+
+  groups
+}
+
 // The words that start to the left of `column`, and the rest.
 pub fn cut_at(lines: [Line], column: Int) -> (List<Line>, List<Line>) {
   var left = List<Line>(), right = List<Line>()

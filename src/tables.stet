@@ -258,7 +258,7 @@ fn gutters_in(line: Line) -> List<Span> {
 // Whether `column` is prose, and not the text that goes with the `entries` across from it.
 fn is_prose(column: [Line], entries: [Line]) -> Bool {
   rows = Set.of(entries.map(line => line.row))
-  groups = groups_of(column)
+  groups = source.groups_of(column)
   var lines = List<Line>()
   for at, group in groups {
     if not is_stray_group(groups, at) { lines.extend(group) }
@@ -271,18 +271,6 @@ fn is_prose(column: [Line], entries: [Line]) -> Bool {
   }
 
   false
-}
-
-// The runs of lines that have no blank row between them.
-fn groups_of(lines: [Line]) -> List<[Line]> {
-  var groups = List<[Line]>(), first = 0
-  for end in 1..=lines.size {
-    if touches_previous(lines, end) { continue }
-    groups.push(lines[first..end])
-    first = end
-  }
-
-  groups
 }
 
 // Whether group `at` is no part of the paragraphs around it. It starts in lower case, perhaps under
@@ -308,7 +296,7 @@ fn is_short(line: Line, width: Int) -> Bool { 2 * line.span().width() < width }
 // but the first, or one after a full stop or a heading, could be a name.
 fn has_wrapped_sentence(lines: [Line]) -> Bool {
   width = source.extent(lines).width()
-  is_double_spaced = groups_of(lines).size == lines.size
+  is_double_spaced = source.groups_of(lines).size == lines.size
   var start: Int? = none, could_start = true
   for at, line in lines {
     is_under_heading = at > 0
