@@ -7,6 +7,9 @@ import ./wording
 // The least room that a column keeps beside an inset.
 const min_room_beside = 8
 
+// Any gap that could be a gutter may part an inset from the column beside it.
+const min_gap_beside = 2
+
 const max_inset_lines = 40
 
 // Two that are left clear and two full ones, which may be too few to show a gutter.
@@ -149,17 +152,28 @@ fn obstacle(lines: [Line], first: Int, end: Int, column: Int) -> Rect? {
 
 // The phrases that block the gutter before `column`.
 fn crossing(line: Line, column: Int) -> List<Span> {
-  phrases(line).filter(phrase => phrase.overlaps(Span { left: column - 2, right: column }))
+  phrases_over(line, Span { left: column - 2, right: column })
+}
+
+// The columns of each of a line's phrases that overlaps `span`.
+fn phrases_over(line: Line, span: Span) -> List<Span> {
+  line.phrases(min_gap_beside).filter_map(words => {
+    phrase = source.span_of(words)
+    if phrase.overlaps(span) { phrase } else { none }
+  })
 }
 
 fn has_phrase_within(line: Line, span: Span) -> Bool {
-  phrases(line).any(phrase => span.left <= phrase.left and phrase.right <= span.right)
+  line.phrases(min_gap_beside).any(words => {
+    phrase = source.span_of(words)
+    span.left <= phrase.left and phrase.right <= span.right
+  })
 }
 
 // Whether a line has a short line of the inset in `span`. A justified line has short phrases too,
 // but others are in the way, and the story's last word may be alone at the edge of its `column`.
 fn extends(line: Line, span: Span, column: Int) -> Bool {
-  [phrase] = phrases(line).filter(found => found.overlaps(span)) else return false
+  [phrase] = phrases_over(line, span) else return false
   not straddles(phrase, span) and not (phrase.left == column and phrase.right == line.span().right)
 }
 
@@ -172,18 +186,4 @@ fn is_inside(rows: [Line], rect: Rect, region: Span) -> Bool {
 
 fn straddles(word: Span, span: Span) -> Bool {
   word.overlaps(span) and (word.left < span.left or word.right > span.right)
-}
-
-// The columns of each run of words that have single blanks between them.
-fn phrases(line: Line) -> List<Span> {
-  var spans = List<Span>()
-  for index, word in line.words {
-    if index == 0 or line.gap_before(index) >= 2 {
-      spans.push(word.span)
-    } else {
-      spans[spans.size - 1].right = word.span.right
-    }
-  }
-
-  spans
 }

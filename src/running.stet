@@ -3,13 +3,17 @@
 import unicode
 import ./jumps
 import ./marks
-import ./source { Line, Page, touches_previous }
+import ./source { Line, Page, Word, touches_previous }
 import ./wording
 
 const max_margin_lines = 3
 
 // Left and right pages may have different headers, so a header's twin can be two pages away.
 const max_page_distance = 2
+
+// Between the fields of a header, such as its title and its page number. Two blanks may only be
+// justification, or a typist's habit.
+const min_field_gap = 3
 
 const roman_units: List<Text> = ["", "i", "ii", "iii", "iv", "v", "vi", "vii", "viii", "ix"]
 
@@ -85,7 +89,7 @@ fn is_running(page: Page, at: Int, nearby: [Neighbor]) -> Bool {
 // "1 Ibid." and "2 Ibid." would pass for a footer with a page number.
 fn is_footnote(line: Line, page: Page) -> Bool {
   marks.opening(line) is some(mark)
-    and phrases(line).size == 1
+    and line.phrases(min_field_gap).size == 1
     and marks.cited(page.lines).has(mark.name)
 }
 
@@ -174,51 +178,43 @@ fn is_page_sized(word: Str) -> Bool { number_in(word) is some(number) and number
 
 // A number that stands by itself at either end of a line.
 fn outer_number(line: Line) -> Int? {
-  parts = phrases(line)
+  parts = line.phrases(min_field_gap)
   lone_number(parts[parts.size - 1]) else lone_number(parts[0])
 }
 
-fn lone_number(phrase: [Str]) -> Int? {
+fn lone_number(phrase: [Word]) -> Int? {
   [word] = phrase else return none
-  number_in(word)
+  number_in(word.text)
 }
 
 // The text may refer to "page 3" too. So that's only a label if its line stands alone, or if the
 // number is this page's, by its place in the file or by the labels on the pages nearby.
 fn labels_its_page(page: Page, at: Int, nearby: [Neighbor]) -> Bool {
   stands_alone = not touches_previous(page.lines, at) and not touches_previous(page.lines, at + 1)
-  phrases(page.lines[at]).any(is_page_label) or named_pages(page.lines[at]).any(number => {
-    stands_alone
-      or number == page.number
-      or nearby.any(other => named_pages(other.line).has(number + other.distance))
-  })
+  page.lines[at].phrases(min_field_gap).any(is_page_label)
+    or named_pages(page.lines[at]).any(number => {
+      stands_alone
+        or number == page.number
+        or nearby.any(other => named_pages(other.line).has(number + other.distance))
+    })
 }
 
 fn named_pages(line: Line) -> List<Int> {
-  phrases(line).filter_map(phrase => {
+  line.phrases(min_field_gap).filter_map(phrase => {
     [word, number] = phrase else return none
-    if word.equals_no_case_ascii("page") { number_in(number) } else { none }
+    if word.text.equals_no_case_ascii("page") { number_in(number.text) } else { none }
   })
 }
 
 // "Page 3 of 8" or "- 3 -".
-fn is_page_label(phrase: [Str]) -> Bool {
+fn is_page_label(phrase: [Word]) -> Bool {
   match phrase {
-    [word, number, "of", _] => {
-      word.equals_no_case_ascii("page") and number_in(number) is not none
+    [word, number, joint, _] if joint.text == "of" => {
+      word.text.equals_no_case_ascii("page") and number_in(number.text) is not none
     }
-    [before, number, after] => before == after and "-–—".contains(before) and is_page_sized(number)
+    [before, number, after] => {
+      before.text == after.text and "-–—".contains(before.text) and is_page_sized(number.text)
+    }
     else => false
   }
-}
-
-// A line's words, divided at each gap of three blanks or more.
-fn phrases(line: Line) -> List<List<Str>> {
-  var parts = List<List<Str>>()
-  for index, word in line.words {
-    if index == 0 or line.gap_before(index) >= 3 { parts.push([]) }
-    parts[parts.size - 1].push(word.text)
-  }
-
-  parts
 }

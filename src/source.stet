@@ -25,11 +25,26 @@ pub fn Line.first_word(self) -> Str { @words[0].text }
 
 pub fn Line.last_word(self) -> Str { @words[@words.size - 1].text }
 
-pub fn Line.span(self) -> Span { @words[0].span.union(@words[@words.size - 1].span) }
+pub fn Line.span(self) -> Span { span_of(@words) }
+
+// The columns that some words of one line cover.
+pub fn span_of(words: [Word]) -> Span { words[0].span.union(words[words.size - 1].span) }
 
 // The number of blank columns between word `index` and the one before it.
 pub fn Line.gap_before(self, index: Int) -> Int {
   @words[index].span.left - @words[index - 1].span.right
+}
+
+// The line's words, divided at each gap of `min_gap` blanks or more.
+pub fn Line.phrases(self, min_gap: Int) -> List<[Word]> {
+  var phrases = List<[Word]>(), first = 0
+  for end in 1..=@words.size {
+    if end < @words.size and @gap_before(end) < min_gap { continue }
+    phrases.push(@words[first..end])
+    first = end
+  }
+
+  phrases
 }
 
 // How many of the line's words start to the left of `column`.
