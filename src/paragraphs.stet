@@ -95,60 +95,38 @@ fn drift_of(lines: [Line], fits: [Fit]) -> Int {
   if is_seen[1] or starts_at_one == 1 { 1 } else { 0 }
 }
 
-// Whether the last of `lines` starts a new paragraph. The others are the paragraph so far.
+// Whether the last of `lines` starts a new paragraph. The others are the paragraph so far. The
+// surest signs come first, and the shape of the lines only counts if there's none.
 fn starts_paragraph(lines: [Line], fits: [Fit], drift: Int) -> Bool {
   require lines.size >= 2, fits.size == lines.size
 
   last = lines.size - 1
-  previous = lines[last - 1]
-  line = lines[last]
-  was_open = wording.is_open(previous)
-  spare = fits[last - 1].room - line.words[0].span.width() - 1
-  measure = fits[last - 1].measure
-
+  (previous, line) = (lines[last - 1], lines[last])
   if fits[last].starts_block and broken_capitals.is_finished(previous, line) { return false }
+  if starts_after_row(lines, fits) is some(starts) { return starts }
+  if wording.plainly_continues(previous, line) { return false }
+  if fits[last].follows_blank or fits[last].is_entry or is_table_row(line) { return true }
+  if follows_caption(lines, fits) or follows_notice(lines, fits) { return true }
 
-  // A story of one row has the gaps of a table, and its last column may be a block by itself.
-  is_same_row = line.row == previous.row and line.span().left > previous.span().right
-  if is_same_row and fits[last - 1].starts_block and is_table_row(previous) { return false }
-  if is_table_row(previous) and (is_table_row(line) or not wording.starts_lower(line)) {
-    return true
+  starts_by_shape(lines, fits, drift)
+}
+
+// The answer, if the paragraph so far ends with a row of a table, and that settles it.
+fn starts_after_row(lines: [Line], fits: [Fit]) -> Bool? {
+  last = lines.size - 1
+  (previous, line) = (lines[last - 1], lines[last])
+  if is_table_row(previous) {
+    // A story of one row has the gaps of a table, and its last column may be a block by itself.
+    is_same_row = line.row == previous.row and line.span().left > previous.span().right
+    if is_same_row and fits[last - 1].starts_block { return false }
+    if is_table_row(line) or not wording.starts_lower(line) { return true }
   }
 
   if fits[last].runs_on { return false }
-  if fits[last - 1].runs_on
-      and fits[..last].find_last_where(fit => not fit.runs_on) is some(row)
-      and ends_entry(lines[row], previous, line) {
-    return true
-  }
+  if not fits[last - 1].runs_on { return none }
 
-  if wording.plainly_continues(previous, line) { return false }
-  if fits[last].follows_blank or fits[last].is_entry or is_table_row(line) { return true }
-
-  // At the foot of a page, this may be a heading or a signature, but it's no part of what follows.
-  is_caption =
-    last == 1 and headings.is_capitals(previous) and headings.heading_size(lines[..1], measure) == 1
-  if is_caption and fits[0].follows_blank and not headings.is_capitals(line) { return true }
-
-  // A notice has no full stop, and may fill its line. Whatever is set below it starts afresh.
-  is_below = line.row > previous.row + if fits[last].starts_block { 0 } else { 1 }
-  if is_below and headings.notice_size(lines[..last], measure) == last { return true }
-
-  in_list = wording.starts_list_item(lines[0])
-  if wording.starts_list_item(line) {
-    return in_list or not was_open or previous.last_word().ends_with(":") or spare > measure / 8
-  }
-
-  if was_open { return spare > measure / 3 }
-
-  step = fits[last].indent - fits[last - 1].indent
-  is_indented = if in_list {
-    step < -drift
-  } else {
-    step > drift or (last == 1 and min(fits[0].indent, fits[1].indent) > drift and step >= -drift)
-  }
-
-  is_indented or spare > measure / 8
+  row = try fits[..last].find_last_where(fit => not fit.runs_on)
+  if ends_entry(lines[row], previous, line) { true } else { none }
 }
 
 // Whether `line` is no part of the entry that began in `row` and ran on to `previous`. Prose can
@@ -171,4 +149,47 @@ fn ends_entry(row: Line, previous: Line, line: Line) -> Bool {
 fn is_table_row(line: Line) -> Bool {
   wording.is_tabular(line)
     and (line.words.size > 2 or line.words.any(word => wording.has_figure(word.text)))
+}
+
+// One line in capitals at the foot of a page may be a heading or a signature, but it's no part of
+// what follows.
+fn follows_caption(lines: [Line], fits: [Fit]) -> Bool {
+  [caption, line] = lines else return false
+  fits[0].follows_blank
+    and headings.is_capitals(caption)
+    and headings.heading_size(lines[..1], fits[0].measure) == 1
+    and not headings.is_capitals(line)
+}
+
+// A notice has no full stop, and may fill its line. Whatever is set below it starts afresh.
+fn follows_notice(lines: [Line], fits: [Fit]) -> Bool {
+  last = lines.size - 1
+  is_below = lines[last].row > lines[last - 1].row + if fits[last].starts_block { 0 } else { 1 }
+  is_below and headings.notice_size(lines[..last], fits[last - 1].measure) == last
+}
+
+// Whether a list marker, an indent or a short line before it shows that the last line starts one.
+fn starts_by_shape(lines: [Line], fits: [Fit], drift: Int) -> Bool {
+  last = lines.size - 1
+  (previous, line) = (lines[last - 1], lines[last])
+  was_open = wording.is_open(previous)
+  in_list = wording.starts_list_item(lines[0])
+
+  // The room that would have been left, if the line's first word had gone on the one before.
+  spare = fits[last - 1].room - line.words[0].span.width() - 1
+  measure = fits[last - 1].measure
+  if wording.starts_list_item(line) {
+    return in_list or not was_open or previous.last_word().ends_with(":") or spare > measure / 8
+  }
+
+  if was_open { return spare > measure / 3 }
+  is_indented(fits, in_list, drift) or spare > measure / 8
+}
+
+// Whether the last line has a first line's indent. In a list, that's to the left of the others.
+fn is_indented(fits: [Fit], in_list: Bool, drift: Int) -> Bool {
+  last = fits.size - 1
+  step = fits[last].indent - fits[last - 1].indent
+  if in_list { return step < -drift }
+  step > drift or (last == 1 and min(fits[0].indent, fits[1].indent) > drift and step >= -drift)
 }
