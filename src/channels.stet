@@ -1,23 +1,12 @@
 // Finds the blank channels that run down between columns.
 import unicode
-import ./block
 import ./drawing { Rule }
 import ./geometry { Channel, Rect, Span }
 import ./gutters
-import ./headings
-import ./jumps
-import ./marks
 import ./source { Line, touches_previous }
 import ./wording
 
-// A byline or a second headline may come between a headline and its columns.
-pub const max_lines_to_columns = 4
-
-const max_drift = 2  // between two lines of a column whose left edge wanders
-
-const max_ragged_gap = 16  // from the end of a full line to the next column
-
-const max_headline_gap = 3  // between two words of one headline
+pub const max_drift = 2  // between two lines of a column whose left edge wanders
 
 const max_rows_over_inset = 2  // that a column leaves clear as it narrows
 
@@ -43,25 +32,14 @@ pub fn Guides.expects(self, lines: [Line], channel: Channel) -> Bool {
   )
 }
 
-// Every channel that might be a gutter.
+// Every channel that might be a gutter. One may still run past a headline that doesn't reach it.
 pub fn find(lines: [Line], guides: Guides) -> List<Channel> {
   if lines.is_empty() { return [] }
 
-  span = source.extent(lines)
   clear_runs(lines, guides)
     .filter(run => run.height() >= 2 or guides.expects(lines, run))
     .filter(run => not is_pushed_aside(lines, run, guides.insets))
-    .flat_map(run => between_headlines(lines, trimmed(lines, run), span.right, guides.boxes))
-    .filter(part => not (guides.is_over_columns and is_row_over_headlines(lines, part)))
-}
-
-// Whether a channel parts only one row, and then runs on beside the last lines. Those head the
-// columns below, or it would have been chosen along with them.
-fn is_row_over_headlines(lines: [Line], channel: Channel) -> Bool {
-  channel.height() >= 2
-    and channel.end == lines.size
-    and not touches_previous(lines, channel.first + 1)
-    and not lines[channel.first + 1..].any(line => line.is_parted(channel.column))
+    .map(run => trimmed(lines, run))
 }
 
 // The channels that are tall enough, tallest first. Then comes one that the page before had, then
@@ -201,117 +179,4 @@ fn trimmed(lines: [Line], run: Channel) -> Channel {
   if lines[run.first..first].any(line => line.is_parted(run.column)) { first = run.first }
   if lines[end..run.end].any(line => line.is_parted(run.column)) { end = run.end }
   Channel { column: run.column, first, end: max(first, end) }
-}
-
-// A short headline needn't cross the channel between the columns that it heads. It shows itself by
-// the blank space beside it, below which both columns start afresh.
-fn between_headlines(lines: [Line], run: Channel, right: Int, boxes: [Rect]) -> List<Channel> {
-  var parts = List<Channel>(), first = run.first, at = run.first
-  while at < run.end {
-    end = at + headline_size(lines, at, run, right, boxes, follows_headline: at == first)
-    if end > at {
-      parts.push(Channel { column: run.column, first, end: at })
-      first = end
-    }
-
-    at = max(end, at + 1)
-  }
-
-  parts.push(Channel { column: run.column, first, end: run.end })
-  parts
-}
-
-// How many lines from `at` on are a headline or a notice over both sides of `run`, or 0.
-fn headline_size(
-  lines: [Line],
-  at: Int,
-  run: Channel,
-  right: Int,
-  boxes: [Rect],
-  follows_headline: Bool,
-) -> Int {
-  if touches_previous(lines, at) and not follows_headline { return 0 }
-  if lines[at].is_parted(run.column) {
-    return if is_spread_headline(lines, at) { 1 } else { 0 }
-  }
-
-  // With nothing beside it, "Continued from page 1" heads all that's below.
-  if not touches_previous(lines, at + 1) and jumps.parse(lines[at]) is some(:back(_)) { return 1 }
-
-  end = at + headings.display_size(lines[at..run.end], right)
-  if end == at or lines[at..end].any(line => line.is_parted(run.column)) { return 0 }
-
-  if is_column_text(lines, at, end, run) { return 0 }
-
-  // A full line with a heading below it is the foot of its column, where a paragraph has just
-  // begun.
-  is_full = 0 < run.column - lines[end - 1].span().right <= max_ragged_gap
-  if is_full
-      and not touches_previous(lines, end)
-      and headings.display_size(lines[end..], right) > 0 {
-    return 0
-  }
-
-  // So is a line that has footnotes below it, or a plain one with a box right under it.
-  last = lines[end - 1]
-  is_over_notes = lines.get(end) is some(next)
-    and marks.opening(next) is some(mark)
-    and mark.certainty is not :ambiguous
-
-  is_over_box = drawing.boxes_starting(boxes, last.row + 1, last.row + 2)
-    .any(box => box.span.overlaps(last.span()))
-  if is_over_notes or (is_over_box and not headings.is_title_case(lines[at])) { return 0 }
-
-  if end == run.end {
-    return if end < lines.size { end - at } else { 0 }
-  }
-
-  is_on_left = lines[at].span().left < run.column
-  below = lines[end..run.end].first_items(max_lines_to_columns)
-  other_side_resumes = below.any(line => {
-    if is_on_left {
-      line.count_before(run.column) < line.words.size
-    } else {
-      line.span().left < run.column
-    }
-  })
-
-  // A column may start with a box, whose text has been lifted off the page by now.
-  boxes_below = drawing.boxes_starting(boxes, last.row + 1, below[below.size - 1].row + 1)
-  has_box_on_other_side = boxes_below.any(box => {
-    if is_on_left { box.span.left >= run.column - max_drift } else { box.span.right < run.column }
-  })
-
-  if other_side_resumes or has_box_on_other_side { end - at } else { 0 }
-}
-
-fn is_spread_headline(lines: [Line], at: Int) -> Bool {
-  not touches_previous(lines, at + 1) and is_spread(lines[at]) and headings.is_title_case(lines[at])
-}
-
-// Large type can come out with gaps as wide as a gutter. Two headings side by side would have
-// narrower gaps inside them than between them.
-pub fn is_spread(line: Line) -> Bool {
-  if line.words.size < 3 { return false }
-  for index in 1..line.words.size {
-    if not (2 <= line.gap_before(index) <= max_headline_gap) { return false }
-  }
-
-  true
-}
-
-// Whether lines `first..end`, which start on one side of `run`, are in a paragraph on that side.
-fn is_column_text(lines: [Line], first: Int, end: Int, run: Channel) -> Bool {
-  nearby =
-    lines[max(first - block.spacing_sample, run.first)..min(end + block.spacing_sample, run.end)]
-  (left, right) = source.cut_at(nearby, run.column)
-  (block.whole(left, :body) + block.whole(right, :body)).any(side => {
-    at = side.lines.find_where(line => line.row == lines[first].row) else return false
-    after = side.lines.count(line => line.row <= lines[end - 1].row)
-
-    // The blank rows around the lines themselves say nothing about the column's spacing.
-    (block.spacing_of(side.lines[..at]) is not :close
-        or block.spacing_of(side.lines[after..]) is not :close)
-      and headings.is_in_paragraph(side, at, after)
-  })
 }

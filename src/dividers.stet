@@ -1,5 +1,6 @@
 // Finds the headlines that are known by their place, whatever their words: a line in capitals, a
-// question or an exclamation that's alone between two sets of columns.
+// question or an exclamation that's alone between two sets of columns. `layout.divide` says how
+// this shares its job with short_headlines.stet.
 import ./block { Block, Role }
 import ./channels { Guides }
 import ./geometry { Channel }
@@ -29,7 +30,7 @@ pub fn find(lines: [Line], found: [Channel], guides: Guides) -> List<Int> {
   var dividers = List<Int>()
   for index, at in loud {
     top = if index > 0 { loud[index - 1] + 1 } else { 0 }
-    end = loud[index..].first_where(later => later > at + channels.max_lines_to_columns)
+    end = loud[index..].first_where(later => later > at + headings.max_lines_to_columns)
       else lines.size
     if is_divider(lines, at, top, end, reaching[index], guides) { dividers.push(at) }
   }
@@ -72,7 +73,7 @@ fn is_divider(
 ) -> Bool {
   line = lines[at]
   is_in_two = reaching.any(channel => channel.has(at) and line.is_parted(channel.column))
-  if is_in_two and not channels.is_spread(line) { return false }
+  if is_in_two and not headings.is_spread(line) { return false }
 
   over = reaching
     .filter(channel => top < at and channel.first < at)
@@ -89,7 +90,7 @@ fn is_divider(
 }
 
 fn starts_both_sides(lines: [Line], column: Int) -> Bool {
-  (left, right) = source.cut_at(lines.first_items(channels.max_lines_to_columns), column)
+  (left, right) = source.cut_at(lines.first_items(headings.max_lines_to_columns), column)
   left.size > 0 and right.size > 0
 }
 

@@ -11,6 +11,11 @@ import ./wording
 const max_heading_lines = 3
 pub const max_rows_to_text = 5  // from a headline down to the text that it heads
 
+// A byline or a second headline may come between a headline and its columns.
+pub const max_lines_to_columns = 4
+
+const max_headline_gap = 3  // between two words of one headline
+
 // How many of the first lines make up a heading, or 0. `right` is the edge of their column.
 pub fn heading_size(lines: [Line], right: Int) -> Int {
   claim 0 <= result <= lines.size
@@ -113,6 +118,17 @@ pub fn is_title_case(line: Line) -> Bool {
     is_lower =
       wording.initial(word.text) is some(c) and not c.is_digit() and not unicode.is_upper(c)
     if is_lower and (word.text.size > 4 or index == line.words.size - 1) { return false }
+  }
+
+  true
+}
+
+// Large type can come out with gaps as wide as a gutter. Two headings side by side would have
+// narrower gaps inside them than between them.
+pub fn is_spread(line: Line) -> Bool {
+  if line.words.size < 3 { return false }
+  for index in 1..line.words.size {
+    if not (2 <= line.gap_before(index) <= max_headline_gap) { return false }
   }
 
   true

@@ -4,6 +4,7 @@ import ./channels { Guides }
 import ./dividers
 import ./insets
 import ./jumps
+import ./short_headlines
 import ./sidebars { Inset }
 import ./source { Line }
 import ./wording
@@ -32,9 +33,14 @@ fn divide_around(lines: [Line], lifted: [Inset], guides: Guides) -> List<Block> 
 
 // The blocks come from the top down, and from left to right where they're side by side.
 fn divide(lines: [Line], guides: Guides) -> List<Block> {
-  found = channels.find(lines, guides)
+  // A channel mustn't run past a headline, and two modules look for those that don't cross it. The
+  // first goes by a line's words, takes one channel at a time, and only cuts it, so the line gets
+  // its role later from `headings.separate`. The second goes by the columns above and below a loud
+  // line, whatever its words. That line then cuts every channel, and is a headline at once.
+  found = short_headlines.cut(lines, channels.find(lines, guides), guides)
   headlines = dividers.find(lines, found, guides)
   parts = found.flat_map(run => run.without(dividers.between(headlines, run.first, run.end)))
+
   candidates = channels.ranked(lines, parts, guides)
   bands = channels.choose(lines, candidates, guides)
   if bands.is_empty() and headlines.is_empty() { return block.whole(lines, :body) }

@@ -2,7 +2,6 @@
 // puts each of them with the story that it belongs to.
 import ./block { Block }
 import ./breaks
-import ./channels
 import ./headings
 import ./wording
 
@@ -74,7 +73,7 @@ fn next_headline(earlier: [Block], column: Block) -> Int? {
 
 // Whether columns begin just under a heading, or under its byline.
 fn heads_columns(heading: Block, later: [Block]) -> Bool {
-  later.first_items(channels.max_lines_to_columns).any(block => {
+  later.first_items(headings.max_lines_to_columns).any(block => {
     not block.spans_gutter
       and block.first_line().row - heading.last_line().row <= headings.max_rows_to_text
   })
