@@ -151,19 +151,11 @@ fn first_story(blocks: [Block], could_turn: Bool) -> List<Column> {
 fn next_column(left: Column, later: [Block], could_turn: Bool) -> Column? {
   from later
 
-  // An overline may have been divided from its column, whose text then comes next.
-  (foot, top) = (left.blocks[left.blocks.size - 1], left.text_top())
-  var size = 0
-  while later.get(size) is some(next)
-      and next.is_in_column
-      and next.column.left >= foot.column.right
-      and next.first_line().row <= foot.last_line().row
-      and (size == 0 or later[size - 1].last_line().row < top - 1) {
-    size += block.column_size(later[size..])
-  }
-
+  top = left.text_top()
+  size = size_beside(later, left.blocks[left.blocks.size - 1], top)
   if size == 0 { return none }
 
+  // A sentence that goes on in lower case shows just where the column's text begins.
   column = Column(later[..size])
   higher = column.count_above(top)
   ending = breaks.unfinished_text(left.blocks)
@@ -171,30 +163,52 @@ fn next_column(left: Column, later: [Block], could_turn: Bool) -> Column? {
     return Column { ..column, over, runs_in: true }
   }
 
+  // What's wholly above the story is all overlines, like a date beyond its last column, or none.
   if higher == column.groups.size {
-    has_text =
-      column.groups.any(group => group.is_prose() or not wording.is_open(group.last_line()))
-    return if has_text { none } else { Column { ..column, over: higher } }
+    return if has_text(column.groups) { none } else { Column { ..column, over: higher } }
   }
 
   // Otherwise only its place on the row, or its words, can tell an overline from the column's own.
   runs_in = ending is some(last) and breaks.is_cut_off(last, last.lines.size - 1, :overline)
-  text = source.extent(column.groups[higher..].flat_map(group => group.lines))
+  must_run_in =
+    not could_turn and ending is some(last) and plainly_leads_to(last, column.groups[higher])
+  over = count_overlines(column.groups, higher, runs_in, must_run_in)
+  if column.groups[over].is_heading() { none } else { Column { ..column, over, runs_in } }
+}
 
-  // A sentence that's plainly unfinished has to go on here, if it can go nowhere else. But in
-  // spaced text, or with a stop, what looks like a heading may be its next line.
-  must_run_in = not could_turn
-    and ending is some(last)
-    and wording.awaits_name(last.last_line())
-    and column.groups[higher].lines.size > 1
-    and not starts_afresh(column.groups[higher].lines[0])
+// How many of the first blocks are the column to the right of the one that ends with `foot`, and
+// whose prose begins at row `top`. An overline may have been divided from its column, whose text
+// then comes next.
+fn size_beside(blocks: [Block], foot: Block, top: Int) -> Int {
+  var size = 0
+  while blocks.get(size) is some(next)
+      and next.is_in_column
+      and next.column.left >= foot.column.right
+      and next.first_line().row <= foot.last_line().row
+      and (size == 0 or blocks[size - 1].last_line().row < top - 1) {
+    size += block.column_size(blocks[size..])
+  }
 
-  over = column.groups[..higher].find_where(group => {
+  size
+}
+
+fn has_text(groups: [Group]) -> Bool {
+  groups.any(group => group.is_prose() or not wording.is_open(group.last_line()))
+}
+
+// Whether `text` is plainly unfinished, and `next` could be the rest of its sentence.
+fn plainly_leads_to(text: Block, next: Group) -> Bool {
+  wording.awaits_name(text.last_line()) and next.lines.size > 1 and not starts_afresh(next.lines[0])
+}
+
+// How many of a column's first `higher` groups aren't its own. No heading is, if a sentence
+// `must_run_in`. But in spaced text, or with a stop, what looks like one may be its next line.
+fn count_overlines(groups: [Group], higher: Int, runs_in: Bool, must_run_in: Bool) -> Int {
+  text = source.extent(groups[higher..].flat_map(group => group.lines))
+  groups[..higher].find_where(group => {
     belongs_over(group, text, runs_in)
       and not (must_run_in and group.is_heading() and wording.is_open(group.last_line()))
   }) else higher
-
-  if column.groups[over].is_heading() { none } else { Column { ..column, over, runs_in } }
 }
 
 // Whether a line starts with a word that only has a capital at the start of a sentence.
