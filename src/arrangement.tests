@@ -1,4 +1,4 @@
-import ./reading
+import ./helpers { reading_of }
 import ./report
 
 const two_stories = """
@@ -19,7 +19,7 @@ const gazette: [u8] = embed "../example/gazette.txt"
 
 // The passages in their order, each as its blocks' numbers.
 fn outline(document: Str, fixes: Str) -> Text {
-  passages = reading.restore(source.read_pages(document), fixes: fixes).passages
+  passages = reading_of(document, fixes: fixes).passages
   passages.map(passage => passage.labels.map(label => label.text()).join("+")).join(" ")
 }
 
@@ -30,7 +30,7 @@ fn gazette_outline(fixes: Str) -> Text {
 }
 
 fn text_of(document: Str, fixes: Str) -> Text {
-  report.part(reading.restore(source.read_pages(document), fixes: fixes), :text)
+  report.part(reading_of(document, fixes: fixes), :text)
 }
 
 expect outline(two_stories, "") == "1.1 1.2 1.3 1.4 1.5 1.6+1.7"

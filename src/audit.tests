@@ -1,3 +1,5 @@
+import ./helpers { reading_of }
+
 const document = "HALL\n\nIt is mended\nat last.\n\nIt opens soon.\n\n- 1 -"
 
 type Damage = lose_word | double_word | respell_word | lose_passage
@@ -19,8 +21,7 @@ test "the check refuses a word that's lost, doubled or changed" {
 }
 
 test "the check refuses lines out of order, and a block that's unread, read twice or misnumbered" {
-  pages = source.read_pages(document)
-  restored = reading.restore(pages)
+  restored = reading_of(document)
   var blocks = copy restored.blocks, passages = copy restored.passages
   expect keeps_blocks_in_order(blocks, passages)
 
@@ -45,7 +46,7 @@ test "the check refuses lines out of order, and a block that's unread, read twic
 }
 
 test "the check refuses a block that's printed in another role than the map's" {
-  restored = reading.restore(source.read_pages(document), fixes: "1.2 splits at line 6")
+  restored = reading_of(document, fixes: "1.2 splits at line 6")
   var blocks = copy restored.blocks
   expect keeps_blocks_in_order(blocks, restored.passages)
 
@@ -54,7 +55,7 @@ test "the check refuses a block that's printed in another role than the map's" {
 }
 
 test "the check refuses a number that's lost, doubled or out of order" {
-  restored = reading.restore(source.read_pages(document), fixes: "1.2 splits at line 6")
+  restored = reading_of(document, fixes: "1.2 splits at line 6")
   var numbers = numbering.missing_numbers(restored)
   expect shows_every_number_once(restored.passages, numbers)
 

@@ -5,6 +5,15 @@ import ./reading { Reading }
 import ./report
 import ./source
 
+// The reading of a document that has form feeds between its pages.
+pub fn reading_of(document: Str, word_list: Str = "", fixes: Str = "") -> Reading {
+  from document
+
+  reading.restore(source.read_pages(document), word_list, fixes)
+}
+
+pub fn map_of(document: Str) -> Text { report.part(reading_of(document), :map) }
+
 // The paragraphs of the text that's printed for a document.
 pub fn paragraphs_of(document: Str, word_list: Str = "") -> List<Text> {
   printed_lines(document, word_list, :text)
@@ -13,13 +22,13 @@ pub fn paragraphs_of(document: Str, word_list: Str = "") -> List<Text> {
 pub fn removed_from(document: Str) -> List<Text> { printed_lines(document, "", :removed) }
 
 fn printed_lines(document: Str, word_list: Str, part: report.Part) -> List<Text> {
-  printed = report.part(reading.restore(source.read_pages(document), word_list), part)
+  printed = report.part(reading_of(document, word_list), part)
   printed.lines().filter(line => not line.is_empty()).map(line => "{line}")
 }
 
 // What a proofreader finds wrong with the report on a document, or else with its numbers, or none.
 pub fn fault_in(document: Str, word_list: Str = "", fixes: Str = "") -> Text? {
-  restored = reading.restore(source.read_pages(document), word_list, fixes)
+  restored = reading_of(document, word_list, fixes)
   printout = Printout {
     text: report.part(restored, :text),
     removed: report.part(restored, :removed),
@@ -34,6 +43,12 @@ fn misnumbering(restored: Reading) -> Text? {
   printed = report.whole(restored, numbering.missing_numbers(restored))
   expected = annotator.numbered(report.whole(restored), restored)
   if printed == expected { none } else { "--numbers prints\n{printed}\nand not\n{expected}" }
+}
+
+// Expects each part as a paragraph of the text, in this order, and no fault in the report.
+pub fn expect_reading(document: Str, parts: [Text]) {
+  expect paragraphs_of(document) == parts.map(run_together)
+  expect fault_in(document) == none
 }
 
 // A page with two columns, the second of which starts `pitch` places in.

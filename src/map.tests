@@ -1,4 +1,4 @@
-import ./source
+import ./helpers { map_of }
 
 test "the map draws and lists each page's blocks" {
   page = """
@@ -8,7 +8,7 @@ test "the map draws and lists each page's blocks" {
     at long last and        Friday next.
     """
 
-  expect text(reading.restore(source.read_pages("{page}\u{c}\u{c}A"))) == """
+  expect map_of("{page}\u{c}\u{c}A") == """
     Page 1
       [1..................]
       [2......]   [3......]
@@ -35,5 +35,5 @@ test "no number is drawn over another, however wide the page" {
     {"and so on ".repeat(120)}
     """
 
-  expect text(reading.restore(source.read_pages(page))).lines()[1] == "  [1][2][3]"
+  expect map_of(page).lines()[1] == "  [1][2][3]"
 }

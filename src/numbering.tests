@@ -1,10 +1,9 @@
-import ./helpers { fault_in }
+import ./helpers { fault_in, reading_of }
 import ./report
-import ./source
 import ./typesetter { Extras }
 
 fn numbered(document: Str, word_list: Str = "", fixes: Str = "") -> Text {
-  restored = reading.restore(source.read_pages(document), word_list, fixes)
+  restored = reading_of(document, word_list, fixes)
   report.part(restored, :text, missing_numbers(restored))
 }
 
@@ -48,7 +47,7 @@ expect numbered("") == ""
 // The corrections that make each line of a document a block.
 fn splits_at_every_line(document: Str) -> Text {
   var fixes = ""
-  for entry in reading.restore(source.read_pages(document)).blocks {
+  for entry in reading_of(document).blocks {
     for line in reverse entry.block.lines[1..] {
       fixes += "{entry.label.text()} splits at line {line.row + 1}\n"
     }

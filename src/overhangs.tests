@@ -1,8 +1,7 @@
 // A column that has nothing of the next story under it is read with the story that it belongs to.
-import ./helpers { fault_in, paragraphs_of, run_together, set_in_columns, side_by_side }
-import ./reading
-import ./report
-import ./source
+import ./helpers {
+  expect_reading, fault_in, map_of, paragraphs_of, run_together, set_in_columns, side_by_side,
+}
 
 test "a story runs up into a last column, past its headline in capitals" {
   page = """
@@ -74,12 +73,6 @@ fn set_by_threes(story: Str) -> Text { set_in_columns(story, story.lines().size 
 
 fn stack(upper: Str, headline: Str, lower: Str) -> Text {
   "FETE\n\n{set_by_threes(upper)}\n\n{headline}\n\n{set_by_threes(lower)}"
-}
-
-// Expects each part as a paragraph of the text, in this order.
-fn expect_reading(document: Str, parts: [Text]) {
-  expect paragraphs_of(document) == parts.map(run_together)
-  expect fault_in(document) == none
 }
 
 test "last columns finish the story below that breaks off, whatever its headline is" {
@@ -163,10 +156,6 @@ fn each_wide_story() -> Text {
     "{run_on}\n{tea_room}",
     "{fete}\n{tea_room.trim_suffix(".")}\n{wheel}",
   )
-}
-
-fn map_of(document: Str) -> Text {
-  report.part(reading.restore(source.read_pages(document)), :map)
 }
 
 test "last columns stay with the story above, whatever the next headline is" {

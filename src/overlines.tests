@@ -1,4 +1,6 @@
-import ./helpers { fault_in, paragraphs_of, run_together, set_in_columns, side_by_side }
+import ./helpers {
+  expect_reading, fault_in, paragraphs_of, run_together, set_in_columns, side_by_side,
+}
 
 test "a masthead's date comes before the story" {
   page = """
@@ -69,11 +71,6 @@ fn each_story() -> Text {
 // `text`, over one of the later columns: at its right edge, or else `indent` places in.
 fn over_column(text: Str, count: Int, indent: Int) -> Text {
   " ".repeat(34 * each(1..count) + each(indent, 28 - text.size)) + text
-}
-
-fn expect_reading(document: Str, parts: [Text]) {
-  expect paragraphs_of(document) == parts.map(run_together)
-  expect fault_in(document) == none
 }
 
 test "a byline comes before the story, over whichever column it stands" {

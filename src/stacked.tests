@@ -1,5 +1,7 @@
 // Stories that are one under another come back whole, each under its own headline.
-import ./helpers { fault_in, paragraphs_of, run_together, set_in_columns, side_by_side }
+import ./helpers {
+  expect_reading, fault_in, paragraphs_of, run_together, set_in_columns, side_by_side,
+}
 
 // In two columns or in three, each column of these stories starts a sentence.
 const fete = """
@@ -22,12 +24,6 @@ const mill = """
   The wheel turns on Sundays,
   if the river is high enough.
   """
-
-// Expects each part as a paragraph of the text, in this order.
-fn expect_reading(document: Str, parts: [Text]) {
-  expect paragraphs_of(document) == parts.map(run_together)
-  expect fault_in(document) == none
-}
 
 test "a story keeps its columns, however the one above it ends" {
   ending = each(
