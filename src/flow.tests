@@ -72,29 +72,6 @@ test "a story's last lines keep the columns of the page before" {
     == ["{start} us will be there, queuing up at the door."]
 }
 
-test "a story that ends with a web address takes no column from the story below" {
-  page = """
-    THE SUMMER FETE IS BACK ON THE GREEN THIS YEAR
-
-    The fete is on Friday in the      Stalls may be booked with
-    hall, and all are welcome.        the secretary, or on line at
-    Please bring a bag.               www.ashbyfete.org.uk/stalls
-
-    THE OLD MILL TURNS AGAIN AFTER FORTY YEARS
-
-    The old mill stood empty for      It was opened to visitors in
-    forty years, until a trust        May, and the wheel turns on
-    was set up to save it.            Sundays.
-    """
-
-  expect paragraphs_of(page) == [
-    "# THE SUMMER FETE IS BACK ON THE GREEN THIS YEAR",
-    "The fete is on Friday in the hall, and all are welcome. Please bring a bag. Stalls may be booked with the secretary, or on line at www.ashbyfete.org.uk/stalls",
-    "# THE OLD MILL TURNS AGAIN AFTER FORTY YEARS",
-    "The old mill stood empty for forty years, until a trust was set up to save it. It was opened to visitors in May, and the wheel turns on Sundays.",
-  ]
-}
-
 test "a name finishes a sentence past a heading that doesn't span its column" {
   fair = "The fair is in June,\nand all are welcome.\n".repeat(4)
   left = "The hall is mended at\nlong last, and our own\n\nSUMMER FAIR\n{fair}"

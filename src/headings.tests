@@ -13,27 +13,6 @@ test "a headline that spans the columns needs no blank row" {
   ]
 }
 
-test "a short headline parts two stories that share a gutter" {
-  page = """
-    HALL
-
-    The hall is mended      will open again
-    at long last and        on Friday.
-
-                            Summer Fair
-
-    The fair is to be       green, on the first
-    held on the village     Saturday in June.
-    """
-
-  expect paragraphs_of(page) == [
-    "# HALL",
-    "The hall is mended at long last and will open again on Friday.",
-    "# Summer Fair",
-    "The fair is to be held on the village green, on the first Saturday in June.",
-  ]
-}
-
 test "a subheading stays in its column, even after the next column has ended" {
   page = """
     The hall is mended      will be sold at
@@ -313,53 +292,4 @@ test "capitals are still a heading after any other ending, or below a broken wor
   )
 
   expect paragraphs_of(document).any(line => line.ends_with("# SUMMER FAIR RETURNS TO THE GREEN"))
-}
-
-test "a short headline that starts with a sum, or is a question, parts two stories" {
-  page = """
-    FETE ON FRIDAY
-
-    The fete is on Friday in the      Stalls may be booked with
-    hall, and all are welcome.        the secretary, who is in the
-    Please bring a bag.               office on Mondays.
-
-    £5,000 FOR THE MILL
-
-    The old mill stood empty for      It was opened to visitors in
-    forty years, until a trust        May, and the wheel turns on
-    was set up to save it.            Sundays.
-
-    Who has the key?
-
-    The key to the hall has been      Please hand it in at the shop,
-    missing since the whist drive     where no questions at all will
-    that was held at Christmas.       be asked.
-    """
-
-  expect paragraphs_of(page) == [
-    "# FETE ON FRIDAY",
-    "The fete is on Friday in the hall, and all are welcome. Please bring a bag. Stalls may be booked with the secretary, who is in the office on Mondays.",
-    "# £5,000 FOR THE MILL",
-    "The old mill stood empty for forty years, until a trust was set up to save it. It was opened to visitors in May, and the wheel turns on Sundays.",
-    "# Who has the key?",
-    "The key to the hall has been missing since the whist drive that was held at Christmas. Please hand it in at the shop, where no questions at all will be asked.",
-  ]
-}
-
-test "a short headline parts a story of one row from the next" {
-  page = """
-    The supper will be held      on the first Friday in       May.
-
-    Library opens late again
-
-    The library will stay        Members asked for the        pleased that the council
-    open until eight on          change in a survey last      has now found the money
-    Thursdays from now on.       autumn, and they are         to pay for it.
-    """
-
-  expect paragraphs_of(page) == [
-    "The supper will be held on the first Friday in May.",
-    "# Library opens late again",
-    "The library will stay open until eight on Thursdays from now on. Members asked for the change in a survey last autumn, and they are pleased that the council has now found the money to pay for it.",
-  ]
 }

@@ -1,4 +1,4 @@
-// A story beside a list comes back whole, however narrow the list is, and a table keeps its rows.
+// A story beside a list comes back whole, however narrow the list is.
 import ./helpers { fault_in, paragraphs_of, run_together, side_by_side }
 
 test "a story isn't read across into a narrow list at its right" {
@@ -78,39 +78,6 @@ test "nor is its second column" {
   ]
 }
 
-test "a table in lower case keeps its rows" {
-  page = """
-    Mon     closed all day for the bank holiday
-    Tue     open from nine until five
-    Wed     open from nine until one.
-    """
-
-  expect paragraphs_of(page) == [
-    "Mon closed all day for the bank holiday",
-    "Tue open from nine until five",
-    "Wed open from nine until one.",
-  ]
-}
-
-test "so does one with a sum on an entry's last line" {
-  page = """
-    ACCOUNTS
-
-    Hire of the hall for the
-    whist drive                   120.00
-    Printing of posters and
-    leaflets                       45.50
-    Tea and cakes                  12.00
-    """
-
-  expect paragraphs_of(page) == [
-    "# ACCOUNTS",
-    "Hire of the hall for the whist drive 120.00",
-    "Printing of posters and leaflets 45.50",
-    "Tea and cakes 12.00",
-  ]
-}
-
 // In one column or in two, each column has a whole sentence that takes more than one line.
 const ragged = """
   The old mill stood empty for
@@ -183,6 +150,12 @@ test "two blanks are enough to part a long list from a story" {
   expect paragraphs_of(set_out(each([story, list], [list, story]), 2))[0] == run_together(story)
 }
 
+test "a story's one sentence is enough, though it has a stop inside it or is double-spaced" {
+  story = "The mill opens at 10 a.m. on\nmost days, if the river is\nhigh enough to drive it."
+  page = set_out([story, "Jo\nSam\nAnn"], 4).replace("\n", each("\n", "\n\n"))
+  expect paragraphs_of(page)[..2] == [run_together(story), "==== Sidebars ===="]
+}
+
 // Each has two lines running that start in lower case, and no sentence that takes more than a line.
 fn each_table() -> Text {
   each(
@@ -197,44 +170,4 @@ test "a table in lower case keeps its rows beside a story" {
   printed = paragraphs_of(set_out(each([ragged, table], [table, ragged]), 6)).join("\n")
   expect printed.contains(run_together(ragged))
   expect table.lines().all(row => printed.contains(run_together(row)))
-}
-
-test "and over or under a paragraph that's no wider than its entries" {
-  rows: List<Text> = ["tickets for one adult        4.00", "tickets for one child        2.00"]
-  paragraph = "These are the prices for\nthe coming year."
-  parts: List<Text> = each([paragraph, rows.join("\n")], [rows.join("\n"), paragraph])
-  printed = paragraphs_of(parts.join("\n\n")).join("\n")
-  expect rows.all(row => printed.contains(run_together(row)))
-}
-
-test "and under a heading of its own" {
-  rows = "Mon     closed all day\nTue     open from nine\nWed     open until one."
-  heading = each("Day     Hours", "        HOURS\n", "        Opening hours in May\n")
-  printed = paragraphs_of("{heading}\n{rows}")
-  expect rows.lines().all(row => printed.any(line => line.ends_with(run_together(row))))
-}
-
-test "a story's one sentence is enough, though it has a stop inside it or is double-spaced" {
-  story = "The mill opens at 10 a.m. on\nmost days, if the river is\nhigh enough to drive it."
-  page = set_out([story, "Jo\nSam\nAnn"], 4).replace("\n", each("\n", "\n\n"))
-  expect paragraphs_of(page)[..2] == [run_together(story), "==== Sidebars ===="]
-}
-
-test "so do accounts that run on or end with a full stop, under such a paragraph" {
-  rows: List<Text> = [
-    "hire of the hall for the\nwhist drive                   20.00",
-    "printing of posters           45.50",
-    "tea and cakes{each(" ", ".")}                12.00",
-  ]
-
-  paragraph = "These are the sums for\nthe year that has gone{each(".", ":")}\n\n"
-  ending = each("", "\n\nAsk the clerk if you\nwant to know more.")
-  printed = paragraphs_of(paragraph + rows.join("\n") + ending).join("\n")
-  expect rows.all(row => printed.contains(run_together(row)))
-}
-
-test "and those with a row of headings, over one" {
-  rows: List<Text> = ["tickets for one adult        4.00", "tickets for one child        2.00"]
-  page = "Item                         Cost\n{rows.join("\n")}\n\nAsk the clerk if you\nwant to know more."
-  expect rows.all(row => paragraphs_of(page).any(line => line.ends_with(run_together(row))))
 }

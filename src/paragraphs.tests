@@ -74,12 +74,6 @@ test "a dash that happens to start a line doesn't start a list" {
   expect paragraphs_of("The hall was built in a year\n- or so they say - by hand.").size == 1
 }
 
-test "rows in lower case are a table, and a stretched line of two words isn't" {
-  expect paragraphs_of("green tea     2.00\ncoffee        2.50\nAll are served hot.")
-    == ["green tea 2.00", "coffee 2.50", "All are served hot."]
-  expect paragraphs_of("We thank  all  of  the\nAshby      Bellringers\nfor their help.").size == 1
-}
-
 test "a line that strays by a place isn't indented, unless the story's paragraphs all start so" {
   expect paragraphs_of("The hall opens on Friday.\n Tickets are at the door.").size == 1
   expect paragraphs_of(
@@ -133,38 +127,4 @@ test "a number that happens to start a double-spaced line doesn't start a list" 
   page =
     "You may hire the hall if you\n\nhave done two things, which are\n\n(1) to book and (2) to pay."
   expect paragraphs_of(page).size == 1
-}
-
-test "a diary and a set of accounts keep their rows when an entry runs on" {
-  diary = """
-    DIARY
-
-    Monday 4 March      Parish council meets in the hall, and all
-                        are welcome to attend.
-    Tuesday 5 March     Whist drive at the Bell.
-    Friday 8 March      Fete on the green.
-    """
-
-  expect paragraphs_of(diary) == [
-    "# DIARY",
-    "Monday 4 March Parish council meets in the hall, and all are welcome to attend.",
-    "Tuesday 5 March Whist drive at the Bell.",
-    "Friday 8 March Fete on the green.",
-  ]
-
-  accounts = """
-    ACCOUNTS
-
-    Hire of the hall for the      120.00     100.00
-    whist drive
-    Printing of posters            45.50      40.00
-    Tea and cakes                  12.00      10.00
-    """
-
-  expect paragraphs_of(accounts) == [
-    "# ACCOUNTS",
-    "Hire of the hall for the 120.00 100.00 whist drive",
-    "Printing of posters 45.50 40.00",
-    "Tea and cakes 12.00 10.00",
-  ]
 }

@@ -25,6 +25,29 @@ const mill = """
   if the river is high enough.
   """
 
+test "a story that ends with a web address takes no column from the story below" {
+  page = """
+    THE SUMMER FETE IS BACK ON THE GREEN THIS YEAR
+
+    The fete is on Friday in the      Stalls may be booked with
+    hall, and all are welcome.        the secretary, or on line at
+    Please bring a bag.               www.ashbyfete.org.uk/stalls
+
+    THE OLD MILL TURNS AGAIN AFTER FORTY YEARS
+
+    The old mill stood empty for      It was opened to visitors in
+    forty years, until a trust        May, and the wheel turns on
+    was set up to save it.            Sundays.
+    """
+
+  expect paragraphs_of(page) == [
+    "# THE SUMMER FETE IS BACK ON THE GREEN THIS YEAR",
+    "The fete is on Friday in the hall, and all are welcome. Please bring a bag. Stalls may be booked with the secretary, or on line at www.ashbyfete.org.uk/stalls",
+    "# THE OLD MILL TURNS AGAIN AFTER FORTY YEARS",
+    "The old mill stood empty for forty years, until a trust was set up to save it. It was opened to visitors in May, and the wheel turns on Sundays.",
+  ]
+}
+
 test "a story keeps its columns, however the one above it ends" {
   ending = each(
     "at www.ashbyfete.org.uk/stalls",
@@ -73,6 +96,58 @@ const key = """
   you until now to look in the
   pockets of your winter coat.
   """
+
+test "a short headline parts two stories that share a gutter" {
+  page = """
+    HALL
+
+    The hall is mended      will open again
+    at long last and        on Friday.
+
+                            Summer Fair
+
+    The fair is to be       green, on the first
+    held on the village     Saturday in June.
+    """
+
+  expect paragraphs_of(page) == [
+    "# HALL",
+    "The hall is mended at long last and will open again on Friday.",
+    "# Summer Fair",
+    "The fair is to be held on the village green, on the first Saturday in June.",
+  ]
+}
+
+test "a short headline that starts with a sum, or is a question, parts two stories" {
+  page = """
+    FETE ON FRIDAY
+
+    The fete is on Friday in the      Stalls may be booked with
+    hall, and all are welcome.        the secretary, who is in the
+    Please bring a bag.               office on Mondays.
+
+    £5,000 FOR THE MILL
+
+    The old mill stood empty for      It was opened to visitors in
+    forty years, until a trust        May, and the wheel turns on
+    was set up to save it.            Sundays.
+
+    Who has the key?
+
+    The key to the hall has been      Please hand it in at the shop,
+    missing since the whist drive     where no questions at all will
+    that was held at Christmas.       be asked.
+    """
+
+  expect paragraphs_of(page) == [
+    "# FETE ON FRIDAY",
+    "The fete is on Friday in the hall, and all are welcome. Please bring a bag. Stalls may be booked with the secretary, who is in the office on Mondays.",
+    "# £5,000 FOR THE MILL",
+    "The old mill stood empty for forty years, until a trust was set up to save it. It was opened to visitors in May, and the wheel turns on Sundays.",
+    "# Who has the key?",
+    "The key to the hall has been missing since the whist drive that was held at Christmas. Please hand it in at the shop, where no questions at all will be asked.",
+  ]
+}
 
 fn each_loud_line() -> Text {
   each(
@@ -148,6 +223,24 @@ test "a question inside a column doesn't part the columns" {
   box = "+--------+\n| Tea at |\n| four.  |\n+--------+\n"
   right = each(mill, "{mill}\n{box}{mill}", "{fete}\n{mill}")
   expect paragraphs_of(side_by_side(left, right, 34))[1] == "Who has the key?"
+}
+
+test "a short headline parts a story of one row from the next" {
+  page = """
+    The supper will be held      on the first Friday in       May.
+
+    Library opens late again
+
+    The library will stay        Members asked for the        pleased that the council
+    open until eight on          change in a survey last      has now found the money
+    Thursdays from now on.       autumn, and they are         to pay for it.
+    """
+
+  expect paragraphs_of(page) == [
+    "The supper will be held on the first Friday in May.",
+    "# Library opens late again",
+    "The library will stay open until eight on Thursdays from now on. Members asked for the change in a survey last autumn, and they are pleased that the council has now found the money to pay for it.",
+  ]
 }
 
 // The lines of a story, one for each column.

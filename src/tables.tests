@@ -1,4 +1,45 @@
+// A table keeps its rows, and prose isn't taken for one. lists.tests has stories beside lists.
 import ./helpers { fault_in, paragraphs_of, run_together, side_by_side }
+
+test "rows in lower case are a table, and a stretched line of two words isn't" {
+  expect paragraphs_of("green tea     2.00\ncoffee        2.50\nAll are served hot.")
+    == ["green tea 2.00", "coffee 2.50", "All are served hot."]
+  expect paragraphs_of("We thank  all  of  the\nAshby      Bellringers\nfor their help.").size == 1
+}
+
+test "a diary and a set of accounts keep their rows when an entry runs on" {
+  diary = """
+    DIARY
+
+    Monday 4 March      Parish council meets in the hall, and all
+                        are welcome to attend.
+    Tuesday 5 March     Whist drive at the Bell.
+    Friday 8 March      Fete on the green.
+    """
+
+  expect paragraphs_of(diary) == [
+    "# DIARY",
+    "Monday 4 March Parish council meets in the hall, and all are welcome to attend.",
+    "Tuesday 5 March Whist drive at the Bell.",
+    "Friday 8 March Fete on the green.",
+  ]
+
+  accounts = """
+    ACCOUNTS
+
+    Hire of the hall for the      120.00     100.00
+    whist drive
+    Printing of posters            45.50      40.00
+    Tea and cakes                  12.00      10.00
+    """
+
+  expect paragraphs_of(accounts) == [
+    "# ACCOUNTS",
+    "Hire of the hall for the 120.00 100.00 whist drive",
+    "Printing of posters 45.50 40.00",
+    "Tea and cakes 12.00 10.00",
+  ]
+}
 
 // The cells of each row, and the place at which each column starts.
 data Sheet { rows: List<List<Text>>, starts: List<Int> }
@@ -141,4 +182,71 @@ test "a wide gap in prose doesn't make a table of the lines below it" {
   )
 
   expect paragraphs_of(page) == [run_together(page)]
+}
+
+test "a table in lower case keeps its rows" {
+  page = """
+    Mon     closed all day for the bank holiday
+    Tue     open from nine until five
+    Wed     open from nine until one.
+    """
+
+  expect paragraphs_of(page) == [
+    "Mon closed all day for the bank holiday",
+    "Tue open from nine until five",
+    "Wed open from nine until one.",
+  ]
+}
+
+test "so does one with a sum on an entry's last line" {
+  page = """
+    ACCOUNTS
+
+    Hire of the hall for the
+    whist drive                   120.00
+    Printing of posters and
+    leaflets                       45.50
+    Tea and cakes                  12.00
+    """
+
+  expect paragraphs_of(page) == [
+    "# ACCOUNTS",
+    "Hire of the hall for the whist drive 120.00",
+    "Printing of posters and leaflets 45.50",
+    "Tea and cakes 12.00",
+  ]
+}
+
+test "and under a heading of its own" {
+  rows = "Mon     closed all day\nTue     open from nine\nWed     open until one."
+  heading = each("Day     Hours", "        HOURS\n", "        Opening hours in May\n")
+  printed = paragraphs_of("{heading}\n{rows}")
+  expect rows.lines().all(row => printed.any(line => line.ends_with(run_together(row))))
+}
+
+test "and over or under a paragraph that's no wider than its entries" {
+  rows: List<Text> = ["tickets for one adult        4.00", "tickets for one child        2.00"]
+  paragraph = "These are the prices for\nthe coming year."
+  parts: List<Text> = each([paragraph, rows.join("\n")], [rows.join("\n"), paragraph])
+  printed = paragraphs_of(parts.join("\n\n")).join("\n")
+  expect rows.all(row => printed.contains(run_together(row)))
+}
+
+test "so do accounts that run on or end with a full stop, under such a paragraph" {
+  rows: List<Text> = [
+    "hire of the hall for the\nwhist drive                   20.00",
+    "printing of posters           45.50",
+    "tea and cakes{each(" ", ".")}                12.00",
+  ]
+
+  paragraph = "These are the sums for\nthe year that has gone{each(".", ":")}\n\n"
+  ending = each("", "\n\nAsk the clerk if you\nwant to know more.")
+  printed = paragraphs_of(paragraph + rows.join("\n") + ending).join("\n")
+  expect rows.all(row => printed.contains(run_together(row)))
+}
+
+test "and those with a row of headings, over one" {
+  rows: List<Text> = ["tickets for one adult        4.00", "tickets for one child        2.00"]
+  page = "Item                         Cost\n{rows.join("\n")}\n\nAsk the clerk if you\nwant to know more."
+  expect rows.all(row => paragraphs_of(page).any(line => line.ends_with(run_together(row))))
 }
