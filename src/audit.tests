@@ -4,7 +4,7 @@ const document = "HALL\n\nIt is mended\nat last.\n\nIt opens soon.\n\n- 1 -"
 
 type Damage = lose_word | double_word | respell_word | lose_passage
 
-test "the check refuses a word that's lost, doubled or changed" {
+test "the audit refuses a word that's lost, doubled or changed" {
   pages = source.read_pages(document)
   var passages = reading.restore(pages).passages
   expect has_every_word_once(pages, passages)
@@ -20,7 +20,7 @@ test "the check refuses a word that's lost, doubled or changed" {
   expect not has_every_word_once(pages, passages)
 }
 
-test "the check refuses lines out of order, and a block that's unread, read twice or misnumbered" {
+test "the audit refuses lines out of order, and a block that's unread, read twice or misnumbered" {
   restored = reading_of(document)
   var blocks = copy restored.blocks, passages = copy restored.passages
   expect keeps_blocks_in_order(blocks, passages)
@@ -45,7 +45,7 @@ test "the check refuses lines out of order, and a block that's unread, read twic
   expect not keeps_blocks_in_order(blocks, passages)
 }
 
-test "the check refuses a block that's printed in another role than the map's" {
+test "the audit refuses a block that's printed in another role than the map's" {
   restored = reading_of(document, fixes: "1.2 splits at line 6")
   var blocks = copy restored.blocks
   expect keeps_blocks_in_order(blocks, restored.passages)
@@ -54,7 +54,7 @@ test "the check refuses a block that's printed in another role than the map's" {
   expect not keeps_blocks_in_order(blocks, restored.passages)
 }
 
-test "the check refuses a number that's lost, doubled or out of order" {
+test "the audit refuses a number that's lost, doubled or out of order" {
   restored = reading_of(document, fixes: "1.2 splits at line 6")
   var numbers = numbering.missing_numbers(restored)
   expect shows_every_number_once(restored.passages, numbers)

@@ -31,7 +31,7 @@ test "a word in capitals is whole, however it's broken over a column or a page" 
   expect printed.split_where(line => line == "==== Footnotes ====")[0] == expected
 }
 
-test "capitals are still a heading after any other ending, or below a broken word" {
+test "capitals are a heading unless they come straight after a broken word in capitals" {
   fair = "SUMMER FAIR RETURNS TO THE GREEN\n\nThe fair is to be held in June."
   start = "The notice on the door of the\nhall says that games are all"
   document = each(

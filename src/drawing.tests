@@ -148,7 +148,7 @@ test "no word costs another a character, wherever they stand" {
   expect paragraphs_of(page).join(" ") == run_together(page)
 }
 
-test "nor does it cost a pair of words their bars" {
+test "a word with a plus sign doesn't cost a pair of words their bars" {
   other = "{"o".repeat(each(5..12))} {each("C++", "A+++", "+", "+/-")} there"
   pair = "we do say yes|no here\nand we say am|pm too"
   page = each("{other}\n{pair}", "{pair}\n{other}")

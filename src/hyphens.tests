@@ -15,7 +15,7 @@ test "a hyphen goes if the joined word is in the document or the list" {
   expect mended("com-", "mit-\ntee.", elsewhere: "committee") == "committee."
 }
 
-test "a hyphen stays without that evidence" {
+test "a hyphen stays if the joined word isn't known" {
   hyphen = each("-", "\u{2010}", "\u{ad}")
   expect mended("commit{hyphen}", "tee.", elsewhere: "committees commit tee")
     == "commit{hyphen}tee."
@@ -72,7 +72,7 @@ test "a word that's only like the joined one is no evidence" {
   expect mended("re-", "sume.", elsewhere: other, listed: other) == "re-sume."
 }
 
-test "a header, a sidebar or a footnote is evidence too" {
+test "a word in a header, a sidebar or a footnote is evidence for mending" {
   document = each(
     "Committee     Page 1\n\nOur commit-\ntee met.",
     "Our commit-\ntee met at long last.\n+-----------+\n| committee |\n+-----------+",

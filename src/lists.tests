@@ -28,7 +28,7 @@ test "a story isn't read across into a narrow list at its right" {
   ]
 }
 
-test "nor into one at its left" {
+test "a story isn't read across into a narrow list at its left" {
   page = """
     THE OLD MILL TURNS AGAIN AFTER FORTY YEARS
 
@@ -54,7 +54,7 @@ test "nor into one at its left" {
   ]
 }
 
-test "nor is its second column" {
+test "a story's second column isn't read across into a narrow list" {
   page = """
     THE OLD MILL TURNS AGAIN AFTER FORTY YEARS
 
@@ -150,7 +150,7 @@ test "two blanks are enough to part a long list from a story" {
   expect paragraphs_of(set_out(each([story, list], [list, story]), 2))[0] == run_together(story)
 }
 
-test "a story's one sentence is enough, though it has a stop inside it or is double-spaced" {
+test "one sentence parts a story from a list, though it has a stop inside or is double-spaced" {
   story = "The mill opens at 10 a.m. on\nmost days, if the river is\nhigh enough to drive it."
   page = set_out([story, "Jo\nSam\nAnn"], 4).replace("\n", each("\n", "\n\n"))
   expect paragraphs_of(page)[..2] == [run_together(story), "==== Sidebars ===="]

@@ -74,7 +74,7 @@ test "a sentence is whole wherever its column ends, whatever the footnotes below
   expect notes_in(printed) == notes.map(note => run_together(note))
 }
 
-test "what looks like a heading or a list in such a footnote is part of it" {
+test "what looks like a heading or a list is part of a footnote that breaks into a sentence" {
   more = each(
     "Members Who Were Away\n\nJo and Tom wrote to us.",
     "See also the minutes\n\nThey are in the library.",
@@ -105,7 +105,7 @@ test "a paragraph below a note stays in the text, unless the note broke into a s
   expect notes_in(printed) == []
 }
 
-test "nor is it a note's if the sentence never goes on" {
+test "a paragraph below a note stays in the text if the broken sentence never goes on" {
   page = "The council met¹ and spent all of the\n\n¹ It was late.\n\nThe hall is shut."
   expect notes_in(paragraphs_of(page + each("", "\u{c}SUMMER FAIR\n\nIt is in June."))) == []
 }

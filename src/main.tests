@@ -301,7 +301,7 @@ const sport_and_news = """
 
   """
 
-test "a circle is refused" with scenarios {
+test "corrections that make a circle are refused" with scenarios {
   with_tool(() => {
     fixes = "# These two make a circle.\n1.1 continues 2.2\n2.2 continues 1.1\n"
     expect run_fixed(hall_floor, fixes) == refused("line 3: block 1.1 would itself be moved")

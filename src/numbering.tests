@@ -78,7 +78,7 @@ table Scrap   | text: Str {
   page_end    | "\u{c}"
 }
 
-test "or if the lines are made of broken words and hanging hyphens" (scraps: List<Scrap>) {
+test "the numbers match the model among broken words and hanging hyphens" (scraps: List<Scrap>) {
   document = scraps.map(scrap => scrap.text).join("")
   expect fault_in(document, each("resign reresign reand", ""), splits_at_every_line(document))
     == none

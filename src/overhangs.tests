@@ -84,7 +84,7 @@ test "last columns finish the story below that breaks off, whatever its headline
   expect_reading(stack("{fete}\n{rest}", headline, start) + more, parts + later)
 }
 
-test "they do so past the footnotes of either story" {
+test "last columns finish the story below, past the footnotes of either story" {
   headline = each_headline()
   start = mill.trim_suffix(".")
   note = "\n\n{" ".repeat(34)}¹ So we are told"
@@ -124,7 +124,7 @@ test "a third column is read before a headline in lower case" {
   ]
 }
 
-test "so is one that starts with a capital, before a headline in title case" {
+test "a third column that starts with a capital is read before a headline in title case" {
   page = """
     THE SUMMER FETE IS BACK ON THE GREEN THIS YEAR, WITH MORE STALLS THAN IT HAS EVER HAD BEFORE
 
@@ -164,7 +164,7 @@ test "last columns stay with the story above, whatever the next headline is" {
   expect_reading(stack(upper, headline, lower), ["# FETE", upper, "# {headline}", lower])
 }
 
-test "the headline's case changes nothing else, in the text or in the map" {
+test "the case of a narrower story's headline changes nothing else in the text or the map" {
   (upper, headline) = (each_wide_story(), "The old mill turns again")
   byline = each("", "\n\nBy Jane Smith")
   (quiet, loud) =
@@ -187,7 +187,7 @@ test "each of three stories keeps its columns, though each is narrower than the 
   ])
 }
 
-test "so do three stories of which the middle one is the narrowest" {
+test "each of three stories keeps its columns, though the middle one is the narrowest" {
   upper = each_wide_story()
   lower = "{tea_room}\n{fete}"
   (first, second) = (each("The mill", "THE MILL"), each("Stalls", "STALLS", "Who has a stall?"))
@@ -256,7 +256,7 @@ test "a third column stays above, though another story is under it" {
   ])
 }
 
-test "or though there's a footnote or a paragraph at the foot of the page" {
+test "a third column stays above, though a footnote or a paragraph is at the foot of the page" {
   headline = each("THE MILL", "The mill")
   foot = each("¹ So we are told.", "Printed in Ashby, by Sam.")
   page = beside_stories(headline, "{tea_room}{"\n".repeat(9)}{foot}")

@@ -48,7 +48,7 @@ test "no paragraph is torn, even where a column's edge wanders by a place" {
 
 // A line may then be two places from the one above it, which is as far as an indent. In about one
 // issue in 150, a short story shows too little of its edge to tell them apart, and is torn.
-test "an edge may wander to both sides" {
+test "no paragraph is torn where a column's edge wanders to both sides" {
   expect_restored(typesetter.issue(each(0..40), Extras { wander: 2 }))
 }
 
@@ -79,7 +79,7 @@ test "a story that's continued on a later page comes back whole" {
   expect_restored(typesetter.issue(each(0..70), Extras { has_jumps: true }))
 }
 
-test "all of those are sorted out together" {
+test "wandering edges, sidebars, footnotes and jumps are sorted out together" {
   extras = Extras { wander: 1, has_sidebars: true, has_footnotes: true, has_jumps: true }
   expect_restored(typesetter.issue(each(0..70), extras))
 }
@@ -230,7 +230,7 @@ const around_inset = """
 
   """
 
-test "so does a long page of anything else" {
+test "a long page of columns with any other feature takes memory in step with its size" {
   feature = each(scraps + [boxed_tea, around_inset])
   expect_steady_cost(two_columns.repeat(3) + feature + each("\nBIG NEWS\n\n", ""))
 }

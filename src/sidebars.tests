@@ -127,7 +127,7 @@ test "the middle column of a story between two others isn't a sidebar" {
   expect not paragraphs_of(page).has("==== Sidebars ====")
 }
 
-test "a narrow column on the right is a sidebar too" {
+test "a narrow column on the right is a sidebar" {
   document = """
     The hall is mended at long last, and it      INSIDE
     will open again on Friday, when Mrs Jones    The hall

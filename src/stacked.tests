@@ -171,7 +171,7 @@ test "a line in capitals, a question or an exclamation heads the columns below i
   expect_reading("{above}\n\n{margin}{headline}\n\n{below}", [upper, "# {headline}", lower])
 }
 
-test "it does so after a story with no full stop, and over a byline or subheadings" {
+test "a loud line is a headline after a story with no full stop, and over a byline or subheadings" {
   headline = each_loud_line()
   upper = fete.replace("at the shop in Church Lane.", "at www.ashbyfete.org.uk/stalls")
   start = "{set_in_columns(upper, 2)}\n\n{headline}\n\n"
@@ -277,7 +277,7 @@ test "a headline parts two stories, though either has only one row" {
   expect fault_in(page) == none
 }
 
-test "so do two headlines, one under the other" {
+test "two headlines, one under the other, part a story of one row from the next" {
   row = each_row(2)
   page = "{set_in_columns(row, 2)}\n\nVILLAGE NEWS\n\nThe Lost Key\n\n{set_in_columns(key, 2)}"
   expect paragraphs_of(page, "friday")

@@ -150,7 +150,7 @@ test "prose isn't taken for a table, though its lines beside a short column star
   expect printed.replace("## ", "") == run_together("{left} {right}")
 }
 
-test "nor is prose beside a list of contents" {
+test "prose beside a list of contents isn't taken for a table" {
   contents =
     each("In this issue\nThe summer fete\nYour letters", "The summer fete 2\nThe mill 3\nLetters 4")
   story = "The old mill was saved by the\nAshby Trust, which bought it last\nMay, and mended the roof so that\nthe wheel can turn again."
@@ -158,7 +158,7 @@ test "nor is prose beside a list of contents" {
   expect paragraphs_of(page)[0] == run_together(story)
 }
 
-test "nor is a short story that starts with a subheading" {
+test "a short story that starts with a subheading isn't taken for a table" {
   (left, right) = each(
     (
       "HISTORY\n\nThe old mill was saved last",
@@ -198,7 +198,7 @@ test "a table in lower case keeps its rows" {
   ]
 }
 
-test "so does one with a sum on an entry's last line" {
+test "a table keeps its rows when a sum is on an entry's last line" {
   page = """
     ACCOUNTS
 
@@ -217,14 +217,14 @@ test "so does one with a sum on an entry's last line" {
   ]
 }
 
-test "and under a heading of its own" {
+test "a table in lower case keeps its rows under a heading of its own" {
   rows = "Mon     closed all day\nTue     open from nine\nWed     open until one."
   heading = each("Day     Hours", "        HOURS\n", "        Opening hours in May\n")
   printed = paragraphs_of("{heading}\n{rows}")
   expect rows.lines().all(row => printed.any(line => line.ends_with(run_together(row))))
 }
 
-test "and over or under a paragraph that's no wider than its entries" {
+test "a table in lower case keeps its rows over or under a paragraph as narrow as its entries" {
   rows: List<Text> = ["tickets for one adult        4.00", "tickets for one child        2.00"]
   paragraph = "These are the prices for\nthe coming year."
   parts: List<Text> = each([paragraph, rows.join("\n")], [rows.join("\n"), paragraph])
@@ -232,7 +232,7 @@ test "and over or under a paragraph that's no wider than its entries" {
   expect rows.all(row => printed.contains(run_together(row)))
 }
 
-test "so do accounts that run on or end with a full stop, under such a paragraph" {
+test "accounts that run on or end with a full stop keep their rows under a narrow paragraph" {
   rows: List<Text> = [
     "hire of the hall for the\nwhist drive                   20.00",
     "printing of posters           45.50",
@@ -245,7 +245,7 @@ test "so do accounts that run on or end with a full stop, under such a paragraph
   expect rows.all(row => printed.contains(run_together(row)))
 }
 
-test "and those with a row of headings, over one" {
+test "accounts with a row of headings keep their rows over a narrow paragraph" {
   rows: List<Text> = ["tickets for one adult        4.00", "tickets for one child        2.00"]
   page = "Item                         Cost\n{rows.join("\n")}\n\nAsk the clerk if you\nwant to know more."
   expect rows.all(row => paragraphs_of(page).any(line => line.ends_with(run_together(row))))
