@@ -4,6 +4,7 @@ import server/scenarios { CommandResult, run_command, start_command, write_file 
 const gazette: [u8] = embed "../example/gazette.txt"
 const gazette_words: [u8] = embed "../example/words.txt"
 const gazette_report: [u8] = embed "../example/gazette.out"
+const readme: [u8] = embed "../README.md"
 
 fn with_tool(scene: fn()) {
   scenarios.run(main, autostart: false, files: [("in", "Hello   there.\n")], scene)
@@ -33,6 +34,15 @@ test "the example newsletter" with scenarios {
     expect run_command("gazette --words words")
       == CommandResult { stdout: gazette_report.utf8_lossy() }
     expect run_command("gazette --only removed").stdout.lines().size == 4
+  })
+}
+
+test "README.md's first page gives the report that it shows" with scenarios {
+  // The page and the report are the first two blocks between fences.
+  parts = readme.utf8_lossy().split_text("```\n").map(part => "{part}")
+  with_tool(() => {
+    write_file("news.txt", parts[1])
+    expect run_command("news.txt") == CommandResult { stdout: parts[3] }
   })
 }
 
