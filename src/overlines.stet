@@ -163,13 +163,15 @@ fn next_column(left: Column, later: [Block], could_turn: Bool) -> Column? {
     return Column { ..column, over, runs_in: true }
   }
 
-  // What's wholly above the story is all overlines, like a date beyond its last column, or none.
+  // What's wholly above the story is an overline, like a date beyond its columns, unless it's text.
   if higher == column.groups.size {
     return if has_text(column.groups) { none } else { Column { ..column, over: higher } }
   }
 
   // Otherwise only its place on the row, or its words, can tell an overline from the column's own.
   runs_in = ending is some(last) and breaks.is_cut_off(last, last.lines.size - 1, :overline)
+
+  // A sentence that's plainly unfinished has to go on here, if it can go nowhere else.
   must_run_in =
     not could_turn and ending is some(last) and plainly_leads_to(last, column.groups[higher])
   over = count_overlines(column.groups, higher, runs_in, must_run_in)
