@@ -1,5 +1,6 @@
 // Writes the blocks' numbers into a finished report, as a reader with a pencil would, from the
-// words of NOTES.md. It's a slow model for numbering.stet, and shares no code with it.
+// words of README.md and NOTES.md. It's a slow model for numbering.stet, and shares no code with
+// it.
 import ./block { Section }
 import ./reading { Reading }
 

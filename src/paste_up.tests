@@ -1,5 +1,5 @@
-// Carries out corrections as a person with scissors would, from the words of NOTES.md. It's a slow
-// model for arrangement.stet, and shares no code with it.
+// Carries out corrections as a person with scissors would, from the words of README.md and
+// NOTES.md. It's a slow model for arrangement.stet, and shares no code with it.
 import random { Rng }
 import ./block { Label, Role }
 import ./helpers { fault_in }
