@@ -7,7 +7,7 @@ import ./vocabulary { Vocabulary }
 import ./wording
 
 // The pieces of broken words are left out, or they could vouch for each other.
-pub fn gather(passages: [Passage], word_list: Str) -> Vocabulary {
+pub fn gather_vocabulary(passages: [Passage], word_list: Str) -> Vocabulary {
   claim every known: Text {
     result.words.has(known) == spelling_rules.is_vouched_for(known, passages, word_list)
   }

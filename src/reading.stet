@@ -62,7 +62,7 @@ pub fn restore(pages: [Page], word_list: Str = "", fixes: Str = "") -> Reading {
   if not audit.has_every_word_once(pages, passages) { panic("a word was lost or doubled") }
   if not audit.keeps_blocks_in_order(blocks, passages) { panic("a block was scrambled") }
 
-  vocabulary = evidence.gather(passages, word_list)
+  vocabulary = evidence.gather_vocabulary(passages, word_list)
   Reading { page_count: pages.size, blocks, passages, vocabulary }
 }
 
